@@ -1,0 +1,47 @@
+const soft = 0
+const hard = 1
+
+const samples = Materials {
+  brick: Material { resistance: 50 },
+  mixes: [Material { resistance: 10 }, Material { resistance: 100 }],
+}
+
+// Has 20 units of brick, then 3 of hard plaster, and 5 of soft plaster on the outside.
+fn two_coats() -> Layers {
+  var layers = Layers.new(20)
+  layers.add_coat(Coat { mix: hard, thickness: 3, season: 0 })
+  layers.add_coat(Coat { mix: soft, thickness: 5, season: 1 })
+  layers
+}
+
+fn left_after(wear: Size) -> (Int, List<Int>) {
+  var layers = two_coats()
+  layers.erode(wear, samples)
+  (layers.brick, layers.coats.map(coat => Int(coat.thickness)))
+}
+
+test left_after {
+  9         => (20, [3, 5])
+  10        => (20, [3, 4])
+  50        => (20, [3])
+  149       => (20, [3])
+  150       => (20, [2])
+  350       => (20, [])
+  400       => (19, [])
+  1_000_000 => (0, [])
+}
+
+test "many light storms wear as much as one heavy one" (wears: List<u8>) {
+  var gradual = two_coats(), sudden = two_coats()
+  for wear in wears { gradual.erode(wear, samples) }
+  sudden.erode(wears.sum(wear => Int(wear)), samples)
+  expect gradual == sudden
+}
+
+test "a new coat doesn't inherit the wear of the one beneath" {
+  var layers = two_coats()
+  layers.erode(149, samples)
+  layers.add_coat(Coat { mix: soft, thickness: 4, season: 2 })
+  layers.erode(9, samples)
+  expect layers.thickness == 27
+}
