@@ -1,0 +1,52 @@
+// One cell of the thickness map, and what has happened to it.
+
+import ./layers { Coat, Layers }
+import ./survey { Standards, Surveyed }
+
+pub data Place {
+  // An opening has no thickness, and never gets any.
+  is_opening: Bool,
+  layers: Layers,
+  // How thick the place is when it's in good repair.
+  finished: Int,
+}
+
+pub fn Place.new(surveyed: Surveyed, standards: Standards) -> Place {
+  :masonry(section) = surveyed
+    else return Place { is_opening: true, layers: Layers.new(0), finished: 0 }
+
+  var layers = Layers.new(section.brick)
+  if section.plaster > 0 {
+    layers.add_coat(Coat { mix: section.mix, thickness: section.plaster, season: 0 })
+  }
+
+  finished = section.brick + max(section.plaster, standards.sound_plaster)
+  Place { is_opening: false, layers, finished }
+}
+
+// Returns how far the surface lies behind its finished face.
+pub fn Place.loss(self) -> Int { @finished - @layers.thickness }
+
+pub fn Place.is_exposed(self) -> Bool { not @is_opening and @layers.coats.is_empty() }
+
+// What a place looks like now.
+pub data Surface {
+  is_opening: Bool,
+  // It's masonry, and has no plaster left.
+  is_exposed: Bool,
+  // Of the brick and the plaster together.
+  thickness: Int,
+  brick: Int,
+  // How far the surface lies behind its finished face.
+  loss: Int,
+}
+
+pub fn Place.surface(self) -> Surface {
+  Surface {
+    is_opening: @is_opening,
+    is_exposed: @is_exposed(),
+    thickness: @layers.thickness,
+    brick: @layers.brick,
+    loss: @loss(),
+  }
+}

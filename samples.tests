@@ -1,0 +1,35 @@
+// Small walls for the tests to share.
+
+import ./earthwall { Wall }
+import ./materials { Material, Materials }
+import ./survey { Section, Standards, Survey, Surveyed }
+
+pub const mud = 0
+pub const shea = 1
+
+pub const sample_materials = Materials {
+  brick: Material { resistance: 50 },
+  mixes: [Material { resistance: 10 }, Material { resistance: 100 }],
+}
+
+pub const sample_standards = Standards { minimum_thickness: 15, sound_plaster: 9 }
+
+// Reads a drawing with a word for each row. A digit is that much mud plaster over 20 units of
+// brick, a letter is bare brick from 1 (a) to 26 (z) units thick, and # is an opening.
+pub fn draw(drawing: Str) -> Survey {
+  rows = drawing.words().list()
+  places = rows.flat_map(row => row.bytes.map(mark => surveyed_as(mark)))
+  Survey { width: rows[0].size, height: rows.size, places }
+}
+
+fn surveyed_as(mark: u8) -> Surveyed {
+  match mark {
+    '0'..='9' => :masonry(Section { brick: 20, plaster: mark - '0', mix: mud })
+    'a'..='z' => :masonry(Section { brick: mark - 'a' + 1, plaster: 0, mix: mud })
+    else => :opening
+  }
+}
+
+pub fn wall_of(drawing: Str) -> Wall { Wall.new(draw(drawing), sample_materials, sample_standards) }
+
+pub fn thicknesses(wall: Wall) -> List<Int> { wall.surface().map(place => place.thickness) }
