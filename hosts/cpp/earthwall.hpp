@@ -1,0 +1,122 @@
+// The library as a C++ class, which frees what it owns and throws when a call is refused.
+// earthwall.h, which the build writes, describes each record and call.
+#pragma once
+
+#include <memory>
+#include <new>
+#include <stdexcept>
+#include <string>
+#include <vector>
+
+// Otherwise the C types are hidden, and GCC warns about every class that has one as a field.
+#define STET_HIDES_NOTHING
+#include "earthwall.h"
+
+namespace earthwall {
+
+using Coat = earthwall_Coat;
+using Material = earthwall_Material;
+using Standards = earthwall_Standards;
+using Surface = earthwall_Surface;
+using Surveyed = earthwall_Surveyed;
+
+inline Surveyed masonry(int64_t brick, int64_t plaster, int64_t mix) {
+  return {.kind = earthwall_Surveyed_masonry, .masonry = {.brick = brick, .plaster = plaster, .mix = mix}};
+}
+
+inline Surveyed opening() { return {.kind = earthwall_Surveyed_opening, .masonry = {}}; }
+
+struct Survey {
+  int64_t width, height;
+  std::vector<Surveyed> places;
+};
+
+struct Materials {
+  Material brick;
+  std::vector<Material> mixes;
+};
+
+namespace detail {
+
+inline std::string describe(const earthwall_Problem &problem) {
+  using std::to_string;
+  switch (problem.kind) {
+    case earthwall_Problem_wrong_map_size: return "the map needs " + to_string(problem.wrong_map_size) + " places";
+    case earthwall_Problem_no_such_mix: return "there's no mix " + to_string(problem.no_such_mix);
+    case earthwall_Problem_no_such_place: return "there's no place " + to_string(problem.no_such_place);
+  }
+  throw std::logic_error("earthwall.hpp is older than the library");
+}
+
+// A number outside its range stops the call before it begins. The calls are made with no heap,
+// since such a stop would otherwise free the wall.
+inline void check(earthwall_TryStatus status) {
+  if (status == earthwall_OUT_OF_MEMORY) throw std::bad_alloc();
+  if (status == earthwall_PANICKED) throw std::invalid_argument(earthwall_stopped());
+  if (status != earthwall_RETURNED) throw std::runtime_error(earthwall_stopped());
+}
+
+// Makes a call whose last parameter is its result.
+template <class Result, class Function, class... Arguments>
+Result call(Function function, Arguments... arguments) {
+  Result result;
+  check(function(nullptr, arguments..., &result));
+  return result;
+}
+
+// Makes a call that can fail with a Problem. Every such result has the same two kinds.
+template <class Result, class Function, class... Arguments>
+Result call_or_throw(Function function, Arguments... arguments) {
+  Result result = call<Result>(function, arguments...);
+  if (result.kind == earthwall_WallOrProblem_failed) throw std::invalid_argument(describe(result.failed));
+  return result;
+}
+
+// With a capacity of 0, the library only reads the items.
+template <class List, class Item>
+List lend(const std::vector<Item> &items) {
+  return {const_cast<Item *>(items.data()), items.size(), 0};
+}
+
+template <class List>
+auto to_vector(List list, void (*drop)(List *)) {
+  std::unique_ptr<List, void (*)(List *)> owner(&list, drop);
+  return std::vector(list.data, list.data + list.size);
+}
+
+}  // namespace detail
+
+// A call that's refused throws std::invalid_argument, and leaves the wall as it was.
+class Wall {
+ public:
+  Wall(const Survey &survey, const Materials &materials, const Standards &standards) {
+    earthwall_Survey lent_survey{survey.width, survey.height, detail::lend<earthwall_SurveyedList>(survey.places)};
+    earthwall_Materials lent_materials{materials.brick, detail::lend<earthwall_MaterialList>(materials.mixes)};
+    wall_ = detail::call_or_throw<earthwall_WallOrProblem>(
+        earthwall_try_Wall_new, &lent_survey, &lent_materials, &standards).ok;
+  }
+
+  Wall(const Wall &other) : wall_(detail::call<earthwall_Wall>(earthwall_try_Wall_duplicate, &other.wall_)) {}
+
+  Wall &operator=(Wall other) {
+    std::swap(wall_, other.wall_);
+    return *this;
+  }
+
+  ~Wall() { earthwall_drop_Wall(&wall_); }
+
+  std::vector<Surface> surface() const {
+    auto places = detail::call<earthwall_SurfaceList>(earthwall_try_Wall_surface, &wall_);
+    return detail::to_vector(places, earthwall_drop_SurfaceList);
+  }
+
+  std::vector<Coat> coats_at(int64_t place) const {
+    auto coats = detail::call_or_throw<earthwall_CoatListOrProblem>(earthwall_try_Wall_coats_at, &wall_, place);
+    return detail::to_vector(coats.ok, earthwall_drop_CoatList);
+  }
+
+ private:
+  earthwall_Wall wall_;
+};
+
+}  // namespace earthwall

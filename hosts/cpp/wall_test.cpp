@@ -1,0 +1,62 @@
+// Checks that each call, and each way of refusing one, reaches C++ intact.
+#include <cstdio>
+#include <cstdlib>
+
+#include "earthwall.hpp"
+
+using namespace earthwall;
+
+#define EXPECT(condition) expect((condition), #condition, __LINE__)
+#define EXPECT_REFUSED(call, words) EXPECT(refusal([&] { call; }).find(words) != std::string::npos)
+
+static void expect(bool is_true, const char *condition, int line) {
+  if (is_true) return;
+  std::fprintf(stderr, "wall_test.cpp:%d: failed: %s\n", line, condition);
+  std::exit(1);
+}
+
+template <class Call>
+static std::string refusal(Call call) {
+  try {
+    call();
+  } catch (const std::invalid_argument &error) {
+    return error.what();
+  }
+  return "";
+}
+
+static const Materials materials{.brick = {.resistance = 50}, .mixes = {{.resistance = 10}}};
+static const Standards standards{.minimum_thickness = 15, .sound_plaster = 9};
+
+// Three places wide and two high, with 9 units of plaster over 20 of brick.
+static Survey small_survey() { return {.width = 3, .height = 2, .places = std::vector(6, masonry(20, 9, 0))}; }
+
+static void reads_a_survey_back() {
+  Survey survey = small_survey();
+  survey.places[1] = opening();
+  survey.places[2] = masonry(12, 0, 0);
+  Wall wall(survey, materials, standards);
+
+  auto surface = wall.surface();
+  EXPECT(surface.size() == 6 && surface[0].thickness == 29);
+  EXPECT(surface[1].is_opening && surface[2].is_exposed && surface[2].brick == 12);
+  EXPECT(wall.coats_at(0).at(0).thickness == 9 && wall.coats_at(2).empty());
+  EXPECT_REFUSED(wall.coats_at(6), "there's no place 6");
+  EXPECT_REFUSED(wall.coats_at(-1), "isn't a valid Size");
+}
+
+static void refuses_a_bad_survey() {
+  Survey survey = small_survey();
+  survey.places[5] = masonry(-1, 9, 0);
+  EXPECT_REFUSED(Wall(survey, materials, standards), "isn't a valid Thickness");
+  survey.places[5] = masonry(20, 9, 1);
+  EXPECT_REFUSED(Wall(survey, materials, standards), "there's no mix 1");
+  survey.places.pop_back();
+  EXPECT_REFUSED(Wall(survey, materials, standards), "the map needs 6 places");
+}
+
+int main() {
+  reads_a_survey_back();
+  refuses_a_bad_survey();
+  std::puts("The C++ tests passed.");
+}

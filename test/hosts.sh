@@ -1,0 +1,15 @@
+#!/bin/sh
+# Builds the library, and runs the C++ programs that call it. It runs in the package's folder.
+set -eu
+
+stet build --lib c earthwall.stet -o dist/c
+cc -O2 -c dist/c/earthwall_rt.c -o dist/earthwall_rt.o
+cc -O2 -c dist/c/earthwall_try.c -o dist/earthwall_try.o
+
+build() {
+  c++ -std=c++20 -O2 -Wall -Wextra -Werror -isystem dist/c "hosts/cpp/$1.cpp" \
+    dist/earthwall_rt.o dist/earthwall_try.o dist/c/libearthwall.a -pthread -o "dist/$1"
+}
+
+build wall_test
+dist/wall_test
