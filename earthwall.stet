@@ -3,7 +3,9 @@
 import ./layers { Coat }
 import ./materials { Materials }
 import ./place { Place, Surface }
-import ./survey { Side, Standards, Survey }
+import ./runoff { Drainage }
+import ./survey { Side, Spout, Standards, Survey }
+import ./weather { Rates, Storm }
 
 // Why a call was refused. It has then changed nothing.
 pub type Problem =
@@ -11,21 +13,36 @@ pub type Problem =
   | wrong_map_size(Int)
   | no_such_mix(Size)
   | no_such_place(Size)
+  | no_such_spout(Size)
+  | spout_off_wall(Size)
 
 // A facade, as the weather and the masons have left it.
-pub type Wall { width: Side, places: List<Place>, materials: Materials, standards: Standards }
+pub type Wall {
+  width: Side,
+  height: Side,
+  places: List<Place>,
+  spouts: List<Spout>,
+  materials: Materials,
+  rates: Rates,
+  standards: Standards,
+  seasons_passed: Size = 0,
+}
 
-export fn Wall.new(survey: Survey, materials: Materials, standards: Standards) -> Wall
+export fn Wall.new(survey: Survey, materials: Materials, rates: Rates, standards: Standards) -> Wall
     fails Problem {
-  size = survey.width * survey.height
-  if survey.places.size != size { fail :wrong_map_size(size) }
+  Survey { width, height, spouts, .. } = survey
+  if survey.places.size != width * height { fail :wrong_map_size(width * height) }
 
   for surveyed in survey.places {
     if surveyed is :masonry(section) and section.plaster > 0 { check_mix(section.mix, materials) }
   }
 
+  for index, spout in spouts {
+    if not spout.lands_within(width, height) { fail :spout_off_wall(index) }
+  }
+
   places = survey.places.map(surveyed => Place.new(surveyed, standards))
-  Wall { width: survey.width, places, materials, standards }
+  Wall { width, height, places, spouts, materials, rates, standards }
 }
 
 fn check_mix(mix: Size, materials: Materials) fails Problem {
@@ -34,6 +51,33 @@ fn check_mix(mix: Size, materials: Materials) fails Problem {
 
 // Returns a separate wall in the same state, on which to try another plan.
 export fn Wall.duplicate(self) -> Wall { self }
+
+// Runs one season's storms over the wall, in order.
+export fn Wall.run_season(edit self, storms: [Storm]) {
+  for storm in storms {
+    _ = @drainage().run(edit @places, storm, @spouts, @materials)
+  }
+
+  @seasons_passed += 1
+}
+
+fn Wall.drainage(self) -> Drainage { Drainage.new(@places, @width, @rates.turning_depth) }
+
+// Mends, blocks or moves a spout, for the seasons that follow.
+export fn Wall.replace_spout(edit self, index: Size, spout: Spout) fails Problem {
+  claim identical(@places, old @places)
+  claim if fails { identical(self, old self) }
+
+  if index >= @spouts.size { fail :no_such_spout(index) }
+  if not spout.lands_within(@width, @height) { fail :spout_off_wall(index) }
+  @spouts[index] = spout
+}
+
+// Returns the places that water would now cross, from this one to the foot of the wall.
+export fn Wall.runoff_from(self, place: Size) -> List<Size> fails Problem {
+  if place >= @places.size { fail :no_such_place(place) }
+  @drainage().path_from(place)
+}
 
 // Returns the state of every place, in the survey's order.
 export fn Wall.surface(self) -> List<Surface> { @places.map(place => place.surface()) }

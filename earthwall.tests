@@ -1,4 +1,6 @@
-import ./samples { draw, mud, sample_materials, sample_standards, thicknesses, wall_of }
+import ./samples {
+  draw, mud, calm, sample_materials, sample_rates, sample_standards, spout_at, thicknesses, wall_of,
+}
 
 test "a new wall is as it was surveyed" {
   wall = wall_of("94 c#")
@@ -12,11 +14,44 @@ test "a new wall is as it was surveyed" {
 
 test "a map has to fill its rectangle" {
   survey = Survey { ..draw("99 99"), height: 3 }
-  expect Wall.new(survey, sample_materials, sample_standards) fails :wrong_map_size(6)
+  expect Wall.new(survey, sample_materials, sample_rates, sample_standards) fails :wrong_map_size(6)
 }
 
 test "plaster has to be of a known mix, and bare brick needs none" {
   no_mixes = Materials { ..sample_materials, mixes: [] }
-  expect Wall.new(draw("z1"), no_mixes, sample_standards) fails :no_such_mix(0)
-  expect Wall.new(draw("z#"), no_mixes, sample_standards) succeeds
+  expect Wall.new(draw("z1"), no_mixes, sample_rates, sample_standards) fails :no_such_mix(0)
+  expect Wall.new(draw("z#"), no_mixes, sample_rates, sample_standards) succeeds
+}
+
+test "a spout has to land on the wall" {
+  expect wall_of("99 99", [spout_at(1, 1), spout_at(2, 0)]) fails :spout_off_wall(1)
+  expect wall_of("99 99", [spout_at(0, 2)]) fails :spout_off_wall(0)
+
+  var wall = wall_of("99 99", [spout_at(1, 1)])
+  expect wall.replace_spout(0, Spout { ..spout_at(1, 1), width: 2 }) fails :spout_off_wall(0)
+  expect wall.replace_spout(1, spout_at(0, 0)) fails :no_such_spout(1)
+}
+
+test "rain gathers as it runs down, and wears the foot most" {
+  var wall = wall_of("9# 99 99")
+  wall.run_season([Storm { ..calm, facade_rain: 10 }])
+  expect thicknesses(wall) == [28, 0, 27, 28, 26, 27]
+}
+
+test "a spout cuts a channel, which then draws the rain from either side" {
+  var wall = wall_of("999 999 999", [spout_at(1, 1)])
+  wall.run_season([Storm { ..calm, roof_rain: 20 }])
+  expect thicknesses(wall) == [29, 29, 29, 29, 27, 29, 29, 27, 29]
+  expect wall.runoff_from(0) == [0, 4, 7]
+  expect wall.runoff_from(9) fails :no_such_place(9)
+
+  wall.run_season([Storm { ..calm, facade_rain: 10 }])
+  expect thicknesses(wall) == [28, 28, 28, 28, 23, 28, 28, 20, 28]
+}
+
+test "a mended spout does no more harm" {
+  var wall = wall_of("9 9", [spout_at(0, 0)])
+  wall.replace_spout(0, Spout { ..spout_at(0, 0), spill_per_mille: 0 })
+  wall.run_season([Storm { ..calm, roof_rain: 1000 }])
+  expect thicknesses(wall) == [29, 29]
 }

@@ -1,6 +1,7 @@
 // One cell of the thickness map, and what has happened to it.
 
 import ./layers { Coat, Layers }
+import ./materials { Materials }
 import ./survey { Standards, Surveyed }
 
 pub data Place {
@@ -28,6 +29,11 @@ pub fn Place.new(surveyed: Surveyed, standards: Standards) -> Place {
 pub fn Place.loss(self) -> Int { @finished - @layers.thickness }
 
 pub fn Place.is_exposed(self) -> Bool { not @is_opening and @layers.coats.is_empty() }
+
+// Wears the place as `water` would by running over it.
+pub fn Place.wear(edit self, water: Size, materials: Materials) {
+  if not @is_opening { @layers.erode(water, materials) }
+}
 
 // What a place looks like now.
 pub data Surface {

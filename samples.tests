@@ -2,7 +2,9 @@
 
 import ./earthwall { Wall }
 import ./materials { Material, Materials }
-import ./survey { Section, Standards, Survey, Surveyed }
+import ./place { Place }
+import ./survey { Section, Spout, Standards, Survey, Surveyed }
+import ./weather { Rates, Storm }
 
 pub const mud = 0
 pub const shea = 1
@@ -12,6 +14,7 @@ pub const sample_materials = Materials {
   mixes: [Material { resistance: 10 }, Material { resistance: 100 }],
 }
 
+pub const sample_rates = Rates { turning_depth: 0 }
 pub const sample_standards = Standards { minimum_thickness: 15, sound_plaster: 9 }
 
 // Reads a drawing with a word for each row. A digit is that much mud plaster over 20 units of
@@ -19,7 +22,7 @@ pub const sample_standards = Standards { minimum_thickness: 15, sound_plaster: 9
 pub fn draw(drawing: Str) -> Survey {
   rows = drawing.words().list()
   places = rows.flat_map(row => row.bytes.map(mark => surveyed_as(mark)))
-  Survey { width: rows[0].size, height: rows.size, places }
+  Survey { width: rows[0].size, height: rows.size, places, spouts: [] }
 }
 
 fn surveyed_as(mark: u8) -> Surveyed {
@@ -30,6 +33,19 @@ fn surveyed_as(mark: u8) -> Surveyed {
   }
 }
 
-pub fn wall_of(drawing: Str) -> Wall { Wall.new(draw(drawing), sample_materials, sample_standards) }
+pub fn places_of(drawing: Str) -> List<Place> {
+  draw(drawing).places.map(surveyed => Place.new(surveyed, sample_standards))
+}
+
+pub fn wall_of(drawing: Str, spouts: [Spout] = []) -> Wall {
+  Wall.new(Survey { ..draw(drawing), spouts }, sample_materials, sample_rates, sample_standards)
+}
+
+// Spills one unit of water for each unit of rain on the roof.
+pub fn spout_at(column: Size, row: Size) -> Spout {
+  Spout { column, row, width: 1, roof_area: 1, spill_per_mille: 1000 }
+}
+
+pub const calm = Storm { facade_rain: 0, roof_rain: 0 }
 
 pub fn thicknesses(wall: Wall) -> List<Int> { wall.surface().map(place => place.thickness) }

@@ -11,8 +11,34 @@ pub data Section { brick: Thickness, plaster: Thickness, mix: Size }
 // An opening is a door, a window, or the sky beside a pinnacle.
 pub type Surveyed = masonry(Section) | opening
 
-// A thickness map, row by row from the top left. A place is named by its index in `places`.
-pub data Survey { width: Side, height: Side, places: List<Surveyed> }
+pub type PerMille = Int where 0 <= it <= 1000
+pub type RoofArea = Int where 0 <= it <= 10_000_000
+
+pub data Spout {
+  // The leftmost place on which its water lands, and how many columns that water covers.
+  column: Size,
+  row: Size,
+  width: Side,
+  // How much roof it drains, counted in the area of one place.
+  roof_area: RoofArea,
+  // How much of its water lands on the wall. The rest is thrown clear.
+  spill_per_mille: PerMille,
+}
+
+pub fn Spout.lands_within(self, width: Side, height: Side) -> Bool {
+  @column + @width <= width and @row < height
+}
+
+pub type Spouts = List<Spout> where it.size <= 10_000
+
+pub data Survey {
+  width: Side,
+  height: Side,
+  // The thickness map, row by row from the top left. A place is named by its index here.
+  places: List<Surveyed>,
+  // A spout is named by its index too.
+  spouts: Spouts,
+}
 
 // What the masons expect of a wall.
 pub data Standards {

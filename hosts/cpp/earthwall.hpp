@@ -16,7 +16,10 @@ namespace earthwall {
 
 using Coat = earthwall_Coat;
 using Material = earthwall_Material;
+using Rates = earthwall_Rates;
+using Spout = earthwall_Spout;
 using Standards = earthwall_Standards;
+using Storm = earthwall_Storm;
 using Surface = earthwall_Surface;
 using Surveyed = earthwall_Surveyed;
 
@@ -29,6 +32,7 @@ inline Surveyed opening() { return {.kind = earthwall_Surveyed_opening, .masonry
 struct Survey {
   int64_t width, height;
   std::vector<Surveyed> places;
+  std::vector<Spout> spouts;
 };
 
 struct Materials {
@@ -44,6 +48,8 @@ inline std::string describe(const earthwall_Problem &problem) {
     case earthwall_Problem_wrong_map_size: return "the map needs " + to_string(problem.wrong_map_size) + " places";
     case earthwall_Problem_no_such_mix: return "there's no mix " + to_string(problem.no_such_mix);
     case earthwall_Problem_no_such_place: return "there's no place " + to_string(problem.no_such_place);
+    case earthwall_Problem_no_such_spout: return "there's no spout " + to_string(problem.no_such_spout);
+    case earthwall_Problem_spout_off_wall: return "spout " + to_string(problem.spout_off_wall) + " misses the wall";
   }
   throw std::logic_error("earthwall.hpp is older than the library");
 }
@@ -89,11 +95,12 @@ auto to_vector(List list, void (*drop)(List *)) {
 // A call that's refused throws std::invalid_argument, and leaves the wall as it was.
 class Wall {
  public:
-  Wall(const Survey &survey, const Materials &materials, const Standards &standards) {
-    earthwall_Survey lent_survey{survey.width, survey.height, detail::lend<earthwall_SurveyedList>(survey.places)};
+  Wall(const Survey &survey, const Materials &materials, const Rates &rates, const Standards &standards) {
+    earthwall_Survey lent_survey{survey.width, survey.height, detail::lend<earthwall_SurveyedList>(survey.places),
+                                 detail::lend<earthwall_SpoutList>(survey.spouts)};
     earthwall_Materials lent_materials{materials.brick, detail::lend<earthwall_MaterialList>(materials.mixes)};
     wall_ = detail::call_or_throw<earthwall_WallOrProblem>(
-        earthwall_try_Wall_new, &lent_survey, &lent_materials, &standards).ok;
+        earthwall_try_Wall_new, &lent_survey, &lent_materials, &rates, &standards).ok;
   }
 
   Wall(const Wall &other) : wall_(detail::call<earthwall_Wall>(earthwall_try_Wall_duplicate, &other.wall_)) {}
@@ -104,6 +111,19 @@ class Wall {
   }
 
   ~Wall() { earthwall_drop_Wall(&wall_); }
+
+  void run_season(const std::vector<Storm> &storms) {
+    detail::check(earthwall_try_Wall_run_season(nullptr, &wall_, {storms.data(), storms.size()}));
+  }
+
+  void replace_spout(int64_t index, const Spout &spout) {
+    detail::call_or_throw<earthwall_NothingOrProblem>(earthwall_try_Wall_replace_spout, &wall_, index, &spout);
+  }
+
+  std::vector<int64_t> runoff_from(int64_t place) const {
+    auto path = detail::call_or_throw<earthwall_IntListOrProblem>(earthwall_try_Wall_runoff_from, &wall_, place);
+    return detail::to_vector(path.ok, earthwall_drop_IntList);
+  }
 
   std::vector<Surface> surface() const {
     auto places = detail::call<earthwall_SurfaceList>(earthwall_try_Wall_surface, &wall_);

@@ -26,16 +26,23 @@ static std::string refusal(Call call) {
 }
 
 static const Materials materials{.brick = {.resistance = 50}, .mixes = {{.resistance = 10}}};
+static const Rates rates{.turning_depth = 0};
 static const Standards standards{.minimum_thickness = 15, .sound_plaster = 9};
 
-// Three places wide and two high, with 9 units of plaster over 20 of brick.
-static Survey small_survey() { return {.width = 3, .height = 2, .places = std::vector(6, masonry(20, 9, 0))}; }
+// Three places wide and two high, with 9 units of plaster over 20 of brick, and a spout in the middle.
+static Survey small_survey() {
+  Spout spout{.column = 1, .row = 0, .width = 1, .roof_area = 10, .spill_per_mille = 1000};
+  return {.width = 3, .height = 2, .places = std::vector(6, masonry(20, 9, 0)), .spouts = {spout}};
+}
+
+// Takes 5 units off the plaster under the spout.
+static const Storm roof_storm{.facade_rain = 0, .roof_rain = 5};
 
 static void reads_a_survey_back() {
   Survey survey = small_survey();
   survey.places[1] = opening();
   survey.places[2] = masonry(12, 0, 0);
-  Wall wall(survey, materials, standards);
+  Wall wall(survey, materials, rates, standards);
 
   auto surface = wall.surface();
   EXPECT(surface.size() == 6 && surface[0].thickness == 29);
@@ -48,15 +55,40 @@ static void reads_a_survey_back() {
 static void refuses_a_bad_survey() {
   Survey survey = small_survey();
   survey.places[5] = masonry(-1, 9, 0);
-  EXPECT_REFUSED(Wall(survey, materials, standards), "isn't a valid Thickness");
+  EXPECT_REFUSED(Wall(survey, materials, rates, standards), "isn't a valid Thickness");
   survey.places[5] = masonry(20, 9, 1);
-  EXPECT_REFUSED(Wall(survey, materials, standards), "there's no mix 1");
+  EXPECT_REFUSED(Wall(survey, materials, rates, standards), "there's no mix 1");
   survey.places.pop_back();
-  EXPECT_REFUSED(Wall(survey, materials, standards), "the map needs 6 places");
+  EXPECT_REFUSED(Wall(survey, materials, rates, standards), "the map needs 6 places");
+}
+
+static void weathers_a_copy_apart() {
+  Wall wall(small_survey(), materials, rates, standards), mended = wall;
+  Spout spout = small_survey().spouts[0];
+  spout.spill_per_mille = 200;
+  mended.replace_spout(0, spout);
+  wall.run_season({roof_storm});
+  mended.run_season({roof_storm});
+  EXPECT(wall.surface()[4].thickness == 24 && mended.surface()[4].thickness == 28);
+  EXPECT(wall.runoff_from(0) == std::vector<int64_t>({0, 4}));
+
+  EXPECT_REFUSED(wall.replace_spout(1, spout), "there's no spout 1");
+  spout.column = 3;
+  EXPECT_REFUSED(wall.replace_spout(0, spout), "spout 0 misses the wall");
+}
+
+static void keeps_the_wall_after_a_bad_season() {
+  Wall wall(small_survey(), materials, rates, standards);
+  Storm impossible = roof_storm;
+  impossible.roof_rain = -1;
+  EXPECT_REFUSED(wall.run_season({roof_storm, impossible}), "isn't a valid Rain");
+  EXPECT(wall.surface()[4].thickness == 29);
 }
 
 int main() {
   reads_a_survey_back();
   refuses_a_bad_survey();
+  weathers_a_copy_apart();
+  keeps_the_wall_after_a_bad_season();
   std::puts("The C++ tests passed.");
 }

@@ -1,0 +1,97 @@
+// Traces a storm's water down the facade, and wears the places that it crosses.
+
+import ./materials { Materials }
+import ./place { Place }
+import ./survey { Side, Spout, Thickness }
+import ./weather { Rain, Storm }
+
+// Where the water goes from each place. The ground counts as one more row, after the last place.
+pub type Drainage { width: Side, outlets: List<Size> }
+
+pub fn Drainage.new(places: [Place], width: Side, turning_depth: Thickness) -> Drainage {
+  outlets = List.filled_by(places.size, at => outlet(places, width, turning_depth, at))
+  Drainage { width, outlets }
+}
+
+// Water seeks the deepest of the three places below it. The back of the wall is taken to be flat,
+// so that's the thinnest.
+fn outlet(places: [Place], width: Side, turning_depth: Thickness, at: Size) -> Size {
+  below = at + width
+  if below >= places.size or places[at].is_opening or places[below].is_opening { return below }
+
+  // The side that's tried first wins a tie. It alternates, so that gullies don't all lean one way.
+  (row, column) = (at / width, at % width)
+  first_side = if (row + column) % 2 == 0 { -1 } else { 1 }
+
+  var best = below, to_beat = places[below].layers.thickness - turning_depth
+  for side in [first_side, -first_side] {
+    if not 0 <= column + side < width { continue }
+    beside = places[below + side]
+    if not beside.is_opening and beside.layers.thickness < to_beat {
+      (best, to_beat) = (below + side, beside.layers.thickness)
+    }
+  }
+
+  best
+}
+
+// Returns the places that water crosses from `start` to the foot of the wall.
+pub fn Drainage.path_from(self, start: Size) -> List<Size> {
+  var path = List<Size>(), at = start
+  while at < @outlets.size {
+    path.push(at)
+    at = @outlets[at]
+  }
+
+  path
+}
+
+// Runs a storm's water down the wall, and returns how much reached the ground in each column. It
+// all follows the surface as it was when the storm began.
+pub fn Drainage.run(
+  self,
+  edit places: [Place],
+  storm: Storm,
+  spouts: [Spout],
+  materials: Materials,
+) -> List<Size> {
+  var at_foot = @run_rain(edit places, storm.facade_rain, materials)
+  for spout in spouts {
+    @run_spout(edit places, edit at_foot, spout, storm.roof_rain, materials)
+  }
+
+  at_foot
+}
+
+fn Drainage.run_rain(self, edit places: [Place], rain: Rain, materials: Materials) -> List<Size> {
+  var water = List<Size>.filled(places.size + @width, 0)
+  for at in 0..places.size {
+    if not places[at].is_opening { water[at] += rain }
+    places[at].wear(water[at], materials)
+    water[@outlets[at]] += water[at]
+  }
+
+  water.split_off(places.size)
+}
+
+fn Drainage.run_spout(
+  self,
+  edit places: [Place],
+  edit at_foot: [Size],
+  spout: Spout,
+  rain: Rain,
+  materials: Materials,
+) {
+  spilled = rain * spout.roof_area * spout.spill_per_mille / 1000
+  for offset in 0..spout.width {
+    // Units that don't divide evenly go to the columns on the left.
+    water = spilled / spout.width + if offset < spilled % spout.width { 1 } else { 0 }
+    var at = spout.row * @width + spout.column + offset
+    while at < places.size {
+      places[at].wear(water, materials)
+      at = @outlets[at]
+    }
+
+    at_foot[at - places.size] += water
+  }
+}
