@@ -1,5 +1,6 @@
 // Rain, rising damp and replastering on an earthen wall, for a program in C++ to call.
 
+import ./damp { dry_out, ground_damp, raise_damp }
 import ./layers { Coat }
 import ./materials { Materials }
 import ./place { Place, Surface }
@@ -55,7 +56,11 @@ export fn Wall.duplicate(self) -> Wall { self }
 // Runs one season's storms over the wall, in order.
 export fn Wall.run_season(edit self, storms: [Storm]) {
   for storm in storms {
-    _ = @drainage().run(edit @places, storm, @spouts, @materials)
+    drainage = @drainage()
+    at_foot = drainage.run(edit @places, storm, @spouts, @materials)
+    ground = at_foot.map(runoff => ground_damp(storm, runoff, @rates))
+    raise_damp(edit @places, @width, ground, @materials)
+    dry_out(edit @places, storm.dry_days, @rates, @materials)
   }
 
   @seasons_passed += 1

@@ -55,3 +55,16 @@ test "a mended spout does no more harm" {
   wall.run_season([Storm { ..calm, roof_rain: 1000 }])
   expect thicknesses(wall) == [29, 29]
 }
+
+test "rising damp crumbles the base as it dries" {
+  var wall = wall_of("9 9 9 9 9")
+  wall.run_season([Storm { ..calm, ground_damp: 1000, dry_days: 4 }])
+  expect thicknesses(wall) == [29, 29, 28, 28, 27]
+  expect wall.surface().map(place => place.damp) == [0, 0, 0, 200, 400]
+}
+
+test "the wall is dampest where a spout's water pools" {
+  var wall = wall_of("zzzz", [spout_at(1, 0)])
+  wall.run_season([Storm { ..calm, roof_rain: 900 }])
+  expect wall.surface().map(place => place.damp) == [300, 600, 300, 0]
+}

@@ -25,6 +25,10 @@ pub type Layers {
 
 pub fn Layers.new(brick: Size) -> Layers { Layers { brick, thickness: brick } }
 
+pub fn Layers.outer_material(self, materials: Materials) -> Material {
+  if @coats.last() is some(outer) { materials.mixes[outer.mix] } else { materials.brick }
+}
+
 // Says that `now` is what's left of `before` once something has been taken off its outside.
 pub spec fn is_worn_from(now: Layers, before: Layers) -> Bool {
   now.coats.size <= before.coats.size

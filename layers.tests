@@ -1,22 +1,16 @@
-const soft = 0
-const hard = 1
-
-const samples = Materials {
-  brick: Material { resistance: 50 },
-  mixes: [Material { resistance: 10 }, Material { resistance: 100 }],
-}
+import ./samples { mud, sample_materials, shea }
 
 // Has 20 units of brick, then 3 of hard plaster, and 5 of soft plaster on the outside.
 fn two_coats() -> Layers {
   var layers = Layers.new(20)
-  layers.add_coat(Coat { mix: hard, thickness: 3, season: 0 })
-  layers.add_coat(Coat { mix: soft, thickness: 5, season: 1 })
+  layers.add_coat(Coat { mix: shea, thickness: 3, season: 0 })
+  layers.add_coat(Coat { mix: mud, thickness: 5, season: 1 })
   layers
 }
 
 fn left_after(wear: Size) -> (Int, List<Int>) {
   var layers = two_coats()
-  layers.erode(wear, samples)
+  layers.erode(wear, sample_materials)
   (layers.brick, layers.coats.map(coat => Int(coat.thickness)))
 }
 
@@ -33,15 +27,15 @@ test left_after {
 
 test "many light storms wear as much as one heavy one" (wears: List<u8>) {
   var gradual = two_coats(), sudden = two_coats()
-  for wear in wears { gradual.erode(wear, samples) }
-  sudden.erode(wears.sum(wear => Int(wear)), samples)
+  for wear in wears { gradual.erode(wear, sample_materials) }
+  sudden.erode(wears.sum(wear => Int(wear)), sample_materials)
   expect gradual == sudden
 }
 
 test "a new coat doesn't inherit the wear of the one beneath" {
   var layers = two_coats()
-  layers.erode(149, samples)
-  layers.add_coat(Coat { mix: soft, thickness: 4, season: 2 })
-  layers.erode(9, samples)
+  layers.erode(149, sample_materials)
+  layers.add_coat(Coat { mix: mud, thickness: 4, season: 2 })
+  layers.erode(9, sample_materials)
   expect layers.thickness == 27
 }

@@ -2,7 +2,7 @@
 
 import ./layers { Coat, Layers }
 import ./materials { Materials }
-import ./survey { Standards, Surveyed }
+import ./survey { PerMille, Standards, Surveyed }
 
 pub data Place {
   // An opening has no thickness, and never gets any.
@@ -10,6 +10,7 @@ pub data Place {
   layers: Layers,
   // How thick the place is when it's in good repair.
   finished: Int,
+  damp: PerMille = 0,
 }
 
 pub fn Place.new(surveyed: Surveyed, standards: Standards) -> Place {
@@ -45,6 +46,8 @@ pub data Surface {
   brick: Int,
   // How far the surface lies behind its finished face.
   loss: Int,
+  // In thousandths of saturation.
+  damp: Int,
 }
 
 pub fn Place.surface(self) -> Surface {
@@ -54,5 +57,6 @@ pub fn Place.surface(self) -> Surface {
     thickness: @layers.thickness,
     brick: @layers.brick,
     loss: @loss(),
+    damp: @damp,
   }
 }

@@ -10,11 +10,14 @@ pub const mud = 0
 pub const shea = 1
 
 pub const sample_materials = Materials {
-  brick: Material { resistance: 50 },
-  mixes: [Material { resistance: 10 }, Material { resistance: 100 }],
+  brick: Material { resistance: 50, damp_fade: 300, daily_drying: 100 },
+  mixes: [
+    Material { resistance: 10, damp_fade: 200, daily_drying: 100 },
+    Material { resistance: 100, damp_fade: 100, daily_drying: 20 },
+  ],
 }
 
-pub const sample_rates = Rates { turning_depth: 0 }
+pub const sample_rates = Rates { turning_depth: 0, saturating_water: 1000, damp_wear: 10 }
 pub const sample_standards = Standards { minimum_thickness: 15, sound_plaster: 9 }
 
 // Reads a drawing with a word for each row. A digit is that much mud plaster over 20 units of
@@ -46,6 +49,6 @@ pub fn spout_at(column: Size, row: Size) -> Spout {
   Spout { column, row, width: 1, roof_area: 1, spill_per_mille: 1000 }
 }
 
-pub const calm = Storm { facade_rain: 0, roof_rain: 0 }
+pub const calm = Storm { facade_rain: 0, roof_rain: 0, ground_damp: 0, dry_days: 0 }
 
 pub fn thicknesses(wall: Wall) -> List<Int> { wall.surface().map(place => place.thickness) }

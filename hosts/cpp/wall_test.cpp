@@ -25,8 +25,11 @@ static std::string refusal(Call call) {
   return "";
 }
 
-static const Materials materials{.brick = {.resistance = 50}, .mixes = {{.resistance = 10}}};
-static const Rates rates{.turning_depth = 0};
+static const Materials materials{
+    .brick = {.resistance = 50, .damp_fade = 300, .daily_drying = 100},
+    .mixes = {{.resistance = 10, .damp_fade = 200, .daily_drying = 100}},
+};
+static const Rates rates{.turning_depth = 0, .saturating_water = 100, .damp_wear = 10};
 static const Standards standards{.minimum_thickness = 15, .sound_plaster = 9};
 
 // Three places wide and two high, with 9 units of plaster over 20 of brick, and a spout in the middle.
@@ -36,7 +39,7 @@ static Survey small_survey() {
 }
 
 // Takes 5 units off the plaster under the spout.
-static const Storm roof_storm{.facade_rain = 0, .roof_rain = 5};
+static const Storm roof_storm{.facade_rain = 0, .roof_rain = 5, .ground_damp = 0, .dry_days = 0};
 
 static void reads_a_survey_back() {
   Survey survey = small_survey();
@@ -70,6 +73,7 @@ static void weathers_a_copy_apart() {
   wall.run_season({roof_storm});
   mended.run_season({roof_storm});
   EXPECT(wall.surface()[4].thickness == 24 && mended.surface()[4].thickness == 28);
+  EXPECT(wall.surface()[4].damp == 300 && mended.surface()[4].damp == 0);
   EXPECT(wall.runoff_from(0) == std::vector<int64_t>({0, 4}));
 
   EXPECT_REFUSED(wall.replace_spout(1, spout), "there's no spout 1");

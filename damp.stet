@@ -1,0 +1,51 @@
+// Raises moisture from the ground into the wall, and lets it crumble the surface as it dries.
+
+import ./materials { Material, Materials }
+import ./place { Place }
+import ./survey { PerMille, Side }
+import ./weather { Days, Rates, Storm }
+
+const saturated = 1000
+
+// Returns how damp the ground is where `runoff` has poured onto it.
+pub fn ground_damp(storm: Storm, runoff: Size, rates: Rates) -> PerMille {
+  if runoff >= rates.saturating_water { return saturated }
+  min(storm.ground_damp + runoff * saturated / rates.saturating_water, saturated)
+}
+
+// Draws damp up and sideways from the ground, which has a value for each column. It fades at each
+// place that it enters, and a place that's already damper stays so.
+pub fn raise_damp(edit places: [Place], width: Side, ground: [PerMille], materials: Materials) {
+  height = places.size / width
+  for row in reverse 0..height {
+    (start, end) = (row * width, (row + 1) * width)
+    for at in start..end {
+      below = if row == height - 1 { ground[at - start] } else { places[at + width].damp }
+      soak(edit places[at], below, materials)
+    }
+
+    for at in start + 1..end { soak(edit places[at], places[at - 1].damp, materials) }
+    for at in reverse start..end - 1 { soak(edit places[at], places[at + 1].damp, materials) }
+  }
+}
+
+fn soak(edit place: Place, neighbor: PerMille, materials: Materials) {
+  if place.is_opening or neighbor <= place.damp { return }
+  place.damp = max(place.damp, neighbor - place.layers.outer_material(materials).damp_fade)
+}
+
+// Dries the wall for some days. Each place crumbles by how damp it is on each of them.
+pub fn dry_out(edit places: [Place], days: Days, rates: Rates, materials: Materials) {
+  for edit place in places {
+    if place.damp == 0 { continue }
+    drying = place.layers.outer_material(materials).daily_drying
+    place.wear(damp_days(place.damp, drying, days) * rates.damp_wear / saturated, materials)
+    place.damp = max(place.damp - drying * days, 0)
+  }
+}
+
+// Adds up the damp at the start of each day.
+fn damp_days(damp: PerMille, drying: PerMille, days: Days) -> Size {
+  wet_days = if drying == 0 { days } else { min(days, damp.ceil_div(drying)) }
+  wet_days * damp - drying * wet_days * (wet_days - 1) / 2
+}
