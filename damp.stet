@@ -39,7 +39,8 @@ pub fn dry_out(edit places: [Place], days: Days, rates: Rates, materials: Materi
   for edit place in places {
     if place.damp == 0 { continue }
     drying = place.layers.outer_material(materials).daily_drying
-    place.wear(damp_days(place.damp, drying, days) * rates.damp_wear / saturated, materials)
+    wear = damp_days(place.damp, drying, days) * rates.damp_wear / saturated
+    place.wear(:ground, wear, materials)
     place.damp = max(place.damp - drying * days, 0)
   }
 }

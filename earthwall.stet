@@ -1,6 +1,7 @@
 // Rain, rising damp and replastering on an earthen wall, for a program in C++ to call.
 
 import ./damp { dry_out, ground_damp, raise_damp }
+import ./gullies { Gully, find_gullies }
 import ./layers { Coat }
 import ./materials { Materials }
 import ./place { Place, Surface }
@@ -91,4 +92,9 @@ export fn Wall.surface(self) -> List<Surface> { @places.map(place => place.surfa
 export fn Wall.coats_at(self, place: Size) -> List<Coat> fails Problem {
   if place >= @places.size { fail :no_such_place(place) }
   @places[place].layers.coats
+}
+
+// Returns the gullies, deepest first, each with the water that cut it.
+export fn Wall.gullies(self) -> List<Gully> {
+  find_gullies(@places, @width, @standards.gully_depth)
 }

@@ -2,6 +2,7 @@
 
 import ./layers { Coat, Layers }
 import ./materials { Materials }
+import ./sources { Source, Tally }
 import ./survey { PerMille, Standards, Surveyed }
 
 pub data Place {
@@ -11,6 +12,8 @@ pub data Place {
   // How thick the place is when it's in good repair.
   finished: Int,
   damp: PerMille = 0,
+  // Since it was last in good repair.
+  worn_by: Tally = Tally.new(),
 }
 
 pub fn Place.new(surveyed: Surveyed, standards: Standards) -> Place {
@@ -32,8 +35,10 @@ pub fn Place.loss(self) -> Int { @finished - @layers.thickness }
 pub fn Place.is_exposed(self) -> Bool { not @is_opening and @layers.coats.is_empty() }
 
 // Wears the place as `water` would by running over it.
-pub fn Place.wear(edit self, water: Size, materials: Materials) {
-  if not @is_opening { @layers.erode(water, materials) }
+pub fn Place.wear(edit self, source: Source, water: Size, materials: Materials) {
+  if @is_opening or water == 0 { return }
+  @layers.erode(water, materials)
+  @worn_by.add(source, F64(water))
 }
 
 // What a place looks like now.

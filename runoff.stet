@@ -56,8 +56,8 @@ pub fn Drainage.run(
   materials: Materials,
 ) -> List<Size> {
   var at_foot = @run_rain(edit places, storm.facade_rain, materials)
-  for spout in spouts {
-    @run_spout(edit places, edit at_foot, spout, storm.roof_rain, materials)
+  for index, spout in spouts {
+    @run_spout(edit places, edit at_foot, index, spout, storm.roof_rain, materials)
   }
 
   at_foot
@@ -67,7 +67,7 @@ fn Drainage.run_rain(self, edit places: [Place], rain: Rain, materials: Material
   var water = List<Size>.filled(places.size + @width, 0)
   for at in 0..places.size {
     if not places[at].is_opening { water[at] += rain }
-    places[at].wear(water[at], materials)
+    places[at].wear(:rain, water[at], materials)
     water[@outlets[at]] += water[at]
   }
 
@@ -78,6 +78,7 @@ fn Drainage.run_spout(
   self,
   edit places: [Place],
   edit at_foot: [Size],
+  index: Size,
   spout: Spout,
   rain: Rain,
   materials: Materials,
@@ -88,7 +89,7 @@ fn Drainage.run_spout(
     water = spilled / spout.width + if offset < spilled % spout.width { 1 } else { 0 }
     var at = spout.row * @width + spout.column + offset
     while at < places.size {
-      places[at].wear(water, materials)
+      places[at].wear(:spout(index), water, materials)
       at = @outlets[at]
     }
 

@@ -4,6 +4,7 @@
 
 #include <memory>
 #include <new>
+#include <span>
 #include <stdexcept>
 #include <string>
 #include <vector>
@@ -17,6 +18,8 @@ namespace earthwall {
 using Coat = earthwall_Coat;
 using Material = earthwall_Material;
 using Rates = earthwall_Rates;
+using Share = earthwall_Share;
+using Source = earthwall_Source;
 using Spout = earthwall_Spout;
 using Standards = earthwall_Standards;
 using Storm = earthwall_Storm;
@@ -39,6 +42,17 @@ struct Materials {
   Material brick;
   std::vector<Material> mixes;
 };
+
+struct Gully {
+  std::vector<int64_t> places;
+  int64_t depth;
+  std::vector<Share> sources;
+};
+
+inline std::string name_of(const Source &source) {
+  if (source.kind == earthwall_Source_spout) return "spout " + std::to_string(source.spout);
+  return source.kind == earthwall_Source_rain ? "rain" : "rising damp";
+}
 
 namespace detail {
 
@@ -85,9 +99,14 @@ List lend(const std::vector<Item> &items) {
 }
 
 template <class List>
+auto copy_of(const List &list) {
+  return std::vector(list.data, list.data + list.size);
+}
+
+template <class List>
 auto to_vector(List list, void (*drop)(List *)) {
   std::unique_ptr<List, void (*)(List *)> owner(&list, drop);
-  return std::vector(list.data, list.data + list.size);
+  return copy_of(list);
 }
 
 }  // namespace detail
@@ -133,6 +152,16 @@ class Wall {
   std::vector<Coat> coats_at(int64_t place) const {
     auto coats = detail::call_or_throw<earthwall_CoatListOrProblem>(earthwall_try_Wall_coats_at, &wall_, place);
     return detail::to_vector(coats.ok, earthwall_drop_CoatList);
+  }
+
+  std::vector<Gully> gullies() const {
+    auto found = detail::call<earthwall_GullyList>(earthwall_try_Wall_gullies, &wall_);
+    std::unique_ptr<earthwall_GullyList, void (*)(earthwall_GullyList *)> owner(&found, earthwall_drop_GullyList);
+    std::vector<Gully> gullies;
+    for (const earthwall_Gully &gully : std::span(found.data, found.size)) {
+      gullies.push_back({detail::copy_of(gully.places), gully.depth, detail::copy_of(gully.sources)});
+    }
+    return gullies;
   }
 
  private:

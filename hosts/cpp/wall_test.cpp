@@ -30,7 +30,7 @@ static const Materials materials{
     .mixes = {{.resistance = 10, .damp_fade = 200, .daily_drying = 100}},
 };
 static const Rates rates{.turning_depth = 0, .saturating_water = 100, .damp_wear = 10};
-static const Standards standards{.minimum_thickness = 15, .sound_plaster = 9};
+static const Standards standards{.minimum_thickness = 15, .sound_plaster = 9, .gully_depth = 3};
 
 // Three places wide and two high, with 9 units of plaster over 20 of brick, and a spout in the middle.
 static Survey small_survey() {
@@ -89,10 +89,21 @@ static void keeps_the_wall_after_a_bad_season() {
   EXPECT(wall.surface()[4].thickness == 29);
 }
 
+static void links_a_gully_to_its_spout() {
+  Wall wall(small_survey(), materials, rates, standards);
+  EXPECT(wall.gullies().empty());
+  wall.run_season({roof_storm});
+  Gully gully = wall.gullies().at(0);
+  EXPECT(gully.places == std::vector<int64_t>({1, 4}) && gully.depth == 5);
+  EXPECT(gully.sources.size() == 1 && name_of(gully.sources[0].source) == "spout 0");
+  EXPECT(gully.sources[0].fraction == 1);
+}
+
 int main() {
   reads_a_survey_back();
   refuses_a_bad_survey();
   weathers_a_copy_apart();
   keeps_the_wall_after_a_bad_season();
+  links_a_gully_to_its_spout();
   std::puts("The C++ tests passed.");
 }

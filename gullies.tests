@@ -1,0 +1,53 @@
+import ./samples { calm, spout_at, wall_of }
+import ./weather { Storm }
+
+fn surveyed_gullies(drawing: Str) -> List<(Int, List<Size>)> {
+  wall_of(drawing).gullies().map(gully => (gully.depth, gully.places))
+}
+
+test surveyed_gullies {
+  // A gully is at least 3 deep here.
+  "979"               => []
+  "969"               => [(3, [1])]
+  // It can wind and branch, and the deepest is listed first.
+  "69699 96999 96991" => [(8, [14]), (3, [0, 2, 6, 11])]
+  // It doesn't wrap around the wall's edge.
+  "995 599"           => [(4, [2]), (4, [3])]
+  // Even wear isn't a gully, and nor is an opening or a thinner part of the wall.
+  "999 111"           => []
+  "9#9 ### 1#1"       => []
+  "zaz"               => []
+  // Openings don't count toward the row's median.
+  "##95#"             => [(4, [3])]
+}
+
+test "a gully that no water has reached is blamed on none" {
+  var wall = wall_of("95999", [spout_at(4, 0)])
+  wall.run_season([Storm { ..calm, roof_rain: 10 }])
+  expect wall.gullies() == [Gully { places: [1], depth: 4, sources: [] }]
+}
+
+test "each gully is linked to its own spout, and to the rain that joined it" {
+  var wall = wall_of("99999 99999", [spout_at(4, 1), spout_at(1, 0)])
+  wall.run_season([Storm { ..calm, facade_rain: 10, roof_rain: 60 }])
+  gullies = wall.gullies()
+  expect gullies.map(gully => gully.places) == [[1, 6], [9]]
+  expect gullies[0].sources
+    == [Share { source: :spout(1), fraction: 0.8 }, Share { source: :rain, fraction: 0.2 }]
+  expect gullies[1].sources.map(share => share.source) == [:spout(0), :rain]
+}
+
+test "a gully that captures a spout's water is linked to that spout, however far off it is" {
+  var wall = wall_of("99999 98999 99899 99959 99959", [spout_at(0, 0)])
+  wall.run_season([Storm { ..calm, roof_rain: 10 }])
+  expect wall.gullies()
+    == [Gully { places: [18, 23], depth: 5, sources: [Share { source: :spout(0), fraction: 1.0 }] }]
+}
+
+test "damp has its share of a gully at the base, over all the seasons" {
+  var wall = wall_of("9#9#9", [spout_at(2, 0)])
+  wall.run_season([Storm { ..calm, roof_rain: 10, ground_damp: 1000, dry_days: 9 }])
+  wall.run_season([Storm { ..calm, roof_rain: 20 }])
+  expect wall.gullies().map(gully => gully.sources.map(share => share.source))
+    == [[:ground, :spout(0)]]
+}

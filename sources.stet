@@ -1,0 +1,34 @@
+// Keeps count of which water did the wear.
+
+// `rain` is what's driven onto the facade, and `ground` is rising damp.
+pub type Source = rain | ground | spout(Size)
+
+// One source's part of some wear, from 0 to 1.
+pub data Share { source: Source, fraction: F64 }
+
+// The wear is a float because it grows with every storm, and is only ever used in a ratio.
+data Entry { source: Source, wear: F64 }
+
+// Few sources reach any one place, so a list is smaller and faster than a map.
+pub type Tally { entries: List<Entry> }
+
+pub fn Tally.new() -> Tally { Tally { entries: [] } }
+
+pub fn Tally.add(edit self, source: Source, wear: F64) {
+  if edit @entries.first_where(entry => entry.source == source) is some(entry) {
+    entry.wear += wear
+  } else {
+    @entries.push(Entry { source, wear })
+  }
+}
+
+pub fn Tally.add_all(edit self, other: Tally) {
+  for entry in other.entries { @add(entry.source, entry.wear) }
+}
+
+// Returns the largest first.
+pub fn Tally.shares(self) -> List<Share> {
+  total = @entries.sum(entry => entry.wear)
+  largest_first = @entries.sorted_by(entry => -entry.wear)
+  largest_first.map(entry => Share { source: entry.source, fraction: entry.wear / total })
+}
