@@ -5,6 +5,7 @@ import ./gullies { Gully, find_gullies }
 import ./layers { Coat }
 import ./materials { Materials }
 import ./place { Place, Surface }
+import ./priorities { Priority, is_too_thin, rank }
 import ./runoff { Drainage }
 import ./survey { Side, Spout, Standards, Survey }
 import ./weather { Rates, Storm }
@@ -97,4 +98,27 @@ export fn Wall.coats_at(self, place: Size) -> List<Coat> fails Problem {
 // Returns the gullies, deepest first, each with the water that cut it.
 export fn Wall.gullies(self) -> List<Gully> {
   find_gullies(@places, @width, @standards.gully_depth)
+}
+
+// Returns the places that need repair, most urgent first: those below the minimum thickness, then
+// exposed brick, and then blemishes.
+export fn Wall.priorities(self) -> List<Priority> {
+  spec minimum = @standards.minimum_thickness
+
+  // Every thin place is listed, and only thin places come before it.
+  claim every at, place in @places {
+    if is_too_thin(place, minimum) {
+      any priority in result { priority.place == at }
+    }
+  }
+
+  claim every later in 0..result.size {
+    every earlier in 0..later {
+      if is_too_thin(@places[result[later].place], minimum) {
+        is_too_thin(@places[result[earlier].place], minimum)
+      }
+    }
+  }
+
+  rank(@places, @standards)
 }

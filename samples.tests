@@ -18,7 +18,13 @@ pub const sample_materials = Materials {
 }
 
 pub const sample_rates = Rates { turning_depth: 0, saturating_water: 1000, damp_wear: 10 }
-pub const sample_standards = Standards { minimum_thickness: 15, sound_plaster: 9, gully_depth: 3 }
+
+pub const sample_standards = Standards {
+  minimum_thickness: 15,
+  sound_plaster: 9,
+  blemish_depth: 2,
+  gully_depth: 3,
+}
 
 // Reads a drawing with a word for each row. A digit is that much mud plaster over 20 units of
 // brick, a letter is bare brick from 1 (a) to 26 (z) units thick, and # is an opening.

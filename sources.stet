@@ -32,3 +32,5 @@ pub fn Tally.shares(self) -> List<Share> {
   largest_first = @entries.sorted_by(entry => -entry.wear)
   largest_first.map(entry => Share { source: entry.source, fraction: entry.wear / total })
 }
+
+pub fn Tally.largest(self) -> Source? { @entries.max_by(entry => entry.wear)?.source }

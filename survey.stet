@@ -46,6 +46,8 @@ pub data Standards {
   minimum_thickness: Thickness,
   // How much plaster a sound wall has. A place that was surveyed with less is already worn.
   sound_plaster: PositiveThickness,
+  // How much a place has to have lost to count as a blemish.
+  blemish_depth: PositiveThickness,
   // How much more than the rest of its row a place has to have lost to be part of a gully.
   gully_depth: PositiveThickness,
 }

@@ -17,6 +17,7 @@ namespace earthwall {
 
 using Coat = earthwall_Coat;
 using Material = earthwall_Material;
+using Priority = earthwall_Priority;
 using Rates = earthwall_Rates;
 using Share = earthwall_Share;
 using Source = earthwall_Source;
@@ -162,6 +163,11 @@ class Wall {
       gullies.push_back({detail::copy_of(gully.places), gully.depth, detail::copy_of(gully.sources)});
     }
     return gullies;
+  }
+
+  std::vector<Priority> priorities() const {
+    auto ranked = detail::call<earthwall_PriorityList>(earthwall_try_Wall_priorities, &wall_);
+    return detail::to_vector(ranked, earthwall_drop_PriorityList);
   }
 
  private:

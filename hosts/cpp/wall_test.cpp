@@ -30,7 +30,7 @@ static const Materials materials{
     .mixes = {{.resistance = 10, .damp_fade = 200, .daily_drying = 100}},
 };
 static const Rates rates{.turning_depth = 0, .saturating_water = 100, .damp_wear = 10};
-static const Standards standards{.minimum_thickness = 15, .sound_plaster = 9, .gully_depth = 3};
+static const Standards standards{.minimum_thickness = 15, .sound_plaster = 9, .blemish_depth = 2, .gully_depth = 3};
 
 // Three places wide and two high, with 9 units of plaster over 20 of brick, and a spout in the middle.
 static Survey small_survey() {
@@ -99,11 +99,23 @@ static void links_a_gully_to_its_spout() {
   EXPECT(gully.sources[0].fraction == 1);
 }
 
+static void ranks_a_thin_place_first() {
+  Survey survey = small_survey();
+  survey.places[0] = masonry(5, 9, 0);
+  Wall wall(survey, materials, rates, standards);
+  wall.run_season({roof_storm});
+  auto ranked = wall.priorities();
+  EXPECT(ranked.size() == 3);
+  EXPECT(ranked[0].place == 0 && ranked[0].defect == earthwall_Defect_too_thin && !ranked[0].source.is_some);
+  EXPECT(ranked[1].defect == earthwall_Defect_blemish && name_of(ranked[1].source.value) == "spout 0");
+}
+
 int main() {
   reads_a_survey_back();
   refuses_a_bad_survey();
   weathers_a_copy_apart();
   keeps_the_wall_after_a_bad_season();
   links_a_gully_to_its_spout();
+  ranks_a_thin_place_first();
   std::puts("The C++ tests passed.");
 }

@@ -1,0 +1,67 @@
+// Ranks the places that need repair.
+
+import ./place { Place }
+import ./sources { Source }
+import ./survey { Standards }
+
+// The most urgent comes first. A place that has several counts under the first of them.
+pub type Defect = too_thin | exposed_brick | blemish
+
+pub data Priority {
+  place: Size,
+  defect: Defect,
+  // How far it is below the minimum thickness, if it's too thin.
+  shortfall: Size,
+  // The plaster that would make it good, including the shortfall.
+  plaster: Size,
+  // The water that has worn it most since it was last made good, if any has.
+  source: Source?,
+}
+
+pub spec fn is_too_thin(place: Place, minimum: Int) -> Bool {
+  not place.is_opening and place.layers.thickness < minimum
+}
+
+// Returns every place that has a defect, most urgent first.
+pub fn rank(places: [Place], standards: Standards) -> List<Priority> {
+  spec minimum = standards.minimum_thickness
+
+  claim every priority in result {
+    priority.place < places.size
+      and not places[priority.place].is_opening
+      and (priority.defect == :too_thin) == is_too_thin(places[priority.place], minimum)
+  }
+
+  // No thin place is left out, or comes after one that isn't thin.
+  claim every at, place in places {
+    if is_too_thin(place, minimum) {
+      any priority in result { priority.place == at }
+    }
+  }
+
+  claim every later in 0..result.size {
+    every earlier in 0..later {
+      if result[later].defect == :too_thin { result[earlier].defect == :too_thin }
+    }
+  }
+
+  var priorities = List<Priority>()
+  for at, place in places {
+    defect = defect_of(place, standards) else continue
+    shortfall = max(standards.minimum_thickness - place.layers.thickness, 0)
+    plaster = max(place.loss(), shortfall)
+    source = place.worn_by.largest()
+    priorities.push(Priority { place: at, defect, shortfall, plaster, source })
+  }
+
+  // Of two that are equally bad, the lower comes first, since it carries more of the wall.
+  priorities.sort_by(each => (Int(each.defect), -each.shortfall, -each.plaster, -each.place))
+  priorities
+}
+
+fn defect_of(place: Place, standards: Standards) -> Defect? {
+  if place.is_opening { return none }
+  if place.layers.thickness < standards.minimum_thickness { return :too_thin }
+  if place.is_exposed() { return :exposed_brick }
+  if place.loss() >= standards.blemish_depth { :blemish } else { none }
+}
