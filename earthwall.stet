@@ -6,6 +6,7 @@ import ./layers { Coat }
 import ./materials { Materials }
 import ./place { Place, Surface }
 import ./priorities { Priority, is_too_thin, rank }
+import ./repairs { Job, allot, apply }
 import ./runoff { Drainage }
 import ./survey { Side, Spout, Standards, Survey }
 import ./weather { Rates, Storm }
@@ -69,6 +70,13 @@ export fn Wall.run_season(edit self, storms: [Storm]) {
 }
 
 fn Wall.drainage(self) -> Drainage { Drainage.new(@places, @width, @rates.turning_depth) }
+
+// Plasters the wall in order of priority, and returns how much plaster that used.
+export fn Wall.repair(edit self, job: Job) -> Size fails Problem {
+  check_mix(job.mix, @materials)
+  amounts = allot(@places, job, @standards)
+  apply(edit @places, amounts, job.mix, @seasons_passed)
+}
 
 // Mends, blocks or moves a spout, for the seasons that follow.
 export fn Wall.replace_spout(edit self, index: Size, spout: Spout) fails Problem {

@@ -41,6 +41,12 @@ pub fn Place.wear(edit self, source: Source, water: Size, materials: Materials) 
   @worn_by.add(source, F64(water))
 }
 
+// A coat that stands proud of the finished face becomes the new one.
+pub fn Place.add_coat(edit self, coat: Coat) {
+  @layers.add_coat(coat)
+  if @layers.thickness >= @finished { (@finished, @worn_by) = (@layers.thickness, Tally.new()) }
+}
+
 // What a place looks like now.
 pub data Surface {
   is_opening: Bool,

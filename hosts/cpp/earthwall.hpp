@@ -16,9 +16,11 @@
 namespace earthwall {
 
 using Coat = earthwall_Coat;
+using Job = earthwall_Job;
 using Material = earthwall_Material;
 using Priority = earthwall_Priority;
 using Rates = earthwall_Rates;
+using Scope = earthwall_Scope;
 using Share = earthwall_Share;
 using Source = earthwall_Source;
 using Spout = earthwall_Spout;
@@ -32,6 +34,11 @@ inline Surveyed masonry(int64_t brick, int64_t plaster, int64_t mix) {
 }
 
 inline Surveyed opening() { return {.kind = earthwall_Surveyed_opening, .masonry = {}}; }
+
+inline Scope thin_places() { return {.kind = earthwall_Scope_thin_places, .whole_wall = 0}; }
+inline Scope exposed_brick() { return {.kind = earthwall_Scope_exposed_brick, .whole_wall = 0}; }
+inline Scope blemishes() { return {.kind = earthwall_Scope_blemishes, .whole_wall = 0}; }
+inline Scope whole_wall(int64_t coat) { return {.kind = earthwall_Scope_whole_wall, .whole_wall = coat}; }
 
 struct Survey {
   int64_t width, height;
@@ -134,6 +141,11 @@ class Wall {
 
   void run_season(const std::vector<Storm> &storms) {
     detail::check(earthwall_try_Wall_run_season(nullptr, &wall_, {storms.data(), storms.size()}));
+  }
+
+  // Returns the plaster that was used.
+  int64_t repair(const Job &job) {
+    return detail::call_or_throw<earthwall_IntOrProblem>(earthwall_try_Wall_repair, &wall_, &job).ok;
   }
 
   void replace_spout(int64_t index, const Spout &spout) {

@@ -110,6 +110,18 @@ static void ranks_a_thin_place_first() {
   EXPECT(ranked[1].defect == earthwall_Defect_blemish && name_of(ranked[1].source.value) == "spout 0");
 }
 
+static void repairs_within_the_stock() {
+  Wall wall(small_survey(), materials, rates, standards);
+  wall.run_season({roof_storm});
+  EXPECT_REFUSED(wall.repair({.mix = 1, .plaster = 7, .scope = blemishes()}), "there's no mix 1");
+  EXPECT_REFUSED(wall.repair({.mix = 0, .plaster = -7, .scope = blemishes()}), "isn't a valid Size");
+  EXPECT(wall.repair({.mix = 0, .plaster = 7, .scope = thin_places()}) == 0);
+  EXPECT(wall.repair({.mix = 0, .plaster = 7, .scope = exposed_brick()}) == 0);
+  EXPECT(wall.repair({.mix = 0, .plaster = 7, .scope = blemishes()}) == 7);
+  EXPECT(wall.repair({.mix = 0, .plaster = 99, .scope = whole_wall(2)}) == 3 + 6 * 2);
+  EXPECT(wall.coats_at(1).size() == 3 && wall.coats_at(1).back().season == 1);
+}
+
 int main() {
   reads_a_survey_back();
   refuses_a_bad_survey();
@@ -117,5 +129,6 @@ int main() {
   keeps_the_wall_after_a_bad_season();
   links_a_gully_to_its_spout();
   ranks_a_thin_place_first();
+  repairs_within_the_stock();
   std::puts("The C++ tests passed.");
 }

@@ -1,0 +1,77 @@
+// Shares out a stock of plaster, and applies it as new coats.
+
+import ./layers { Coat }
+import ./place { Place }
+import ./priorities { Defect, rank }
+import ./survey { Standards, Thickness }
+
+// How far down the priorities a job goes. Each includes the ones before it.
+pub type Scope =
+  | thin_places
+  | exposed_brick
+  | blemishes
+  // Makes good all wear, however slight, and then adds up to this much over the whole facade.
+  | whole_wall(Thickness)
+
+pub data Job {
+  mix: Size,
+  // What's available. One unit of plaster makes one place one unit thicker.
+  plaster: Size,
+  scope: Scope,
+}
+
+table includes(scope: Scope, defect: Defect) -> Bool {
+  :thin_places   | :exposed_brick or :blemish => false
+  :exposed_brick | :blemish                   => false
+  _              | _                          => true
+}
+
+// Returns how much plaster each place gets.
+pub fn allot(places: [Place], job: Job, standards: Standards) -> List<Size> {
+  var amounts = List<Size>.filled(places.size, 0), left = job.plaster
+  blemish_depth = if job.scope is :whole_wall(_) { 1 } else { standards.blemish_depth }
+  priorities = rank(places, Standards { ..standards, blemish_depth })
+
+  // Every thin place is made safe before any is made good.
+  for priority in priorities {
+    top_up(edit amounts[priority.place], priority.shortfall, edit left)
+  }
+
+  for priority in priorities {
+    if not includes(job.scope, priority.defect) { break }
+    top_up(edit amounts[priority.place], priority.plaster, edit left)
+  }
+
+  if job.scope is :whole_wall(thickness) { spread(edit amounts, places, thickness, left) }
+  amounts
+}
+
+// Raises `amount` toward `wanted`, out of what's left.
+fn top_up(edit amount: Size, wanted: Size, edit left: Size) {
+  if amount >= wanted { return }
+  given = min(wanted - amount, left)
+  amount += given
+  left -= given
+}
+
+// Adds an even coat. If plaster is short the coat is thinner, so that it leaves no step.
+fn spread(edit amounts: [Size], places: [Place], thickness: Thickness, left: Size) {
+  area = places.count(place => not place.is_opening)
+  if area == 0 { return }
+
+  even = min(thickness, left / area)
+  for at, place in places {
+    if not place.is_opening { amounts[at] += even }
+  }
+}
+
+// Gives each place its amount as one coat, and returns the total.
+pub fn apply(edit places: [Place], amounts: [Size], mix: Size, season: Size) -> Size {
+  var used = 0
+  for at, amount in amounts {
+    if amount > 0 { places[at].add_coat(Coat { mix, thickness: amount, season }) }
+    used += amount
+  }
+
+  used
+}
