@@ -1,7 +1,7 @@
 // Raises moisture from the ground into the wall, and lets it crumble the surface as it dries.
 
 import ./materials { Material, Materials }
-import ./place { Place }
+import ./place { Place, are_worn_from }
 import ./survey { PerMille, Side }
 import ./weather { Days, Rates, Storm }
 
@@ -16,6 +16,8 @@ pub fn ground_damp(storm: Storm, runoff: Size, rates: Rates) -> PerMille {
 // Draws damp up and sideways from the ground, which has a value for each column. It fades at each
 // place that it enters, and a place that's already damper stays so.
 pub fn raise_damp(edit places: [Place], width: Side, ground: [PerMille], materials: Materials) {
+  claim are_worn_from(places, old places)
+
   height = places.size / width
   for row in reverse 0..height {
     (start, end) = (row * width, (row + 1) * width)
@@ -36,6 +38,8 @@ fn soak(edit place: Place, neighbor: PerMille, materials: Materials) {
 
 // Dries the wall for some days. Each place crumbles by how damp it is on each of them.
 pub fn dry_out(edit places: [Place], days: Days, rates: Rates, materials: Materials) {
+  claim are_worn_from(places, old places)
+
   for edit place in places {
     if place.damp == 0 { continue }
     drying = place.layers.outer_material(materials).daily_drying

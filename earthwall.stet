@@ -4,7 +4,7 @@ import ./damp { dry_out, ground_damp, raise_damp }
 import ./gullies { Gully, find_gullies }
 import ./layers { Coat }
 import ./materials { Materials }
-import ./place { Place, Surface }
+import ./place { Place, Surface, are_worn_from }
 import ./priorities { Priority, is_too_thin, rank }
 import ./repairs { Job, allot, apply }
 import ./runoff { Drainage }
@@ -31,6 +31,8 @@ pub type Wall {
   standards: Standards,
   seasons_passed: Size = 0,
 }
+  // Only the weather and the masons change a coat, and their own claims say how.
+  claim every method except [run_season, repair] { identical(@places, old @places) }
 
 export fn Wall.new(survey: Survey, materials: Materials, rates: Rates, standards: Standards) -> Wall
     fails Problem {
@@ -58,7 +60,12 @@ export fn Wall.duplicate(self) -> Wall { self }
 
 // Runs one season's storms over the wall, in order.
 export fn Wall.run_season(edit self, storms: [Storm]) {
+  // Erosion takes the outermost coat first, and no coat grows.
+  claim are_worn_from(@places, old @places)
+
   for storm in storms {
+    invariant are_worn_from(@places, old @places)
+
     drainage = @drainage()
     at_foot = drainage.run(edit @places, storm, @spouts, @materials)
     ground = at_foot.map(runoff => ground_damp(storm, runoff, @rates))
@@ -80,7 +87,6 @@ export fn Wall.repair(edit self, job: Job) -> Size fails Problem {
 
 // Mends, blocks or moves a spout, for the seasons that follow.
 export fn Wall.replace_spout(edit self, index: Size, spout: Spout) fails Problem {
-  claim identical(@places, old @places)
   claim if fails { identical(self, old self) }
 
   if index >= @spouts.size { fail :no_such_spout(index) }

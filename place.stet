@@ -1,6 +1,6 @@
 // One cell of the thickness map, and what has happened to it.
 
-import ./layers { Coat, Layers }
+import ./layers { Coat, Layers, is_worn_from }
 import ./materials { Materials }
 import ./sources { Source, Tally }
 import ./survey { PerMille, Standards, Surveyed }
@@ -33,6 +33,12 @@ pub fn Place.new(surveyed: Surveyed, standards: Standards) -> Place {
 pub fn Place.loss(self) -> Int { @finished - @layers.thickness }
 
 pub fn Place.is_exposed(self) -> Bool { not @is_opening and @layers.coats.is_empty() }
+
+// Says that every place has only lost material, and only from its outside.
+pub spec fn are_worn_from(now: [Place], before: [Place]) -> Bool {
+  now.size == before.size
+    and every at in 0..now.size { is_worn_from(now[at].layers, before[at].layers) }
+}
 
 // Wears the place as `water` would by running over it.
 pub fn Place.wear(edit self, source: Source, water: Size, materials: Materials) {

@@ -1,7 +1,7 @@
 // Traces a storm's water down the facade, and wears the places that it crosses.
 
 import ./materials { Materials }
-import ./place { Place }
+import ./place { Place, are_worn_from }
 import ./survey { Side, Spout, Thickness }
 import ./weather { Rain, Storm }
 
@@ -55,6 +55,8 @@ pub fn Drainage.run(
   spouts: [Spout],
   materials: Materials,
 ) -> List<Size> {
+  claim are_worn_from(places, old places)
+
   var at_foot = @run_rain(edit places, storm.facade_rain, materials)
   for index, spout in spouts {
     @run_spout(edit places, edit at_foot, index, spout, storm.roof_rain, materials)
