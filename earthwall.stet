@@ -2,9 +2,9 @@
 
 import ./damp { dry_out, ground_damp, raise_damp }
 import ./gullies { Gully, find_gullies }
-import ./layers { Coat }
+import ./layers { Coat, is_built_on }
 import ./materials { Materials }
-import ./place { Place, Surface, are_worn_from }
+import ./place { Place, Surface, are_worn_from, volume }
 import ./priorities { Priority, is_too_thin, rank }
 import ./repairs { Job, allot, apply }
 import ./runoff { Drainage }
@@ -80,6 +80,28 @@ fn Wall.drainage(self) -> Drainage { Drainage.new(@places, @width, @rates.turnin
 
 // Plasters the wall in order of priority, and returns how much plaster that used.
 export fn Wall.repair(edit self, job: Job) -> Size fails Problem {
+  spec before = old @places
+  spec minimum = old @standards.minimum_thickness
+
+  claim fails == (job.mix >= @materials.mixes.size)
+  claim if fails { identical(self, old self) }
+
+  // No coat that was there has changed.
+  claim @places.size == before.size
+  claim every at, place in @places { is_built_on(place.layers, before[at].layers) }
+
+  // The wall gains just what was used, and that was available.
+  claim if succeeds {
+    result <= job.plaster and volume(@places) == volume(before) + result
+  }
+
+  // A place is only left too thin if all of the plaster went on reaching the minimum.
+  claim if succeeds and any place in @places { is_too_thin(place, minimum) } {
+    result == job.plaster and every at, place in @places {
+      place.layers.thickness <= max(before[at].layers.thickness, minimum)
+    }
+  }
+
   check_mix(job.mix, @materials)
   amounts = allot(@places, job, @standards)
   apply(edit @places, amounts, job.mix, @seasons_passed)

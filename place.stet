@@ -34,6 +34,8 @@ pub fn Place.loss(self) -> Int { @finished - @layers.thickness }
 
 pub fn Place.is_exposed(self) -> Bool { not @is_opening and @layers.coats.is_empty() }
 
+pub spec fn volume(places: [Place]) -> Int { places.sum(place => place.layers.thickness) }
+
 // Says that every place has only lost material, and only from its outside.
 pub spec fn are_worn_from(now: [Place], before: [Place]) -> Bool {
   now.size == before.size

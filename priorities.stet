@@ -22,6 +22,10 @@ pub spec fn is_too_thin(place: Place, minimum: Int) -> Bool {
   not place.is_opening and place.layers.thickness < minimum
 }
 
+pub spec fn shortfall_of(place: Place, minimum: Int) -> Int {
+  if is_too_thin(place, minimum) { minimum - place.layers.thickness } else { 0 }
+}
+
 // Returns every place that has a defect, most urgent first.
 pub fn rank(places: [Place], standards: Standards) -> List<Priority> {
   spec minimum = standards.minimum_thickness
@@ -30,6 +34,7 @@ pub fn rank(places: [Place], standards: Standards) -> List<Priority> {
     priority.place < places.size
       and not places[priority.place].is_opening
       and (priority.defect == :too_thin) == is_too_thin(places[priority.place], minimum)
+      and priority.shortfall == shortfall_of(places[priority.place], minimum)
   }
 
   // No thin place is left out, or comes after one that isn't thin.

@@ -1,8 +1,8 @@
 // Shares out a stock of plaster, and applies it as new coats.
 
-import ./layers { Coat }
-import ./place { Place }
-import ./priorities { Defect, rank }
+import ./layers { Coat, is_built_on }
+import ./place { Place, volume }
+import ./priorities { Defect, rank, shortfall_of }
 import ./survey { Standards, Thickness }
 
 // How far down the priorities a job goes. Each includes the ones before it.
@@ -28,16 +28,33 @@ table includes(scope: Scope, defect: Defect) -> Bool {
 
 // Returns how much plaster each place gets.
 pub fn allot(places: [Place], job: Job, standards: Standards) -> List<Size> {
+  spec minimum = standards.minimum_thickness
+
+  claim result.size == places.size and result.sum() <= job.plaster
+  claim every at, place in places { result[at] >= shortfall_of(place, minimum) }
+    or (result.sum() == job.plaster
+      and every at, place in places { result[at] <= shortfall_of(place, minimum) })
+
   var amounts = List<Size>.filled(places.size, 0), left = job.plaster
   blemish_depth = if job.scope is :whole_wall(_) { 1 } else { standards.blemish_depth }
   priorities = rank(places, Standards { ..standards, blemish_depth })
 
   // Every thin place is made safe before any is made good.
-  for priority in priorities {
+  for done, priority in priorities {
+    invariant amounts.size == places.size and amounts.sum() + left == job.plaster
+    invariant every at, place in places { amounts[at] <= shortfall_of(place, minimum) }
+    invariant left == 0
+      or every each in priorities[..done] { amounts[each.place] >= each.shortfall }
+
     top_up(edit amounts[priority.place], priority.shortfall, edit left)
   }
 
+  if left == 0 { return amounts }
+
   for priority in priorities {
+    invariant amounts.size == places.size and amounts.sum() + left == job.plaster
+    invariant every at, place in places { amounts[at] >= shortfall_of(place, minimum) }
+
     if not includes(job.scope, priority.defect) { break }
     top_up(edit amounts[priority.place], priority.plaster, edit left)
   }
@@ -56,17 +73,33 @@ fn top_up(edit amount: Size, wanted: Size, edit left: Size) {
 
 // Adds an even coat. If plaster is short the coat is thinner, so that it leaves no step.
 fn spread(edit amounts: [Size], places: [Place], thickness: Thickness, left: Size) {
+  require amounts.size == places.size
+  claim amounts.sum() <= (old amounts).sum() + left
+  claim every at, amount in amounts { amount >= (old amounts)[at] }
+
   area = places.count(place => not place.is_opening)
   if area == 0 { return }
 
   even = min(thickness, left / area)
   for at, place in places {
+    invariant amounts.sum()
+      == (old amounts).sum() + even * places[..at].count(each => not each.is_opening)
+
     if not place.is_opening { amounts[at] += even }
   }
 }
 
 // Gives each place its amount as one coat, and returns the total.
 pub fn apply(edit places: [Place], amounts: [Size], mix: Size, season: Size) -> Size {
+  require amounts.size == places.size
+  claim places.size == old places.size
+  claim result == amounts.sum() and volume(places) == volume(old places) + result
+  claim every at, place in places {
+    is_built_on(place.layers, (old places)[at].layers)
+      and place.layers.thickness == (old places)[at].layers.thickness + amounts[at]
+      and place.is_opening == (old places)[at].is_opening
+  }
+
   var used = 0
   for at, amount in amounts {
     if amount > 0 { places[at].add_coat(Coat { mix, thickness: amount, season }) }
