@@ -1,0 +1,297 @@
+// Compares the library with a slow, plain wall, which keeps each unit of thickness by itself, sends
+// each source's water down alone, dries a day at a time and plasters a unit at a time.
+
+import ./earthwall { Wall }
+import ./materials { Material }
+import ./repairs { Job, Scope }
+import ./samples { sample_materials, sample_rates, sample_standards }
+import ./sources { Source }
+import ./survey { PerMille, Section, Spout, Survey, Surveyed }
+import ./weather { Rates, Storm }
+
+const width = 4
+const height = 3
+
+type Small = Int where 0 <= it <= 12
+type Mix = Int where 0 <= it <= 1
+type Column = Int where 0 <= it < width
+type Row = Int where 0 <= it < height
+
+data SmallPlace { brick: Small, plaster: Small, mix: Mix }
+data SmallSpout { column: Column, row: Row, is_wide: Bool, roof_area: Small, spill: PerMille }
+data SmallStorm { facade: Small, roof: Small, ground: PerMille, days: Small }
+
+type Step = storm(SmallStorm) | repair(Mix, u8, Scope) | replace_spout(Bool, SmallSpout)
+type Steps = List<Step> where it.size <= 10
+
+data Cell {
+  is_opening: Bool,
+  // The mix of each unit from the inside out, or none for brick.
+  units: List<Int?>,
+  finished: Int,
+  strain: Int = 0,
+  damp: Int = 0,
+  worn_by: Map<Source, Int> = Map(),
+}
+
+data Model { cells: List<Cell>, spouts: List<Spout>, rates: Rates }
+
+fn cell_of(surveyed: Surveyed) -> Cell {
+  :masonry(section) = surveyed else return Cell { is_opening: true, units: [], finished: 0 }
+  units = List<Int?>.filled(section.brick, none) + List<Int?>.filled(section.plaster, section.mix)
+  finished = max(units.size, section.brick + sample_standards.sound_plaster)
+  Cell { is_opening: false, units, finished }
+}
+
+fn Cell.outer_mix(self) -> Int? { try @units.last() }
+fn Cell.loss(self) -> Int { @finished - @units.size }
+
+fn Cell.material(self) -> Material {
+  if @outer_mix() is some(mix) { sample_materials.mixes[mix] } else { sample_materials.brick }
+}
+
+fn Cell.wear(edit self, source: Source, water: Int) {
+  if @is_opening or water == 0 { return }
+  @worn_by.get_or_insert(source, 0) += water
+  @strain += water
+  while not @units.is_empty() and @strain >= @material().resistance {
+    @strain -= @material().resistance
+    _ = @units.pop()
+  }
+}
+
+// Pours water on a place, following the surface of `before`, and returns the column where it ends.
+fn Model.pour(edit self, before: [Cell], source: Source, water: Int, start: Int) -> Int {
+  var column = start % width
+  for row in start / width..height {
+    @cells[row * width + column].wear(source, water)
+    if row == height - 1 { break }
+
+    next = before[(row + 1) * width..(row + 2) * width]
+    if before[row * width + column].is_opening or next[column].is_opening { continue }
+    sides = if (row + column) % 2 == 0 {
+      [column - 1, column + 1]
+    } else {
+      [column + 1, column - 1]
+    }
+
+    hollows = sides.filter(
+      side => 0 <= side < width
+        and not next[side].is_opening
+        and next[column].units.size - next[side].units.size > @rates.turning_depth
+    )
+    column = hollows.sorted_by(side => next[side].units.size).first() else column
+  }
+
+  column
+}
+
+fn Model.storm(edit self, storm: Storm) {
+  before = copy @cells
+  var pools = [0; width]
+  for at, cell in before {
+    if cell.is_opening { continue }
+    end = @pour(before, :rain, storm.facade_rain, at)
+    pools[end] += storm.facade_rain
+  }
+
+  for index, spout in copy @spouts {
+    for drop in 0..storm.roof_rain * spout.roof_area * spout.spill_per_mille / 1000 {
+      end = @pour(before, :spout(index), 1, spout.row * width + spout.column + drop % spout.width)
+      pools[end] += 1
+    }
+  }
+
+  ground = pools.map(pool => min(1000, storm.ground_damp + pool * 1000 / @rates.saturating_water))
+  while @seep(ground) {}
+
+  for edit cell in @cells {
+    drying = cell.material().daily_drying
+    var total = 0
+    for _ in 0..storm.dry_days {
+      total += cell.damp
+      cell.damp = max(cell.damp - drying, 0)
+    }
+
+    cell.wear(:ground, total * @rates.damp_wear / 1000)
+  }
+}
+
+// Lets damp take one step, and returns whether any moved.
+fn Model.seep(edit self, ground: [Int]) -> Bool {
+  var has_moved = false
+  for at in 0..@cells.size {
+    column = at % width
+    below = if at / width == height - 1 { ground[column] } else { @cells[at + width].damp }
+    left = if column > 0 { @cells[at - 1].damp } else { 0 }
+    right = if column < width - 1 { @cells[at + 1].damp } else { 0 }
+    reaching = max(below, max(left, right)) - @cells[at].material().damp_fade
+    if not @cells[at].is_opening and reaching > @cells[at].damp {
+      (@cells[at].damp, has_moved) = (reaching, true)
+    }
+  }
+
+  has_moved
+}
+
+fn Model.ranking(self, blemish_depth: Int) -> List<List<Int>> {
+  minimum = sample_standards.minimum_thickness
+  lowest_first = List.filled_by(@cells.size, at => at).reversed()
+  by_need = lowest_first
+    .filter(at => not @cells[at].is_opening)
+    .sorted_by(at => @cells[at].units.size - max(@cells[at].finished, minimum))
+
+  thin =
+    by_need.filter(at => @cells[at].units.size < minimum).sorted_by(at => @cells[at].units.size)
+  bare = by_need.filter(at => not thin.has(at) and @cells[at].outer_mix() is none)
+  marked = by_need.filter(
+    at => not thin.has(at) and not bare.has(at) and @cells[at].loss() >= blemish_depth
+  )
+  [thin, bare, marked]
+}
+
+fn Model.plaster(edit self, at: Int, mix: Int, target: Int, edit left: Int) {
+  edit cell = @cells[at]
+  while cell.units.size < target and left > 0 {
+    cell.units.push(mix)
+    (cell.strain, left) = (0, left - 1)
+    if cell.units.size >= cell.finished { (cell.finished, cell.worn_by) = (cell.units.size, Map()) }
+  }
+}
+
+fn Model.repair(edit self, job: Job) -> Int {
+  (kinds, blemish_depth, coat) = match job.scope {
+    :thin_places => (1, 1, 0)
+    :exposed_brick => (2, 1, 0)
+    :blemishes => (3, Int(sample_standards.blemish_depth), 0)
+    :whole_wall(thickness) => (3, 1, Int(thickness))
+  }
+
+  ranking = @ranking(blemish_depth)
+  var left: Int = job.plaster
+  for at in ranking[0] {
+    @plaster(at, job.mix, sample_standards.minimum_thickness, edit left)
+  }
+
+  for kind in ranking[..kinds] {
+    for at in kind { @plaster(at, job.mix, @cells[at].finished, edit left) }
+  }
+
+  masonry = List.filled_by(@cells.size, at => at).filter(at => not @cells[at].is_opening)
+  for _ in 0..coat {
+    if masonry.is_empty() or left < masonry.size { break }
+    for at in masonry { @plaster(at, job.mix, @cells[at].units.size + 1, edit left) }
+  }
+
+  job.plaster - left
+}
+
+// Returns each gully's places, in the order of their heads.
+fn Model.gullies(self) -> List<List<Int>> {
+  var gullies = List<List<Int>>()
+  for at, cell in @cells {
+    row = @cells[at / width * width..][..width].filter(other => not other.is_opening)
+    shallower = row.count(other => cell.loss() - other.loss() >= sample_standards.gully_depth)
+    if cell.is_opening or shallower * 2 < row.size { continue }
+
+    joined = gullies.filter(gully => touches(gully, at)).flat_map(gully => gully)
+    gullies.retain(gully => not touches(gully, at))
+    gullies.push((joined + [at]).sorted())
+  }
+
+  gullies.sorted()
+}
+
+fn touches(gully: [Int], at: Int) -> Bool {
+  gully.any(
+    other => (other / width - at / width).abs() <= 1 and (other % width - at % width).abs() <= 1
+  )
+}
+
+fn expect_same(wall: Wall, model: Model) {
+  for at, place in wall.surface() {
+    cell = model.cells[at]
+    plaster = wall.coats_at(at).flat_map(coat => List<Int?>.filled(coat.thickness, coat.mix))
+    expect List<Int?>.filled(place.brick, none) + plaster == cell.units
+    expect (place.thickness, place.loss, place.damp) == (cell.units.size, cell.loss(), cell.damp)
+    expect place.is_exposed == (not cell.is_opening and cell.outer_mix() is none)
+  }
+
+  ranking = model.ranking(sample_standards.blemish_depth)
+  expect wall.priorities().map(priority => Int(priority.place)) == ranking.flat_map(kind => kind)
+  for priority in wall.priorities() {
+    worn_by = model.cells[priority.place].worn_by
+    expect ranking[Int(priority.defect)].has(priority.place)
+    expect priority.source.map(source => worn_by[source]) == worn_by.values().max()
+  }
+
+  gullies = wall.gullies()
+  expect gullies.map(gully => gully.places.map(at => Int(at))).sorted() == model.gullies()
+  for gully in gullies {
+    var worn_by = Map<Source, Int>()
+    for at in gully.places {
+      for source, wear in model.cells[at].worn_by { worn_by.get_or_insert(source, 0) += wear }
+    }
+
+    expect gully.sources.size == worn_by.size
+    expect gully.sources.map(share => -share.fraction).is_sorted()
+    for share in gully.sources {
+      expect share.fraction == F64(worn_by[share.source]) / F64(worn_by.values().sum())
+    }
+  }
+}
+
+fn spout_of(small: SmallSpout) -> Spout {
+  SmallSpout { column, row, is_wide, roof_area, spill } = small
+  Spout {
+    column,
+    row,
+    width: if is_wide { width - column } else { 1 },
+    roof_area,
+    spill_per_mille: spill,
+  }
+}
+
+test "the wall agrees with a plain model" (
+  drawn: [SmallPlace; width * height],
+  openings: [Small; 2],
+  small_spouts: [SmallSpout; 2],
+  turning_depth: Mix,
+  steps: Steps,
+) {
+  places = List.filled_by(drawn.size, at => {
+    SmallPlace { brick, plaster, mix } = drawn[at]
+    if openings.has(at) {
+      Surveyed.opening
+    } else {
+      :masonry(Section { brick: brick * 2, plaster, mix })
+    }
+  })
+
+  spouts = small_spouts.map(small => spout_of(small))
+  rates = Rates { ..sample_rates, turning_depth, saturating_water: 200 }
+  var wall =
+    Wall.new(Survey { width, height, places, spouts }, sample_materials, rates, sample_standards)
+  var model = Model { cells: places.map(surveyed => cell_of(surveyed)), spouts, rates }
+
+  for step in steps {
+    match step {
+      :storm(SmallStorm { facade, roof, ground, days }) => {
+        storm = Storm { facade_rain: facade, roof_rain: roof, ground_damp: ground, dry_days: days }
+        wall.run_season([storm, storm])
+        for _ in 0..2 { model.storm(storm) }
+      }
+      :repair(mix, plaster, scope) => {
+        job = Job { mix, plaster, scope }
+        expect wall.repair(job) == model.repair(job)
+      }
+      :replace_spout(is_second, small) => {
+        index = if is_second { 1 } else { 0 }
+        wall.replace_spout(index, spout_of(small))
+        model.spouts[index] = spout_of(small)
+      }
+    }
+
+    expect_same(wall, model)
+  }
+}
