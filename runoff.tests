@@ -1,7 +1,10 @@
-import ./samples { draw, places_of, sample_materials, spout_at }
+import ./earthwall { Wall }
+import ./samples { draw, places_of, sample_materials, sample_rates, sample_standards, spout_at }
+import ./weather { Rates }
 
 fn path(drawing: Str, start: Size, turning_depth: Thickness) -> List<Size> {
-  Drainage.new(places_of(drawing), draw(drawing).width, turning_depth).path_from(start)
+  rates = Rates { ..sample_rates, turning_depth }
+  Wall.new(draw(drawing), sample_materials, rates, sample_standards).runoff_from(start)
 }
 
 test path {
