@@ -13,3 +13,9 @@ build() {
 
 build wall_test
 dist/wall_test
+
+build compare_plans
+dist/compare_plans dist/plans.svg > dist/plans.txt
+grep -q '^Mend spouts, patch with shea: .* 0 too thin$' dist/plans.txt
+grep -A1 '^No upkeep' dist/plans.txt | grep -q 'a gully from column 119, .* deep, [0-9]*% spout 2'
+grep -q '</svg>' dist/plans.svg
