@@ -9,16 +9,25 @@ pub data Share { source: Source, fraction: F64 }
 // The wear is a float because it grows with every storm, and is only ever used in a ratio.
 data Entry { source: Source, wear: F64 }
 
-// Few sources reach any one place, so a list is smaller and faster than a map.
+// Every place has one, and few sources reach most places, so this is a sorted list and not a map.
 pub type Tally { entries: List<Entry> }
 
 pub fn Tally.new() -> Tally { Tally { entries: [] } }
 
 pub fn Tally.add(edit self, source: Source, wear: F64) {
-  if edit @entries.first_where(entry => entry.source == source) is some(entry) {
-    entry.wear += wear
+  at = @entries.partition_point(entry => sort_key(entry.source) < sort_key(source))
+  if at < @entries.size and @entries[at].source == source {
+    @entries[at].wear += wear
   } else {
-    @entries.push(Entry { source, wear })
+    @entries.insert(at, Entry { source, wear })
+  }
+}
+
+fn sort_key(source: Source) -> Int {
+  match source {
+    :rain => -2
+    :ground => -1
+    :spout(index) => index
   }
 }
 

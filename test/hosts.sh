@@ -19,3 +19,6 @@ dist/compare_plans dist/plans.svg > dist/plans.txt
 grep -q '^Mend spouts, patch with shea: .* 0 too thin$' dist/plans.txt
 grep -A1 '^No upkeep' dist/plans.txt | grep -q 'a gully from column 119, .* deep, [0-9]*% spout 2'
 grep -q '</svg>' dist/plans.svg
+
+build limits_test
+dist/limits_test

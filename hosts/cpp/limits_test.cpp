@@ -1,0 +1,48 @@
+// Runs every call on a large wall, and with every number at the top of its range, where an overflow
+// would throw. The large wall's side can be given as an argument.
+#include <cstdio>
+#include <cstdlib>
+
+#include "earthwall.hpp"
+
+using namespace earthwall;
+
+constexpr int64_t max_side = 10'000, max_thickness = 10'000'000, max_spouts = 10'000;
+
+// Weathers a wall, and returns whether all of its thin places are then ranked first and repaired.
+static bool survives(int64_t width, int64_t height, int64_t spouts, int64_t resistance) {
+  Survey survey{.width = width, .height = height, .places = {}, .spouts = {}};
+  for (int64_t at = 0; at < width * height; at++) {
+    survey.places.push_back(masonry(max_thickness, max_thickness - at * at % 97, 0));
+  }
+  survey.spouts.assign(spouts, {.column = 0, .row = 0, .width = 1, .roof_area = 10'000'000, .spill_per_mille = 1000});
+
+  Material material{.resistance = resistance, .damp_fade = 0, .daily_drying = 0};
+  Wall wall(survey, {.brick = material, .mixes = {material}},
+            {.turning_depth = 0, .saturating_water = 1'000'000'000'000, .damp_wear = 1'000'000'000},
+            {.minimum_thickness = max_thickness, .sound_plaster = max_thickness, .blemish_depth = 1, .gully_depth = 1});
+  Storm worst{.facade_rain = 100'000, .roof_rain = 100'000, .ground_damp = 1000, .dry_days = 100'000};
+  wall.run_season({worst, worst});
+
+  auto surface = wall.surface();
+  auto ranked = wall.priorities();
+  size_t thin = 0;
+  for (const Surface &place : surface) thin += place.thickness < max_thickness;
+  for (size_t index = 0; index < thin; index++) {
+    if (surface[ranked.at(index).place].thickness >= max_thickness) return false;
+  }
+
+  std::printf("%ld by %ld: %zu thin places, %zu gullies\n", long(width), long(height), thin, wall.gullies().size());
+  Wall repaired = wall;
+  repaired.repair({.mix = 0, .plaster = int64_t(1) << 56, .scope = whole_wall(max_thickness)});
+  return repaired.priorities().empty() && int64_t(repaired.runoff_from(0).size()) == height;
+}
+
+int main(int argument_count, char **arguments) {
+  int64_t side = argument_count > 1 ? std::atoi(arguments[1]) : 1000;
+  constexpr int64_t hardest = 1'000'000'000'000, leaves_half_thin = 20'000'100;
+  bool has_passed = survives(side, side, 20, leaves_half_thin) && survives(max_side, 2, max_spouts, 1)
+      && survives(2, max_side, 20, 1) && survives(3, 200, max_spouts, hardest);
+  std::puts(has_passed ? "The limits hold." : "limits_test.cpp: failed");
+  return has_passed ? 0 : 1;
+}
