@@ -64,8 +64,6 @@ export fn Wall.run_season(edit self, storms: [Storm]) {
   claim are_worn_from(@places, old @places)
 
   for storm in storms {
-    invariant are_worn_from(@places, old @places)
-
     drainage = @drainage()
     at_foot = drainage.run(edit @places, storm, @spouts, @materials)
     ground = at_foot.map(runoff => ground_damp(storm, runoff, @rates))

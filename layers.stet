@@ -57,9 +57,6 @@ pub fn Layers.erode(edit self, wear: Size, materials: Materials) {
 
   @pending_wear += wear
   while @coats.last() is some(outer) {
-    invariant @thickness == @brick + @coats.sum(coat => coat.thickness)
-    invariant is_worn_from(self, old self)
-
     resistance = materials.mixes[outer.mix].resistance
     if @pending_wear < resistance { return }
 

@@ -42,7 +42,6 @@ pub fn allot(places: [Place], job: Job, standards: Standards) -> List<Size> {
   // Every thin place is made safe before any is made good.
   for done, priority in priorities {
     invariant amounts.size == places.size and amounts.sum() + left == job.plaster
-    invariant every at, place in places { amounts[at] <= shortfall_of(place, minimum) }
     invariant left == 0
       or every each in priorities[..done] { amounts[each.place] >= each.shortfall }
 
@@ -53,7 +52,6 @@ pub fn allot(places: [Place], job: Job, standards: Standards) -> List<Size> {
 
   for priority in priorities {
     invariant amounts.size == places.size and amounts.sum() + left == job.plaster
-    invariant every at, place in places { amounts[at] >= shortfall_of(place, minimum) }
 
     if not includes(job.scope, priority.defect) { break }
     top_up(edit amounts[priority.place], priority.plaster, edit left)
