@@ -76,12 +76,14 @@ inline std::string describe(const earthwall_Problem &problem) {
   throw std::logic_error("earthwall.hpp is older than the library");
 }
 
-// A number outside its range stops the call before it begins. The calls are made with no heap,
-// since such a stop would otherwise free the wall.
+// A number outside its range stops the call before it begins, and only the message tells that from
+// a bug. The calls are made with no heap, since such a stop would otherwise free the wall.
 inline void check(earthwall_TryStatus status) {
+  if (status == earthwall_RETURNED) return;
   if (status == earthwall_OUT_OF_MEMORY) throw std::bad_alloc();
-  if (status == earthwall_PANICKED) throw std::invalid_argument(earthwall_stopped());
-  if (status != earthwall_RETURNED) throw std::runtime_error(earthwall_stopped());
+  std::string reason = earthwall_stopped();
+  if (reason.find("the host's value") != std::string::npos) throw std::invalid_argument(reason);
+  throw std::runtime_error(reason);
 }
 
 // Makes a call whose last parameter is its result.
@@ -119,7 +121,8 @@ auto to_vector(List list, void (*drop)(List *)) {
 
 }  // namespace detail
 
-// A call that's refused throws std::invalid_argument, and leaves the wall as it was.
+// A call that's refused throws std::invalid_argument, and leaves the wall as it was. If a change
+// throws anything else, such as std::bad_alloc, the wall is lost, and later calls throw too.
 class Wall {
  public:
   Wall(const Survey &survey, const Materials &materials, const Rates &rates, const Standards &standards) {
@@ -130,45 +133,56 @@ class Wall {
         earthwall_try_Wall_new, &lent_survey, &lent_materials, &rates, &standards).ok;
   }
 
-  Wall(const Wall &other) : wall_(detail::call<earthwall_Wall>(earthwall_try_Wall_duplicate, &other.wall_)) {}
+  Wall(const Wall &other) : wall_(detail::call<earthwall_Wall>(earthwall_try_Wall_duplicate, other.handle())) {}
 
   Wall &operator=(Wall other) {
     std::swap(wall_, other.wall_);
+    std::swap(is_lost_, other.is_lost_);
     return *this;
   }
 
-  ~Wall() { earthwall_drop_Wall(&wall_); }
+  ~Wall() {
+    if (!is_lost_) earthwall_drop_Wall(&wall_);
+  }
 
   void run_season(const std::vector<Storm> &storms) {
-    detail::check(earthwall_try_Wall_run_season(nullptr, &wall_, {storms.data(), storms.size()}));
+    change([&](earthwall_Wall *wall) {
+      detail::check(earthwall_try_Wall_run_season(nullptr, wall, {storms.data(), storms.size()}));
+    });
   }
 
   // Returns the plaster that was used.
   int64_t repair(const Job &job) {
-    return detail::call_or_throw<earthwall_IntOrProblem>(earthwall_try_Wall_repair, &wall_, &job).ok;
+    int64_t used = 0;
+    change([&](earthwall_Wall *wall) {
+      used = detail::call_or_throw<earthwall_IntOrProblem>(earthwall_try_Wall_repair, wall, &job).ok;
+    });
+    return used;
   }
 
   void replace_spout(int64_t index, const Spout &spout) {
-    detail::call_or_throw<earthwall_NothingOrProblem>(earthwall_try_Wall_replace_spout, &wall_, index, &spout);
+    change([&](earthwall_Wall *wall) {
+      detail::call_or_throw<earthwall_NothingOrProblem>(earthwall_try_Wall_replace_spout, wall, index, &spout);
+    });
   }
 
   std::vector<int64_t> runoff_from(int64_t place) const {
-    auto path = detail::call_or_throw<earthwall_IntListOrProblem>(earthwall_try_Wall_runoff_from, &wall_, place);
+    auto path = detail::call_or_throw<earthwall_IntListOrProblem>(earthwall_try_Wall_runoff_from, handle(), place);
     return detail::to_vector(path.ok, earthwall_drop_IntList);
   }
 
   std::vector<Surface> surface() const {
-    auto places = detail::call<earthwall_SurfaceList>(earthwall_try_Wall_surface, &wall_);
+    auto places = detail::call<earthwall_SurfaceList>(earthwall_try_Wall_surface, handle());
     return detail::to_vector(places, earthwall_drop_SurfaceList);
   }
 
   std::vector<Coat> coats_at(int64_t place) const {
-    auto coats = detail::call_or_throw<earthwall_CoatListOrProblem>(earthwall_try_Wall_coats_at, &wall_, place);
+    auto coats = detail::call_or_throw<earthwall_CoatListOrProblem>(earthwall_try_Wall_coats_at, handle(), place);
     return detail::to_vector(coats.ok, earthwall_drop_CoatList);
   }
 
   std::vector<Gully> gullies() const {
-    auto found = detail::call<earthwall_GullyList>(earthwall_try_Wall_gullies, &wall_);
+    auto found = detail::call<earthwall_GullyList>(earthwall_try_Wall_gullies, handle());
     std::unique_ptr<earthwall_GullyList, void (*)(earthwall_GullyList *)> owner(&found, earthwall_drop_GullyList);
     std::vector<Gully> gullies;
     for (const earthwall_Gully &gully : std::span(found.data, found.size)) {
@@ -178,12 +192,32 @@ class Wall {
   }
 
   std::vector<Priority> priorities() const {
-    auto ranked = detail::call<earthwall_PriorityList>(earthwall_try_Wall_priorities, &wall_);
+    auto ranked = detail::call<earthwall_PriorityList>(earthwall_try_Wall_priorities, handle());
     return detail::to_vector(ranked, earthwall_drop_PriorityList);
   }
 
  private:
+  const earthwall_Wall *handle() const {
+    if (is_lost_) throw std::logic_error("the wall was lost when an earlier change failed");
+    return &wall_;
+  }
+
+  // A wall that was stopped partway through a change can't be read, or even freed.
+  template <class Change>
+  void change(Change make_change) {
+    handle();
+    try {
+      make_change(&wall_);
+    } catch (const std::invalid_argument &) {
+      throw;
+    } catch (...) {
+      is_lost_ = true;
+      throw;
+    }
+  }
+
   earthwall_Wall wall_;
+  bool is_lost_ = false;
 };
 
 }  // namespace earthwall

@@ -7,7 +7,7 @@
 using namespace earthwall;
 
 #define EXPECT(condition) expect((condition), #condition, __LINE__)
-#define EXPECT_REFUSED(call, words) EXPECT(refusal([&] { call; }).find(words) != std::string::npos)
+#define EXPECT_REFUSED(call, words) EXPECT(thrown<std::invalid_argument>([&] { call; }).find(words) != std::string::npos)
 
 static void expect(bool is_true, const char *condition, int line) {
   if (is_true) return;
@@ -15,11 +15,12 @@ static void expect(bool is_true, const char *condition, int line) {
   std::exit(1);
 }
 
-template <class Call>
-static std::string refusal(Call call) {
+// Returns the message, or "" if nothing was thrown.
+template <class Error, class Call>
+static std::string thrown(Call call) {
   try {
     call();
-  } catch (const std::invalid_argument &error) {
+  } catch (const Error &error) {
     return error.what();
   }
   return "";
@@ -61,6 +62,10 @@ static void refuses_a_bad_survey() {
   EXPECT_REFUSED(Wall(survey, materials, rates, standards), "isn't a valid Thickness");
   survey.places[5] = masonry(20, 9, 1);
   EXPECT_REFUSED(Wall(survey, materials, rates, standards), "there's no mix 1");
+  survey.places[5] = opening();
+  survey.spouts.resize(10'001, survey.spouts[0]);
+  EXPECT_REFUSED(Wall(survey, materials, rates, standards), "Spouts");
+  survey = small_survey();
   survey.places.pop_back();
   EXPECT_REFUSED(Wall(survey, materials, rates, standards), "the map needs 6 places");
 }
@@ -122,7 +127,27 @@ static void repairs_within_the_stock() {
   EXPECT(wall.coats_at(1).size() == 3 && wall.coats_at(1).back().season == 1);
 }
 
+static bool is_memory_short = false;
+
+static const earthwall_Allocator allocator{
+    .allocate = [](size_t size) { return is_memory_short ? nullptr : std::malloc(size); },
+    .allocate_zeros = [](size_t size) { return is_memory_short ? nullptr : std::calloc(size, 1); },
+    .resize = [](void *block, size_t size) { return is_memory_short ? nullptr : std::realloc(block, size); },
+    .release = std::free,
+};
+
+static void gives_up_a_wall_that_ran_out_of_memory() {
+  Wall saved(small_survey(), materials, rates, standards), wall = saved;
+  is_memory_short = true;
+  EXPECT(!thrown<std::bad_alloc>([&] { wall.run_season({roof_storm}); }).empty());
+  is_memory_short = false;
+  EXPECT(thrown<std::logic_error>([&] { wall.surface(); }).starts_with("the wall was lost"));
+  wall = saved;
+  EXPECT(wall.surface()[4].thickness == 29);
+}
+
 int main() {
+  earthwall_use_allocator(&allocator);
   reads_a_survey_back();
   refuses_a_bad_survey();
   weathers_a_copy_apart();
@@ -130,5 +155,6 @@ int main() {
   links_a_gully_to_its_spout();
   ranks_a_thin_place_first();
   repairs_within_the_stock();
+  gives_up_a_wall_that_ran_out_of_memory();
   std::puts("The C++ tests passed.");
 }
