@@ -16,3 +16,30 @@
 5. No plaster goes on looks while any place is still too thin.
 6. A gully is only blamed on water that really wore it.
 7. A call that's refused leaves the wall as it was.
+
+## Other rules
+- The back of the wall is taken to be flat, so thickness alone says where the face is hollow.
+- All of a storm's water follows the surface as it was when that storm began. None soaks in on the
+  way down, and all of it reaches the ground.
+- Between two equal hollows, water goes left if its row and column add up to an even number.
+- An opening catches no rain, carries no damp and is never repaired. Water never turns into one, and
+  drips straight through one that's below it. A place that's worn right through isn't an opening.
+- A spout's spill is rounded down to whole units of water, and shared among its columns with any
+  odd units on the left.
+- Wear too slight to take a whole unit is carried over to later storms. A new coat starts with none.
+- Damp only moves during a storm, and never downward. The ground keeps none between storms.
+- A place's finished face is its surveyed brick plus the greater of its surveyed plaster and
+  `sound_plaster`. A coat that goes beyond that face becomes the new one, so `whole_wall` thickens a
+  wall year by year.
+- A place that's too thin even at its finished face is built up to exactly the minimum.
+- Thin places rank by how far they're below the minimum. After that, places of one kind rank by the
+  plaster that they need, and then from the bottom right.
+- The last place that a job's plaster reaches may be only partly filled. If there's too little for
+  `whole_wall`'s even coat, the coat is thinner, and what doesn't divide evenly is left unused.
+- A gully is measured against the median loss of its row, which is the lower of the middle two. So
+  wear that covers more than half of a row isn't a gully, though it's still in the priorities.
+- A gully's sources share all the wear at its places since each was last filled, including rain and
+  damp that wore their neighbors as much. Damp counts as the ground's even where a spout fed it.
+- A gully that was in the survey has no source until some water reaches it.
+- To keep the arithmetic within 64 bits, a wall has at most 10,000 places a side and 10,000 spouts.
+  The other ranges are in survey.stet, materials.stet and weather.stet.
