@@ -2,27 +2,12 @@
 // each source's water down alone, dries a day at a time and plasters a unit at a time.
 
 import ./earthwall { Wall }
-import ./materials { Material }
-import ./repairs { Job, Scope }
-import ./samples { sample_materials, sample_rates, sample_standards }
+import ./materials { Material, Materials }
+import ./repairs { Job }
 import ./sources { Source }
-import ./survey { PerMille, Section, Spout, Survey, Surveyed }
+import ./survey { Spout, Standards, Surveyed }
+import ./trials { Trial, draw_trial }
 import ./weather { Rates, Storm }
-
-const width = 4
-const height = 3
-
-type Small = Int where 0 <= it <= 12
-type Mix = Int where 0 <= it <= 1
-type Column = Int where 0 <= it < width
-type Row = Int where 0 <= it < height
-
-data SmallPlace { brick: Small, plaster: Small, mix: Mix }
-data SmallSpout { column: Column, row: Row, is_wide: Bool, roof_area: Small, spill: PerMille }
-data SmallStorm { facade: Small, roof: Small, ground: PerMille, days: Small }
-
-type Step = storm(SmallStorm) | repair(Mix, u8, Scope) | replace_spout(Bool, SmallSpout)
-type Steps = List<Step> where it.size <= 10
 
 data Cell {
   is_opening: Bool,
@@ -34,41 +19,49 @@ data Cell {
   worn_by: Map<Source, Int> = Map(),
 }
 
-data Model { cells: List<Cell>, spouts: List<Spout>, rates: Rates }
+data Model {
+  width: Int,
+  height: Int,
+  cells: List<Cell>,
+  spouts: List<Spout>,
+  materials: Materials,
+  rates: Rates,
+  standards: Standards,
+}
 
-fn cell_of(surveyed: Surveyed) -> Cell {
+fn cell_of(surveyed: Surveyed, sound_plaster: Int) -> Cell {
   :masonry(section) = surveyed else return Cell { is_opening: true, units: [], finished: 0 }
   units = List<Int?>.filled(section.brick, none) + List<Int?>.filled(section.plaster, section.mix)
-  finished = max(units.size, section.brick + sample_standards.sound_plaster)
+  finished = max(units.size, section.brick + sound_plaster)
   Cell { is_opening: false, units, finished }
 }
 
 fn Cell.outer_mix(self) -> Int? { try @units.last() }
 fn Cell.loss(self) -> Int { @finished - @units.size }
 
-fn Cell.material(self) -> Material {
-  if @outer_mix() is some(mix) { sample_materials.mixes[mix] } else { sample_materials.brick }
+fn Cell.material(self, materials: Materials) -> Material {
+  if @outer_mix() is some(mix) { materials.mixes[mix] } else { materials.brick }
 }
 
-fn Cell.wear(edit self, source: Source, water: Int) {
+fn Cell.wear(edit self, source: Source, water: Int, materials: Materials) {
   if @is_opening or water == 0 { return }
   @worn_by.get_or_insert(source, 0) += water
   @strain += water
-  while not @units.is_empty() and @strain >= @material().resistance {
-    @strain -= @material().resistance
+  while not @units.is_empty() and @strain >= @material(materials).resistance {
+    @strain -= @material(materials).resistance
     _ = @units.pop()
   }
 }
 
 // Pours water on a place, following the surface of `before`, and returns the column where it ends.
 fn Model.pour(edit self, before: [Cell], source: Source, water: Int, start: Int) -> Int {
-  var column = start % width
-  for row in start / width..height {
-    @cells[row * width + column].wear(source, water)
-    if row == height - 1 { break }
+  var column = start % @width
+  for row in start / @width..@height {
+    @cells[row * @width + column].wear(source, water, @materials)
+    if row == @height - 1 { break }
 
-    next = before[(row + 1) * width..(row + 2) * width]
-    if before[row * width + column].is_opening or next[column].is_opening { continue }
+    next = before[(row + 1) * @width..(row + 2) * @width]
+    if before[row * @width + column].is_opening or next[column].is_opening { continue }
     sides = if (row + column) % 2 == 0 {
       [column - 1, column + 1]
     } else {
@@ -76,7 +69,7 @@ fn Model.pour(edit self, before: [Cell], source: Source, water: Int, start: Int)
     }
 
     hollows = sides.filter(
-      side => 0 <= side < width
+      side => 0 <= side < @width
         and not next[side].is_opening
         and next[column].units.size - next[side].units.size > @rates.turning_depth
     )
@@ -88,7 +81,7 @@ fn Model.pour(edit self, before: [Cell], source: Source, water: Int, start: Int)
 
 fn Model.storm(edit self, storm: Storm) {
   before = copy @cells
-  var pools = [0; width]
+  var pools = List.filled(@width, 0)
   for at, cell in before {
     if cell.is_opening { continue }
     end = @pour(before, :rain, storm.facade_rain, at)
@@ -97,7 +90,7 @@ fn Model.storm(edit self, storm: Storm) {
 
   for index, spout in copy @spouts {
     for drop in 0..storm.roof_rain * spout.roof_area * spout.spill_per_mille / 1000 {
-      end = @pour(before, :spout(index), 1, spout.row * width + spout.column + drop % spout.width)
+      end = @pour(before, :spout(index), 1, spout.row * @width + spout.column + drop % spout.width)
       pools[end] += 1
     }
   }
@@ -106,14 +99,14 @@ fn Model.storm(edit self, storm: Storm) {
   while @seep(ground) {}
 
   for edit cell in @cells {
-    drying = cell.material().daily_drying
+    drying = cell.material(@materials).daily_drying
     var total = 0
     for _ in 0..storm.dry_days {
       total += cell.damp
       cell.damp = max(cell.damp - drying, 0)
     }
 
-    cell.wear(:ground, total * @rates.damp_wear / 1000)
+    cell.wear(:ground, total * @rates.damp_wear / 1000, @materials)
   }
 }
 
@@ -121,11 +114,11 @@ fn Model.storm(edit self, storm: Storm) {
 fn Model.seep(edit self, ground: [Int]) -> Bool {
   var has_moved = false
   for at in 0..@cells.size {
-    column = at % width
-    below = if at / width == height - 1 { ground[column] } else { @cells[at + width].damp }
+    column = at % @width
+    below = if at / @width == @height - 1 { ground[column] } else { @cells[at + @width].damp }
     left = if column > 0 { @cells[at - 1].damp } else { 0 }
-    right = if column < width - 1 { @cells[at + 1].damp } else { 0 }
-    reaching = max(below, max(left, right)) - @cells[at].material().damp_fade
+    right = if column < @width - 1 { @cells[at + 1].damp } else { 0 }
+    reaching = max(below, max(left, right)) - @cells[at].material(@materials).damp_fade
     if not @cells[at].is_opening and reaching > @cells[at].damp {
       (@cells[at].damp, has_moved) = (reaching, true)
     }
@@ -135,7 +128,7 @@ fn Model.seep(edit self, ground: [Int]) -> Bool {
 }
 
 fn Model.ranking(self, blemish_depth: Int) -> List<List<Int>> {
-  minimum = sample_standards.minimum_thickness
+  minimum = @standards.minimum_thickness
   lowest_first = List.filled_by(@cells.size, at => at).reversed()
   by_need = lowest_first
     .filter(at => not @cells[at].is_opening)
@@ -163,14 +156,14 @@ fn Model.repair(edit self, job: Job) -> Int {
   (kinds, blemish_depth, coat) = match job.scope {
     :thin_places => (1, 1, 0)
     :exposed_brick => (2, 1, 0)
-    :blemishes => (3, Int(sample_standards.blemish_depth), 0)
+    :blemishes => (3, Int(@standards.blemish_depth), 0)
     :whole_wall(thickness) => (3, 1, Int(thickness))
   }
 
   ranking = @ranking(blemish_depth)
   var left: Int = job.plaster
   for at in ranking[0] {
-    @plaster(at, job.mix, sample_standards.minimum_thickness, edit left)
+    @plaster(at, job.mix, @standards.minimum_thickness, edit left)
   }
 
   for kind in ranking[..kinds] {
@@ -190,21 +183,21 @@ fn Model.repair(edit self, job: Job) -> Int {
 fn Model.gullies(self) -> List<List<Int>> {
   var gullies = List<List<Int>>()
   for at, cell in @cells {
-    row = @cells[at / width * width..][..width].filter(other => not other.is_opening)
-    shallower = row.count(other => cell.loss() - other.loss() >= sample_standards.gully_depth)
+    row = @cells[at / @width * @width..][..@width].filter(other => not other.is_opening)
+    shallower = row.count(other => cell.loss() - other.loss() >= @standards.gully_depth)
     if cell.is_opening or shallower * 2 < row.size { continue }
 
-    joined = gullies.filter(gully => touches(gully, at)).flat_map(gully => gully)
-    gullies.retain(gully => not touches(gully, at))
+    joined = gullies.filter(gully => @touches(gully, at)).flat_map(gully => gully)
+    gullies.retain(gully => not @touches(gully, at))
     gullies.push((joined + [at]).sorted())
   }
 
   gullies.sorted()
 }
 
-fn touches(gully: [Int], at: Int) -> Bool {
+fn Model.touches(self, gully: [Int], at: Int) -> Bool {
   gully.any(
-    other => (other / width - at / width).abs() <= 1 and (other % width - at % width).abs() <= 1
+    other => (other / @width - at / @width).abs() <= 1 and (other % @width - at % @width).abs() <= 1
   )
 }
 
@@ -217,7 +210,7 @@ fn expect_same(wall: Wall, model: Model) {
     expect place.is_exposed == (not cell.is_opening and cell.outer_mix() is none)
   }
 
-  ranking = model.ranking(sample_standards.blemish_depth)
+  ranking = model.ranking(model.standards.blemish_depth)
   expect wall.priorities().map(priority => Int(priority.place)) == ranking.flat_map(kind => kind)
   for priority in wall.priorities() {
     worn_by = model.cells[priority.place].worn_by
@@ -241,57 +234,40 @@ fn expect_same(wall: Wall, model: Model) {
   }
 }
 
-fn spout_of(small: SmallSpout) -> Spout {
-  SmallSpout { column, row, is_wide, roof_area, spill } = small
-  Spout {
-    column,
-    row,
-    width: if is_wide { width - column } else { 1 },
-    roof_area,
-    spill_per_mille: spill,
+fn expect_agreement(trial: Trial) {
+  Trial { survey, materials, rates, standards, steps } = trial
+  var wall = Wall.new(survey, materials, rates, standards)
+  var model = Model {
+    width: survey.width,
+    height: survey.height,
+    cells: survey.places.map(surveyed => cell_of(surveyed, standards.sound_plaster)),
+    spouts: survey.spouts,
+    materials,
+    rates,
+    standards,
   }
-}
 
-test "the wall agrees with a plain model" (
-  drawn: [SmallPlace; width * height],
-  openings: [Small; 2],
-  small_spouts: [SmallSpout; 2],
-  turning_depth: Mix,
-  steps: Steps,
-) {
-  places = List.filled_by(drawn.size, at => {
-    SmallPlace { brick, plaster, mix } = drawn[at]
-    if openings.has(at) {
-      Surveyed.opening
-    } else {
-      :masonry(Section { brick: brick * 2, plaster, mix })
-    }
-  })
-
-  spouts = small_spouts.map(small => spout_of(small))
-  rates = Rates { ..sample_rates, turning_depth, saturating_water: 200 }
-  var wall =
-    Wall.new(Survey { width, height, places, spouts }, sample_materials, rates, sample_standards)
-  var model = Model { cells: places.map(surveyed => cell_of(surveyed)), spouts, rates }
-
+  expect_same(wall, model)
   for step in steps {
     match step {
-      :storm(SmallStorm { facade, roof, ground, days }) => {
-        storm = Storm { facade_rain: facade, roof_rain: roof, ground_damp: ground, dry_days: days }
-        wall.run_season([storm, storm])
-        for _ in 0..2 { model.storm(storm) }
+      :season(storms) => {
+        wall.run_season(storms)
+        for storm in storms { model.storm(storm) }
       }
-      :repair(mix, plaster, scope) => {
-        job = Job { mix, plaster, scope }
-        expect wall.repair(job) == model.repair(job)
-      }
-      :replace_spout(is_second, small) => {
-        index = if is_second { 1 } else { 0 }
-        wall.replace_spout(index, spout_of(small))
-        model.spouts[index] = spout_of(small)
+      :repair(job) => expect wall.repair(job) == model.repair(job)
+      :replace_spout(index, spout) => {
+        wall.replace_spout(index, spout)
+        model.spouts[index] = spout
       }
     }
 
     expect_same(wall, model)
   }
+}
+
+test "the wall agrees with a plain model" { expect_agreement(draw_trial(each(0..1000))) }
+
+// Unlike the one above, this finds new trials under `stet test --for`.
+test "the wall agrees with a plain model, for any seed" (seed: Int) {
+  expect_agreement(draw_trial(seed))
 }

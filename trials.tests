@@ -1,0 +1,122 @@
+// Draws small walls at random, each with its own materials and standards, and a history to follow.
+// It draws from a seed because generated values lean toward 0, which leaves most walls dry.
+
+import random { Rng }
+import ./materials { Material, Materials }
+import ./repairs { Job, Scope }
+import ./survey { Section, Spout, Standards, Survey, Surveyed }
+import ./weather { Rates, Storm }
+
+pub type Step = season(List<Storm>) | repair(Job) | replace_spout(Size, Spout)
+
+pub data Trial {
+  survey: Survey,
+  materials: Materials,
+  rates: Rates,
+  standards: Standards,
+  steps: List<Step>,
+}
+
+pub fn draw_trial(seed: Int) -> Trial {
+  var rng = random.new(seed)
+  materials = Materials {
+    brick: draw_material(edit rng),
+    mixes: List.filled_by(pick(edit rng, 1, 5), _ => draw_material(edit rng)),
+  }
+
+  rates = Rates {
+    turning_depth: pick(edit rng, 0, 4),
+    saturating_water: pick(edit rng, 1, 400),
+    damp_wear: pick(edit rng, 0, 30),
+  }
+
+  standards = Standards {
+    minimum_thickness: pick(edit rng, 0, 30),
+    sound_plaster: pick(edit rng, 1, 14),
+    blemish_depth: pick(edit rng, 1, 6),
+    gully_depth: pick(edit rng, 1, 6),
+  }
+
+  survey = draw_survey(edit rng, materials)
+  steps = List.filled_by(10, _ => draw_step(edit rng, survey, materials))
+  Trial { survey, materials, rates, standards, steps }
+}
+
+// Includes both ends, and favors them.
+fn pick(edit rng: Rng, low: Int, high: Int) -> Int {
+  match rng.below(12) {
+    0 => low
+    1 => high
+    else => low + rng.below(high - low + 1)
+  }
+}
+
+fn draw_material(edit rng: Rng) -> Material {
+  Material {
+    resistance: pick(edit rng, 1, 100),
+    damp_fade: pick(edit rng, 0, if rng.chance(0.2) { 1000 } else { 300 }),
+    daily_drying: pick(edit rng, 0, if rng.chance(0.2) { 1000 } else { 150 }),
+  }
+}
+
+fn draw_survey(edit rng: Rng, materials: Materials) -> Survey {
+  (width, height) = (pick(edit rng, 1, 8), pick(edit rng, 1, 6))
+
+  // On a level wall the water meets ties, and the priorities have them too.
+  least_brick = if rng.chance(0.3) { 24 } else { 0 }
+  places = List.filled_by(width * height, _ => {
+    if rng.chance(0.12) { return Surveyed.opening }
+    :masonry(Section {
+      brick: pick(edit rng, least_brick, 24),
+      plaster: pick(edit rng, 0, 12),
+      mix: rng.below(materials.mixes.size),
+    })
+  })
+
+  spouts = List.filled_by(pick(edit rng, 0, 4), _ => draw_spout(edit rng, width, height))
+  Survey { width, height, places, spouts }
+}
+
+fn draw_spout(edit rng: Rng, width: Int, height: Int) -> Spout {
+  column = rng.below(width)
+  Spout {
+    column,
+    row: rng.below(height),
+    width: pick(edit rng, 1, width - column),
+    roof_area: pick(edit rng, 0, 12),
+    spill_per_mille: pick(edit rng, 0, 1000),
+  }
+}
+
+fn draw_storm(edit rng: Rng) -> Storm {
+  Storm {
+    facade_rain: pick(edit rng, 0, 12),
+    roof_rain: pick(edit rng, 0, 12),
+    ground_damp: pick(edit rng, 0, 1000),
+    dry_days: pick(edit rng, 0, 12),
+  }
+}
+
+fn draw_job(edit rng: Rng, materials: Materials) -> Job {
+  scope: Scope = match rng.below(5) {
+    0 => :thin_places
+    1 => :exposed_brick
+    2 => :blemishes
+    3 => :whole_wall(pick(edit rng, 0, 4))
+    else => :whole_wall(pick(edit rng, 0, 10_000_000))
+  }
+
+  plaster = pick(edit rng, 0, if rng.chance(0.5) { 40 } else { 600 })
+  Job { mix: rng.below(materials.mixes.size), plaster, scope }
+}
+
+fn draw_step(edit rng: Rng, survey: Survey, materials: Materials) -> Step {
+  match rng.below(8) {
+    0..=2 => :repair(draw_job(edit rng, materials))
+    3 if not survey.spouts.is_empty() => {
+      index = rng.below(survey.spouts.size)
+      :replace_spout(index, draw_spout(edit rng, survey.width, survey.height))
+    }
+    else => :season(List.filled_by(pick(edit rng, 0, 3), _ => draw_storm(edit rng)))
+  }
+}
