@@ -68,3 +68,14 @@ test "the wall is dampest where a spout's water pools" {
   wall.run_season([Storm { ..calm, roof_rain: 900 }])
   expect wall.surface().map(place => place.damp) == [300, 600, 300, 0]
 }
+
+test "a copy keeps the date and the masons' minimum, and then goes its own way" {
+  var original = wall_of("n9")
+  for _ in 0..2 { original.run_season([]) }
+
+  var mended = original.duplicate()
+  expect mended.priorities().map(priority => priority.defect) == [:too_thin]
+  _ = mended.repair(Job { mix: mud, plaster: 1, scope: :thin_places })
+  expect mended.coats_at(0) == [Coat { mix: mud, thickness: 1, season: 2 }]
+  expect original.coats_at(0).is_empty()
+}

@@ -2,6 +2,7 @@
 // each source's water down alone, dries a day at a time and plasters a unit at a time.
 
 import ./earthwall { Wall }
+import ./layers { Coat }
 import ./materials { Material, Materials }
 import ./repairs { Job }
 import ./sources { Source }
@@ -9,10 +10,13 @@ import ./survey { Spout, Standards, Surveyed }
 import ./trials { Trial, draw_trial }
 import ./weather { Rates, Storm }
 
+// One unit of plaster. The jobs are counted from 1, and the survey's plaster has 0.
+data Daub { mix: Int, season: Int, job: Int }
+
 data Cell {
   is_opening: Bool,
-  // The mix of each unit from the inside out, or none for brick.
-  units: List<Int?>,
+  // Each unit from the inside out, with none for brick.
+  units: List<Daub?>,
   finished: Int,
   strain: Int = 0,
   damp: Int = 0,
@@ -27,17 +31,27 @@ data Model {
   materials: Materials,
   rates: Rates,
   standards: Standards,
+  seasons: Int = 0,
+  jobs: Int = 0,
 }
 
 fn cell_of(surveyed: Surveyed, sound_plaster: Int) -> Cell {
   :masonry(section) = surveyed else return Cell { is_opening: true, units: [], finished: 0 }
-  units = List<Int?>.filled(section.brick, none) + List<Int?>.filled(section.plaster, section.mix)
+  daub = Daub { mix: section.mix, season: 0, job: 0 }
+  units = List<Daub?>.filled(section.brick, none) + List<Daub?>.filled(section.plaster, daub)
   finished = max(units.size, section.brick + sound_plaster)
   Cell { is_opening: false, units, finished }
 }
 
-fn Cell.outer_mix(self) -> Int? { try @units.last() }
+fn Cell.outer_mix(self) -> Int? { (try @units.last())?.mix }
 fn Cell.loss(self) -> Int { @finished - @units.size }
+
+fn Cell.coats(self) -> List<Coat> {
+  daubs = @units.filter_map(unit => unit)
+  daubs
+    .chunks_by(daub => daub.job)
+    .map(coat => Coat { mix: coat[0].mix, thickness: coat.size, season: coat[0].season })
+}
 
 fn Cell.material(self, materials: Materials) -> Material {
   if @outer_mix() is some(mix) { materials.mixes[mix] } else { materials.brick }
@@ -144,9 +158,10 @@ fn Model.ranking(self, blemish_depth: Int) -> List<List<Int>> {
 }
 
 fn Model.plaster(edit self, at: Int, mix: Int, target: Int, edit left: Int) {
+  daub = Daub { mix, season: @seasons, job: @jobs }
   edit cell = @cells[at]
   while cell.units.size < target and left > 0 {
-    cell.units.push(mix)
+    cell.units.push(daub)
     (cell.strain, left) = (0, left - 1)
     if cell.units.size >= cell.finished { (cell.finished, cell.worn_by) = (cell.units.size, Map()) }
   }
@@ -160,6 +175,7 @@ fn Model.repair(edit self, job: Job) -> Int {
     :whole_wall(thickness) => (3, 1, Int(thickness))
   }
 
+  @jobs += 1
   ranking = @ranking(blemish_depth)
   var left: Int = job.plaster
   for at in ranking[0] {
@@ -204,8 +220,8 @@ fn Model.touches(self, gully: [Int], at: Int) -> Bool {
 fn expect_same(wall: Wall, model: Model) {
   for at, place in wall.surface() {
     cell = model.cells[at]
-    plaster = wall.coats_at(at).flat_map(coat => List<Int?>.filled(coat.thickness, coat.mix))
-    expect List<Int?>.filled(place.brick, none) + plaster == cell.units
+    expect wall.coats_at(at) == cell.coats()
+    expect place.brick == cell.units.count(unit => unit is none)
     expect (place.thickness, place.loss, place.damp) == (cell.units.size, cell.loss(), cell.damp)
     expect place.is_exposed == (not cell.is_opening and cell.outer_mix() is none)
   }
@@ -253,12 +269,14 @@ fn expect_agreement(trial: Trial) {
       :season(storms) => {
         wall.run_season(storms)
         for storm in storms { model.storm(storm) }
+        model.seasons += 1
       }
       :repair(job) => expect wall.repair(job) == model.repair(job)
       :replace_spout(index, spout) => {
         wall.replace_spout(index, spout)
         model.spouts[index] = spout
       }
+      :go_on_with_a_copy => wall = wall.duplicate()
     }
 
     expect_same(wall, model)

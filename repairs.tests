@@ -44,6 +44,16 @@ test "a repair is a new coat, even of the same mix, and wears away first" {
     == [Coat { mix: mud, thickness: 5, season: 0 }, Coat { mix: mud, thickness: 3, season: 1 }]
 }
 
+test "a coat is dated by the seasons that have passed, however many storms they had" {
+  var wall = wall_of("9")
+  for storms in [0, 3, 1] {
+    wall.run_season(List.filled(storms, calm))
+    _ = wall.repair(Job { mix: shea, plaster: 1, scope: :whole_wall(1) })
+  }
+
+  expect wall.coats_at(0).map(coat => coat.season) == [0, 1, 2, 3]
+}
+
 test "a gully keeps its source until it's filled" {
   var wall = wall_of("999", [spout_at(0, 0)])
   wall.run_season([Storm { ..calm, roof_rain: 60 }])

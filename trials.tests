@@ -7,7 +7,7 @@ import ./repairs { Job, Scope }
 import ./survey { Section, Spout, Standards, Survey, Surveyed }
 import ./weather { Rates, Storm }
 
-pub type Step = season(List<Storm>) | repair(Job) | replace_spout(Size, Spout)
+pub type Step = season(List<Storm>) | repair(Job) | replace_spout(Size, Spout) | go_on_with_a_copy
 
 pub data Trial {
   survey: Survey,
@@ -111,12 +111,13 @@ fn draw_job(edit rng: Rng, materials: Materials) -> Job {
 }
 
 fn draw_step(edit rng: Rng, survey: Survey, materials: Materials) -> Step {
-  match rng.below(8) {
+  match rng.below(9) {
     0..=2 => :repair(draw_job(edit rng, materials))
     3 if not survey.spouts.is_empty() => {
       index = rng.below(survey.spouts.size)
       :replace_spout(index, draw_spout(edit rng, survey.width, survey.height))
     }
+    4 => :go_on_with_a_copy
     else => :season(List.filled_by(pick(edit rng, 0, 3), _ => draw_storm(edit rng)))
   }
 }
