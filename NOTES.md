@@ -38,6 +38,8 @@
   `whole_wall`'s even coat, the coat is thinner, and what doesn't divide evenly is left unused.
 - A gully is measured against the median loss of its row, which is the lower of the middle two. So
   wear that covers more than half of a row isn't a gully, though it's still in the priorities.
+- Gullies of one depth are listed by their first places. Sources with equal shares are listed as
+  rain, ground, and then the spouts in order, and a priority names the first of those.
 - A gully's sources share all the wear at its places since each was last filled, including rain and
   damp that wore their neighbors as much. Damp counts as the ground's even where a spout fed it.
 - A gully that was in the survey has no source until some water reaches it.

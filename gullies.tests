@@ -11,6 +11,8 @@ test surveyed_gullies {
   "969"               => [(3, [1])]
   // It can wind and branch, and the deepest is listed first.
   "69699 96999 96991" => [(8, [14]), (3, [0, 2, 6, 11])]
+  // Its depth is that of its deepest place, wherever that is.
+  "969 929 959"       => [(7, [1, 4, 7])]
   // It doesn't wrap around the wall's edge.
   "995 599"           => [(4, [2]), (4, [3])]
   // Even wear isn't a gully, and nor is an opening or a thinner part of the wall.

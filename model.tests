@@ -5,7 +5,7 @@ import ./earthwall { Wall }
 import ./layers { Coat }
 import ./materials { Material, Materials }
 import ./repairs { Job }
-import ./sources { Source }
+import ./sources { Share, Source }
 import ./survey { Spout, Standards, Surveyed }
 import ./trials { Trial, draw_trial }
 import ./weather { Rates, Storm }
@@ -67,15 +67,15 @@ fn Cell.wear(edit self, source: Source, water: Int, materials: Materials) {
   }
 }
 
-// Pours water on a place, following the surface of `before`, and returns the column where it ends.
-fn Model.pour(edit self, before: [Cell], source: Source, water: Int, start: Int) -> Int {
-  var column = start % @width
+// Returns the places that water crosses from `start` down.
+fn Model.path(self, start: Int) -> List<Int> {
+  var path = List<Int>(), column = start % @width
   for row in start / @width..@height {
-    @cells[row * @width + column].wear(source, water, @materials)
+    path.push(row * @width + column)
     if row == @height - 1 { break }
 
-    next = before[(row + 1) * @width..(row + 2) * @width]
-    if before[row * @width + column].is_opening or next[column].is_opening { continue }
+    next = @cells[(row + 1) * @width..(row + 2) * @width]
+    if @cells[row * @width + column].is_opening or next[column].is_opening { continue }
     sides = if (row + column) % 2 == 0 {
       [column - 1, column + 1]
     } else {
@@ -90,21 +90,27 @@ fn Model.pour(edit self, before: [Cell], source: Source, water: Int, start: Int)
     column = hollows.sorted_by(side => next[side].units.size).first() else column
   }
 
-  column
+  path
+}
+
+// Pours water along a path, and returns the column where it ends.
+fn Model.pour(edit self, path: [Int], source: Source, water: Int) -> Int {
+  for at in path { @cells[at].wear(source, water, @materials) }
+  path[path.size - 1] % @width
 }
 
 fn Model.storm(edit self, storm: Storm) {
-  before = copy @cells
+  paths = List.filled_by(@cells.size, at => @path(at))
   var pools = List.filled(@width, 0)
-  for at, cell in before {
-    if cell.is_opening { continue }
-    end = @pour(before, :rain, storm.facade_rain, at)
+  for at, path in paths {
+    if @cells[at].is_opening { continue }
+    end = @pour(path, :rain, storm.facade_rain)
     pools[end] += storm.facade_rain
   }
 
   for index, spout in copy @spouts {
     for drop in 0..storm.roof_rain * spout.roof_area * spout.spill_per_mille / 1000 {
-      end = @pour(before, :spout(index), 1, spout.row * @width + spout.column + drop % spout.width)
+      end = @pour(paths[spout.row * @width + spout.column + drop % spout.width], :spout(index), 1)
       pools[end] += 1
     }
   }
@@ -195,20 +201,28 @@ fn Model.repair(edit self, job: Job) -> Int {
   job.plaster - left
 }
 
-// Returns each gully's places, in the order of their heads.
-fn Model.gullies(self) -> List<List<Int>> {
+// Returns the most by which a place is deeper than at least half of its row's masonry.
+fn Model.depth(self, at: Int) -> Int {
+  row = @cells[at / @width * @width..][..@width].filter(other => not other.is_opening)
+  var depth = 0
+  while row.count(other => @cells[at].loss() - other.loss() > depth) * 2 >= row.size { depth += 1 }
+  depth
+}
+
+// Returns each gully's depth and places.
+fn Model.gullies(self) -> List<(Int, List<Int>)> {
   var gullies = List<List<Int>>()
   for at, cell in @cells {
-    row = @cells[at / @width * @width..][..@width].filter(other => not other.is_opening)
-    shallower = row.count(other => cell.loss() - other.loss() >= @standards.gully_depth)
-    if cell.is_opening or shallower * 2 < row.size { continue }
+    if cell.is_opening or @depth(at) < @standards.gully_depth { continue }
 
     joined = gullies.filter(gully => @touches(gully, at)).flat_map(gully => gully)
     gullies.retain(gully => not @touches(gully, at))
     gullies.push((joined + [at]).sorted())
   }
 
-  gullies.sorted()
+  gullies
+    .map(gully => (gully.map(at => @depth(at)).max() else panic("a gully has a place"), gully))
+    .sorted_by(((depth, places)) => (-depth, places[0]))
 }
 
 fn Model.touches(self, gully: [Int], at: Int) -> Bool {
@@ -217,37 +231,46 @@ fn Model.touches(self, gully: [Int], at: Int) -> Bool {
   )
 }
 
+// Returns the water that has worn some places, with the most first.
+fn Model.blame(self, places: [Size]) -> List<Share> {
+  sources = [Source.rain, :ground].map(source => source)
+    + List.filled_by(@spouts.size, index => Source.spout(index))
+  wears = sources.map(source => (source, places.sum(at => @cells[at].worn_by.get(source) else 0)))
+  total = wears.sum(((_, wear)) => wear)
+  wears
+    .filter(((_, wear)) => wear > 0)
+    .sorted_by(((_, wear)) => -wear)
+    .map(((source, wear)) => Share { source, fraction: F64(wear) / F64(total) })
+}
+
 fn expect_same(wall: Wall, model: Model) {
-  for at, place in wall.surface() {
+  surface = wall.surface()
+  expect surface.size == model.cells.size
+  for at, place in surface {
     cell = model.cells[at]
     expect wall.coats_at(at) == cell.coats()
     expect place.brick == cell.units.count(unit => unit is none)
     expect (place.thickness, place.loss, place.damp) == (cell.units.size, cell.loss(), cell.damp)
+    expect place.is_opening == cell.is_opening
     expect place.is_exposed == (not cell.is_opening and cell.outer_mix() is none)
+    expect wall.runoff_from(at).map(crossed => Int(crossed)) == model.path(at)
   }
 
+  priorities = wall.priorities()
   ranking = model.ranking(model.standards.blemish_depth)
-  expect wall.priorities().map(priority => Int(priority.place)) == ranking.flat_map(kind => kind)
-  for priority in wall.priorities() {
-    worn_by = model.cells[priority.place].worn_by
+  expect priorities.map(priority => Int(priority.place)) == ranking.flat_map(kind => kind)
+  for priority in priorities {
+    cell = model.cells[priority.place]
+    minimum = model.standards.minimum_thickness
     expect ranking[Int(priority.defect)].has(priority.place)
-    expect priority.source.map(source => worn_by[source]) == worn_by.values().max()
+    expect cell.units.size + priority.shortfall == max(cell.units.size, minimum)
+    expect cell.units.size + priority.plaster == max(cell.finished, minimum)
+    expect priority.source == model.blame([priority.place]).first()?.source
   }
 
   gullies = wall.gullies()
-  expect gullies.map(gully => gully.places.map(at => Int(at))).sorted() == model.gullies()
-  for gully in gullies {
-    var worn_by = Map<Source, Int>()
-    for at in gully.places {
-      for source, wear in model.cells[at].worn_by { worn_by.get_or_insert(source, 0) += wear }
-    }
-
-    expect gully.sources.size == worn_by.size
-    expect gully.sources.map(share => -share.fraction).is_sorted()
-    for share in gully.sources {
-      expect share.fraction == F64(worn_by[share.source]) / F64(worn_by.values().sum())
-    }
-  }
+  expect gullies.map(gully => (gully.depth, gully.places.map(at => Int(at)))) == model.gullies()
+  for gully in gullies { expect gully.sources == model.blame(gully.places) }
 }
 
 fn expect_agreement(trial: Trial) {
