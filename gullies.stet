@@ -11,7 +11,7 @@ pub data Gully {
   // At its deepest, compared with the rest of that row.
   depth: Int,
   // The water that has worn these places since they were last made good, largest share first. It's
-  // empty for a gully that was in the survey, until some water reaches it.
+  // empty for a gully that was in the survey, until some water wears it.
   sources: List<Share>,
 }
 

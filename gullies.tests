@@ -53,3 +53,24 @@ test "damp has its share of a gully at the base, over all the seasons" {
   expect wall.gullies().map(gully => gully.sources.map(share => share.source))
     == [[:ground, :spout(0)]]
 }
+
+test "water that only pours through a hole isn't blamed for it" {
+  // The first spout wears the middle place right through. Then it's moved, and the second gets
+  // there.
+  var wall = wall_of("9a9 ###", [spout_at(1, 0), spout_at(0, 1)])
+  wall.run_season([Storm { ..calm, roof_rain: 50 }])
+  wall.replace_spout(0, spout_at(0, 1))
+  wall.replace_spout(1, spout_at(1, 0))
+  wall.run_season([Storm { ..calm, roof_rain: 950, ground_damp: 1000, dry_days: 9 }])
+  expect wall.gullies().map(gully => gully.sources)
+    == [[Share { source: :spout(0), fraction: 1.0 }]]
+  expect wall.priorities().map(priority => priority.source) == [:spout(0)]
+}
+
+test "the water that breaks through is only blamed for what was left" {
+  // The middle place withstands 50 units of water, and the rain takes 40 of those.
+  var wall = wall_of("zaz", [spout_at(1, 0)])
+  wall.run_season([Storm { ..calm, facade_rain: 40, roof_rain: 960 }])
+  expect wall.surface().map(place => place.thickness) == [26, 0, 26]
+  expect wall.priorities()[0].source == :rain
+}

@@ -51,30 +51,32 @@ pub spec fn is_built_on(now: Layers, before: Layers) -> Bool {
     and every i in 0..before.coats.size { now.coats[i] == before.coats[i] }
 }
 
-// Wears the layers away from the outside. `wear` is in units of water.
-pub fn Layers.erode(edit self, wear: Size, materials: Materials) {
+// Wears the layers away from the outside. `wear` is in units of water. Returns how much of it was
+// spent on them, which is all of it unless they're worn right through.
+pub fn Layers.erode(edit self, wear: Size, materials: Materials) -> Size {
   claim is_worn_from(self, old self)
 
   @pending_wear += wear
   while @coats.last() is some(outer) {
     resistance = materials.mixes[outer.mix].resistance
-    if @pending_wear < resistance { return }
+    if @pending_wear < resistance { return wear }
 
     lost = min(@pending_wear / resistance, outer.thickness)
     @pending_wear -= lost * resistance
     @thickness -= lost
     if lost < outer.thickness {
       @coats[@coats.size - 1].thickness -= lost
-      return
+      return wear
     }
 
     _ = @coats.pop()
   }
 
   lost = min(@pending_wear / materials.brick.resistance, @brick)
-  @pending_wear %= materials.brick.resistance
+  @pending_wear -= lost * materials.brick.resistance
   @brick -= lost
   @thickness -= lost
+  if @brick > 0 { wear } else { wear - replace(edit @pending_wear, 0) }
 }
 
 // Puts a new coat over all the others. It starts with no wear.

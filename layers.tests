@@ -10,7 +10,7 @@ fn two_coats() -> Layers {
 
 fn left_after(wear: Size) -> (Int, List<Int>) {
   var layers = two_coats()
-  layers.erode(wear, sample_materials)
+  _ = layers.erode(wear, sample_materials)
   (layers.brick, layers.coats.map(coat => Int(coat.thickness)))
 }
 
@@ -27,15 +27,15 @@ test left_after {
 
 test "many light storms wear as much as one heavy one" (wears: List<u8>) {
   var gradual = two_coats(), sudden = two_coats()
-  for wear in wears { gradual.erode(wear, sample_materials) }
-  sudden.erode(wears.sum(wear => Int(wear)), sample_materials)
+  for wear in wears { _ = gradual.erode(wear, sample_materials) }
+  _ = sudden.erode(wears.sum(wear => Int(wear)), sample_materials)
   expect gradual == sudden
 }
 
 test "a new coat doesn't inherit the wear of the one beneath" {
   var layers = two_coats()
-  layers.erode(149, sample_materials)
+  _ = layers.erode(149, sample_materials)
   layers.add_coat(Coat { mix: mud, thickness: 4, season: 2 })
-  layers.erode(9, sample_materials)
+  _ = layers.erode(9, sample_materials)
   expect layers.thickness == 27
 }

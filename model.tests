@@ -58,12 +58,14 @@ fn Cell.material(self, materials: Materials) -> Material {
 }
 
 fn Cell.wear(edit self, source: Source, water: Int, materials: Materials) {
-  if @is_opening or water == 0 { return }
-  @worn_by.get_or_insert(source, 0) += water
-  @strain += water
-  while not @units.is_empty() and @strain >= @material(materials).resistance {
-    @strain -= @material(materials).resistance
-    _ = @units.pop()
+  for _ in 0..water {
+    if @units.is_empty() { break }
+    @worn_by.get_or_insert(source, 0) += 1
+    @strain += 1
+    if @strain == @material(materials).resistance {
+      @strain = 0
+      _ = @units.pop()
+    }
   }
 }
 

@@ -42,11 +42,12 @@ pub spec fn are_worn_from(now: [Place], before: [Place]) -> Bool {
     and every at in 0..now.size { is_worn_from(now[at].layers, before[at].layers) }
 }
 
-// Wears the place as `water` would by running over it.
+// Wears the place as `water` would by running over it. Water that finds nothing left to wear takes
+// no blame.
 pub fn Place.wear(edit self, source: Source, water: Size, materials: Materials) {
   if @is_opening or water == 0 { return }
-  @layers.erode(water, materials)
-  @worn_by.add(source, F64(water))
+  spent = @layers.erode(water, materials)
+  if spent > 0 { @worn_by.add(source, F64(spent)) }
 }
 
 // A coat that stands proud of the finished face becomes the new one.
