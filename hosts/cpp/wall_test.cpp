@@ -54,6 +54,7 @@ static void reads_a_survey_back() {
   EXPECT(wall.coats_at(0).at(0).thickness == 9 && wall.coats_at(2).empty());
   EXPECT_REFUSED(wall.coats_at(6), "there's no place 6");
   EXPECT_REFUSED(wall.coats_at(-1), "isn't a valid Size");
+  EXPECT_REFUSED(wall.runoff_from(6), "there's no place 6");
 }
 
 static void refuses_a_bad_survey() {
@@ -104,6 +105,96 @@ static void links_a_gully_to_its_spout() {
   EXPECT(gully.sources[0].fraction == 1);
 }
 
+static void names_each_source() {
+  Survey survey{.width = 1, .height = 1, .places = {masonry(20, 9, 0)}, .spouts = {}};
+  Wall rained_on(survey, materials, rates, standards), dampened = rained_on;
+  rained_on.run_season({{.facade_rain = 30, .roof_rain = 0, .ground_damp = 0, .dry_days = 0}});
+  dampened.run_season({{.facade_rain = 0, .roof_rain = 0, .ground_damp = 1000, .dry_days = 9}});
+  EXPECT(name_of(rained_on.priorities().at(0).source.value) == "rain");
+  EXPECT(name_of(dampened.priorities().at(0).source.value) == "rising damp");
+}
+
+// Every third column has a spout, and each spout cuts a gully one unit deeper than the last.
+static void returns_long_lists_whole() {
+  constexpr int64_t spouts = 150, width = 3 * spouts, height = 120;
+  Survey survey{.width = width, .height = height, .places = std::vector(width * height, masonry(20, 900, 0)), .spouts = {}};
+  for (int64_t index = 0; index < spouts; index++) {
+    survey.spouts.push_back({.column = 3 * index, .row = 0, .width = 1, .roof_area = 100 + index, .spill_per_mille = 1000});
+  }
+  Wall wall(survey, materials, rates, standards);
+  wall.run_season({{.facade_rain = 10, .roof_rain = 10, .ground_damp = 0, .dry_days = 0}});
+
+  auto gullies = wall.gullies();
+  EXPECT(gullies.size() == spouts);
+  for (int64_t index = 0; index < spouts; index++) {
+    const Gully &gully = gullies[spouts - 1 - index];
+    std::vector<int64_t> column;
+    for (int64_t row = 0; row < height; row++) column.push_back(row * width + 3 * index);
+    EXPECT(gully.depth == 100 + index && gully.places == column && wall.runoff_from(column[0]) == column);
+
+    double spilled = 10 * (100 + index) * height, rained = 10 * height * (height + 1) / 2;
+    EXPECT(gully.sources.size() == 2);
+    EXPECT(name_of(gully.sources[0].source) == "spout " + std::to_string(index));
+    EXPECT(gully.sources[0].fraction == spilled / (spilled + rained));
+    EXPECT(name_of(gully.sources[1].source) == "rain" && gully.sources[1].fraction == rained / (spilled + rained));
+  }
+
+  // The rain only takes one unit off the top row, which isn't a blemish.
+  EXPECT(wall.surface().size() == width * height);
+  EXPECT(wall.priorities().size() == width * (height - 1) + spouts);
+}
+
+static void returns_every_source_of_a_gully() {
+  Survey survey = small_survey();
+  survey.places.assign(6, masonry(20, 900, 0));
+  survey.spouts.resize(100, survey.spouts[0]);
+  Wall wall(survey, materials, rates, standards);
+  wall.run_season({roof_storm});
+  auto sources = wall.gullies().at(0).sources;
+  EXPECT(sources.size() == 100);
+  for (int64_t index = 0; index < 100; index++) {
+    EXPECT(sources[index].source.spout == index && sources[index].fraction == 0.01);
+  }
+}
+
+static void runs_every_storm_in_order() {
+  Survey survey = small_survey();
+  survey.places.assign(6, masonry(20, 900, 0));
+  std::vector<Storm> storms(100, roof_storm);
+  storms.back().dry_days = 1;
+  Wall wall(survey, materials, rates, standards);
+  wall.run_season(storms);
+  EXPECT(wall.surface()[1].loss == 500 && wall.surface()[4].damp == 200);
+}
+
+static void keeps_each_coats_mix_and_date() {
+  Materials many = materials;
+  many.mixes.resize(100, materials.mixes[0]);
+  Wall wall({.width = 1, .height = 1, .places = {masonry(20, 9, 99)}, .spouts = {}}, many, rates, standards);
+  for (int64_t year = 1; year < 100; year++) {
+    wall.run_season({});
+    wall = Wall(wall);
+    EXPECT(wall.repair({.mix = 99 - year, .plaster = 999, .scope = whole_wall(9 + year)}) == 9 + year);
+  }
+
+  auto coats = wall.coats_at(0);
+  EXPECT(coats.size() == 100);
+  for (int64_t year = 0; year < 100; year++) {
+    EXPECT(coats[year].mix == 99 - year && coats[year].thickness == 9 + year && coats[year].season == year);
+  }
+}
+
+static void replaces_the_spout_that_is_named() {
+  Survey survey = small_survey();
+  survey.spouts.resize(3, survey.spouts[0]);
+  Wall wall(survey, materials, rates, standards);
+  Spout moved = survey.spouts[0];
+  moved.column = 0;
+  wall.replace_spout(2, moved);
+  wall.run_season({roof_storm});
+  EXPECT(wall.priorities().back().place == 0 && name_of(wall.priorities().back().source.value) == "spout 2");
+}
+
 static void ranks_a_thin_place_first() {
   Survey survey = small_survey();
   survey.places[0] = masonry(5, 9, 0);
@@ -127,6 +218,15 @@ static void repairs_within_the_stock() {
   EXPECT(wall.coats_at(1).size() == 3 && wall.coats_at(1).back().season == 1);
 }
 
+// The places are too thin, bare, blemished and slightly worn. They need 10, 9, 4 and 1 units.
+static void repairs_a_copy_as_far_as_each_scope() {
+  std::vector places{masonry(5, 0, 0), masonry(20, 0, 0), masonry(20, 5, 0), masonry(20, 8, 0)};
+  Wall surveyed({.width = 4, .height = 1, .places = places, .spouts = {}}, materials, rates, standards);
+  auto used_by = [&](Scope scope) { return Wall(surveyed).repair({.mix = 0, .plaster = 99, .scope = scope}); };
+  EXPECT(used_by(thin_places()) == 10 && used_by(exposed_brick()) == 19);
+  EXPECT(used_by(blemishes()) == 23 && used_by(whole_wall(0)) == 24);
+}
+
 static bool is_memory_short = false;
 
 static const earthwall_Allocator allocator{
@@ -142,6 +242,8 @@ static void gives_up_a_wall_that_ran_out_of_memory() {
   EXPECT(!thrown<std::bad_alloc>([&] { wall.run_season({roof_storm}); }).empty());
   is_memory_short = false;
   EXPECT(thrown<std::logic_error>([&] { wall.surface(); }).starts_with("the wall was lost"));
+  EXPECT(thrown<std::logic_error>([&] { wall.run_season({}); }).starts_with("the wall was lost"));
+  EXPECT(thrown<std::logic_error>([&] { saved = wall; }).starts_with("the wall was lost"));
   wall = saved;
   EXPECT(wall.surface()[4].thickness == 29);
 }
@@ -153,8 +255,15 @@ int main() {
   weathers_a_copy_apart();
   keeps_the_wall_after_a_bad_season();
   links_a_gully_to_its_spout();
+  names_each_source();
+  returns_long_lists_whole();
+  returns_every_source_of_a_gully();
+  runs_every_storm_in_order();
+  keeps_each_coats_mix_and_date();
+  replaces_the_spout_that_is_named();
   ranks_a_thin_place_first();
   repairs_within_the_stock();
+  repairs_a_copy_as_far_as_each_scope();
   gives_up_a_wall_that_ran_out_of_memory();
   std::puts("The C++ tests passed.");
 }
