@@ -4,11 +4,11 @@ import ./damp { dry_out, ground_damp, raise_damp }
 import ./gullies { Gully, find_gullies }
 import ./layers { Coat, is_built_on }
 import ./materials { Materials }
-import ./place { Place, Surface, are_worn_from, volume }
+import ./place { Place, Surface, are_worn_from, is_as_surveyed, volume }
 import ./priorities { Priority, is_too_thin, rank }
 import ./repairs { Job, allot, apply }
 import ./runoff { Drainage }
-import ./survey { Side, Spout, Standards, Survey }
+import ./survey { Side, Spout, Standards, Survey, Surveyed }
 import ./weather { Rates, Storm }
 
 // Why a call was refused. It has then changed nothing.
@@ -20,6 +20,9 @@ pub type Problem =
   | no_such_spout(Size)
   | spout_off_wall(Size)
 
+// What the caller gave to make a wall.
+spec data Given { survey: Survey, materials: Materials, rates: Rates, standards: Standards }
+
 // A facade, as the weather and the masons have left it.
 pub type Wall {
   width: Side,
@@ -30,12 +33,35 @@ pub type Wall {
   rates: Rates,
   standards: Standards,
   seasons_passed: Size = 0,
+  given: ProofOnly<Given>,
 }
   // Only the weather and the masons change a coat, and their own claims say how.
   claim every method except [run_season, repair] { identical(@places, old @places) }
+  // Its standards, materials, rates, shape and openings are always those that the caller gave.
+  claim @standards == @given.standards and @materials == @given.materials and @rates == @given.rates
+  claim @width == @given.survey.width and @height == @given.survey.height
+  claim @places.size == @width * @height and have_openings(@places, @given.survey.places)
+  claim every spout in @spouts { spout.lands_within(@width, @height) }
+
+spec fn have_openings(places: [Place], map: [Surveyed]) -> Bool {
+  places.size == map.size
+    and every at in 0..places.size { places[at].is_opening == (map[at] is :opening) }
+}
 
 export fn Wall.new(survey: Survey, materials: Materials, rates: Rates, standards: Standards) -> Wall
     fails Problem {
+  claim succeeds == is_valid(survey, materials)
+
+  // It begins just as it was surveyed.
+  claim if succeeds {
+    result.given == Given { survey, materials, rates, standards }
+      and result.spouts == survey.spouts
+      and result.seasons_passed == 0
+      and every at, place in result.places {
+        is_as_surveyed(place, survey.places[at], standards.sound_plaster)
+      }
+  }
+
   Survey { width, height, spouts, .. } = survey
   if survey.places.size != width * height { fail :wrong_map_size(width * height) }
 
@@ -48,7 +74,20 @@ export fn Wall.new(survey: Survey, materials: Materials, rates: Rates, standards
   }
 
   places = survey.places.map(surveyed => Place.new(surveyed, standards))
-  Wall { width, height, places, spouts, materials, rates, standards }
+  spec given = Given { survey, materials, rates, standards }
+  Wall { width, height, places, spouts, materials, rates, standards, given: proof_only(given) }
+}
+
+spec fn is_valid(survey: Survey, materials: Materials) -> Bool {
+  survey.places.size == survey.width * survey.height
+    and every surveyed in survey.places {
+      if surveyed is :masonry(section) and section.plaster > 0 {
+        section.mix < materials.mixes.size
+      }
+    }
+    and every spout in survey.spouts {
+      spout.column + spout.width <= survey.width and spout.row < survey.height
+    }
 }
 
 fn check_mix(mix: Size, materials: Materials) fails Problem {
@@ -56,12 +95,20 @@ fn check_mix(mix: Size, materials: Materials) fails Problem {
 }
 
 // Returns a separate wall in the same state, on which to try another plan.
-export fn Wall.duplicate(self) -> Wall { self }
+export fn Wall.duplicate(self) -> Wall {
+  claim identical(result, self)
+
+  self
+}
 
 // Runs one season's storms over the wall, in order.
 export fn Wall.run_season(edit self, storms: [Storm]) {
   // Erosion takes the outermost coat first, and no coat grows.
   claim are_worn_from(@places, old @places)
+
+  // One more season has passed, and nothing else but the places has changed.
+  claim @seasons_passed == old @seasons_passed + 1
+  claim identical(self, Wall { ..old self, places: @places, seasons_passed: @seasons_passed })
 
   for storm in storms {
     drainage = @drainage()
@@ -83,6 +130,7 @@ export fn Wall.repair(edit self, job: Job) -> Size fails Problem {
 
   claim fails == (job.mix >= @materials.mixes.size)
   claim if fails { identical(self, old self) }
+  claim identical(self, Wall { ..old self, places: @places })
 
   // No coat that was there has changed.
   claim @places.size == before.size
@@ -107,7 +155,15 @@ export fn Wall.repair(edit self, job: Job) -> Size fails Problem {
 
 // Mends, blocks or moves a spout, for the seasons that follow.
 export fn Wall.replace_spout(edit self, index: Size, spout: Spout) fails Problem {
+  claim succeeds
+    == (index < old @spouts.size and spout.column + spout.width <= @width and spout.row < @height)
   claim if fails { identical(self, old self) }
+
+  // Only that spout has changed.
+  claim if succeeds {
+    @spouts == (old @spouts).with_item_at(index, spout)
+      and identical(self, Wall { ..old self, spouts: @spouts })
+  }
 
   if index >= @spouts.size { fail :no_such_spout(index) }
   if not spout.lands_within(@width, @height) { fail :spout_off_wall(index) }

@@ -3,7 +3,7 @@
 import ./layers { Coat, Layers, is_worn_from }
 import ./materials { Materials }
 import ./sources { Source, Tally }
-import ./survey { PerMille, Standards, Surveyed }
+import ./survey { PerMille, Section, Standards, Surveyed }
 
 pub data Place {
   // An opening has no thickness, and never gets any.
@@ -16,7 +16,22 @@ pub data Place {
   worn_by: Tally = Tally.new(),
 }
 
+pub spec fn is_as_surveyed(place: Place, surveyed: Surveyed, sound_plaster: Int) -> Bool {
+  layers = place.layers
+  place.damp == 0 and match surveyed {
+    :opening => place.is_opening and layers.thickness == 0 and place.finished == 0
+    :masonry(Section { brick, plaster, mix }) => not place.is_opening
+      and layers.brick == brick
+      and layers.thickness == brick + plaster
+      and layers.coats.size <= 1
+      and every coat in layers.coats { coat.mix == mix and coat.season == 0 }
+      and place.finished == brick + max(plaster, sound_plaster)
+  }
+}
+
 pub fn Place.new(surveyed: Surveyed, standards: Standards) -> Place {
+  claim is_as_surveyed(result, surveyed, standards.sound_plaster)
+
   :masonry(section) = surveyed
     else return Place { is_opening: true, layers: Layers.new(0), finished: 0 }
 
@@ -36,10 +51,14 @@ pub fn Place.is_exposed(self) -> Bool { not @is_opening and @layers.coats.is_emp
 
 pub spec fn volume(places: [Place]) -> Int { places.sum(place => place.layers.thickness) }
 
-// Says that every place has only lost material, and only from its outside.
+// Says that every place has only lost material, and only from its outside. Its finished face is
+// where it was, and it's an opening only if it was one.
 pub spec fn are_worn_from(now: [Place], before: [Place]) -> Bool {
-  now.size == before.size
-    and every at in 0..now.size { is_worn_from(now[at].layers, before[at].layers) }
+  now.size == before.size and every at in 0..now.size {
+    is_worn_from(now[at].layers, before[at].layers)
+      and now[at].is_opening == before[at].is_opening
+      and now[at].finished == before[at].finished
+  }
 }
 
 // Wears the place as `water` would by running over it. Water that finds nothing left to wear takes
