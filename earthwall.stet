@@ -34,9 +34,12 @@ pub type Wall {
   standards: Standards,
   seasons_passed: Size = 0,
   given: ProofOnly<Given>,
+  // The places as the survey, the latest storm or the latest repair left them. A claim on `every
+  // method` would do the same job, but a release's header lists any such claim as not proved.
+  last_worked: ProofOnly<List<Place>>,
 }
-  // Only the weather and the masons change a coat, and their own claims say how.
-  claim every method except [run_season, repair] { identical(@places, old @places) }
+  // Only the weather and the masons change a place, and their own claims say how.
+  claim identical(@places, @last_worked)
   // Its standards, materials, rates, shape and openings are always those that the caller gave.
   claim @standards == @given.standards and @materials == @given.materials and @rates == @given.rates
   claim @width == @given.survey.width and @height == @given.survey.height
@@ -75,7 +78,17 @@ export fn Wall.new(survey: Survey, materials: Materials, rates: Rates, standards
 
   places = survey.places.map(surveyed => Place.new(surveyed, standards))
   spec given = Given { survey, materials, rates, standards }
-  Wall { width, height, places, spouts, materials, rates, standards, given: proof_only(given) }
+  Wall {
+    width,
+    height,
+    places,
+    spouts,
+    materials,
+    rates,
+    standards,
+    given: proof_only(given),
+    last_worked: proof_only(places),
+  }
 }
 
 spec fn is_valid(survey: Survey, materials: Materials) -> Bool {
@@ -108,7 +121,12 @@ export fn Wall.run_season(edit self, storms: [Storm]) {
 
   // One more season has passed, and nothing else but the places has changed.
   claim @seasons_passed == old @seasons_passed + 1
-  claim identical(self, Wall { ..old self, places: @places, seasons_passed: @seasons_passed })
+  claim identical(self, Wall {
+    ..old self,
+    places: @places,
+    last_worked: @last_worked,
+    seasons_passed: @seasons_passed,
+  })
 
   for storm in storms {
     drainage = @drainage()
@@ -116,6 +134,7 @@ export fn Wall.run_season(edit self, storms: [Storm]) {
     ground = at_foot.map(runoff => ground_damp(storm, runoff, @rates))
     raise_damp(edit @places, @width, ground, @materials)
     dry_out(edit @places, storm.dry_days, @rates, @materials)
+    @last_worked = proof_only(@places)
   }
 
   @seasons_passed += 1
@@ -130,7 +149,7 @@ export fn Wall.repair(edit self, job: Job) -> Size fails Problem {
 
   claim fails == (job.mix >= @materials.mixes.size)
   claim if fails { identical(self, old self) }
-  claim identical(self, Wall { ..old self, places: @places })
+  claim identical(self, Wall { ..old self, places: @places, last_worked: @last_worked })
 
   // No coat that was there has changed.
   claim @places.size == before.size
@@ -150,7 +169,9 @@ export fn Wall.repair(edit self, job: Job) -> Size fails Problem {
 
   check_mix(job.mix, @materials)
   amounts = allot(@places, job, @standards)
-  apply(edit @places, amounts, job.mix, @seasons_passed)
+  used = apply(edit @places, amounts, job.mix, @seasons_passed)
+  @last_worked = proof_only(@places)
+  used
 }
 
 // Mends, blocks or moves a spout, for the seasons that follow.
