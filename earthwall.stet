@@ -4,8 +4,8 @@ import ./damp { dry_out, ground_damp, raise_damp }
 import ./gullies { Gully, find_gullies }
 import ./layers { Coat, is_built_on }
 import ./materials { Materials }
-import ./place { Place, Surface, are_worn_from, is_as_surveyed, volume }
-import ./priorities { Priority, is_too_thin, rank }
+import ./place { Place, Surface, are_worn_from, is_as_surveyed, is_coated_from, volume }
+import ./priorities { Priority, is_bare, is_too_thin, rank }
 import ./repairs { Job, allot, apply }
 import ./runoff { Drainage }
 import ./survey { Side, Spout, Standards, Survey, Surveyed }
@@ -145,7 +145,7 @@ fn Wall.drainage(self) -> Drainage { Drainage.new(@places, @width, @rates.turnin
 // Plasters the wall in order of priority, and returns how much plaster that used.
 export fn Wall.repair(edit self, job: Job) -> Size fails Problem {
   spec before = old @places
-  spec minimum = old @standards.minimum_thickness
+  spec minimum = old @given.standards.minimum_thickness
 
   claim fails == (job.mix >= @materials.mixes.size)
   claim if fails { identical(self, old self) }
@@ -154,6 +154,10 @@ export fn Wall.repair(edit self, job: Job) -> Size fails Problem {
   // No coat that was there has changed.
   claim @places.size == before.size
   claim every at, place in @places { is_built_on(place.layers, before[at].layers) }
+
+  // A place gains at most one coat, of the job's mix and with this season's date. An opening gains
+  // none.
+  claim every at, place in @places { is_coated_from(place, before[at], job.mix, @seasons_passed) }
 
   // The wall gains just what was used, and that was available.
   claim if succeeds {
@@ -198,10 +202,27 @@ export fn Wall.runoff_from(self, place: Size) -> List<Size> fails Problem {
 }
 
 // Returns the state of every place, in the survey's order.
-export fn Wall.surface(self) -> List<Surface> { @places.map(place => place.surface()) }
+export fn Wall.surface(self) -> List<Surface> {
+  claim result.size == @places.size
+  claim every at, shown in result {
+    layers = @places[at].layers
+    shown.is_opening == @places[at].is_opening
+      and shown.brick == layers.brick
+      and shown.thickness == layers.brick + layers.coats.sum(coat => coat.thickness)
+      and shown.is_exposed == (not shown.is_opening and shown.thickness == shown.brick)
+  }
+
+  @places.map(place => place.surface())
+}
 
 // Returns the coats that remain at a place, innermost first.
 export fn Wall.coats_at(self, place: Size) -> List<Coat> fails Problem {
+  claim if place < @places.size {
+    succeeds and result == @places[place].layers.coats
+  } else {
+    fails
+  }
+
   if place >= @places.size { fail :no_such_place(place) }
   @places[place].layers.coats
 }
@@ -214,7 +235,28 @@ export fn Wall.gullies(self) -> List<Gully> {
 // Returns the places that need repair, most urgent first: those below the minimum thickness, then
 // exposed brick, and then blemishes.
 export fn Wall.priorities(self) -> List<Priority> {
-  spec minimum = @standards.minimum_thickness
+  spec minimum = @given.standards.minimum_thickness
+
+  // No opening is listed, no place is listed twice, and just the thin ones are called too thin.
+  claim every index, priority in result {
+    priority.place < @places.size
+      and not @places[priority.place].is_opening
+      and every earlier in result[..index] { earlier.place != priority.place }
+      and (priority.defect == :too_thin) == is_too_thin(@places[priority.place], minimum)
+  }
+
+  // No exposed brick is left out, and the kinds come in order.
+  claim every at, place in @places {
+    if is_bare(place) {
+      any priority in result { priority.place == at and priority.defect != :blemish }
+    }
+  }
+
+  claim every later in 0..result.size {
+    every earlier in 0..later {
+      if result[later].defect == :exposed_brick { result[earlier].defect != :blemish }
+    }
+  }
 
   // Every thin place is listed, and only thin places come before it.
   claim every at, place in @places {

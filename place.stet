@@ -61,6 +61,15 @@ pub spec fn are_worn_from(now: [Place], before: [Place]) -> Bool {
   }
 }
 
+// Says that `now` has at most one more coat than `before`, of this mix and date, and that an
+// opening has none.
+pub spec fn is_coated_from(now: Place, before: Place, mix: Int, season: Int) -> Bool {
+  now.layers.coats.size <= before.layers.coats.size + if before.is_opening { 0 } else { 1 }
+    and every i in before.layers.coats.size..now.layers.coats.size {
+      now.layers.coats[i].mix == mix and now.layers.coats[i].season == season
+    }
+}
+
 // Wears the place as `water` would by running over it. Water that finds nothing left to wear takes
 // no blame.
 pub fn Place.wear(edit self, source: Source, water: Size, materials: Materials) {

@@ -22,6 +22,8 @@ pub spec fn is_too_thin(place: Place, minimum: Int) -> Bool {
   not place.is_opening and place.layers.thickness < minimum
 }
 
+pub spec fn is_bare(place: Place) -> Bool { not place.is_opening and place.layers.coats.is_empty() }
+
 pub spec fn shortfall_of(place: Place, minimum: Int) -> Int {
   if is_too_thin(place, minimum) { minimum - place.layers.thickness } else { 0 }
 }
@@ -50,8 +52,33 @@ pub fn rank(places: [Place], standards: Standards) -> List<Priority> {
     }
   }
 
+  // Nor is exposed brick left out, or put after a blemish.
+  claim every at, place in places {
+    if is_bare(place) {
+      any priority in result { priority.place == at and priority.defect != :blemish }
+    }
+  }
+
+  claim every later in 0..result.size {
+    every earlier in 0..later {
+      result[earlier].place != result[later].place
+        and if result[later].defect == :exposed_brick { result[earlier].defect != :blemish }
+    }
+  }
+
   var priorities = List<Priority>()
   for at, place in places {
+    invariant every priority in priorities { priority.place < at }
+    invariant every later in 0..priorities.size {
+      every earlier in 0..later { priorities[earlier].place != priorities[later].place }
+    }
+
+    invariant every done in 0..at {
+      if is_bare(places[done]) {
+        any priority in priorities { priority.place == done and priority.defect != :blemish }
+      }
+    }
+
     defect = defect_of(place, standards) else continue
     shortfall = max(standards.minimum_thickness - place.layers.thickness, 0)
     plaster = max(place.loss(), shortfall)

@@ -1,7 +1,7 @@
 // Shares out a stock of plaster, and applies it as new coats.
 
 import ./layers { Coat, is_built_on }
-import ./place { Place, volume }
+import ./place { Place, is_coated_from, volume }
 import ./priorities { Defect, rank, shortfall_of }
 import ./survey { Standards, Thickness }
 
@@ -31,6 +31,10 @@ pub fn allot(places: [Place], job: Job, standards: Standards) -> List<Size> {
   spec minimum = standards.minimum_thickness
 
   claim result.size == places.size and result.sum() <= job.plaster
+  claim every at, place in places {
+    if place.is_opening { result[at] == 0 }
+  }
+
   claim every at, place in places { result[at] >= shortfall_of(place, minimum) }
     or (result.sum() == job.plaster
       and every at, place in places { result[at] <= shortfall_of(place, minimum) })
@@ -74,6 +78,9 @@ fn spread(edit amounts: [Size], places: [Place], thickness: Thickness, left: Siz
   require amounts.size == places.size
   claim amounts.sum() <= (old amounts).sum() + left
   claim every at, amount in amounts { amount >= (old amounts)[at] }
+  claim every at, place in places {
+    if place.is_opening { amounts[at] == (old amounts)[at] }
+  }
 
   area = places.count(place => not place.is_opening)
   if area == 0 { return }
@@ -90,10 +97,15 @@ fn spread(edit amounts: [Size], places: [Place], thickness: Thickness, left: Siz
 // Gives each place its amount as one coat, and returns the total.
 pub fn apply(edit places: [Place], amounts: [Size], mix: Size, season: Size) -> Size {
   require amounts.size == places.size
+  proved require every at, place in places {
+    if place.is_opening { amounts[at] == 0 }
+  }
+
   claim places.size == old places.size
   claim result == amounts.sum() and volume(places) == volume(old places) + result
   claim every at, place in places {
     is_built_on(place.layers, (old places)[at].layers)
+      and is_coated_from(place, (old places)[at], mix, season)
       and place.layers.thickness == (old places)[at].layers.thickness + amounts[at]
       and place.is_opening == (old places)[at].is_opening
   }
