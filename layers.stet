@@ -22,6 +22,7 @@ pub type Layers {
   pending_wear: Size = 0,
 }
   claim @thickness == @brick + @coats.sum(coat => coat.thickness)
+  claim if @thickness == 0 { @pending_wear == 0 }
 
 pub fn Layers.new(brick: Size) -> Layers { Layers { brick, thickness: brick } }
 
@@ -51,13 +52,38 @@ pub spec fn is_built_on(now: Layers, before: Layers) -> Bool {
     and every i in 0..before.coats.size { now.coats[i] == before.coats[i] }
 }
 
+// Returns how much more water it would take to wear right through.
+pub spec fn Layers.endurance(self, materials: Materials) -> Int {
+  @brick * materials.brick.resistance
+    + @coats.sum(coat => endurance_of(coat, materials))
+    - @pending_wear
+}
+
+spec fn endurance_of(coat: Coat, materials: Materials) -> Int {
+  if coat.mix < materials.mixes.size {
+    coat.thickness * materials.mixes[coat.mix].resistance
+  } else {
+    0
+  }
+}
+
 // Wears the layers away from the outside. `wear` is in units of water. Returns how much of it was
 // spent on them, which is all of it unless they're worn right through.
 pub fn Layers.erode(edit self, wear: Size, materials: Materials) -> Size {
   claim is_worn_from(self, old self)
 
+  // They're weaker by just the water that was spent, and a hole spends none.
+  claim @endurance(materials) == (old self).endurance(materials) - result
+  claim result == wear or (result < wear and @thickness == 0)
+  claim if old @thickness == 0 { result == 0 }
+
   @pending_wear += wear
   while @coats.last() is some(outer) {
+    invariant @thickness == @brick + @coats.sum(coat => coat.thickness)
+    invariant @brick == old @brick
+    invariant @coats.sum(coat => endurance_of(coat, materials)) - @pending_wear
+      == (old @coats).sum(coat => endurance_of(coat, materials)) - old @pending_wear - wear
+
     resistance = materials.mixes[outer.mix].resistance
     if @pending_wear < resistance { return wear }
 

@@ -5,20 +5,21 @@ import ./materials { Materials }
 import ./sources { Source, Tally }
 import ./survey { PerMille, Section, Standards, Surveyed }
 
-pub data Place {
+// Only this module can wear a place, or say what wore it.
+pub type Place {
   // An opening has no thickness, and never gets any.
-  is_opening: Bool,
-  layers: Layers,
+  pub readonly is_opening: Bool,
+  pub readonly layers: Layers,
   // How thick the place is when it's in good repair.
-  finished: Int,
-  damp: PerMille = 0,
+  pub readonly finished: Int,
+  pub damp: PerMille = 0,
   // Since it was last in good repair.
-  worn_by: Tally = Tally.new(),
+  pub readonly worn_by: Tally = Tally.new(),
 }
 
 pub spec fn is_as_surveyed(place: Place, surveyed: Surveyed, sound_plaster: Int) -> Bool {
   layers = place.layers
-  place.damp == 0 and match surveyed {
+  place.damp == 0 and every source: Source { not place.worn_by.blames(source) } and match surveyed {
     :opening => place.is_opening and layers.thickness == 0 and place.finished == 0
     :masonry(Section { brick, plaster, mix }) => not place.is_opening
       and layers.brick == brick
@@ -70,9 +71,31 @@ pub spec fn is_coated_from(now: Place, before: Place, mix: Int, season: Int) -> 
     }
 }
 
+// Says that less water would now wear it right through, even if it hasn't yet lost a whole unit.
+pub spec fn is_weaker(now: Place, before: Place, materials: Materials) -> Bool {
+  now.layers.endurance(materials) < before.layers.endurance(materials)
+}
+
 // Wears the place as `water` would by running over it. Water that finds nothing left to wear takes
 // no blame.
 pub fn Place.wear(edit self, source: Source, water: Size, materials: Materials) {
+  claim is_worn_from(@layers, old @layers)
+  claim identical(self, Place { ..old self, layers: @layers, worn_by: @worn_by })
+
+  // The source is blamed just if it weakened the place, which takes some water and some masonry.
+  spec could_wear = water > 0 and not old @is_opening and old @layers.thickness > 0
+  claim if is_weaker(self, old self, materials) {
+    could_wear
+  } else {
+    @layers.endurance(materials) == (old @layers).endurance(materials)
+  }
+
+  claim every other: Source {
+    @worn_by.blames(other)
+      == ((old @worn_by).blames(other)
+        or (other == source and is_weaker(self, old self, materials)))
+  }
+
   if @is_opening or water == 0 { return }
   spent = @layers.erode(water, materials)
   if spent > 0 { @worn_by.add(source, F64(spent)) }

@@ -12,9 +12,17 @@ data Entry { source: Source, wear: F64 }
 // Every place has one, and few sources reach most places, so this is a sorted list and not a map.
 pub type Tally { entries: List<Entry> }
 
+pub spec fn Tally.blames(self, source: Source) -> Bool {
+  any entry in @entries { entry.source == source }
+}
+
 pub fn Tally.new() -> Tally { Tally { entries: [] } }
 
 pub fn Tally.add(edit self, source: Source, wear: F64) {
+  claim every other: Source {
+    @blames(other) == (other == source or (old self).blames(other))
+  }
+
   at = @entries.partition_point(entry => sort_key(entry.source) < sort_key(source))
   if at < @entries.size and @entries[at].source == source {
     @entries[at].wear += wear
