@@ -1,7 +1,8 @@
 // Raises moisture from the ground into the wall, and lets it crumble the surface as it dries.
 
 import ./materials { Material, Materials }
-import ./place { Place, are_worn_from }
+import ./place { Place, are_blamed_for_wear, are_worn_from, newly_blames }
+import ./sources { Source }
 import ./survey { PerMille, Side }
 import ./weather { Days, Rates, Storm }
 
@@ -16,6 +17,12 @@ pub fn ground_damp(storm: Storm, runoff: Size, rates: Rates) -> PerMille {
 // Draws damp up and sideways from the ground, which has a value for each column. It fades at each
 // place that it enters, and a place that's already damper stays so.
 pub fn raise_damp(edit places: [Place], width: Side, ground: [PerMille], materials: Materials) {
+  claim places.size == old places.size
+  claim every at, place in places {
+    identical(place.layers, (old places)[at].layers)
+      and identical(place.worn_by, (old places)[at].worn_by)
+  }
+
   claim are_worn_from(places, old places)
 
   height = places.size / width
@@ -39,6 +46,14 @@ fn soak(edit place: Place, neighbor: PerMille, materials: Materials) {
 // Dries the wall for some days. Each place crumbles by how damp it is on each of them.
 pub fn dry_out(edit places: [Place], days: Days, rates: Rates, materials: Materials) {
   claim are_worn_from(places, old places)
+  claim are_blamed_for_wear(places, old places, materials)
+  claim every at, place in places {
+    every source: Source {
+      if newly_blames(place, (old places)[at], source) {
+        source == :ground and (old places)[at].damp > 0 and days > 0 and rates.damp_wear > 0
+      }
+    }
+  }
 
   for edit place in places {
     if place.damp == 0 { continue }

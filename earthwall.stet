@@ -4,10 +4,14 @@ import ./damp { dry_out, ground_damp, raise_damp }
 import ./gullies { Gully, find_gullies }
 import ./layers { Coat, is_built_on }
 import ./materials { Materials }
-import ./place { Place, Surface, are_worn_from, is_as_surveyed, is_coated_from, volume }
+import ./place {
+  Place, Surface, are_blamed_for_wear, are_worn_from, newly_blames, is_as_surveyed, is_coated_from,
+  volume,
+}
 import ./priorities { Priority, is_bare, is_too_thin, rank }
 import ./repairs { Job, allot, apply }
-import ./runoff { Drainage }
+import ./runoff { Drainage, could_wet }
+import ./sources { Source }
 import ./survey { Side, Spout, Standards, Survey, Surveyed }
 import ./weather { Rates, Storm }
 
@@ -119,6 +123,17 @@ export fn Wall.run_season(edit self, storms: [Storm]) {
   // Erosion takes the outermost coat first, and no coat grows.
   claim are_worn_from(@places, old @places)
 
+  // A place only blames new water if it's been weakened, by a storm that could have brought that
+  // water.
+  claim are_blamed_for_wear(@places, old @places, @materials)
+  claim every at, place in @places {
+    every source: Source {
+      if newly_blames(place, (old @places)[at], source) {
+        any storm in storms { could_bring(storm, source, at, @spouts, @width) }
+      }
+    }
+  }
+
   // One more season has passed, and nothing else but the places has changed.
   claim @seasons_passed == old @seasons_passed + 1
   claim identical(self, Wall {
@@ -138,6 +153,14 @@ export fn Wall.run_season(edit self, storms: [Storm]) {
   }
 
   @seasons_passed += 1
+}
+
+spec fn could_bring(storm: Storm, source: Source, at: Int, spouts: [Spout], width: Side) -> Bool {
+  match source {
+    :rain => storm.facade_rain > 0
+    :ground => storm.dry_days > 0
+    :spout(index) => index < spouts.size and could_wet(spouts[index], storm.roof_rain, at, width)
+  }
 }
 
 fn Wall.drainage(self) -> Drainage { Drainage.new(@places, @width, @rates.turning_depth) }

@@ -76,6 +76,28 @@ pub spec fn is_weaker(now: Place, before: Place, materials: Materials) -> Bool {
   now.layers.endurance(materials) < before.layers.endurance(materials)
 }
 
+// Says that each place blames all that it did, and blames something new only if it's weaker. One
+// that's weaker blames something.
+pub spec fn are_blamed_for_wear(now: [Place], before: [Place], materials: Materials) -> Bool {
+  now.size == before.size and every at in 0..now.size {
+    not is_weaker(before[at], now[at], materials)
+      and every source: Source {
+        if is_weaker(now[at], before[at], materials) {
+          if before[at].worn_by.blames(source) { now[at].worn_by.blames(source) }
+        } else {
+          now[at].worn_by.blames(source) == before[at].worn_by.blames(source)
+        }
+      }
+      and if is_weaker(now[at], before[at], materials) {
+        any source: Source { now[at].worn_by.blames(source) }
+      }
+  }
+}
+
+pub spec fn newly_blames(now: Place, before: Place, source: Source) -> Bool {
+  now.worn_by.blames(source) and not before.worn_by.blames(source)
+}
+
 // Wears the place as `water` would by running over it. Water that finds nothing left to wear takes
 // no blame.
 pub fn Place.wear(edit self, source: Source, water: Size, materials: Materials) {

@@ -1,14 +1,34 @@
 // Traces a storm's water down the facade, and wears the places that it crosses.
 
 import ./materials { Materials }
-import ./place { Place, are_worn_from }
+import ./place { Place, are_blamed_for_wear, are_worn_from, newly_blames }
+import ./sources { Source }
 import ./survey { Side, Spout, Thickness }
 import ./weather { Rain, Storm }
 
 // Where the water goes from each place. The ground counts as one more row, after the last place.
-pub type Drainage { width: Side, outlets: List<Size> }
+pub type Drainage { pub readonly width: Side, outlets: List<Size> }
+  claim every at, next in @outlets { is_step_down(at, next, @width) }
+
+// Says that `next` is one of the three places below `at`.
+spec fn is_step_down(at: Int, next: Int, width: Side) -> Bool {
+  next / width == at / width + 1 and -1 <= next % width - at % width <= 1
+}
+
+// Says that the spout spills in this rain, and that its water could get to a place by moving at
+// most one column for each row that it falls.
+pub spec fn could_wet(spout: Spout, rain: Rain, at: Int, width: Side) -> Bool {
+  rain > 0 and spout.roof_area > 0 and spout.spill_per_mille > 0 and is_under(spout, at, width)
+}
+
+spec fn is_under(spout: Spout, at: Int, width: Side) -> Bool {
+  fall = at / width - spout.row
+  fall >= 0 and spout.column - fall <= at % width < spout.column + spout.width + fall
+}
 
 pub fn Drainage.new(places: [Place], width: Side, turning_depth: Thickness) -> Drainage {
+  claim result.width == width
+
   outlets = List.filled_by(places.size, at => outlet(places, width, turning_depth, at))
   Drainage { width, outlets }
 }
@@ -16,6 +36,8 @@ pub fn Drainage.new(places: [Place], width: Side, turning_depth: Thickness) -> D
 // Water seeks the deepest of the three places below it. The back of the wall is taken to be flat,
 // so that's the thinnest.
 fn outlet(places: [Place], width: Side, turning_depth: Thickness, at: Size) -> Size {
+  claim is_step_down(at, result, width)
+
   below = at + width
   if below >= places.size or places[at].is_opening or places[below].is_opening { return below }
 
@@ -55,7 +77,21 @@ pub fn Drainage.run(
   spouts: [Spout],
   materials: Materials,
 ) -> List<Size> {
+  proved require every spout in spouts { spout.column + spout.width <= @width }
   claim are_worn_from(places, old places)
+  claim are_blamed_for_wear(places, old places, materials)
+  claim every at, place in places {
+    every source: Source {
+      if newly_blames(place, (old places)[at], source) {
+        match source {
+          :rain => storm.facade_rain > 0
+          :ground => false
+          :spout(index) =>
+            index < spouts.size and could_wet(spouts[index], storm.roof_rain, at, @width)
+        }
+      }
+    }
+  }
 
   var at_foot = @run_rain(edit places, storm.facade_rain, materials)
   for index, spout in spouts {
@@ -66,8 +102,20 @@ pub fn Drainage.run(
 }
 
 fn Drainage.run_rain(self, edit places: [Place], rain: Rain, materials: Materials) -> List<Size> {
+  claim are_worn_from(places, old places)
+  claim are_blamed_for_wear(places, old places, materials)
+  claim every at, place in places {
+    every source: Source {
+      if newly_blames(place, (old places)[at], source) { source == :rain and rain > 0 }
+    }
+  }
+
   var water = List<Size>.filled(places.size + @width, 0)
   for at in 0..places.size {
+    invariant if rain == 0 {
+      every amount in water { amount == 0 }
+    }
+
     if not places[at].is_opening { water[at] += rain }
     places[at].wear(:rain, water[at], materials)
     water[@outlets[at]] += water[at]
@@ -85,12 +133,47 @@ fn Drainage.run_spout(
   rain: Rain,
   materials: Materials,
 ) {
+  proved require spout.column + spout.width <= @width
+  claim are_worn_from(places, old places)
+  claim are_blamed_for_wear(places, old places, materials)
+  claim every at, place in places {
+    every source: Source {
+      if newly_blames(place, (old places)[at], source) {
+        source == :spout(index) and could_wet(spout, rain, at, @width)
+      }
+    }
+  }
+
   spilled = rain * spout.roof_area * spout.spill_per_mille / 1000
   for offset in 0..spout.width {
+    invariant places.size == old places.size
+    invariant every wet in 0..places.size {
+      every source: Source {
+        if newly_blames(places[wet], (old places)[wet], source) {
+          source == :spout(index) and could_wet(spout, rain, wet, @width)
+        }
+      }
+    }
+
     // Units that don't divide evenly go to the columns on the left.
     water = spilled / spout.width + if offset < spilled % spout.width { 1 } else { 0 }
     var at = spout.row * @width + spout.column + offset
+    prove at / @width == spout.row and at % @width == spout.column + offset
+    prove if water > 0 {
+      rain > 0 and spout.roof_area > 0 and spout.spill_per_mille > 0
+    }
+
     while at < places.size {
+      invariant is_under(spout, at, @width)
+      invariant places.size == old places.size
+      invariant every wet in 0..places.size {
+        every source: Source {
+          if newly_blames(places[wet], (old places)[wet], source) {
+            source == :spout(index) and could_wet(spout, rain, wet, @width)
+          }
+        }
+      }
+
       places[at].wear(:spout(index), water, materials)
       at = @outlets[at]
     }
