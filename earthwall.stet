@@ -1,12 +1,12 @@
 // Rain, rising damp and replastering on an earthen wall, for a program in C++ to call.
 
 import ./damp { dry_out, ground_damp, raise_damp }
-import ./gullies { Gully, find_gullies }
+import ./gullies { Gully, find_gullies, has_true_sources }
 import ./layers { Coat, is_built_on }
 import ./materials { Materials }
 import ./place {
   Place, Surface, are_blamed_for_wear, are_worn_from, newly_blames, is_as_surveyed, is_coated_from,
-  volume,
+  keeps_blame_until_filled, volume,
 }
 import ./priorities { Priority, is_bare, is_too_thin, rank }
 import ./repairs { Job, allot, apply }
@@ -182,6 +182,9 @@ export fn Wall.repair(edit self, job: Job) -> Size fails Problem {
   // none.
   claim every at, place in @places { is_coated_from(place, before[at], job.mix, @seasons_passed) }
 
+  // A place that's made good blames nothing, and any other blames what it did.
+  claim every at, place in @places { keeps_blame_until_filled(place, before[at]) }
+
   // The wall gains just what was used, and that was available.
   claim if succeeds {
     result <= job.plaster and volume(@places) == volume(before) + result
@@ -252,6 +255,11 @@ export fn Wall.coats_at(self, place: Size) -> List<Coat> fails Problem {
 
 // Returns the gullies, deepest first, each with the water that cut it.
 export fn Wall.gullies(self) -> List<Gully> {
+  claim every gully in result { has_true_sources(gully, @places) }
+  claim every later in 0..result.size {
+    every earlier in 0..later { result[earlier].depth >= result[later].depth }
+  }
+
   find_gullies(@places, @width, @standards.gully_depth)
 }
 
@@ -266,6 +274,10 @@ export fn Wall.priorities(self) -> List<Priority> {
       and not @places[priority.place].is_opening
       and every earlier in result[..index] { earlier.place != priority.place }
       and (priority.defect == :too_thin) == is_too_thin(@places[priority.place], minimum)
+  }
+
+  claim every priority in result {
+    if priority.source is some(source) { @places[priority.place].worn_by.blames(source) }
   }
 
   // No exposed brick is left out, and the kinds come in order.

@@ -1,7 +1,7 @@
 // Finds the gullies in a wall, and the water that cut each one.
 
 import ./place { Place }
-import ./sources { Share, Tally }
+import ./sources { Share, Source, Tally, is_named_in }
 import ./survey { PositiveThickness, Side }
 
 // Places that touch, at a side or a corner, and are each worn well below the rest of their row.
@@ -15,24 +15,53 @@ pub data Gully {
   sources: List<Share>,
 }
 
+// Says that a gully names just the sources that its own places blame.
+pub spec fn has_true_sources(gully: Gully, places: [Place]) -> Bool {
+  every source: Source {
+    is_named_in(source, gully.sources)
+      == any at in gully.places { at < places.size and places[at].worn_by.blames(source) }
+  }
+}
+
 // Returns the deepest first.
 pub fn find_gullies(places: [Place], width: Side, gully_depth: PositiveThickness) -> List<Gully> {
+  claim every gully in result { has_true_sources(gully, places) }
+  claim every later in 0..result.size {
+    every earlier in 0..later { result[earlier].depth >= result[later].depth }
+  }
+
   depths = places.chunks(width).list().flat_map(row => depths_in(row))
   var is_waiting = depths.map(depth => depth >= gully_depth), gullies = List<Gully>()
   for head in 0..places.size {
     if not is_waiting[head] { continue }
-    members = take_connected(edit is_waiting, width, head)
-    var tally = Tally.new(), depth = depths[head]
-    for at in members {
-      tally.add_all(places[at].worn_by)
-      depth = max(depth, depths[at])
-    }
-
-    gullies.push(Gully { places: members, depth, sources: tally.shares() })
+    gullies.push(gully_of(take_connected(edit is_waiting, width, head), places, depths))
   }
 
   gullies.sort_by(gully => -gully.depth)
   gullies
+}
+
+fn gully_of(take members: List<Size>, places: [Place], depths: [Int]) -> Gully {
+  claim result.places == old members and has_true_sources(result, places)
+  claim every at in result.places { at < depths.size and depths[at] <= result.depth }
+  claim any at in result.places { at < depths.size and depths[at] == result.depth }
+
+  var tally = Tally.new(), depth = depths[members[0]]
+  for done, at in members {
+    invariant every source: Source {
+      tally.blames(source) == any each in members[..done] {
+        each < places.size and places[each].worn_by.blames(source)
+      }
+    }
+
+    invariant every each in members[..done] { each < depths.size and depths[each] <= depth }
+    invariant any each in members { each < depths.size and depths[each] == depth }
+
+    tally.add_all(places[at].worn_by)
+    depth = max(depth, depths[at])
+  }
+
+  Gully { places: members, depth, sources: tally.shares() }
 }
 
 // Returns how much more each place has lost than the median of its row. Measuring loss, and not

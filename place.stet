@@ -98,6 +98,14 @@ pub spec fn newly_blames(now: Place, before: Place, source: Source) -> Bool {
   now.worn_by.blames(source) and not before.worn_by.blames(source)
 }
 
+pub spec fn keeps_blame_until_filled(now: Place, before: Place) -> Bool {
+  is_filled =
+    now.layers.thickness > before.layers.thickness and now.layers.thickness >= before.finished
+  every source: Source {
+    now.worn_by.blames(source) == (before.worn_by.blames(source) and not is_filled)
+  }
+}
+
 // Wears the place as `water` would by running over it. Water that finds nothing left to wear takes
 // no blame.
 pub fn Place.wear(edit self, source: Source, water: Size, materials: Materials) {

@@ -37,6 +37,7 @@ pub fn rank(places: [Place], standards: Standards) -> List<Priority> {
       and not places[priority.place].is_opening
       and (priority.defect == :too_thin) == is_too_thin(places[priority.place], minimum)
       and priority.shortfall == shortfall_of(places[priority.place], minimum)
+      and if priority.source is some(source) { places[priority.place].worn_by.blames(source) }
   }
 
   // No thin place is left out, or comes after one that isn't thin.

@@ -1,7 +1,7 @@
 // Shares out a stock of plaster, and applies it as new coats.
 
 import ./layers { Coat, is_built_on }
-import ./place { Place, is_coated_from, volume }
+import ./place { Place, is_coated_from, keeps_blame_until_filled, volume }
 import ./priorities { Defect, rank, shortfall_of }
 import ./survey { Standards, Thickness }
 
@@ -106,6 +106,7 @@ pub fn apply(edit places: [Place], amounts: [Size], mix: Size, season: Size) -> 
   claim every at, place in places {
     is_built_on(place.layers, (old places)[at].layers)
       and is_coated_from(place, (old places)[at], mix, season)
+      and keeps_blame_until_filled(place, (old places)[at])
       and place.layers.thickness == (old places)[at].layers.thickness + amounts[at]
       and place.is_opening == (old places)[at].is_opening
   }

@@ -6,6 +6,10 @@ pub type Source = rain | ground | spout(Size)
 // One source's part of some wear, from 0 to 1.
 pub data Share { source: Source, fraction: F64 }
 
+pub spec fn is_named_in(source: Source, shares: [Share]) -> Bool {
+  any share in shares { share.source == source }
+}
+
 // The wear is a float because it grows with every storm, and is only ever used in a ratio.
 data Entry { source: Source, wear: F64 }
 
@@ -40,14 +44,24 @@ fn sort_key(source: Source) -> Int {
 }
 
 pub fn Tally.add_all(edit self, other: Tally) {
+  claim every source: Source {
+    @blames(source) == ((old self).blames(source) or other.blames(source))
+  }
+
   for entry in other.entries { @add(entry.source, entry.wear) }
 }
 
 // Returns the largest first.
 pub fn Tally.shares(self) -> List<Share> {
+  claim every source: Source { is_named_in(source, result) == @blames(source) }
+
   total = @entries.sum(entry => entry.wear)
   largest_first = @entries.sorted_by(entry => -entry.wear)
   largest_first.map(entry => Share { source: entry.source, fraction: entry.wear / total })
 }
 
-pub fn Tally.largest(self) -> Source? { @entries.max_by(entry => entry.wear)?.source }
+pub fn Tally.largest(self) -> Source? {
+  claim if result is some(source) { @blames(source) }
+
+  @entries.max_by(entry => entry.wear)?.source
+}
