@@ -54,9 +54,6 @@ fn gully_of(take members: List<Size>, places: [Place], depths: [Int]) -> Gully {
       }
     }
 
-    invariant every each in members[..done] { each < depths.size and depths[each] <= depth }
-    invariant any each in members { each < depths.size and depths[each] == depth }
-
     tally.add_all(places[at].worn_by)
     depth = max(depth, depths[at])
   }

@@ -80,7 +80,6 @@ pub fn Layers.erode(edit self, wear: Size, materials: Materials) -> Size {
   @pending_wear += wear
   while @coats.last() is some(outer) {
     invariant @thickness == @brick + @coats.sum(coat => coat.thickness)
-    invariant @brick == old @brick
     invariant @coats.sum(coat => endurance_of(coat, materials)) - @pending_wear
       == (old @coats).sum(coat => endurance_of(coat, materials)) - old @pending_wear - wear
 

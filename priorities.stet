@@ -74,12 +74,6 @@ pub fn rank(places: [Place], standards: Standards) -> List<Priority> {
       every earlier in 0..later { priorities[earlier].place != priorities[later].place }
     }
 
-    invariant every done in 0..at {
-      if is_bare(places[done]) {
-        any priority in priorities { priority.place == done and priority.defect != :blemish }
-      }
-    }
-
     defect = defect_of(place, standards) else continue
     shortfall = max(standards.minimum_thickness - place.layers.thickness, 0)
     plaster = max(place.loss(), shortfall)

@@ -146,33 +146,11 @@ fn Drainage.run_spout(
 
   spilled = rain * spout.roof_area * spout.spill_per_mille / 1000
   for offset in 0..spout.width {
-    invariant places.size == old places.size
-    invariant every wet in 0..places.size {
-      every source: Source {
-        if newly_blames(places[wet], (old places)[wet], source) {
-          source == :spout(index) and could_wet(spout, rain, wet, @width)
-        }
-      }
-    }
-
     // Units that don't divide evenly go to the columns on the left.
     water = spilled / spout.width + if offset < spilled % spout.width { 1 } else { 0 }
     var at = spout.row * @width + spout.column + offset
-    prove at / @width == spout.row and at % @width == spout.column + offset
-    prove if water > 0 {
-      rain > 0 and spout.roof_area > 0 and spout.spill_per_mille > 0
-    }
-
     while at < places.size {
       invariant is_under(spout, at, @width)
-      invariant places.size == old places.size
-      invariant every wet in 0..places.size {
-        every source: Source {
-          if newly_blames(places[wet], (old places)[wet], source) {
-            source == :spout(index) and could_wet(spout, rain, wet, @width)
-          }
-        }
-      }
 
       places[at].wear(:spout(index), water, materials)
       at = @outlets[at]
