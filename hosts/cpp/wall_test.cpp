@@ -1,6 +1,7 @@
 // Checks that each call, and each way of refusing one, reaches C++ intact.
 #include <cstdio>
 #include <cstdlib>
+#include <future>
 
 #include "earthwall.hpp"
 
@@ -227,6 +228,30 @@ static void repairs_a_copy_as_far_as_each_scope() {
   EXPECT(used_by(blemishes()) == 23 && used_by(whole_wall(0)) == 24);
 }
 
+// Follows one plan on a copy of the wall, and returns each year's outcome.
+static std::vector<int64_t> outcomes_of(const Wall &surveyed, int64_t plaster) {
+  Wall wall = surveyed;
+  std::vector<int64_t> outcomes;
+  for (int year = 0; year < 2000; year++) {
+    wall.run_season({roof_storm});
+    outcomes.push_back(wall.repair({.mix = 0, .plaster = plaster, .scope = blemishes()}));
+    outcomes.push_back(wall.surface()[4].thickness);
+    outcomes.push_back(wall.gullies().size());
+    EXPECT(Wall(surveyed).priorities().empty() && surveyed.coats_at(4).at(0).thickness == 9);
+    EXPECT_REFUSED(wall.coats_at(-1), "isn't a valid Size");
+  }
+  return outcomes;
+}
+
+static void tries_plans_on_several_threads() {
+  const Wall surveyed(small_survey(), materials, rates, standards);
+  std::vector<std::future<std::vector<int64_t>>> plans;
+  for (int64_t plan = 0; plan < 4; plan++) {
+    plans.push_back(std::async(std::launch::async, outcomes_of, std::cref(surveyed), plan * 4));
+  }
+  for (int64_t plan = 0; plan < 4; plan++) EXPECT(plans[plan].get() == outcomes_of(surveyed, plan * 4));
+}
+
 static bool is_memory_short = false;
 
 static const earthwall_Allocator allocator{
@@ -264,6 +289,7 @@ int main() {
   ranks_a_thin_place_first();
   repairs_within_the_stock();
   repairs_a_copy_as_far_as_each_scope();
+  tries_plans_on_several_threads();
   gives_up_a_wall_that_ran_out_of_memory();
   std::puts("The C++ tests passed.");
 }
