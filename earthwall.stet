@@ -269,11 +269,13 @@ export fn Wall.priorities(self) -> List<Priority> {
   spec minimum = @given.standards.minimum_thickness
 
   // No opening is listed, no place is listed twice, and just the thin ones are called too thin.
+  // Only bare places are called exposed.
   claim every index, priority in result {
     priority.place < @places.size
       and not @places[priority.place].is_opening
       and every earlier in result[..index] { earlier.place != priority.place }
       and (priority.defect == :too_thin) == is_too_thin(@places[priority.place], minimum)
+      and if priority.defect == :exposed_brick { is_bare(@places[priority.place]) }
   }
 
   claim every priority in result {

@@ -36,6 +36,7 @@ pub fn rank(places: [Place], standards: Standards) -> List<Priority> {
     priority.place < places.size
       and not places[priority.place].is_opening
       and (priority.defect == :too_thin) == is_too_thin(places[priority.place], minimum)
+      and if priority.defect == :exposed_brick { is_bare(places[priority.place]) }
       and priority.shortfall == shortfall_of(places[priority.place], minimum)
       and if priority.source is some(source) { places[priority.place].worn_by.blames(source) }
   }
