@@ -96,6 +96,15 @@ static void keeps_the_wall_after_a_bad_season() {
   EXPECT(wall.surface()[4].thickness == 29);
 }
 
+static void keeps_the_wall_after_an_unknown_scope() {
+  Wall wall(small_survey(), materials, rates, standards);
+  Job job{.mix = 0, .plaster = 7, .scope = blemishes()};
+  job.scope.kind = 4;
+  EXPECT(!thrown<std::exception>([&] { wall.repair(job); }).empty());
+  EXPECT(thrown<std::exception>([&] { wall.surface(); }).empty());
+  EXPECT_REFUSED(wall.repair(job), "kind");
+}
+
 static void links_a_gully_to_its_spout() {
   Wall wall(small_survey(), materials, rates, standards);
   EXPECT(wall.gullies().empty());
@@ -279,6 +288,7 @@ int main() {
   refuses_a_bad_survey();
   weathers_a_copy_apart();
   keeps_the_wall_after_a_bad_season();
+  keeps_the_wall_after_an_unknown_scope();
   links_a_gully_to_its_spout();
   names_each_source();
   returns_long_lists_whole();
