@@ -2,6 +2,7 @@
 #include <cstdio>
 #include <cstdlib>
 #include <future>
+#include <tuple>
 
 #include "earthwall.hpp"
 
@@ -103,6 +104,49 @@ static void keeps_the_wall_after_an_unknown_scope() {
   EXPECT(!thrown<std::exception>([&] { wall.repair(job); }).empty());
   EXPECT(thrown<std::exception>([&] { wall.surface(); }).empty());
   EXPECT_REFUSED(wall.repair(job), "kind");
+}
+
+static auto state_of(const Wall &wall) {
+  std::vector<std::tuple<int64_t, int64_t, int64_t>> state;
+  for (const Surface &place : wall.surface()) state.emplace_back(place.thickness, place.loss, place.damp);
+  return state;
+}
+
+// Makes a call with each value of each byte of its argument. It has to work or be refused, and a
+// refusal has to change nothing.
+template <class Argument, class Call>
+static void try_damaged(Argument argument, Call call) {
+  Wall worn(small_survey(), materials, rates, standards);
+  worn.run_season({roof_storm});
+  int refusals = 0;
+  for (size_t at = 0; at < sizeof argument; at++) {
+    for (int byte = 0; byte < 256; byte++) {
+      Argument damaged = argument;
+      reinterpret_cast<unsigned char *>(&damaged)[at] = byte;
+      Wall wall = worn;
+      try {
+        call(wall, damaged);
+      } catch (const std::exception &error) {
+        EXPECT(dynamic_cast<const std::invalid_argument *>(&error));
+        EXPECT(state_of(wall) == state_of(worn));
+        refusals++;
+      }
+    }
+  }
+  EXPECT(refusals > 0);
+}
+
+static void refuses_any_bad_argument() {
+  try_damaged(Job{.mix = 0, .plaster = 99, .scope = whole_wall(2)}, [](Wall &wall, Job job) { wall.repair(job); });
+  try_damaged(roof_storm, [](Wall &wall, Storm storm) { wall.run_season({roof_storm, storm}); });
+  try_damaged(small_survey().spouts[0], [](Wall &wall, Spout spout) { wall.replace_spout(0, spout); });
+  try_damaged(int64_t(0), [](Wall &wall, int64_t index) { wall.replace_spout(index, small_survey().spouts[0]); });
+  try_damaged(int64_t(0), [](Wall &wall, int64_t place) { wall.coats_at(place); });
+  try_damaged(int64_t(0), [](Wall &wall, int64_t place) { wall.runoff_from(place); });
+  try_damaged(rates, [](Wall &wall, Rates given) { wall = Wall(small_survey(), materials, given, standards); });
+  try_damaged(standards, [](Wall &wall, Standards given) { wall = Wall(small_survey(), materials, rates, given); });
+  try_damaged(materials.brick, [](Wall &wall, Material mix) { wall = Wall(small_survey(), {mix, {mix}}, rates, standards); });
+  try_damaged(masonry(20, 9, 0), [](Wall &wall, Surveyed place) { wall = Wall({1, 1, {place}, {}}, materials, rates, standards); });
 }
 
 static void links_a_gully_to_its_spout() {
@@ -288,6 +332,7 @@ int main() {
   refuses_a_bad_survey();
   weathers_a_copy_apart();
   keeps_the_wall_after_a_bad_season();
+  refuses_any_bad_argument();
   keeps_the_wall_after_an_unknown_scope();
   links_a_gully_to_its_spout();
   names_each_source();
