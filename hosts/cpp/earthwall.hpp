@@ -76,13 +76,15 @@ inline std::string describe(const earthwall_Problem &problem) {
   throw std::logic_error("earthwall.hpp is older than the library");
 }
 
-// A number outside its range stops the call before it begins, and only the message tells that from
-// a bug. The calls are made with no heap, since such a stop would otherwise free the wall.
+// A number outside its range, or an unknown kind, stops the call before it begins, and only the
+// message tells that from a bug. The calls are made with no heap, since such a stop would otherwise
+// free the wall.
 inline void check(earthwall_TryStatus status) {
   if (status == earthwall_RETURNED) return;
   if (status == earthwall_OUT_OF_MEMORY) throw std::bad_alloc();
   std::string reason = earthwall_stopped();
   if (reason.find("the host's value") != std::string::npos) throw std::invalid_argument(reason);
+  if (reason == "Where at the boundary") throw std::invalid_argument("a scope or a surveyed place has an unknown kind");
   throw std::runtime_error(reason);
 }
 
