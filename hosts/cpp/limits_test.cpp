@@ -2,6 +2,7 @@
 // would throw. The large wall's side can be given as an argument.
 #include <cstdio>
 #include <cstdlib>
+#include <ctime>
 
 #include "earthwall.hpp"
 
@@ -38,11 +39,26 @@ static bool survives(int64_t width, int64_t height, int64_t spouts, int64_t resi
   return repaired.priorities().empty() && int64_t(repaired.runoff_from(0).size()) == height;
 }
 
+// The paths from the top row cross as many places as a storm does, so they shouldn't take much longer.
+static bool traces_quickly(int64_t side) {
+  Material mud{.resistance = 100, .damp_fade = 100, .daily_drying = 100};
+  Wall wall({.width = side, .height = side, .places = std::vector(side * side, masonry(400, 20, 0)), .spouts = {}},
+            {.brick = mud, .mixes = {mud}}, {.turning_depth = 0, .saturating_water = 1000, .damp_wear = 1},
+            {.minimum_thickness = 400, .sound_plaster = 20, .blemish_depth = 1, .gully_depth = 1});
+  std::clock_t start = std::clock();
+  wall.run_season({{.facade_rain = 1, .roof_rain = 0, .ground_damp = 0, .dry_days = 0}});
+  std::clock_t after_storm = std::clock();
+  for (int64_t column = 0; column < side; column++) wall.runoff_from(column);
+  double storms = double(std::clock() - after_storm) / (after_storm - start + 1);
+  std::printf("The paths from the top row took as long as %.1f storms\n", storms);
+  return storms < 20;
+}
+
 int main(int argument_count, char **arguments) {
   int64_t side = argument_count > 1 ? std::atoi(arguments[1]) : 1000;
   constexpr int64_t hardest = 1'000'000'000'000, leaves_half_thin = 20'000'100;
   bool has_passed = survives(side, side, 20, leaves_half_thin) && survives(max_side, 2, max_spouts, 1)
-      && survives(2, max_side, 20, 1) && survives(3, 200, max_spouts, hardest);
+      && survives(2, max_side, 20, 1) && survives(3, 200, max_spouts, hardest) && traces_quickly(side);
   std::puts(has_passed ? "The limits hold." : "limits_test.cpp: failed");
   return has_passed ? 0 : 1;
 }
