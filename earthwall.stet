@@ -11,7 +11,7 @@ import ./place {
 }
 import ./priorities { Priority, is_bare, is_too_thin, rank }
 import ./repairs { Job, allot, apply }
-import ./runoff { Drainage, could_wet }
+import ./runoff { Drainage, could_wet, path_from }
 import ./sources { Source }
 import ./survey { Side, Spout, Standards, Survey, Surveyed }
 import ./weather { Rates, Storm }
@@ -145,7 +145,7 @@ export fn Wall.run_season(edit self, storms: [Storm]) {
   })
 
   for storm in storms {
-    drainage = @drainage()
+    drainage = Drainage.new(@places, @width, @rates.turning_depth)
     at_foot = drainage.run(edit @places, storm, @spouts, @materials)
     ground = at_foot.map(runoff => ground_damp(storm, runoff, @rates))
     raise_damp(edit @places, @width, ground, @materials)
@@ -163,8 +163,6 @@ spec fn could_bring(storm: Storm, source: Source, at: Int, spouts: [Spout], widt
     :spout(index) => index < spouts.size and could_wet(spouts[index], storm.roof_rain, at, width)
   }
 }
-
-fn Wall.drainage(self) -> Drainage { Drainage.new(@places, @width, @rates.turning_depth) }
 
 // Plasters the wall in order of priority, and returns how much plaster that used.
 export fn Wall.repair(edit self, job: Job) -> Size fails Problem {
@@ -228,7 +226,7 @@ export fn Wall.runoff_from(self, place: Size) -> List<Size> fails Problem {
   claim cost.steps() <= 20 * @height + 20
 
   if place >= @places.size { fail :no_such_place(place) }
-  @drainage().path_from(place)
+  path_from(@places, @width, @rates.turning_depth, place)
 }
 
 // Returns the state of every place, in the survey's order.

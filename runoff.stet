@@ -1,5 +1,6 @@
 // Traces a storm's water down the facade, and wears the places that it crosses.
 
+import cost
 import ./materials { Materials }
 import ./place { Place, are_blamed_for_wear, are_worn_from, newly_blames }
 import ./sources { Source }
@@ -58,11 +59,18 @@ fn outlet(places: [Place], width: Side, turning_depth: Thickness, at: Size) -> S
 }
 
 // Returns the places that water crosses from `start` to the foot of the wall.
-pub fn Drainage.path_from(self, start: Size) -> List<Size> {
+pub fn path_from(
+  places: [Place],
+  width: Side,
+  turning_depth: Thickness,
+  start: Size,
+) -> List<Size> {
+  claim cost.steps() <= 20 * (places.size / width) + 10
+
   var path = List<Size>(), at = start
-  while at < @outlets.size {
+  for _ in start / width..places.size / width {
     path.push(at)
-    at = @outlets[at]
+    at = outlet(places, width, turning_depth, at)
   }
 
   path
