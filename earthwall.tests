@@ -63,6 +63,13 @@ test "rising damp crumbles the base as it dries" {
   expect wall.surface().map(place => place.damp) == [0, 0, 0, 200, 400]
 }
 
+test "slight damp adds up over many storms" {
+  // The ground keeps the mud at 90 thousandths, which wears it by 0.9 of a unit of water a day.
+  var wall = wall_of("9")
+  wall.run_season(List.filled(100, Storm { ..calm, ground_damp: 290, dry_days: 1 }))
+  expect thicknesses(wall) == [20]
+}
+
 test "the wall is dampest where a spout's water pools" {
   var wall = wall_of("zzzz", [spout_at(1, 0)])
   wall.run_season([Storm { ..calm, roof_rain: 900 }])
