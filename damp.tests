@@ -1,3 +1,4 @@
+import ./layers { Layers }
 import ./samples { calm, places_of, sample_materials, sample_rates }
 
 fn damp_in(drawing: Str, ground: [PerMille]) -> List<Int> {
@@ -28,4 +29,21 @@ test "the sum over days is what counting them gives" (damp: PerMille, drying: Pe
   var total = 0
   for day in 0..Int(days) { total += max(damp - drying * day, 0) }
   expect damp_days(damp, drying, days) == total
+}
+
+// Returns what's left of a place once it has dried for each of some spells in turn.
+fn dried(place: Place, damp: PerMille, damp_wear: u8, spells: [Days]) -> (Layers, PerMille) {
+  var places: List<Place> = [place]
+  places[0].damp = damp
+  for days in spells {
+    dry_out(edit places, days, Rates { ..sample_rates, damp_wear }, sample_materials)
+  }
+
+  (places[0].layers, places[0].damp)
+}
+
+test "a dry spell does what its days would, one by one" (damp: PerMille, damp_wear: u8, days: u8) {
+  place = places_of("z")[0]
+  expect dried(place, damp, damp_wear, [days])
+    == dried(place, damp, damp_wear, List<Days>.filled(days, 1))
 }

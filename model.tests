@@ -19,6 +19,8 @@ data Cell {
   units: List<Daub?>,
   finished: Int,
   strain: Int = 0,
+  // In thousandths of a unit of water.
+  damp_strain: Int = 0,
   damp: Int = 0,
   worn_by: Map<Source, Int> = Map(),
 }
@@ -122,13 +124,15 @@ fn Model.storm(edit self, storm: Storm) {
 
   for edit cell in @cells {
     drying = cell.material(@materials).daily_drying
-    var total = 0
     for _ in 0..storm.dry_days {
-      total += cell.damp
+      cell.damp_strain += cell.damp * @rates.damp_wear
+      while cell.damp_strain >= 1000 {
+        cell.damp_strain -= 1000
+        cell.wear(:ground, 1, @materials)
+      }
+
       cell.damp = max(cell.damp - drying, 0)
     }
-
-    cell.wear(:ground, total * @rates.damp_wear / 1000, @materials)
   }
 }
 
@@ -170,7 +174,7 @@ fn Model.plaster(edit self, at: Int, mix: Int, target: Int, edit left: Int) {
   edit cell = @cells[at]
   while cell.units.size < target and left > 0 {
     cell.units.push(daub)
-    (cell.strain, left) = (0, left - 1)
+    (cell.strain, cell.damp_strain, left) = (0, 0, left - 1)
     if cell.units.size >= cell.finished { (cell.finished, cell.worn_by) = (cell.units.size, Map()) }
   }
 }
