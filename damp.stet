@@ -58,8 +58,9 @@ pub fn dry_out(edit places: [Place], days: Days, rates: Rates, materials: Materi
   for edit place in places {
     if place.damp == 0 { continue }
     drying = place.layers.outer_material(materials).daily_drying
-    wear = damp_days(place.damp, drying, days) * rates.damp_wear / saturated
-    place.wear(:ground, wear, materials)
+    wear = place.pending_damp_wear + damp_days(place.damp, drying, days) * rates.damp_wear
+    place.wear(:ground, wear / saturated, materials)
+    place.pending_damp_wear = wear % saturated
     place.damp = max(place.damp - drying * days, 0)
   }
 }

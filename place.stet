@@ -5,6 +5,8 @@ import ./materials { Materials }
 import ./sources { Source, Tally }
 import ./survey { PerMille, Section, Standards, Surveyed }
 
+pub type Remainder = Int where 0 <= it < 1000
+
 // Only this module can wear a place, or say what wore it.
 pub type Place {
   // An opening has no thickness, and never gets any.
@@ -13,6 +15,8 @@ pub type Place {
   // How thick the place is when it's in good repair.
   pub readonly finished: Int,
   pub damp: PerMille = 0,
+  // Damp's wear that hasn't yet added up to a unit of water, in thousandths of one.
+  pub pending_damp_wear: Remainder = 0,
   // Since it was last in good repair.
   pub readonly worn_by: Tally = Tally.new(),
 }
@@ -134,6 +138,7 @@ pub fn Place.wear(edit self, source: Source, water: Size, materials: Materials) 
 // A coat that stands proud of the finished face becomes the new one.
 pub fn Place.add_coat(edit self, coat: Coat) {
   @layers.add_coat(coat)
+  @pending_damp_wear = 0
   if @layers.thickness >= @finished { (@finished, @worn_by) = (@layers.thickness, Tally.new()) }
 }
 
