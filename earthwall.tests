@@ -1,3 +1,4 @@
+import ./materials { Material }
 import ./samples {
   draw, mud, calm, sample_materials, sample_rates, sample_standards, spout_at, thicknesses, wall_of,
 }
@@ -68,6 +69,15 @@ test "slight damp adds up over many storms" {
   var wall = wall_of("9")
   wall.run_season(List.filled(100, Storm { ..calm, ground_damp: 290, dry_days: 1 }))
   expect thicknesses(wall) == [20]
+}
+
+test "brick dries once the coat that sealed it has crumbled" {
+  // The coat never dries, and lasts one day. Brick dries in ten, and loses one unit meanwhile.
+  sealing = Material { resistance: 10, damp_fade: 0, daily_drying: 0 }
+  materials = Materials { ..sample_materials, mixes: [sealing] }
+  var wall = Wall.new(draw("1"), materials, sample_rates, sample_standards)
+  wall.run_season([Storm { ..calm, ground_damp: 1000, dry_days: 270 }])
+  expect wall.surface().map(place => (place.brick, place.damp)) == [(19, 0)]
 }
 
 test "the wall is dampest where a spout's water pools" {
