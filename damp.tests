@@ -1,5 +1,7 @@
-import ./layers { Layers }
+import random
+import ./layers { Coat, Layers }
 import ./samples { calm, places_of, sample_materials, sample_rates }
+import ./trials { Trial, draw_trial }
 
 fn damp_in(drawing: Str, ground: [PerMille]) -> List<Int> {
   var places = places_of(drawing)
@@ -31,19 +33,26 @@ test "the sum over days is what counting them gives" (damp: PerMille, drying: Pe
   expect damp_days(damp, drying, days) == total
 }
 
-// Returns what's left of a place once it has dried for each of some spells in turn.
-fn dried(place: Place, damp: PerMille, damp_wear: u8, spells: [Days]) -> (Layers, PerMille) {
-  var places: List<Place> = [place]
-  places[0].damp = damp
-  for days in spells {
-    dry_out(edit places, days, Rates { ..sample_rates, damp_wear }, sample_materials)
-  }
-
-  (places[0].layers, places[0].damp)
+// Returns what's left of some places once they've dried for each of some spells in turn.
+fn dried(take places: List<Place>, spells: [Days], trial: Trial) -> List<(Layers, PerMille)> {
+  for days in spells { dry_out(edit places, days, trial.rates, trial.materials) }
+  places.map(place => (place.layers, place.damp))
 }
 
-test "a dry spell does what its days would, one by one" (damp: PerMille, damp_wear: u8, days: u8) {
-  place = places_of("z")[0]
-  expect dried(place, damp, damp_wear, [days])
-    == dried(place, damp, damp_wear, List<Days>.filled(days, 1))
+test "a dry spell does what its days would, one by one" {
+  seed = each(0..200)
+  trial = draw_trial(seed)
+  var rng = random.new(seed)
+  var places = trial.survey.places.map(surveyed => Place.new(surveyed, trial.standards))
+  for edit place in places {
+    if place.is_opening { continue }
+    place.damp = rng.below(1001)
+    for _ in 0..rng.below(4) {
+      mix = rng.below(trial.materials.mixes.size)
+      place.add_coat(Coat { mix, thickness: 1 + rng.below(3), season: 0 })
+    }
+  }
+
+  days = rng.below(100)
+  expect dried(places, [days], trial) == dried(places, List<Days>.filled(days, 1), trial)
 }

@@ -123,8 +123,8 @@ fn Model.storm(edit self, storm: Storm) {
   while @seep(ground) {}
 
   for edit cell in @cells {
-    drying = cell.material(@materials).daily_drying
     for _ in 0..storm.dry_days {
+      drying = cell.material(@materials).daily_drying
       cell.damp_strain += cell.damp * @rates.damp_wear
       while cell.damp_strain >= 1000 {
         cell.damp_strain -= 1000
