@@ -55,14 +55,50 @@ pub fn dry_out(edit places: [Place], days: Days, rates: Rates, materials: Materi
     }
   }
 
-  for edit place in places {
-    if place.damp == 0 { continue }
-    drying = place.layers.outer_material(materials).daily_drying
-    wear = place.pending_damp_wear + damp_days(place.damp, drying, days) * rates.damp_wear
+  for edit place in places { dry(edit place, days, rates, materials) }
+}
+
+fn dry(edit place: Place, days: Days, rates: Rates, materials: Materials) {
+  claim every source: Source {
+    if newly_blames(place, old place, source) {
+      source == :ground and old place.damp > 0 and days > 0 and rates.damp_wear > 0
+    }
+  }
+
+  var left: Days = days
+  while left > 0 and place.damp > 0 {
+    invariant left <= days and place.damp <= old place.damp
+
+    spell = days_in_outer_coat(place, left, rates, materials)
+    wear = damp_wear(place, spell, rates, materials)
+    place.damp = max(place.damp - drying_of(place, materials) * spell, 0)
     place.wear(:ground, wear / saturated, materials)
     place.pending_damp_wear = wear % saturated
-    place.damp = max(place.damp - drying * days, 0)
+    left -= spell
   }
+}
+
+fn drying_of(place: Place, materials: Materials) -> PerMille {
+  place.layers.outer_material(materials).daily_drying
+}
+
+// Returns how many of these days a place begins with the outer coat that it has now. What's beneath
+// that coat then dries at its own rate.
+fn days_in_outer_coat(place: Place, days: Days, rates: Rates, materials: Materials) -> Days {
+  require days > 0
+
+  if outlasts(place, days - 1, rates, materials) { return days }
+  1 + (days - 1).partition_point(before => outlasts(place, before + 1, rates, materials))
+}
+
+fn outlasts(place: Place, days: Days, rates: Rates, materials: Materials) -> Bool {
+  not place.layers.would_lose_coat(damp_wear(place, days, rates, materials) / saturated, materials)
+}
+
+// Returns the wear that's due after some days, in thousandths of a unit of water.
+fn damp_wear(place: Place, days: Days, rates: Rates, materials: Materials) -> Int {
+  place.pending_damp_wear
+    + damp_days(place.damp, drying_of(place, materials), days) * rates.damp_wear
 }
 
 // Adds up the damp at the start of each day.

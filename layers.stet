@@ -30,6 +30,12 @@ pub fn Layers.outer_material(self, materials: Materials) -> Material {
   if @coats.last() is some(outer) { materials.mixes[outer.mix] } else { materials.brick }
 }
 
+// Returns whether this much more wear would take all that's left of the outermost coat.
+pub fn Layers.would_lose_coat(self, wear: Size, materials: Materials) -> Bool {
+  outer = @coats.last() else return false
+  (@pending_wear + wear) / materials.mixes[outer.mix].resistance >= outer.thickness
+}
+
 // Says that `now` is what's left of `before` once something has been taken off its outside.
 pub spec fn is_worn_from(now: Layers, before: Layers) -> Bool {
   now.coats.size <= before.coats.size
