@@ -1,4 +1,6 @@
-import ./samples { calm, spout_at, wall_of }
+import ./earthwall { Wall }
+import ./samples { calm, draw, sample_materials, sample_rates, sample_standards, spout_at, wall_of }
+import ./survey { Spout, Standards, Survey }
 import ./weather { Storm }
 
 fn surveyed_gullies(drawing: Str) -> List<(Int, List<Size>)> {
@@ -73,4 +75,15 @@ test "the water that breaks through is only blamed for what was left" {
   wall.run_season([Storm { ..calm, facade_rain: 40, roof_rain: 960 }])
   expect wall.surface().map(place => place.thickness) == [26, 0, 26]
   expect wall.priorities()[0].source == :rain
+}
+
+test "a trickle isn't blamed for a hole that a torrent made" {
+  // The middle place withstands 50 units of water. The trickle brings 50, and the torrent 950.
+  (trickle, torrent) = (spout_at(1, 0), Spout { ..spout_at(1, 0), roof_area: 19 })
+  standards = Standards { ..sample_standards, gully_depth: 1 }
+  survey = Survey { ..draw("zaz"), spouts: [trickle, torrent] }
+  var wall = Wall.new(survey, sample_materials, sample_rates, standards)
+  wall.run_season([Storm { ..calm, roof_rain: 50 }])
+  expect wall.gullies()[0].sources.map(share => (share.source, share.fraction.to_fixed(9)))
+    == [(:spout(1), "0.950000000"), (:spout(0), "0.050000000")]
 }
