@@ -72,7 +72,7 @@ test "water that only pours through a hole isn't blamed for it" {
 test "the water that breaks through is only blamed for what was left" {
   // The middle place withstands 50 units of water, and the rain takes 40 of those.
   var wall = wall_of("zaz", [spout_at(1, 0)])
-  wall.run_season([Storm { ..calm, facade_rain: 40, roof_rain: 960 }])
+  wall.run_season([Storm { ..calm, facade_rain: 40 }, Storm { ..calm, roof_rain: 960 }])
   expect wall.surface().map(place => place.thickness) == [26, 0, 26]
   expect wall.priorities()[0].source == :rain
 }

@@ -6,7 +6,7 @@ import ./layers { Coat }
 import ./materials { Material, Materials }
 import ./repairs { Job }
 import ./sources { Share, Source }
-import ./survey { Spout, Standards, Surveyed }
+import ./survey { Spout, Standards, Survey, Surveyed }
 import ./trials { Trial, draw_trial }
 import ./weather { Rates, Storm }
 
@@ -22,7 +22,9 @@ data Cell {
   // In thousandths of a unit of water.
   damp_strain: Int = 0,
   damp: Int = 0,
-  worn_by: Map<Source, Int> = Map(),
+  worn_by: Map<Source, F64> = Map(),
+  // The water that's running over it in this storm.
+  wet_by: Map<Source, Int> = Map(),
 }
 
 data Model {
@@ -59,10 +61,15 @@ fn Cell.material(self, materials: Materials) -> Material {
   if @outer_mix() is some(mix) { materials.mixes[mix] } else { materials.brick }
 }
 
-fn Cell.wear(edit self, source: Source, water: Int, materials: Materials) {
-  for _ in 0..water {
+// Each unit of the water is made up as the whole of it is.
+fn Cell.wear(edit self, waters: Map<Source, Int>, materials: Materials) {
+  total = waters.values().sum()
+  for _ in 0..total {
     if @units.is_empty() { break }
-    @worn_by.get_or_insert(source, 0) += 1
+    for source, water in waters {
+      @worn_by.get_or_insert(source, 0.0) += F64(water) / F64(total)
+    }
+
     @strain += 1
     if @strain == @material(materials).resistance {
       @strain = 0
@@ -99,7 +106,7 @@ fn Model.path(self, start: Int) -> List<Int> {
 
 // Pours water along a path, and returns the column where it ends.
 fn Model.pour(edit self, path: [Int], source: Source, water: Int) -> Int {
-  for at in path { @cells[at].wear(source, water, @materials) }
+  for at in path { @cells[at].wet_by.get_or_insert(source, 0) += water }
   path[path.size - 1] % @width
 }
 
@@ -119,6 +126,8 @@ fn Model.storm(edit self, storm: Storm) {
     }
   }
 
+  for edit cell in @cells { cell.wear(replace(edit cell.wet_by, Map()), @materials) }
+
   ground = pools.map(pool => min(1000, storm.ground_damp + pool * 1000 / @rates.saturating_water))
   while @seep(ground) {}
 
@@ -128,7 +137,7 @@ fn Model.storm(edit self, storm: Storm) {
       cell.damp_strain += cell.damp * @rates.damp_wear
       while cell.damp_strain >= 1000 {
         cell.damp_strain -= 1000
-        cell.wear(:ground, 1, @materials)
+        cell.wear(Map.of_pairs([(Source.ground, 1)]), @materials)
       }
 
       cell.damp = max(cell.damp - drying, 0)
@@ -237,16 +246,38 @@ fn Model.touches(self, gully: [Int], at: Int) -> Bool {
   )
 }
 
-// Returns the water that has worn some places, with the most first.
+// Returns the water that has worn some places: the rain, the ground and then each spout.
 fn Model.blame(self, places: [Size]) -> List<Share> {
   sources = [Source.rain, :ground].map(source => source)
     + List.filled_by(@spouts.size, index => Source.spout(index))
-  wears = sources.map(source => (source, places.sum(at => @cells[at].worn_by.get(source) else 0)))
+  wears = sources.map(source => (source, places.sum(at => @cells[at].worn_by.get(source) else 0.0)))
   total = wears.sum(((_, wear)) => wear)
   wears
-    .filter(((_, wear)) => wear > 0)
-    .sorted_by(((_, wear)) => -wear)
-    .map(((source, wear)) => Share { source, fraction: F64(wear) / F64(total) })
+    .filter(((_, wear)) => wear > 0.0)
+    .map(((source, wear)) => Share { source, fraction: wear / total })
+}
+
+// The library and the model add up their floats in different orders.
+const rounding = 1e-12
+
+fn fraction_of(source: Source, shares: [Share]) -> F64 {
+  shares.first_where(share => share.source == source)?.fraction else panic("{source} isn't named")
+}
+
+// Expects the model's shares, with the largest first and any ties in the model's order.
+fn expect_shares(shares: [Share], modeled: [Share]) {
+  in_order = modeled.map(share => share.source).sorted_by(source => -fraction_of(source, shares))
+  expect shares.map(share => share.source) == in_order
+  for share in shares {
+    expect (share.fraction - fraction_of(share.source, modeled)).abs() <= rounding
+  }
+}
+
+fn expect_largest(source: Source?, modeled: [Share]) {
+  expect (source is none) == modeled.is_empty()
+  if source is some(named) {
+    expect modeled.all(share => share.fraction <= fraction_of(named, modeled) + rounding)
+  }
 }
 
 fn expect_same(wall: Wall, model: Model) {
@@ -271,12 +302,12 @@ fn expect_same(wall: Wall, model: Model) {
     expect ranking[Int(priority.defect)].has(priority.place)
     expect cell.units.size + priority.shortfall == max(cell.units.size, minimum)
     expect cell.units.size + priority.plaster == max(cell.finished, minimum)
-    expect priority.source == model.blame([priority.place]).first()?.source
+    expect_largest(priority.source, model.blame([priority.place]))
   }
 
   gullies = wall.gullies()
   expect gullies.map(gully => (gully.depth, gully.places.map(at => Int(at)))) == model.gullies()
-  for gully in gullies { expect gully.sources == model.blame(gully.places) }
+  for gully in gullies { expect_shares(gully.sources, model.blame(gully.places)) }
 }
 
 fn expect_agreement(trial: Trial) {
@@ -317,4 +348,28 @@ test "the wall agrees with a plain model" { expect_agreement(draw_trial(each(0..
 // Unlike the one above, this finds new trials under `stet test --for`.
 test "the wall agrees with a plain model, for any seed" (seed: Int) {
   expect_agreement(draw_trial(seed))
+}
+
+// Returns each gully's sources after all of a trial's storms.
+fn gully_sources(trial: Trial, spouts: [Spout]) -> List<List<Share>> {
+  var wall =
+    Wall.new(Survey { ..trial.survey, spouts }, trial.materials, trial.rates, trial.standards)
+  for step in trial.steps {
+    if step is :season(storms) { wall.run_season(storms) }
+  }
+
+  wall.gullies().map(gully => gully.sources)
+}
+
+test "the order in which spouts are listed doesn't change their blame" {
+  trial = draw_trial(each(0..300))
+  spouts = trial.survey.spouts
+  (forward, backward) = (gully_sources(trial, spouts), gully_sources(trial, spouts.reversed()))
+  expect forward.map(shares => shares.size) == backward.map(shares => shares.size)
+  for at, shares in forward {
+    for Share { source, fraction } in shares {
+      same: Source = if source is :spout(index) { :spout(spouts.size - 1 - index) } else { source }
+      expect (fraction - fraction_of(same, backward[at])).abs() <= rounding
+    }
+  }
 }

@@ -1,6 +1,10 @@
-import ./samples { calm, mud, places_of, sample_standards, spout_at, wall_of }
-import ./survey { Section, Surveyed }
-import ./weather { Storm }
+import ./earthwall { Wall }
+import ./materials { Material, Materials }
+import ./samples {
+  calm, draw, mud, places_of, sample_materials, sample_rates, sample_standards, spout_at, wall_of,
+}
+import ./survey { Section, Survey, Surveyed }
+import ./weather { Rates, Storm }
 
 fn ranking(drawing: Str) -> List<(Size, Defect)> {
   wall_of(drawing).priorities().map(priority => (priority.place, priority.defect))
@@ -30,4 +34,18 @@ test "a priority says what it needs, and what wore it" {
     Priority { place: 2, defect: :too_thin, shortfall: 4, plaster: 9, source: none },
     Priority { place: 0, defect: :blemish, shortfall: 0, plaster: 3, source: :spout(0) },
   ]
+}
+
+test "of sources that did equal harm, a priority names the rain, then the ground, then a spout" {
+  // Each source takes two units of plaster.
+  mud_mix = Material { resistance: 1, damp_fade: 0, daily_drying: 0 }
+  survey = Survey { ..draw("9"), spouts: [spout_at(0, 0), spout_at(0, 0)] }
+  materials = Materials { ..sample_materials, mixes: [mud_mix] }
+  var wall = Wall.new(survey, materials, Rates { ..sample_rates, damp_wear: 1 }, sample_standards)
+  wall.run_season([Storm { ..calm, roof_rain: 2 }])
+  expect wall.priorities()[0].source == :spout(0)
+  wall.run_season([Storm { ..calm, ground_damp: 1000, dry_days: 2 }])
+  expect wall.priorities()[0].source == :ground
+  wall.run_season([Storm { ..calm, facade_rain: 2 }])
+  expect wall.priorities()[0].source == :rain
 }
