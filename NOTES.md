@@ -43,7 +43,8 @@
 - A gully's sources share all the wear at its places since each was last filled, including rain and
   damp that wore their neighbors as much. Damp counts as the ground's even where a spout fed it.
 - Water that passes over a place that's already worn right through wears nothing, and takes no blame.
-  Within a storm the rain acts first, then the spouts in order, and then the damp.
+- A storm's rain and spouts wear a place together, and share the blame by the water that each brought
+  there. The damp acts afterward.
 - A gully that was in the survey has no source until some water wears it.
 - To keep the arithmetic within 64 bits, a wall has at most 10,000 places a side and 10,000 spouts.
   The other ranges are in survey.stet, materials.stet and weather.stet.

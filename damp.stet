@@ -2,7 +2,7 @@
 
 import ./materials { Material, Materials }
 import ./place { Place, are_blamed_for_wear, are_worn_from, newly_blames }
-import ./sources { Source }
+import ./sources { Flow, Source }
 import ./survey { PerMille, Side }
 import ./weather { Days, Rates, Storm }
 
@@ -72,7 +72,7 @@ fn dry(edit place: Place, days: Days, rates: Rates, materials: Materials) {
     spell = days_in_outer_coat(place, left, rates, materials)
     wear = damp_wear(place, spell, rates, materials)
     place.damp = max(place.damp - drying_of(place, materials) * spell, 0)
-    place.wear(:ground, wear / saturated, materials)
+    place.wear(Flow.of(:ground, wear / saturated), materials)
     place.pending_damp_wear = wear % saturated
     left -= spell
   }

@@ -2,7 +2,7 @@
 
 import ./layers { Coat, Layers, is_worn_from }
 import ./materials { Materials }
-import ./sources { Source, Tally }
+import ./sources { Flow, Source, Tally }
 import ./survey { PerMille, Section, Standards, Surveyed }
 
 pub type Remainder = Int where 0 <= it < 1000
@@ -110,29 +110,30 @@ pub spec fn keeps_blame_until_filled(now: Place, before: Place) -> Bool {
   }
 }
 
-// Wears the place as `water` would by running over it. Water that finds nothing left to wear takes
-// no blame.
-pub fn Place.wear(edit self, source: Source, water: Size, materials: Materials) {
+// Wears the place as some water would by running over it. Water that finds nothing left to wear
+// takes no blame.
+pub fn Place.wear(edit self, flow: Flow, materials: Materials) {
   claim is_worn_from(@layers, old @layers)
   claim identical(self, Place { ..old self, layers: @layers, worn_by: @worn_by })
 
-  // The source is blamed just if it weakened the place, which takes some water and some masonry.
-  spec could_wear = water > 0 and not old @is_opening and old @layers.thickness > 0
+  // Each of the water's sources is blamed just if the place was weakened, which takes some water
+  // and some masonry.
+  spec could_wear = flow.water > 0 and not old @is_opening and old @layers.thickness > 0
   claim if is_weaker(self, old self, materials) {
-    could_wear
+    could_wear and any source: Source { flow.carries(source) }
   } else {
     @layers.endurance(materials) == (old @layers).endurance(materials)
   }
 
-  claim every other: Source {
-    @worn_by.blames(other)
-      == ((old @worn_by).blames(other)
-        or (other == source and is_weaker(self, old self, materials)))
+  claim every source: Source {
+    @worn_by.blames(source)
+      == ((old @worn_by).blames(source)
+        or (flow.carries(source) and is_weaker(self, old self, materials)))
   }
 
-  if @is_opening or water == 0 { return }
-  spent = @layers.erode(water, materials)
-  if spent > 0 { @worn_by.add(source, F64(spent)) }
+  if @is_opening or flow.water == 0 { return }
+  spent = @layers.erode(flow.water, materials)
+  if spent > 0 { @worn_by.add_wear(flow, F64(spent)) }
 }
 
 // A coat that stands proud of the finished face becomes the new one.

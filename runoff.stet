@@ -3,7 +3,7 @@
 import cost
 import ./materials { Materials }
 import ./place { Place, are_blamed_for_wear, are_worn_from, newly_blames }
-import ./sources { Source }
+import ./sources { Flow, Source }
 import ./survey { Side, Spout, Thickness }
 import ./weather { Rain, Storm }
 
@@ -77,7 +77,7 @@ pub fn path_from(
 }
 
 // Runs a storm's water down the wall, and returns how much reached the ground in each column. It
-// all follows the surface as it was when the storm began.
+// all follows the surface as it was when the storm began, and wears each place together.
 pub fn Drainage.run(
   self,
   edit places: [Place],
@@ -91,63 +91,60 @@ pub fn Drainage.run(
   claim every at, place in places {
     every source: Source {
       if newly_blames(place, (old places)[at], source) {
-        match source {
-          :rain => storm.facade_rain > 0
-          :ground => false
-          :spout(index) =>
-            index < spouts.size and could_wet(spouts[index], storm.roof_rain, at, @width)
-        }
+        could_run_over(source, at, storm, spouts, @width)
       }
     }
   }
 
-  var at_foot = @run_rain(edit places, storm.facade_rain, materials)
+  var flows = List.filled_by(places.size + @width, _ => Flow.new())
   for index, spout in spouts {
-    @run_spout(edit places, edit at_foot, index, spout, storm.roof_rain, materials)
+    invariant could_all_run(flows, storm, spouts, @width)
+
+    spill(edit flows, @width, index, spout, storm.roof_rain)
   }
 
-  at_foot
-}
-
-fn Drainage.run_rain(self, edit places: [Place], rain: Rain, materials: Materials) -> List<Size> {
-  claim are_worn_from(places, old places)
-  claim are_blamed_for_wear(places, old places, materials)
-  claim every at, place in places {
-    every source: Source {
-      if newly_blames(place, (old places)[at], source) { source == :rain and rain > 0 }
-    }
-  }
-
-  var water = List<Size>.filled(places.size + @width, 0)
   for at in 0..places.size {
-    invariant if rain == 0 {
-      every amount in water { amount == 0 }
-    }
+    invariant could_all_run(flows, storm, spouts, @width)
 
-    if not places[at].is_opening { water[at] += rain }
-    places[at].wear(:rain, water[at], materials)
-    water[@outlets[at]] += water[at]
+    var flow = replace(edit flows[at], Flow.new())
+    if not places[at].is_opening { flow.add(:rain, storm.facade_rain) }
+    places[at].wear(flow, materials)
+    flows[@outlets[at]].join(flow)
   }
 
-  water.split_off(places.size)
+  flows[places.size..].map(flow => flow.water)
 }
 
-fn Drainage.run_spout(
-  self,
-  edit places: [Place],
-  edit at_foot: [Size],
-  index: Size,
-  spout: Spout,
-  rain: Rain,
-  materials: Materials,
-) {
-  proved require spout.column + spout.width <= @width
-  claim are_worn_from(places, old places)
-  claim are_blamed_for_wear(places, old places, materials)
-  claim every at, place in places {
+spec fn could_run_over(
+  source: Source,
+  at: Int,
+  storm: Storm,
+  spouts: [Spout],
+  width: Side,
+) -> Bool {
+  match source {
+    :rain => storm.facade_rain > 0
+    :ground => false
+    :spout(index) => index < spouts.size and could_wet(spouts[index], storm.roof_rain, at, width)
+  }
+}
+
+spec fn could_all_run(flows: [Flow], storm: Storm, spouts: [Spout], width: Side) -> Bool {
+  every at, flow in flows {
     every source: Source {
-      if newly_blames(place, (old places)[at], source) {
-        source == :spout(index) and could_wet(spout, rain, at, @width)
+      if flow.carries(source) { could_run_over(source, at, storm, spouts, width) }
+    }
+  }
+}
+
+// Adds a spout's water to the places on which it lands.
+fn spill(edit flows: [Flow], width: Side, index: Size, spout: Spout, rain: Rain) {
+  proved require spout.column + spout.width <= width
+  claim flows.size == old flows.size
+  claim every at, flow in flows {
+    every source: Source {
+      if flow.carries(source) and not (old flows)[at].carries(source) {
+        source == :spout(index) and could_wet(spout, rain, at, width)
       }
     }
   }
@@ -156,14 +153,6 @@ fn Drainage.run_spout(
   for offset in 0..spout.width {
     // Units that don't divide evenly go to the columns on the left.
     water = spilled / spout.width + if offset < spilled % spout.width { 1 } else { 0 }
-    var at = spout.row * @width + spout.column + offset
-    while at < places.size {
-      invariant is_under(spout, at, @width)
-
-      places[at].wear(:spout(index), water, materials)
-      at = @outlets[at]
-    }
-
-    at_foot[at - places.size] += water
+    flows[spout.row * width + spout.column + offset].add(:spout(index), water)
   }
 }

@@ -10,8 +10,8 @@ pub spec fn is_named_in(source: Source, shares: [Share]) -> Bool {
   any share in shares { share.source == source }
 }
 
-// The wear is a float because it grows with every storm, and is only ever used in a ratio.
-data Entry { source: Source, wear: F64 }
+// The amount is a float because wear is shared out in fractions, and grows with every storm.
+data Entry { source: Source, amount: F64 }
 
 // Every place has one, and few sources reach most places, so this is a sorted list and not a map.
 pub type Tally { entries: List<Entry> }
@@ -22,16 +22,16 @@ pub spec fn Tally.blames(self, source: Source) -> Bool {
 
 pub fn Tally.new() -> Tally { Tally { entries: [] } }
 
-pub fn Tally.add(edit self, source: Source, wear: F64) {
+fn Tally.add(edit self, source: Source, amount: F64) {
   claim every other: Source {
     @blames(other) == (other == source or (old self).blames(other))
   }
 
   at = @entries.partition_point(entry => sort_key(entry.source) < sort_key(source))
   if at < @entries.size and @entries[at].source == source {
-    @entries[at].wear += wear
+    @entries[at].amount += amount
   } else {
-    @entries.insert(at, Entry { source, wear })
+    @entries.insert(at, Entry { source, amount })
   }
 }
 
@@ -48,20 +48,66 @@ pub fn Tally.add_all(edit self, other: Tally) {
     @blames(source) == ((old self).blames(source) or other.blames(source))
   }
 
-  for entry in other.entries { @add(entry.source, entry.wear) }
+  for entry in other.entries { @add(entry.source, entry.amount) }
+}
+
+// Shares some wear among the sources of the water that did it, by how much each brought.
+pub fn Tally.add_wear(edit self, flow: Flow, wear: F64) {
+  claim every source: Source {
+    @blames(source) == ((old self).blames(source) or flow.carries(source))
+  }
+
+  for entry in flow.makeup.entries { @add(entry.source, entry.amount * wear / F64(flow.water)) }
 }
 
 // Returns the largest first.
 pub fn Tally.shares(self) -> List<Share> {
   claim every source: Source { is_named_in(source, result) == @blames(source) }
 
-  total = @entries.sum(entry => entry.wear)
-  largest_first = @entries.sorted_by(entry => -entry.wear)
-  largest_first.map(entry => Share { source: entry.source, fraction: entry.wear / total })
+  total = @entries.sum(entry => entry.amount)
+  largest_first = @entries.sorted_by(entry => -entry.amount)
+  largest_first.map(entry => Share { source: entry.source, fraction: entry.amount / total })
 }
 
 pub fn Tally.largest(self) -> Source? {
   claim if result is some(source) { @blames(source) }
 
-  @entries.max_by(entry => entry.wear)?.source
+  @entries.max_by(entry => entry.amount)?.source
+}
+
+// The water at one place, and how much of it came from each source.
+pub type Flow { pub readonly water: Size, makeup: Tally }
+  claim (@water == 0) == @makeup.entries.is_empty()
+
+pub spec fn Flow.carries(self, source: Source) -> Bool { @makeup.blames(source) }
+
+pub fn Flow.new() -> Flow { Flow { water: 0, makeup: Tally.new() } }
+
+pub fn Flow.of(source: Source, water: Size) -> Flow {
+  var flow = Flow.new()
+  flow.add(source, water)
+  flow
+}
+
+pub fn Flow.add(edit self, source: Source, water: Size) {
+  claim every other: Source {
+    @carries(other) == ((old self).carries(other) or (other == source and water > 0))
+  }
+
+  if water == 0 { return }
+  @water += water
+  @makeup.add(source, F64(water))
+}
+
+pub fn Flow.join(edit self, take other: Flow) {
+  claim every source: Source {
+    @carries(source) == ((old self).carries(source) or (old other).carries(source))
+  }
+
+  if @water == 0 {
+    self = other
+  } else {
+    @water += other.water
+    @makeup.add_all(other.makeup)
+  }
 }
