@@ -87,3 +87,15 @@ test "a trickle isn't blamed for a hole that a torrent made" {
   expect wall.gullies()[0].sources.map(share => (share.source, share.fraction.to_fixed(9)))
     == [(:spout(1), "0.950000000"), (:spout(0), "0.050000000")]
 }
+
+test "a gully is blamed on the water that cut it, and not on what later ran over its hard floor" {
+  // The first spout takes all 9 units of mud. The second brings more water, and takes 3 of brick.
+  var wall = wall_of("999", [spout_at(1, 0), Spout { ..spout_at(1, 0), roof_area: 0 }])
+  wall.run_season([Storm { ..calm, roof_rain: 90 }])
+  wall.replace_spout(0, Spout { ..spout_at(1, 0), roof_area: 0 })
+  wall.replace_spout(1, spout_at(1, 0))
+  wall.run_season([Storm { ..calm, roof_rain: 150 }])
+  expect wall.priorities()[0].source == :spout(0)
+  expect wall.gullies()[0].sources
+    == [Share { source: :spout(0), fraction: 0.75 }, Share { source: :spout(1), fraction: 0.25 }]
+}
