@@ -1,6 +1,9 @@
+import random
 import ./earthwall { Wall }
+import ./repairs { Job }
 import ./samples { calm, draw, sample_materials, sample_rates, sample_standards, spout_at, wall_of }
-import ./survey { Spout, Standards, Survey }
+import ./survey { Section, Spout, Standards, Survey, Surveyed }
+import ./trials { draw_trial }
 import ./weather { Storm }
 
 fn surveyed_gullies(drawing: Str) -> List<(Int, List<Size>)> {
@@ -98,4 +101,33 @@ test "a gully is blamed on the water that cut it, and not on what later ran over
   expect wall.priorities()[0].source == :spout(0)
   expect wall.gullies()[0].sources
     == [Share { source: :spout(0), fraction: 0.75 }, Share { source: :spout(1), fraction: 0.25 }]
+}
+
+test "each spout's share is the part of the gully that it was seen to cut" {
+  seed = each(0..300)
+  var rng = random.new(seed)
+  materials = draw_trial(seed).materials
+  shut = Spout { ..spout_at(1, 0), roof_area: 0 }
+  places = List<Surveyed>.filled(3, :masonry(Section { brick: 300, plaster: 9, mix: 0 }))
+  survey = Survey { width: 3, height: 1, places, spouts: [shut, shut, shut] }
+  var wall = Wall.new(survey, materials, sample_rates, sample_standards)
+  for mix in 0..materials.mixes.size {
+    _ = wall.repair(Job { mix, plaster: 999, scope: :whole_wall(rng.below(40)) })
+  }
+
+  // The spouts take turns, and the gully is measured after each.
+  var cuts = List<Int>()
+  for index in 0..3 {
+    wall.replace_spout(index, spout_at(1, 0))
+    wall.run_season([Storm { ..calm, roof_rain: 300 + rng.below(3000) }])
+    wall.replace_spout(index, shut)
+    cuts.push(wall.surface()[1].loss - cuts.sum())
+  }
+
+  // Only whole units can be measured, which can put a cut and the depth out by one each.
+  gully = wall.gullies()[0]
+  for index, cut in cuts {
+    fraction = gully.sources.first_where(share => share.source == :spout(index))?.fraction else 0.0
+    expect (fraction * F64(gully.depth) - F64(cut)).abs() < 2.0
+  }
 }

@@ -66,12 +66,13 @@ fn Cell.wear(edit self, waters: Map<Source, Int>, materials: Materials) {
   total = waters.values().sum()
   for _ in 0..total {
     if @units.is_empty() { break }
+    resistance = @material(materials).resistance
     for source, water in waters {
-      @worn_by.get_or_insert(source, 0.0) += F64(water) / F64(total)
+      @worn_by.get_or_insert(source, 0.0) += F64(water) / F64(total * resistance)
     }
 
     @strain += 1
-    if @strain == @material(materials).resistance {
+    if @strain == resistance {
       @strain = 0
       _ = @units.pop()
     }
