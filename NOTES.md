@@ -28,6 +28,7 @@
   odd units on the left.
 - Wear too slight to take a whole unit is carried over to later storms. A new coat starts with none.
 - Damp only moves during a storm, and never downward. The ground keeps none between storms.
+- On each dry day, a place dries at the rate of whatever was outermost when that day began.
 - A place's finished face is its surveyed brick plus the greater of its surveyed plaster and
   `sound_plaster`. A coat that goes beyond that face becomes the new one, so `whole_wall` thickens a
   wall year by year.
@@ -40,6 +41,8 @@
   wear that covers more than half of a row isn't a gully, though it's still in the priorities.
 - Gullies of one depth are listed by their first places. Sources with equal shares are listed as
   rain, ground, and then the spouts in order, and a priority names the first of those.
+- A source's share is of the thickness that was taken, including parts of a unit, and not of the water
+  that passed. Shares are floats, so rounding can put two equal ones in either order.
 - A gully's sources share all the wear at its places since each was last filled, including rain and
   damp that wore their neighbors as much. Damp counts as the ground's even where a spout fed it.
 - Water that passes over a place that's already worn right through wears nothing, and takes no blame.

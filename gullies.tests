@@ -1,5 +1,6 @@
 import random
 import ./earthwall { Wall }
+import ./materials { Material, Materials }
 import ./repairs { Job }
 import ./samples { calm, draw, sample_materials, sample_rates, sample_standards, spout_at, wall_of }
 import ./survey { Section, Spout, Standards, Survey, Surveyed }
@@ -130,4 +131,13 @@ test "each spout's share is the part of the gully that it was seen to cut" {
     fraction = gully.sources.first_where(share => share.source == :spout(index))?.fraction else 0.0
     expect (fraction * F64(gully.depth) - F64(cut)).abs() < 2.0
   }
+}
+
+test "the slightest wear on the hardest plaster has a share" {
+  hardest = Material { ..sample_materials.brick, resistance: 1_000_000_000_000 }
+  survey = Survey { ..draw("959"), spouts: [spout_at(1, 0)] }
+  materials = Materials { ..sample_materials, mixes: [hardest] }
+  var wall = Wall.new(survey, materials, sample_rates, sample_standards)
+  wall.run_season([Storm { ..calm, roof_rain: 1 }])
+  expect wall.gullies()[0].sources == [Share { source: :spout(0), fraction: 1.0 }]
 }

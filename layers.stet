@@ -30,6 +30,11 @@ pub fn Layers.outer_material(self, materials: Materials) -> Material {
   if @coats.last() is some(outer) { materials.mixes[outer.mix] } else { materials.brick }
 }
 
+// Returns how much of the outermost unit has been worn away, from 0 to less than 1.
+pub fn Layers.part_worn(self, materials: Materials) -> F64 {
+  F64(@pending_wear) / F64(@outer_material(materials).resistance)
+}
+
 // Returns whether this much more wear would take all that's left of the outermost coat.
 pub fn Layers.would_lose_coat(self, wear: Size, materials: Materials) -> Bool {
   outer = @coats.last() else return false

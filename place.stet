@@ -17,7 +17,7 @@ pub type Place {
   pub damp: PerMille = 0,
   // Damp's wear that hasn't yet added up to a unit of water, in thousandths of one.
   pub pending_damp_wear: Remainder = 0,
-  // Since it was last in good repair.
+  // The thickness that each source has taken, since it was last in good repair.
   pub readonly worn_by: Tally = Tally.new(),
 }
 
@@ -132,8 +132,12 @@ pub fn Place.wear(edit self, flow: Flow, materials: Materials) {
   }
 
   if @is_opening or flow.water == 0 { return }
-  spent = @layers.erode(flow.water, materials)
-  if spent > 0 { @worn_by.add_wear(flow, F64(spent)) }
+  (thickness, part_worn) = (@layers.thickness, @layers.part_worn(materials))
+  if @layers.erode(flow.water, materials) == 0 { return }
+
+  // Water is blamed for the thickness that it takes, which is little if the surface is hard.
+  taken = F64(thickness - @layers.thickness) + (@layers.part_worn(materials) - part_worn)
+  @worn_by.add_wear(flow, taken)
 }
 
 // A coat that stands proud of the finished face becomes the new one.

@@ -14,7 +14,7 @@ pub data Priority {
   shortfall: Size,
   // The plaster that would make it good, including the shortfall.
   plaster: Size,
-  // The water that has worn it most since it was last made good, if any has.
+  // The water that has taken most off it since it was last made good, if any has.
   source: Source?,
 }
 

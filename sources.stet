@@ -3,7 +3,7 @@
 // `rain` is what's driven onto the facade, and `ground` is rising damp.
 pub type Source = rain | ground | spout(Size)
 
-// One source's part of some wear, from 0 to 1.
+// One source's part of the thickness that was worn away, from 0 to 1.
 pub data Share { source: Source, fraction: F64 }
 
 pub spec fn is_named_in(source: Source, shares: [Share]) -> Bool {
