@@ -97,11 +97,7 @@ pub fn Drainage.run(
   }
 
   var flows = List.filled_by(places.size + @width, _ => Flow.new())
-  for index, spout in spouts {
-    invariant could_all_run(flows, storm, spouts, @width)
-
-    spill(edit flows, @width, index, spout, storm.roof_rain)
-  }
+  for index, spout in spouts { spill(edit flows, @width, index, spout, storm.roof_rain) }
 
   for at in 0..places.size {
     invariant could_all_run(flows, storm, spouts, @width)
