@@ -351,6 +351,10 @@ test "the wall agrees with a plain model, for any seed" (seed: Int) {
   expect_agreement(draw_trial(seed))
 }
 
+test "two shares that only rounding makes equal are listed as a tie" {
+  expect_agreement(draw_trial(-197126445968631))
+}
+
 // Returns each gully's sources after all of a trial's storms.
 fn gully_sources(trial: Trial, spouts: [Spout]) -> List<List<Share>> {
   var wall =
