@@ -65,8 +65,8 @@ pub fn Tally.shares(self) -> List<Share> {
   claim every source: Source { is_named_in(source, result) == @blames(source) }
 
   total = @entries.sum(entry => entry.amount)
-  largest_first = @entries.sorted_by(entry => -entry.amount)
-  largest_first.map(entry => Share { source: entry.source, fraction: entry.amount / total })
+  shares = @entries.map(entry => Share { source: entry.source, fraction: entry.amount / total })
+  shares.sorted_by(share => -share.fraction)
 }
 
 pub fn Tally.largest(self) -> Source? {
