@@ -6,7 +6,21 @@
   checked against a real wall.
 - **May plaster make up a wall that's too thin?** It's taken that it may, since plaster is all that
   the spec gives the masons. Lost brick is never relaid, and plaster counts toward the minimum.
+  That goes for a hole too: it's ranked as too thin, and filled with plaster alone.
 - **Where does exposed brick rank?** The spec only orders thin places and blemishes. It goes between.
+- **Should a gully's sources leave out wear that its neighbors had too?** They don't. If rain takes 90
+  units off a whole row, and a spout 10 more in one place, that gully is 10 deep and 90% rain, though
+  there'd be none without the spout. Counting only the extra wear would say 100% spout.
+- **Whose is the damp that a spout feeds?** It's the ground's. On dry ground, a hollow that's wholly
+  due to one spout can be 95% rising damp. It could be shared among the water that wet the ground.
+- **Is wide wear a gully?** Not once it covers more than half of a row's masonry. A spout that cuts two
+  columns of five makes a gully, and one that cuts three makes none. That matters most on a pinnacle
+  or a pier. Measuring from the least worn place would find those, but one patch would then make a
+  gully of the rest of its row.
+- **Is a hollow in the survey damage or design?** It's design, unless its plaster is less than
+  `sound_plaster`. So a channel that was surveyed 200 deep in bare brick isn't a gully, and gets just
+  the same plaster as the brick beside it, unless it's too thin. To tell the two apart, the survey
+  would have to give each place's intended face.
 
 ## Rules that must always hold
 1. Erosion takes the outermost coat first. It never touches a coat, or the brick, that's still covered.
@@ -25,7 +39,7 @@
 - An opening catches no rain, carries no damp and is never repaired. Water never turns into one, and
   drips straight through one that's below it. A place that's worn right through isn't an opening.
 - A spout's spill is rounded down to whole units of water, and shared among its columns with any
-  odd units on the left.
+  odd units on the left. So one that spills less than a unit in each storm does no harm.
 - Wear too slight to take a whole unit is carried over to later storms. A new coat starts with none.
 - Damp only moves during a storm, and never downward. The ground keeps none between storms.
 - On each dry day, a place dries at the rate of whatever was outermost when that day began.

@@ -5,7 +5,8 @@ pub type Side = Int where 1 <= it <= 10_000
 pub type Thickness = Int where 0 <= it <= 10_000_000
 pub type PositiveThickness = Int where 1 <= it <= 10_000_000
 
-// A cut through the wall at one place. `mix` is ignored where there's no plaster.
+// A cut through the wall at one place. Where there's no plaster, `mix` needn't be a known one, but
+// it can't be negative.
 pub data Section { brick: Thickness, plaster: Thickness, mix: Size }
 
 // An opening is a door, a window, or the sky beside a pinnacle.
