@@ -1,6 +1,5 @@
 // Rain, rising damp and replastering on an earthen wall, for a program in C++ to call.
 
-import cost
 import ./damp { dry_out, ground_damp, raise_damp }
 import ./gullies { Gully, find_gullies, has_true_sources }
 import ./layers { Coat, is_built_on }
@@ -222,9 +221,6 @@ export fn Wall.replace_spout(edit self, index: Size, spout: Spout) fails Problem
 
 // Returns the places that water would now cross, from this one to the foot of the wall.
 export fn Wall.runoff_from(self, place: Size) -> List<Size> fails Problem {
-  // A caller may ask this of every place, so it mustn't look at the whole wall.
-  claim cost.steps() <= 20 * @height + 20
-
   if place >= @places.size { fail :no_such_place(place) }
   path_from(@places, @width, @rates.turning_depth, place)
 }

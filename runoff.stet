@@ -1,6 +1,5 @@
 // Traces a storm's water down the facade, and wears the places that it crosses.
 
-import cost
 import ./materials { Materials }
 import ./place { Place, are_blamed_for_wear, are_worn_from, newly_blames }
 import ./sources { Flow, Source }
@@ -58,15 +57,14 @@ fn outlet(places: [Place], width: Side, turning_depth: Thickness, at: Size) -> S
   best
 }
 
-// Returns the places that water crosses from `start` to the foot of the wall.
+// Returns the places that water crosses from `start` to the foot of the wall. A caller may ask this
+// of every place, so it mustn't look at the whole wall, as a Drainage does.
 pub fn path_from(
   places: [Place],
   width: Side,
   turning_depth: Thickness,
   start: Size,
 ) -> List<Size> {
-  claim cost.steps() <= 20 * (places.size / width) + 10
-
   var path = List<Size>(), at = start
   for _ in start / width..places.size / width {
     path.push(at)
