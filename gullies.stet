@@ -10,17 +10,25 @@ pub data Gully {
   places: List<Size>,
   // At its deepest, compared with the rest of that row.
   depth: Int,
-  // The water that has worn these places since they were last made good, largest share first. It's
-  // empty for a gully that was in the survey, until some water wears it.
+  // The water that has worn these places more than the rest of their rows, since they were last
+  // made good, largest share first. If none has, it's all the water that has worn them. It's empty
+  // for a gully that was in the survey, until some water wears it.
   sources: List<Share>,
 }
 
-// Says that a gully names just the sources that its own places blame.
+// Says that a gully names only sources that its own places blame, and names one if they blame any.
 pub spec fn has_true_sources(gully: Gully, places: [Place]) -> Bool {
   every source: Source {
-    is_named_in(source, gully.sources)
-      == any at in gully.places { at < places.size and places[at].worn_by.blames(source) }
+    if is_blamed_in(source, gully.places, places) {
+      not gully.sources.is_empty()
+    } else {
+      not is_named_in(source, gully.sources)
+    }
   }
+}
+
+spec fn is_blamed_in(source: Source, members: [Size], places: [Place]) -> Bool {
+  any at in members { at < places.size and places[at].worn_by.blames(source) }
 }
 
 // Returns the deepest first.
@@ -32,33 +40,57 @@ pub fn find_gullies(places: [Place], width: Side, gully_depth: PositiveThickness
 
   depths = places.chunks(width).list().flat_map(row => depths_in(row))
   var is_waiting = depths.map(depth => depth >= gully_depth), gullies = List<Gully>()
+
+  // Only a row that a gully crosses needs its medians.
+  usual_wear = List.filled_by(places.size / width, row => {
+    (start, end) = (row * width, (row + 1) * width)
+    if is_waiting[start..end].has(true) { median_wear_in(places[start..end]) } else { Tally.new() }
+  })
+
   for head in 0..places.size {
     if not is_waiting[head] { continue }
-    gullies.push(gully_of(take_connected(edit is_waiting, width, head), places, depths))
+    members = take_connected(edit is_waiting, width, head)
+    gullies.push(gully_of(members, places, width, depths, usual_wear))
   }
 
   gullies.sort_by(gully => -gully.depth)
   gullies
 }
 
-fn gully_of(take members: List<Size>, places: [Place], depths: [Int]) -> Gully {
+fn gully_of(
+  take members: List<Size>,
+  places: [Place],
+  width: Side,
+  depths: [Int],
+  usual_wear: [Tally],
+) -> Gully {
   claim result.places == old members and has_true_sources(result, places)
   claim every at in result.places { at < depths.size and depths[at] <= result.depth }
   claim any at in result.places { at < depths.size and depths[at] == result.depth }
 
-  var tally = Tally.new(), depth = depths[members[0]]
+  var all_wear = Tally.new(), extra_wear = Tally.new(), depth = depths[members[0]]
   for done, at in members {
     invariant every source: Source {
-      tally.blames(source) == any each in members[..done] {
-        each < places.size and places[each].worn_by.blames(source)
-      }
+      all_wear.blames(source) == is_blamed_in(source, members[..done], places)
+        and if extra_wear.blames(source) { all_wear.blames(source) }
     }
 
-    tally.add_all(places[at].worn_by)
+    all_wear.add_all(places[at].worn_by)
+    extra_wear.add_extra(places[at].worn_by, usual_wear[at / width])
     depth = max(depth, depths[at])
   }
 
-  Gully { places: members, depth, sources: tally.shares() }
+  sources = if extra_wear.is_empty() { all_wear.shares() } else { extra_wear.shares() }
+  Gully { places: members, depth, sources }
+}
+
+fn median_wear_in(row: [Place]) -> Tally {
+  var tallies = List<read Tally>()
+  for place in row {
+    if not place.is_opening { tallies.push(place.worn_by) }
+  }
+
+  Tally.median_of(tallies)
 }
 
 // Returns how much more each place has lost than the median of its row. Measuring loss, and not

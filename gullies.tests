@@ -37,11 +37,11 @@ test "a gully that no water has reached is blamed on none" {
 
 test "each gully is linked to its own spout, and to the rain that joined it" {
   var wall = wall_of("99999 99999", [spout_at(4, 1), spout_at(1, 0)])
-  wall.run_season([Storm { ..calm, facade_rain: 10, roof_rain: 60 }])
+  wall.run_season([Storm { ..calm, roof_rain: 45 }, Storm { ..calm, facade_rain: 10 }])
   gullies = wall.gullies()
   expect gullies.map(gully => gully.places) == [[1, 6], [9]]
   expect gullies[0].sources
-    == [Share { source: :spout(1), fraction: 0.8 }, Share { source: :rain, fraction: 0.2 }]
+    == [Share { source: :spout(1), fraction: 0.75 }, Share { source: :rain, fraction: 0.25 }]
   expect gullies[1].sources.map(share => share.source) == [:spout(0), :rain]
 }
 
@@ -53,9 +53,10 @@ test "a gully that captures a spout's water is linked to that spout, however far
 }
 
 test "damp has its share of a gully at the base, over all the seasons" {
-  var wall = wall_of("9#9#9", [spout_at(2, 0)])
+  // Only the middle of the top row stands on the ground.
+  var wall = wall_of("9#9#9 ##9##", [spout_at(2, 0)])
   wall.run_season([Storm { ..calm, roof_rain: 10, ground_damp: 1000, dry_days: 9 }])
-  wall.run_season([Storm { ..calm, roof_rain: 20 }])
+  wall.run_season([Storm { ..calm, roof_rain: 10 }])
   expect wall.gullies().map(gully => gully.sources.map(share => share.source))
     == [[:ground, :spout(0)]]
 }

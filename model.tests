@@ -247,15 +247,36 @@ fn Model.touches(self, gully: [Int], at: Int) -> Bool {
   )
 }
 
-// Returns the water that has worn some places: the rain, the ground and then each spout.
-fn Model.blame(self, places: [Size]) -> List<Share> {
-  sources = [Source.rain, :ground].map(source => source)
+fn Model.sources(self) -> List<Source> {
+  [Source.rain, :ground].map(source => source)
     + List.filled_by(@spouts.size, index => Source.spout(index))
-  wears = sources.map(source => (source, places.sum(at => @cells[at].worn_by.get(source) else 0.0)))
+}
+
+fn Cell.wear_by(self, source: Source) -> F64 { @worn_by.get(source) else 0.0 }
+
+fn Model.extra_wear(self, at: Int, source: Source) -> F64 {
+  row = @cells[at / @width * @width..][..@width].filter(other => not other.is_opening)
+  figures = row.map(other => other.wear_by(source)).sorted_by(wear => wear)
+  extra = @cells[at].wear_by(source) - figures[figures.size.ceil_div(2) - 1]
+  if (extra * 1e9).round() < 1e6 { 0.0 } else { extra }
+}
+
+fn Model.shares(self, wear_by: fn(Source) -> F64) -> List<Share> {
+  wears = @sources().map(source => (source, wear_by(source)))
   total = wears.sum(((_, wear)) => wear)
   wears
     .filter(((_, wear)) => wear > 0.0)
     .map(((source, wear)) => Share { source, fraction: wear / total })
+}
+
+// Returns all the water that has worn some places.
+fn Model.blame(self, places: [Size]) -> List<Share> {
+  @shares(source => places.sum(at => @cells[at].wear_by(source)))
+}
+
+fn Model.gully_blame(self, places: [Size]) -> List<Share> {
+  extra = @shares(source => places.sum(at => @extra_wear(at, source)))
+  if extra.is_empty() { @blame(places) } else { extra }
 }
 
 // The library and the model add up their floats in different orders.
@@ -308,7 +329,9 @@ fn expect_same(wall: Wall, model: Model) {
 
   gullies = wall.gullies()
   expect gullies.map(gully => (gully.depth, gully.places.map(at => Int(at)))) == model.gullies()
-  for gully in gullies { expect_shares(gully.sources, model.blame(gully.places)) }
+  for gully in gullies {
+    expect_shares(gully.sources, model.gully_blame(gully.places))
+  }
 }
 
 fn expect_agreement(trial: Trial) {

@@ -1,5 +1,7 @@
 // Keeps count of which water did the wear.
 
+import sorted { select_nth }
+
 // `rain` is what's driven onto the facade, and `ground` is rising damp.
 pub type Source = rain | ground | spout(Size)
 
@@ -22,17 +24,29 @@ pub spec fn Tally.blames(self, source: Source) -> Bool {
 
 pub fn Tally.new() -> Tally { Tally { entries: [] } }
 
+pub fn Tally.is_empty(self) -> Bool { @entries.is_empty() }
+
 fn Tally.add(edit self, source: Source, amount: F64) {
   claim every other: Source {
     @blames(other) == (other == source or (old self).blames(other))
   }
 
-  at = @entries.partition_point(entry => sort_key(entry.source) < sort_key(source))
+  at = @position_of(source)
   if at < @entries.size and @entries[at].source == source {
     @entries[at].amount += amount
   } else {
     @entries.insert(at, Entry { source, amount })
   }
+}
+
+fn Tally.amount_of(self, source: Source) -> F64 {
+  at = @position_of(source)
+  if at < @entries.size and @entries[at].source == source { @entries[at].amount } else { 0.0 }
+}
+
+// Returns where a source's entry is, or would go.
+fn Tally.position_of(self, source: Source) -> Size {
+  @entries.partition_point(entry => sort_key(entry.source) < sort_key(source))
 }
 
 fn sort_key(source: Source) -> Int {
@@ -58,6 +72,43 @@ pub fn Tally.add_wear(edit self, flow: Flow, wear: F64) {
   }
 
   for entry in flow.makeup.entries { @add(entry.source, entry.amount * wear / F64(flow.water)) }
+}
+
+// Returns each source's median amount, which is the lower of the middle two. A tally that lacks a
+// source counts as zero.
+pub fn Tally.median_of(tallies: [read Tally]) -> Tally {
+  var amounts_by_source = Map<Source, List<F64>>()
+  for tally in tallies {
+    for entry in tally.entries {
+      amounts_by_source.get_or_insert(entry.source, []).push(entry.amount)
+    }
+  }
+
+  var medians = Tally.new()
+  for source, edit amounts in amounts_by_source {
+    zeros = tallies.size - amounts.size
+    middle = (tallies.size - 1) / 2 - zeros
+    if middle < 0 { continue }
+    select_nth(edit amounts, middle, (a, b) => a < b)
+    medians.add(source, amounts[middle])
+  }
+
+  medians
+}
+
+// A thousandth of a unit, less a little so that rounding doesn't drop one that's exact.
+const least_extra_wear = 0.001 - 1e-9
+
+// Adds what each source has worn beyond its usual amount.
+pub fn Tally.add_extra(edit self, worn: Tally, usual: Tally) {
+  claim every source: Source {
+    if @blames(source) { (old self).blames(source) or worn.blames(source) }
+  }
+
+  for entry in worn.entries {
+    extra = entry.amount - usual.amount_of(entry.source)
+    if extra >= least_extra_wear { @add(entry.source, extra) }
+  }
 }
 
 // Returns the largest first.

@@ -157,6 +157,12 @@ static void links_a_gully_to_its_spout() {
   EXPECT(gully.places == std::vector<int64_t>({1, 4}) && gully.depth == 5);
   EXPECT(gully.sources.size() == 1 && name_of(gully.sources[0].source) == "spout 0");
   EXPECT(gully.sources[0].fraction == 1);
+
+  // The channel now gathers the rain from both sides, and loses 3 units more to it than they do.
+  wall.run_season({{.facade_rain = 10, .roof_rain = 0, .ground_damp = 0, .dry_days = 0}});
+  auto sources = wall.gullies().at(0).sources;
+  EXPECT(sources.size() == 2 && name_of(sources[0].source) == "spout 0" && name_of(sources[1].source) == "rain");
+  EXPECT(sources[0].fraction == 10.0 / 13 && sources[1].fraction == 3.0 / 13);
 }
 
 static void names_each_source() {
@@ -186,11 +192,9 @@ static void returns_long_lists_whole() {
     for (int64_t row = 0; row < height; row++) column.push_back(row * width + 3 * index);
     EXPECT(gully.depth == 100 + index && gully.places == column && wall.runoff_from(column[0]) == column);
 
-    double spilled = 10 * (100 + index) * height, rained = 10 * height * (height + 1) / 2;
-    EXPECT(gully.sources.size() == 2);
+    // The rain wore every column alike.
+    EXPECT(gully.sources.size() == 1 && gully.sources[0].fraction == 1);
     EXPECT(name_of(gully.sources[0].source) == "spout " + std::to_string(index));
-    EXPECT(gully.sources[0].fraction == spilled / (spilled + rained));
-    EXPECT(name_of(gully.sources[1].source) == "rain" && gully.sources[1].fraction == rained / (spilled + rained));
   }
 
   // The rain only takes one unit off the top row, which isn't a blemish.

@@ -1,0 +1,133 @@
+// Which water a surveyor is told to stop, on walls whose answers can be worked out by hand.
+
+import ./earthwall { Wall }
+import ./materials { Material, Materials }
+import ./repairs { Job }
+import ./sources { Source }
+import ./survey { Section, Spout, Standards, Survey, Surveyed }
+import ./weather { Rates, Storm }
+
+const plastered = Surveyed.masonry(Section { brick: 400, plaster: 200, mix: 0 })
+const soft = Surveyed.masonry(Section { brick: 400, plaster: 200, mix: 1 })
+const hard = Surveyed.masonry(Section { brick: 400, plaster: 200, mix: 2 })
+
+fn material(resistance: Int) -> Material {
+  Material { resistance, damp_fade: 300, daily_drying: 0 }
+}
+
+fn wall_with(
+  spouts: [Spout],
+  places: [Surveyed] = [plastered, plastered, plastered, plastered, plastered],
+  height: Int = 1,
+) -> Wall {
+  Wall.new(
+    Survey { width: places.size / height, height, places, spouts },
+    Materials { brick: material(900), mixes: [material(100), material(50), material(1000)] },
+    Rates { turning_depth: 1, saturating_water: 1000, damp_wear: 100 },
+    Standards { minimum_thickness: 400, sound_plaster: 200, blemish_depth: 5, gully_depth: 5 },
+  )
+}
+
+fn spout_of(roof_area: Int, column: Int = 2, width: Int = 1) -> Spout {
+  Spout { column, row: 0, width, roof_area, spill_per_mille: 1000 }
+}
+
+fn storm(facade_rain: Int, roof_rain: Int, ground_damp: Int, dry_days: Int) -> Storm {
+  Storm { facade_rain, roof_rain, ground_damp, dry_days }
+}
+
+fn losses(wall: Wall) -> List<Int> { wall.surface().map(place => place.loss) }
+
+// Returns each priority's source, in the order of their places.
+fn named(wall: Wall) -> List<Source?> {
+  wall.priorities().sorted_by(priority => priority.place).map(priority => priority.source)
+}
+
+// Expects the wall to have this gully and no other.
+fn expect_gully(wall: Wall, depth: Int, shares: [(Source, F64)], places: [Size] = [2]) {
+  gullies = wall.gullies()
+  expect gullies.map(gully => (gully.places, gully.depth)) == [(copy places, depth)]
+  expect gullies[0].sources.map(share => (share.source, share.fraction.to_fixed(12)))
+    == shares.map(((source, fraction)) => (source, fraction.to_fixed(12)))
+}
+
+test "rain that wore the whole row has no share in a spout's gully" {
+  var wall = wall_with([spout_of(100)])
+  wall.run_season([storm(9000, 10, 0, 0)])
+  expect losses(wall) == [90, 90, 100, 90, 90]
+  expect_gully(wall, 10, [(:spout(0), 1.0)])
+  expect named(wall) == [:rain, :rain, :rain, :rain, :rain]
+}
+
+test "rain has a share where it wore a soft place more than the rest" {
+  var wall = wall_with([spout_of(150)], [plastered, plastered, soft, plastered, plastered])
+  wall.run_season([storm(1000, 10, 0, 0)])
+  expect losses(wall) == [10, 10, 50, 10, 10]
+  expect_gully(wall, 40, [(:spout(0), 0.75), (:rain, 0.25)])
+}
+
+test "where no source has extra wear, all the wear is shared" {
+  var wall = wall_with([spout_of(300, 0, 3), spout_of(300, 2, 3)])
+  wall.run_season([storm(0, 10, 0, 0)])
+  expect losses(wall) == [10, 10, 20, 10, 10]
+  expect_gully(wall, 10, [(:spout(0), 0.5), (:spout(1), 0.5)])
+}
+
+test "on ground that's saturated anyway, a spout is only blamed for its running water" {
+  var wall = wall_with([spout_of(50)])
+  wall.run_season([storm(0, 10, 1000, 100)])
+  expect losses(wall) == [70, 70, 75, 70, 70]
+  expect_gully(wall, 5, [(:spout(0), 1.0)])
+  expect named(wall) == [:ground, :ground, :ground, :ground, :ground]
+}
+
+test "a source's median is the lower of the middle two, and is zero where it never wore" {
+  // The first spout takes 2 units off half of the row.
+  var wall =
+    wall_with([spout_of(40, 2, 2), spout_of(60)], [plastered, plastered, plastered, plastered])
+  wall.run_season([storm(0, 10, 0, 0)])
+  expect_gully(wall, 8, [(:spout(1), 0.75), (:spout(0), 0.25)])
+}
+
+test "openings don't count toward a source's median" {
+  var wall = wall_with([spout_of(100)], [:opening, plastered, plastered, :opening, :opening])
+  wall.run_season([storm(9000, 10, 0, 0)])
+  expect_gully(wall, 10, [(:spout(0), 1.0)])
+}
+
+test "less wear than usual at one place doesn't cancel extra wear at another" {
+  // The rain takes 20 units off the soft place, 1 off the hard one, and 10 off the rest.
+  var wall = wall_with([spout_of(3000)], [plastered, soft, hard, plastered, plastered])
+  wall.run_season([storm(1000, 10, 0, 0)])
+  expect_gully(wall, 21, [(:spout(0), 0.75), (:rain, 0.25)], [1, 2])
+}
+
+test "a thousandth of a unit of extra wear counts, however much the row has lost" {
+  // One spout covers the row and brings one more unit of water to its left end, where the other is.
+  units = each(0..150)
+  var wall = wall_with([spout_of(3000 * units + 1, 0, 3), spout_of(9999, 0)], [hard, hard, hard])
+  wall.run_season([storm(0, 1, 0, 0)])
+  expect_gully(wall, 10, [(:spout(1), 0.9999), (:spout(0), 0.0001)], [0])
+}
+
+test "less than a thousandth of a unit counts as none" {
+  // The second spout comes once the plaster is gone, and spills one unit of water on the brick.
+  survey = Survey {
+    width: 3,
+    height: 1,
+    places: List<Surveyed>.filled(3, :masonry(Section { brick: 400, plaster: 5, mix: 0 })),
+    spouts: [spout_of(500), spout_of(0)],
+  }
+
+  var wall = Wall.new(
+    survey,
+    Materials { brick: material(1001), mixes: [material(100)] },
+    Rates { turning_depth: 1, saturating_water: 1000, damp_wear: 100 },
+    Standards { minimum_thickness: 400, sound_plaster: 5, blemish_depth: 5, gully_depth: 5 },
+  )
+
+  wall.run_season([storm(0, 1, 0, 0)])
+  wall.replace_spout(1, spout_of(1))
+  wall.run_season([storm(0, 1, 0, 0)])
+  expect_gully(wall, 5, [(:spout(0), 1.0)])
+}
