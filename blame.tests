@@ -131,3 +131,78 @@ test "less than a thousandth of a unit counts as none" {
   wall.run_season([storm(0, 1, 0, 0)])
   expect_gully(wall, 5, [(:spout(0), 1.0)])
 }
+
+fn expect_hollow_from_damp(wall: Wall) {
+  expect losses(wall) == [0, 0, 100, 0, 0]
+  expect_gully(wall, 100, [(:spout_damp(0), 0.95), (:spout(0), 0.05)])
+  expect named(wall) == [:spout_damp(0)]
+}
+
+test "on dry ground, the damp under a spout is that spout's" {
+  var wall = wall_with([spout_of(50)])
+  wall.run_season([storm(0, 10, 0, 475)])
+  expect_hollow_from_damp(wall)
+}
+
+test "spouts share their damp by the water that each brought" {
+  var wall = wall_with([spout_of(10), spout_of(40)])
+  wall.run_season([storm(0, 10, 0, 475)])
+  expect_gully(wall, 100, [
+    (:spout_damp(1), 0.76),
+    (:spout_damp(0), 0.19),
+    (:spout(1), 0.04),
+    (:spout(0), 0.01),
+  ])
+}
+
+test "damp keeps its proportions as it spreads, and that from below wins a tie" {
+  var wall = wall_with([spout_of(60)])
+  wall.run_season([storm(100, 10, 300, 100)])
+  expect losses(wall) == [11, 41, 77, 41, 11]
+  expect_gully(wall, 36, [(:spout_damp(0), 0.5), (:ground, 1.0 / 3.0), (:spout(0), 1.0 / 6.0)])
+  expect named(wall) == [:ground, :spout_damp(0), :spout_damp(0), :spout_damp(0), :ground]
+}
+
+test "damp is still a spout's after that spout has been moved and mended" {
+  var wall = wall_with([spout_of(50)])
+  wall.run_season([storm(0, 10, 0, 0)])
+  wall.replace_spout(0, Spout { ..spout_of(50, 0), spill_per_mille: 0 })
+  wall.run_season([storm(0, 0, 0, 475)])
+  expect_hollow_from_damp(wall)
+}
+
+test "damp is still a spout's after a repair" {
+  var wall = wall_with([spout_of(50)])
+  wall.run_season([storm(0, 10, 0, 0)])
+  expect wall.repair(Job { mix: 0, plaster: 99, scope: :blemishes }) == 5
+  wall.run_season([storm(0, 0, 0, 475)])
+  expect_gully(wall, 95, [(:spout_damp(0), 1.0)])
+}
+
+test "damp from the left wins a tie with damp from the right" {
+  var wall = wall_with([spout_of(100, 3), spout_of(100, 1)])
+  wall.run_season([storm(0, 10, 0, 100)])
+  expect named(wall)
+    == [:spout_damp(1), :spout_damp(1), :spout_damp(1), :spout_damp(0), :spout_damp(0)]
+}
+
+// A spout brings the ground to 500, and then a second storm has this ground damp.
+fn named_after(ground_damp: Int) -> List<Source?> {
+  var wall = wall_with([spout_of(50, 0)], [plastered])
+  wall.run_season([storm(0, 10, 0, 0), storm(0, 0, ground_damp, 100)])
+  named(wall)
+}
+
+test named_after {
+  // A place only takes on new proportions if it's made damper, and then it does so wholly.
+  500 => [:spout_damp(0)]
+  501 => [:ground]
+}
+
+test "damp that the rain feeds is rising damp, even down a spout's channel" {
+  // The spout cuts a channel and wets the ground to 500. The rain then brings that to 800.
+  var wall = wall_with([spout_of(50, 1)], List.filled(6, plastered), 2)
+  wall.run_season([storm(0, 10, 0, 0), storm(200, 0, 0, 1000)])
+  expect wall.surface()[4].damp == 500
+  expect named(wall) == [:ground, :ground, :ground, :ground]
+}

@@ -2,21 +2,31 @@
 
 import ./materials { Material, Materials }
 import ./place { Place, are_blamed_for_wear, are_worn_from, newly_blames }
-import ./sources { Flow, Source }
+import ./sources { Flow, Proportions, Source }
 import ./survey { PerMille, Side }
 import ./weather { Days, Rates, Storm }
 
 const saturated = 1000
 
+// The ground at the foot of one column, in one storm.
+pub data Ground { damp: PerMille, damp_from: Proportions }
+
+// What the ground's damp would have been without the spouts is rising damp, and the rest is theirs.
+pub fn wet_ground(storm: Storm, runoff: Flow, rates: Rates) -> Ground {
+  damp = ground_damp(storm, runoff.water, rates)
+  rising = ground_damp(storm, runoff.rain(), rates)
+  Ground { damp, damp_from: Proportions.of(damp, rising, runoff) }
+}
+
 // Returns how damp the ground is where `runoff` has poured onto it.
-pub fn ground_damp(storm: Storm, runoff: Size, rates: Rates) -> PerMille {
+fn ground_damp(storm: Storm, runoff: Size, rates: Rates) -> PerMille {
   if runoff >= rates.saturating_water { return saturated }
   min(storm.ground_damp + runoff * saturated / rates.saturating_water, saturated)
 }
 
 // Draws damp up and sideways from the ground, which has a value for each column. It fades at each
 // place that it enters, and a place that's already damper stays so.
-pub fn raise_damp(edit places: [Place], width: Side, ground: [PerMille], materials: Materials) {
+pub fn raise_damp(edit places: [Place], width: Side, ground: [Ground], materials: Materials) {
   claim places.size == old places.size
   claim every at, place in places {
     identical(place.layers, (old places)[at].layers)
@@ -25,22 +35,32 @@ pub fn raise_damp(edit places: [Place], width: Side, ground: [PerMille], materia
 
   claim are_worn_from(places, old places)
 
+  // The first damp to arrive wins a tie, so it comes from below, then the left, and then the right.
   height = places.size / width
   for row in reverse 0..height {
     (start, end) = (row * width, (row + 1) * width)
     for at in start..end {
-      below = if row == height - 1 { ground[at - start] } else { places[at + width].damp }
-      soak(edit places[at], below, materials)
+      if row == height - 1 {
+        soak(edit places[at], ground[at - start].damp, ground[at - start].damp_from, materials)
+      } else {
+        soak(edit places[at], places[at + width].damp, places[at + width].damp_from, materials)
+      }
     }
 
-    for at in start + 1..end { soak(edit places[at], places[at - 1].damp, materials) }
-    for at in reverse start..end - 1 { soak(edit places[at], places[at + 1].damp, materials) }
+    for at in start + 1..end {
+      soak(edit places[at], places[at - 1].damp, places[at - 1].damp_from, materials)
+    }
+
+    for at in reverse start..end - 1 {
+      soak(edit places[at], places[at + 1].damp, places[at + 1].damp_from, materials)
+    }
   }
 }
 
-fn soak(edit place: Place, neighbor: PerMille, materials: Materials) {
+fn soak(edit place: Place, neighbor: PerMille, damp_from: Proportions, materials: Materials) {
   if place.is_opening or neighbor <= place.damp { return }
-  place.damp = max(place.damp, neighbor - place.layers.outer_material(materials).damp_fade)
+  incoming = neighbor - place.layers.outer_material(materials).damp_fade
+  if incoming > place.damp { (place.damp, place.damp_from) = (incoming, damp_from) }
 }
 
 // Dries the wall for some days. Each place crumbles by how damp it is on each of them.
@@ -50,7 +70,10 @@ pub fn dry_out(edit places: [Place], days: Days, rates: Rates, materials: Materi
   claim every at, place in places {
     every source: Source {
       if newly_blames(place, (old places)[at], source) {
-        source == :ground and (old places)[at].damp > 0 and days > 0 and rates.damp_wear > 0
+        (old places)[at].damp_from.blames(source)
+          and (old places)[at].damp > 0
+          and days > 0
+          and rates.damp_wear > 0
       }
     }
   }
@@ -61,7 +84,10 @@ pub fn dry_out(edit places: [Place], days: Days, rates: Rates, materials: Materi
 fn dry(edit place: Place, days: Days, rates: Rates, materials: Materials) {
   claim every source: Source {
     if newly_blames(place, old place, source) {
-      source == :ground and old place.damp > 0 and days > 0 and rates.damp_wear > 0
+      (old place).damp_from.blames(source)
+        and old place.damp > 0
+        and days > 0
+        and rates.damp_wear > 0
     }
   }
 
@@ -72,7 +98,7 @@ fn dry(edit place: Place, days: Days, rates: Rates, materials: Materials) {
     spell = days_in_outer_coat(place, left, rates, materials)
     wear = damp_wear(place, spell, rates, materials)
     place.damp = max(place.damp - drying_of(place, materials) * spell, 0)
-    place.wear(Flow.of(:ground, wear / saturated), materials)
+    place.wear(place.damp_from.flow_of(wear / saturated), materials)
     place.pending_damp_wear = wear % saturated
     left -= spell
   }

@@ -3,8 +3,9 @@ import ./layers { Coat, Layers }
 import ./samples { calm, places_of, sample_materials, sample_rates }
 import ./trials { Trial, draw_trial }
 
-fn damp_in(drawing: Str, ground: [PerMille]) -> List<Int> {
+fn damp_in(drawing: Str, levels: [PerMille]) -> List<Int> {
   var places = places_of(drawing)
+  ground = levels.map(damp => Ground { damp, damp_from: Proportions.all_rising() })
   raise_damp(edit places, ground.size, ground, sample_materials)
   places.map(place => Int(place.damp))
 }

@@ -1,6 +1,6 @@
 // Rain, rising damp and replastering on an earthen wall, for a program in C++ to call.
 
-import ./damp { dry_out, ground_damp, raise_damp }
+import ./damp { dry_out, raise_damp, wet_ground }
 import ./gullies { Gully, find_gullies, has_true_sources }
 import ./layers { Coat, is_built_on }
 import ./materials { Materials }
@@ -146,7 +146,7 @@ export fn Wall.run_season(edit self, storms: [Storm]) {
   for storm in storms {
     drainage = Drainage.new(@places, @width, @rates.turning_depth)
     at_foot = drainage.run(edit @places, storm, @spouts, @materials)
-    ground = at_foot.map(runoff => ground_damp(storm, runoff, @rates))
+    ground = at_foot.map(runoff => wet_ground(storm, runoff, @rates))
     raise_damp(edit @places, @width, ground, @materials)
     dry_out(edit @places, storm.dry_days, @rates, @materials)
     @last_worked = proof_only(@places)
@@ -158,7 +158,7 @@ export fn Wall.run_season(edit self, storms: [Storm]) {
 spec fn could_bring(storm: Storm, source: Source, at: Int, spouts: [Spout], width: Side) -> Bool {
   match source {
     :rain => storm.facade_rain > 0
-    :ground => storm.dry_days > 0
+    :ground | :spout_damp(_) => storm.dry_days > 0
     :spout(index) => index < spouts.size and could_wet(spouts[index], storm.roof_rain, at, width)
   }
 }

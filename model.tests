@@ -22,6 +22,8 @@ data Cell {
   // In thousandths of a unit of water.
   damp_strain: Int = 0,
   damp: Int = 0,
+  // How many parts of the damp each source has.
+  damp_parts: Map<Source, Int> = Map(),
   worn_by: Map<Source, F64> = Map(),
   // The water that's running over it in this storm.
   wet_by: Map<Source, Int> = Map(),
@@ -61,14 +63,14 @@ fn Cell.material(self, materials: Materials) -> Material {
   if @outer_mix() is some(mix) { materials.mixes[mix] } else { materials.brick }
 }
 
-// Each unit of the water is made up as the whole of it is.
-fn Cell.wear(edit self, waters: Map<Source, Int>, materials: Materials) {
-  total = waters.values().sum()
-  for _ in 0..total {
+// Each unit of the water is made up of these parts.
+fn Cell.wear(edit self, water: Int, parts: Map<Source, Int>, materials: Materials) {
+  total = parts.values().sum()
+  for _ in 0..water {
     if @units.is_empty() { break }
     resistance = @material(materials).resistance
-    for source, water in waters {
-      @worn_by.get_or_insert(source, 0.0) += F64(water) / F64(total * resistance)
+    for source, part in parts {
+      @worn_by.get_or_insert(source, 0.0) += F64(part) / F64(total * resistance)
     }
 
     @strain += 1
@@ -113,24 +115,33 @@ fn Model.pour(edit self, path: [Int], source: Source, water: Int) -> Int {
 
 fn Model.storm(edit self, storm: Storm) {
   paths = List.filled_by(@cells.size, at => @path(at))
-  var pools = List.filled(@width, 0)
+  var pools = List.filled(@width, Map<Source, Int>())
   for at, path in paths {
     if @cells[at].is_opening { continue }
     end = @pour(path, :rain, storm.facade_rain)
-    pools[end] += storm.facade_rain
+    pools[end].get_or_insert(:rain, 0) += storm.facade_rain
   }
 
   for index, spout in copy @spouts {
     for drop in 0..storm.roof_rain * spout.roof_area * spout.spill_per_mille / 1000 {
       end = @pour(paths[spout.row * @width + spout.column + drop % spout.width], :spout(index), 1)
-      pools[end] += 1
+      pools[end].increment(:spout(index))
     }
   }
 
-  for edit cell in @cells { cell.wear(replace(edit cell.wet_by, Map()), @materials) }
+  for edit cell in @cells {
+    waters = replace(edit cell.wet_by, Map())
+    cell.wear(waters.values().sum(), waters, @materials)
+  }
 
-  ground = pools.map(pool => min(1000, storm.ground_damp + pool * 1000 / @rates.saturating_water))
-  while @seep(ground) {}
+  ground = pools.map(pool => @soil(storm, pool))
+  before = @cells.map(cell => cell.damp)
+  while @seep(ground.map(soil => soil.damp)) {}
+
+  traced = List.filled_by(@cells.size, at => @trace_damp(at, [-1, 1], before, ground))
+  for at, parts in traced {
+    @cells[at].damp_parts = parts else panic("damp comes from somewhere")
+  }
 
   for edit cell in @cells {
     for _ in 0..storm.dry_days {
@@ -138,12 +149,53 @@ fn Model.storm(edit self, storm: Storm) {
       cell.damp_strain += cell.damp * @rates.damp_wear
       while cell.damp_strain >= 1000 {
         cell.damp_strain -= 1000
-        cell.wear(Map.of_pairs([(Source.ground, 1)]), @materials)
+        cell.wear(1, cell.damp_parts, @materials)
       }
 
       cell.damp = max(cell.damp - drying, 0)
     }
   }
+}
+
+data Soil { damp: Int, parts: Map<Source, Int> }
+
+fn Model.soil(self, storm: Storm, pool: Map<Source, Int>) -> Soil {
+  (all, rain) = (pool.values().sum(), pool.get(:rain) else 0)
+  damp = min(1000, storm.ground_damp + all * 1000 / @rates.saturating_water)
+  rising = min(1000, storm.ground_damp + rain * 1000 / @rates.saturating_water)
+  var parts = Map.of_pairs([(Source.ground, rising * max(all - rain, 1))])
+  for source, water in pool {
+    if source is :spout(index) { parts[:spout_damp(index)] = (damp - rising) * water }
+  }
+
+  Soil { damp, parts }
+}
+
+// Follows a place's damp back to the ground, or to a place that this storm made no damper. It never
+// turns back along a row, and returns none if the damp didn't come from below or from these sides.
+fn Model.trace_damp(
+  self,
+  at: Int,
+  sides: [Int],
+  before: [Int],
+  ground: [Soil],
+) -> Map<Source, Int>? {
+  cell = @cells[at]
+  if cell.damp == before[at] { return cell.damp_parts }
+
+  needed = cell.damp + cell.material(@materials).damp_fade
+  if at / @width == @height - 1 {
+    if ground[at % @width].damp == needed { return ground[at % @width].parts }
+  } else if @cells[at + @width].damp == needed {
+    return @trace_damp(at + @width, [-1, 1], before, ground)
+  }
+
+  for side in sides {
+    if not 0 <= at % @width + side < @width or @cells[at + side].damp != needed { continue }
+    if @trace_damp(at + side, [side], before, ground) is some(parts) { return parts }
+  }
+
+  none
 }
 
 // Lets damp take one step, and returns whether any moved.
@@ -250,6 +302,7 @@ fn Model.touches(self, gully: [Int], at: Int) -> Bool {
 fn Model.sources(self) -> List<Source> {
   [Source.rain, :ground].map(source => source)
     + List.filled_by(@spouts.size, index => Source.spout(index))
+    + List.filled_by(@spouts.size, index => Source.spout_damp(index))
 }
 
 fn Cell.wear_by(self, source: Source) -> F64 { @worn_by.get(source) else 0.0 }
@@ -396,7 +449,12 @@ test "the order in which spouts are listed doesn't change their blame" {
   expect forward.map(shares => shares.size) == backward.map(shares => shares.size)
   for at, shares in forward {
     for Share { source, fraction } in shares {
-      same: Source = if source is :spout(index) { :spout(spouts.size - 1 - index) } else { source }
+      same: Source = match source {
+        :rain | :ground => source
+        :spout(index) => :spout(spouts.size - 1 - index)
+        :spout_damp(index) => :spout_damp(spouts.size - 1 - index)
+      }
+
       expect (fraction - fraction_of(same, backward[at])).abs() <= rounding
     }
   }

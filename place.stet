@@ -2,7 +2,7 @@
 
 import ./layers { Coat, Layers, is_worn_from }
 import ./materials { Materials }
-import ./sources { Flow, Source, Tally }
+import ./sources { Flow, Proportions, Source, Tally }
 import ./survey { PerMille, Section, Standards, Surveyed }
 
 pub type Remainder = Int where 0 <= it < 1000
@@ -15,6 +15,8 @@ pub type Place {
   // How thick the place is when it's in good repair.
   pub readonly finished: Int,
   pub damp: PerMille = 0,
+  // Whose damp it is, as of the last time that it was made damper.
+  pub damp_from: Proportions = Proportions.all_rising(),
   // Damp's wear that hasn't yet added up to a unit of water, in thousandths of one.
   pub pending_damp_wear: Remainder = 0,
   // The thickness that each source has taken, since it was last in good repair.

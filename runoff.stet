@@ -74,7 +74,7 @@ pub fn path_from(
   path
 }
 
-// Runs a storm's water down the wall, and returns how much reached the ground in each column. It
+// Runs a storm's water down the wall, and returns what reached the ground in each column. It
 // all follows the surface as it was when the storm began, and wears each place together.
 pub fn Drainage.run(
   self,
@@ -82,7 +82,7 @@ pub fn Drainage.run(
   storm: Storm,
   spouts: [Spout],
   materials: Materials,
-) -> List<Size> {
+) -> List<Flow> {
   proved require every spout in spouts { spout.column + spout.width <= @width }
   claim are_worn_from(places, old places)
   claim are_blamed_for_wear(places, old places, materials)
@@ -106,7 +106,7 @@ pub fn Drainage.run(
     flows[@outlets[at]].join(flow)
   }
 
-  flows[places.size..].map(flow => flow.water)
+  flows.split_off(places.size)
 }
 
 spec fn could_run_over(
@@ -118,7 +118,7 @@ spec fn could_run_over(
 ) -> Bool {
   match source {
     :rain => storm.facade_rain > 0
-    :ground => false
+    :ground | :spout_damp(_) => false
     :spout(index) => index < spouts.size and could_wet(spouts[index], storm.roof_rain, at, width)
   }
 }

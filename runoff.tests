@@ -31,5 +31,5 @@ test "all of a storm's water reaches the ground" (storm: Storm, turning_depth: T
   drainage = Drainage.new(places, 4, turning_depth)
   at_foot = drainage.run(edit places, storm, spouts, sample_materials)
   expect at_foot.size == 4
-  expect at_foot.sum() == 13 * storm.facade_rain + 7 * storm.roof_rain / 2
+  expect at_foot.sum(flow => flow.water) == 13 * storm.facade_rain + 7 * storm.roof_rain / 2
 }

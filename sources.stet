@@ -2,8 +2,9 @@
 
 import sorted { select_nth }
 
-// `rain` is what's driven onto the facade, and `ground` is rising damp.
-pub type Source = rain | ground | spout(Size)
+// `rain` is what's driven onto the facade, and `ground` is rising damp. `spout` is a spout's
+// running water, and `spout_damp` is the damp that it adds to the ground.
+pub type Source = rain | ground | spout(Size) | spout_damp(Size)
 
 // One source's part of the thickness that was worn away, from 0 to 1.
 pub data Share { source: Source, fraction: F64 }
@@ -49,11 +50,12 @@ fn Tally.position_of(self, source: Source) -> Size {
   @entries.partition_point(entry => sort_key(entry.source) < sort_key(source))
 }
 
-fn sort_key(source: Source) -> Int {
+fn sort_key(source: Source) -> (Int, Int) {
   match source {
-    :rain => -2
-    :ground => -1
-    :spout(index) => index
+    :rain => (0, 0)
+    :ground => (1, 0)
+    :spout(index) => (2, index)
+    :spout_damp(index) => (3, index)
   }
 }
 
@@ -140,6 +142,11 @@ pub fn Flow.of(source: Source, water: Size) -> Flow {
   flow
 }
 
+// Returns how much of the water fell on the facade as rain.
+pub fn Flow.rain(self) -> Size {
+  @makeup.amount_of(:rain).to_int() else panic("a wall's rain is a whole number within 53 bits")
+}
+
 pub fn Flow.add(edit self, source: Source, water: Size) {
   claim every other: Source {
     @carries(other) == ((old self).carries(other) or (other == source and water > 0))
@@ -161,4 +168,48 @@ pub fn Flow.join(edit self, take other: Flow) {
     @water += other.water
     @makeup.add_all(other.makeup)
   }
+}
+
+// What fraction of some damp each source is to blame for. It has no entries if it's all rising
+// damp, which is common, and then takes no memory of its own. Places can't share one by `Frozen`,
+// or a wall and its copy couldn't be used on two threads.
+pub type Proportions { fractions: Tally }
+  claim every entry in @fractions.entries { entry.source is :ground | :spout_damp(_) }
+
+pub spec fn Proportions.blames(self, source: Source) -> Bool {
+  if @fractions.is_empty() { source == :ground } else { @fractions.blames(source) }
+}
+
+pub fn Proportions.all_rising() -> Proportions { Proportions { fractions: Tally.new() } }
+
+// Blames the part of some damp that isn't rising damp on the spouts in the runoff, by the water
+// that each brought.
+pub fn Proportions.of(damp: Size, rising: Size, runoff: Flow) -> Proportions {
+  require rising <= damp
+  claim every index: Size {
+    if result.blames(:spout_damp(index)) { rising < damp and runoff.carries(:spout(index)) }
+  }
+
+  if rising == damp { return Proportions.all_rising() }
+
+  var fractions = Tally.new()
+  if rising > 0 { fractions.add(:ground, F64(rising) / F64(damp)) }
+  (fed, spilled) = (F64(damp - rising) / F64(damp), F64(runoff.water - runoff.rain()))
+  for entry in runoff.makeup.entries {
+    if entry.source is :spout(index) {
+      fractions.add(:spout_damp(index), fed * entry.amount / spilled)
+    }
+  }
+
+  Proportions { fractions }
+}
+
+// Returns some water that's made up in these proportions.
+pub fn Proportions.flow_of(self, water: Size) -> Flow {
+  claim result.water == water
+  claim every source: Source { result.carries(source) == (water > 0 and @blames(source)) }
+
+  if water == 0 or @fractions.is_empty() { return Flow.of(:ground, water) }
+  entries = @fractions.entries.map(entry => Entry { ..entry, amount: entry.amount * F64(water) })
+  Flow { water, makeup: Tally { entries } }
 }

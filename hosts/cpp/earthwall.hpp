@@ -59,6 +59,7 @@ struct Gully {
 
 inline std::string name_of(const Source &source) {
   if (source.kind == earthwall_Source_spout) return "spout " + std::to_string(source.spout);
+  if (source.kind == earthwall_Source_spout_damp) return "damp from spout " + std::to_string(source.spout_damp);
   return source.kind == earthwall_Source_rain ? "rain" : "rising damp";
 }
 

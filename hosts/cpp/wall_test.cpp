@@ -172,6 +172,12 @@ static void names_each_source() {
   dampened.run_season({{.facade_rain = 0, .roof_rain = 0, .ground_damp = 1000, .dry_days = 9}});
   EXPECT(name_of(rained_on.priorities().at(0).source.value) == "rain");
   EXPECT(name_of(dampened.priorities().at(0).source.value) == "rising damp");
+
+  survey.spouts.assign(2, {.column = 0, .row = 0, .width = 1, .roof_area = 10, .spill_per_mille = 1000});
+  survey.spouts[0].spill_per_mille = 0;
+  Wall fed(survey, materials, {.turning_depth = 0, .saturating_water = 10, .damp_wear = 10}, standards);
+  fed.run_season({{.facade_rain = 0, .roof_rain = 1, .ground_damp = 0, .dry_days = 9}});
+  EXPECT(name_of(fed.priorities().at(0).source.value) == "damp from spout 1");
 }
 
 // Every third column has a spout, and each spout cuts a gully one unit deeper than the last.
