@@ -50,13 +50,14 @@ There are none.
 - A gully's shares are of its extra wear, added up over its places. A source's extra wear at a place
   is what it has worn there since that was last made good, less the median of the same figure over
   the row's masonry. A place that it never wore counts as zero.
-- Extra wear that's negative, or under a thousandth of a unit, counts as none, and a source with none
-  isn't named. If no source has any, the shares are of all the wear at the gully's places.
+- Extra wear that's negative, or under a thousandth of a unit (to within a billionth of one), counts
+  as none, and a source with none isn't named. If no source has any, the shares are of all the wear at
+  the gully's places.
 - A gully that was in the survey has no source until some water wears it.
 
 ### Blame
 - A source's share is of the thickness that was taken, including parts of a unit, and not of the water
-  that passed. Shares are floats, so rounding can put two equal ones in either order.
+  that passed. Two shares within a billionth of each other's size are made equal.
 - Equal shares are listed as rain, rising damp, the spouts in order, and then the spouts' damp in
   order. A priority goes by all the wear at its place, and names the first of the largest.
 - Water that passes over a place that's already worn right through wears nothing, and takes no blame.

@@ -206,3 +206,31 @@ test "damp that the rain feeds is rising damp, even down a spout's channel" {
   expect wall.surface()[4].damp == 500
   expect named(wall) == [:ground, :ground, :ground, :ground]
 }
+
+test "equal shares are listed in the same order, however their wear was added up" {
+  // Two spouts spill 700 units each. One does it all at once, and the other over several storms.
+  (storms, sudden) = (each(7, 10, 14, 35, 100), each(0, 1))
+  var wall = wall_with([spout_of(0), spout_of(0)])
+  wall.replace_spout(1 - sudden, spout_of(700 / storms))
+  wall.run_season(List.filled(storms, storm(0, 1, 0, 0)))
+  wall.replace_spout(1 - sudden, spout_of(0))
+  wall.replace_spout(sudden, spout_of(700))
+  wall.run_season([storm(0, 1, 0, 0)])
+  expect_gully(wall, 14, [(:spout(0), 0.5), (:spout(1), 0.5)])
+  expect named(wall) == [:spout(0)]
+}
+
+test "equal shares are listed as rain, rising damp, the spouts, and then the spouts' damp" {
+  // Each source takes 6 units more off the soft place than off the ends of its row, which damp
+  // can't reach. The ground is at 300 without the spouts, and 900 with them.
+  places: List<Surveyed> = [plastered, :opening, soft, :opening, plastered]
+  var wall = wall_with(
+    [spout_of(300), spout_of(300)],
+    places + [:opening, :opening, plastered, :opening, :opening],
+    2,
+  )
+  rain = each(2, 3, 4, 5, 6, 10, 12, 15)
+  wall.run_season(List.filled(600 / rain, storm(rain, 0, 0, 0)) + [storm(0, 1, 300, 30)])
+  in_order: List<Source> = [:rain, :ground, :spout(0), :spout(1), :spout_damp(0), :spout_damp(1)]
+  expect_gully(wall, 36, in_order.map(source => (source, 1.0 / 6.0)))
+}

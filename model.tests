@@ -345,14 +345,18 @@ fn expect_shares(shares: [Share], modeled: [Share]) {
   expect shares.map(share => share.source) == in_order
   for share in shares {
     expect (share.fraction - fraction_of(share.source, modeled)).abs() <= rounding
+    for other in modeled {
+      if (other.fraction - fraction_of(share.source, modeled)).abs() <= rounding {
+        expect fraction_of(other.source, shares) == share.fraction
+      }
+    }
   }
 }
 
 fn expect_largest(source: Source?, modeled: [Share]) {
-  expect (source is none) == modeled.is_empty()
-  if source is some(named) {
-    expect modeled.all(share => share.fraction <= fraction_of(named, modeled) + rounding)
-  }
+  largest =
+    modeled.filter(share => modeled.all(other => other.fraction <= share.fraction + rounding))
+  expect source == largest.first()?.source
 }
 
 fn expect_same(wall: Wall, model: Model) {

@@ -113,19 +113,29 @@ pub fn Tally.add_extra(edit self, worn: Tally, usual: Tally) {
   }
 }
 
+// Equal amounts that were added up in different ways can differ in their last digits.
+fn is_tied_with(amount: F64, larger: F64) -> Bool { amount >= larger * (1.0 - 1e-9) }
+
 // Returns the largest first.
 pub fn Tally.shares(self) -> List<Share> {
   claim every source: Source { is_named_in(source, result) == @blames(source) }
 
   total = @entries.sum(entry => entry.amount)
-  shares = @entries.map(entry => Share { source: entry.source, fraction: entry.amount / total })
-  shares.sorted_by(share => -share.fraction)
+  var shares = @entries.map(entry => Share { source: entry.source, fraction: entry.amount / total })
+  shares.sort_by(share => -share.fraction)
+  for at in 1..shares.size {
+    larger = shares[at - 1].fraction
+    if is_tied_with(shares[at].fraction, larger) { shares[at].fraction = larger }
+  }
+
+  shares.sorted_by(share => (-share.fraction, sort_key(share.source)))
 }
 
 pub fn Tally.largest(self) -> Source? {
   claim if result is some(source) { @blames(source) }
 
-  @entries.max_by(entry => entry.amount)?.source
+  most = try @entries.max_by(entry => entry.amount)
+  @entries.first_where(entry => is_tied_with(entry.amount, most.amount))?.source
 }
 
 // The water at one place, and how much of it came from each source.
