@@ -13,6 +13,10 @@ pub data Ground { damp: PerMille, damp_from: Proportions }
 
 // What the ground's damp would have been without the spouts is rising damp, and the rest is theirs.
 pub fn wet_ground(storm: Storm, runoff: Flow, rates: Rates) -> Ground {
+  claim every index: Size {
+    if result.damp_from.blames(:spout_damp(index)) { runoff.carries(:spout(index)) }
+  }
+
   damp = ground_damp(storm, runoff.water, rates)
   rising = ground_damp(storm, runoff.rain(), rates)
   Ground { damp, damp_from: Proportions.of(damp, rising, runoff) }
@@ -34,6 +38,16 @@ pub fn raise_damp(edit places: [Place], width: Side, ground: [Ground], materials
   }
 
   claim are_worn_from(places, old places)
+
+  // Damp only comes from the ground, or from damp that was already in the wall.
+  claim every place in places {
+    every source: Source {
+      if place.damp_from.blames(source) {
+        any foot in ground { foot.damp_from.blames(source) }
+          or any before in old places { before.damp_from.blames(source) }
+      }
+    }
+  }
 
   // The first damp to arrive wins a tie, so it comes from below, then the left, and then the right.
   height = places.size / width
@@ -67,6 +81,7 @@ fn soak(edit place: Place, neighbor: PerMille, damp_from: Proportions, materials
 pub fn dry_out(edit places: [Place], days: Days, rates: Rates, materials: Materials) {
   claim are_worn_from(places, old places)
   claim are_blamed_for_wear(places, old places, materials)
+  claim every at, place in places { identical(place.damp_from, (old places)[at].damp_from) }
   claim every at, place in places {
     every source: Source {
       if newly_blames(place, (old places)[at], source) {

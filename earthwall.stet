@@ -6,12 +6,12 @@ import ./layers { Coat, is_built_on }
 import ./materials { Materials }
 import ./place {
   Place, Surface, are_blamed_for_wear, are_worn_from, newly_blames, is_as_surveyed, is_coated_from,
-  keeps_blame_until_filled, volume,
+  has_landed, is_damp_explained, keeps_blame_until_filled, volume,
 }
 import ./priorities { Priority, is_bare, is_too_thin, rank }
 import ./repairs { Job, allot, apply }
-import ./runoff { Drainage, could_wet, path_from }
-import ./sources { Source }
+import ./runoff { Drainage, could_wet, path_from, spills }
+import ./sources { Flow, Source }
 import ./survey { Side, Spout, Standards, Survey, Surveyed }
 import ./weather { Rates, Storm }
 
@@ -41,6 +41,8 @@ pub type Wall {
   // The places as the survey, the latest storm or the latest repair left them. A claim on `every
   // method` would do the same job, but a release's header lists any such claim as not proved.
   last_worked: ProofOnly<List<Place>>,
+  // All the water that has ever reached the ground.
+  landed: ProofOnly<List<Flow>> = proof_only([]),
 }
   // Only the weather and the masons change a place, and their own claims say how.
   claim identical(@places, @last_worked)
@@ -49,6 +51,8 @@ pub type Wall {
   claim @width == @given.survey.width and @height == @given.survey.height
   claim @places.size == @width * @height and have_openings(@places, @given.survey.places)
   claim every spout in @spouts { spout.lands_within(@width, @height) }
+  // Damp is never blamed on a spout whose water has never reached the ground.
+  claim is_damp_explained(@places, @landed)
 
 spec fn have_openings(places: [Place], map: [Surveyed]) -> Bool {
   places.size == map.size
@@ -64,6 +68,7 @@ export fn Wall.new(survey: Survey, materials: Materials, rates: Rates, standards
     result.given == Given { survey, materials, rates, standards }
       and result.spouts == survey.spouts
       and result.seasons_passed == 0
+      and result.landed.is_empty()
       and every at, place in result.places {
         is_as_surveyed(place, survey.places[at], standards.sound_plaster)
       }
@@ -134,18 +139,27 @@ export fn Wall.run_season(edit self, storms: [Storm]) {
     }
   }
 
-  // One more season has passed, and nothing else but the places has changed.
+  // A spout's water only reaches the ground if it spills.
+  claim every index: Size {
+    if has_landed(index, @landed) and not has_landed(index, old @landed) {
+      index < @spouts.size and any storm in storms { spills(@spouts[index], storm.roof_rain) }
+    }
+  }
+
+  // One more season has passed, and nothing else but the places and the ground has changed.
   claim @seasons_passed == old @seasons_passed + 1
   claim identical(self, Wall {
     ..old self,
     places: @places,
     last_worked: @last_worked,
+    landed: @landed,
     seasons_passed: @seasons_passed,
   })
 
   for storm in storms {
     drainage = Drainage.new(@places, @width, @rates.turning_depth)
     at_foot = drainage.run(edit @places, storm, @spouts, @materials)
+    @landed = proof_only(@landed + at_foot)
     ground = at_foot.map(runoff => wet_ground(storm, runoff, @rates))
     raise_damp(edit @places, @width, ground, @materials)
     dry_out(edit @places, storm.dry_days, @rates, @materials)

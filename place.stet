@@ -104,6 +104,22 @@ pub spec fn newly_blames(now: Place, before: Place, source: Source) -> Bool {
   now.worn_by.blames(source) and not before.worn_by.blames(source)
 }
 
+// Says that this water, which reached the ground, had some of a spout's in it.
+pub spec fn has_landed(spout: Size, landed: [Flow]) -> Bool {
+  any flow in landed { flow.carries(:spout(spout)) }
+}
+
+// Says that no damp, and no wear by damp, is blamed on a spout unless its water reached the ground.
+pub spec fn is_damp_explained(places: [Place], landed: [Flow]) -> Bool {
+  every place in places {
+    every spout: Size {
+      if place.damp_from.blames(:spout_damp(spout)) or place.worn_by.blames(:spout_damp(spout)) {
+        has_landed(spout, landed)
+      }
+    }
+  }
+}
+
 pub spec fn keeps_blame_until_filled(now: Place, before: Place) -> Bool {
   is_filled =
     now.layers.thickness > before.layers.thickness and now.layers.thickness >= before.finished

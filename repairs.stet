@@ -109,6 +109,7 @@ pub fn apply(edit places: [Place], amounts: [Size], mix: Size, season: Size) -> 
       and keeps_blame_until_filled(place, (old places)[at])
       and place.layers.thickness == (old places)[at].layers.thickness + amounts[at]
       and place.is_opening == (old places)[at].is_opening
+      and identical(place.damp_from, (old places)[at].damp_from)
   }
 
   var used = 0

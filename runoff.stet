@@ -1,7 +1,7 @@
 // Traces a storm's water down the facade, and wears the places that it crosses.
 
 import ./materials { Materials }
-import ./place { Place, are_blamed_for_wear, are_worn_from, newly_blames }
+import ./place { Place, are_blamed_for_wear, are_worn_from, has_landed, newly_blames }
 import ./sources { Flow, Source }
 import ./survey { Side, Spout, Thickness }
 import ./weather { Rain, Storm }
@@ -15,10 +15,15 @@ spec fn is_step_down(at: Int, next: Int, width: Side) -> Bool {
   next / width == at / width + 1 and -1 <= next % width - at % width <= 1
 }
 
+// Says that at least one unit of the spout's water lands on the wall in this rain.
+pub spec fn spills(spout: Spout, rain: Rain) -> Bool {
+  rain * spout.roof_area * spout.spill_per_mille >= 1000
+}
+
 // Says that the spout spills in this rain, and that its water could get to a place by moving at
 // most one column for each row that it falls.
 pub spec fn could_wet(spout: Spout, rain: Rain, at: Int, width: Side) -> Bool {
-  rain > 0 and spout.roof_area > 0 and spout.spill_per_mille > 0 and is_under(spout, at, width)
+  spills(spout, rain) and is_under(spout, at, width)
 }
 
 spec fn is_under(spout: Spout, at: Int, width: Side) -> Bool {
@@ -91,6 +96,14 @@ pub fn Drainage.run(
       if newly_blames(place, (old places)[at], source) {
         could_run_over(source, at, storm, spouts, @width)
       }
+    }
+  }
+
+  // It leaves the damp alone, and only a spout that spilled has water at the foot.
+  claim every at, place in places { identical(place.damp_from, (old places)[at].damp_from) }
+  claim every index: Size {
+    if has_landed(index, result) {
+      index < spouts.size and spills(spouts[index], storm.roof_rain)
     }
   }
 
