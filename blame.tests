@@ -19,11 +19,12 @@ fn wall_with(
   spouts: [Spout],
   places: [Surveyed] = [plastered, plastered, plastered, plastered, plastered],
   height: Int = 1,
+  saturating_water: Int = 1000,
 ) -> Wall {
   Wall.new(
     Survey { width: places.size / height, height, places, spouts },
     Materials { brick: material(900), mixes: [material(100), material(50), material(1000)] },
-    Rates { turning_depth: 1, saturating_water: 1000, damp_wear: 100 },
+    Rates { turning_depth: 1, saturating_water, damp_wear: 100 },
     Standards { minimum_thickness: 400, sound_plaster: 200, blemish_depth: 5, gully_depth: 5 },
   )
 }
@@ -197,6 +198,21 @@ test named_after {
   // A place only takes on new proportions if it's made damper, and then it does so wholly.
   500 => [:spout_damp(0)]
   501 => [:ground]
+}
+
+// It takes 1,000 units of water to add a thousandth to this ground's damp.
+fn sources_on_thirsty_ground(spilled: Int) -> List<Source> {
+  var wall = wall_with([spout_of(spilled)], saturating_water: 1_000_000)
+  wall.run_season([storm(100, 1, 400, 100)])
+  wall.gullies()[0].sources.map(share => share.source)
+}
+
+test sources_on_thirsty_ground {
+  // The rain brings 100 units. A spout whose water is then lost in the rounding has no damp.
+  899 => [:spout(0)]
+  // One more unit brings the place to 101, of which 400 parts in 401 are rising damp. That's more
+  // than its neighbors' 100.
+  900 => [:spout(0), :ground, :spout_damp(0)]
 }
 
 test "damp that the rain feeds is rising damp, even down a spout's channel" {

@@ -11,7 +11,7 @@ using namespace earthwall;
 constexpr int64_t max_side = 10'000, max_thickness = 10'000'000, max_spouts = 10'000;
 
 // Weathers a wall, and returns whether all of its thin places are then ranked first and repaired.
-static bool survives(int64_t width, int64_t height, int64_t spouts, int64_t resistance) {
+static bool survives(int64_t width, int64_t height, int64_t spouts, int64_t resistance, int64_t ground_damp = 1000) {
   Survey survey{.width = width, .height = height, .places = {}, .spouts = {}};
   for (int64_t at = 0; at < width * height; at++) {
     survey.places.push_back(masonry(max_thickness, max_thickness - at * at % 97, 0));
@@ -22,7 +22,7 @@ static bool survives(int64_t width, int64_t height, int64_t spouts, int64_t resi
   Wall wall(survey, {.brick = material, .mixes = {material}},
             {.turning_depth = 0, .saturating_water = 1'000'000'000'000, .damp_wear = 1'000'000'000},
             {.minimum_thickness = max_thickness, .sound_plaster = max_thickness, .blemish_depth = 1, .gully_depth = 1});
-  Storm worst{.facade_rain = 100'000, .roof_rain = 100'000, .ground_damp = 1000, .dry_days = 100'000};
+  Storm worst{.facade_rain = 100'000, .roof_rain = 100'000, .ground_damp = ground_damp, .dry_days = 100'000};
   wall.run_season({worst, worst});
 
   auto surface = wall.surface();
@@ -59,6 +59,8 @@ int main(int argument_count, char **arguments) {
   constexpr int64_t hardest = 1'000'000'000'000, leaves_half_thin = 20'000'100;
   bool has_passed = survives(side, side, 20, leaves_half_thin) && survives(max_side, 2, max_spouts, 1)
       && survives(2, max_side, 20, 1) && survives(3, 200, max_spouts, hardest) && traces_quickly(side);
+  // On dry ground, the spouts' damp spreads to every place.
+  has_passed = has_passed && survives(side, side, 1, leaves_half_thin, 0) && survives(3, 20, max_spouts, hardest, 0);
   std::puts(has_passed ? "The limits hold." : "limits_test.cpp: failed");
   return has_passed ? 0 : 1;
 }
