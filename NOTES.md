@@ -6,15 +6,17 @@ There are none.
 ## Rules that must always hold
 1. Erosion takes the outermost coat first. It never touches a coat, or the brick, that's still covered.
 2. A coat never grows after it's applied. A repair adds a new coat, and leaves the old ones alone.
-3. A repair never uses more plaster than is available, and the wall gains just what it says it used.
+3. No job uses more than its stock, and the wall gains just what's reported, where it's reported.
 4. Every place below the minimum thickness is listed, ahead of every surface blemish.
-5. No plaster goes on looks while any place is still too thin.
+5. No plaster goes on looks while any place on the wall is too thin, and plaster leaves its job's
+   area only to reach the minimum.
 6. A gully names only sources that really wore its own places, and names at least one if any has
    since they were last made good.
 7. A call that's refused leaves the wall as it was.
 8. Damp is never blamed on a spout whose water has never reached the ground.
 9. Blame decides nothing else: no thickness, coat, damp, path or repair, no gully's places or depth,
    and no priority's rank.
+10. A plan's record is what doing its years one by one would give, whatever it's compared with.
 
 ## Other rules
 ### Water and wear
@@ -43,6 +45,25 @@ There are none.
   plaster that they need, and then from the bottom right.
 - The last place that a job's plaster reaches may be only partly filled. If there's too little for
   `whole_wall`'s even coat, the coat is thinner, and what doesn't divide evenly is left unused.
+
+### Rounds
+- The gullies, the priorities and each place's defect are taken as the round begins. So a place that
+  one job has partly filled keeps its rank and its kind for the next, which gives it only the rest.
+- A place that's listed twice counts once, a listed opening is ignored, and a list may be empty. A job
+  whose area is empty still gives plaster to thin places.
+- `whole_wall`'s even coat goes on its area's masonry alone. Even coats add up where areas overlap.
+- A job gives a place one coat at most, and the coats go on in the jobs' order, whichever was drawn on
+  first.
+- A round with no jobs does nothing, even if there are thin places.
+
+### Plans
+- A year's changes of spout are made in order, so the last one to a spout stands. Each has to be valid,
+  even if a later one replaces it.
+- A year's counts are taken after its season. A place that's both thin and exposed counts as both, and
+  a hole is exposed.
+- The plaster that breaks a tie between plans is added up over all jobs and years, whatever its mix.
+  The brick that was lost plays no part in the order.
+- A plan may have no years, if there are no seasons. A comparison of no plans is empty.
 
 ### Gullies
 - A gully is measured against the median loss of its row's masonry, which is the lower of the middle
