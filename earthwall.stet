@@ -9,7 +9,7 @@ import ./place {
   has_landed, is_damp_explained, keeps_blame_until_filled, volume,
 }
 import ./priorities { Priority, is_bare, is_too_thin, rank }
-import ./repairs { Job, allot, apply }
+import ./repairs { AimedJob, Job, JobReport, allot, apply }
 import ./runoff { Drainage, could_wet, path_from, spills }
 import ./sources { Flow, Source }
 import ./survey { Side, Spout, Standards, Survey, Surveyed }
@@ -177,7 +177,7 @@ spec fn could_bring(storm: Storm, source: Source, at: Int, spouts: [Spout], widt
   }
 }
 
-// Plasters the wall in order of priority, and returns how much plaster that used.
+// Does a round of one job over the whole facade, and returns how much plaster that used.
 export fn Wall.repair(edit self, job: Job) -> Size fails Problem {
   spec before = old @places
   spec minimum = old @given.standards.minimum_thickness
@@ -209,11 +209,26 @@ export fn Wall.repair(edit self, job: Job) -> Size fails Problem {
     }
   }
 
-  check_mix(job.mix, @materials)
-  amounts = allot(@places, job, @standards)
-  used = apply(edit @places, amounts, job.mix, @seasons_passed)
+  @do_round([AimedJob { job, area: :whole_facade }])[0].used
+}
+
+// Does some jobs together, and reports what each did. Thin places are first brought up to the
+// minimum, wherever they are, and then the jobs take turns, each in its own area.
+export fn Wall.do_round(edit self, round: [AimedJob]) -> List<JobReport> fails Problem {
+  @check_round(round)
+  reports = allot(@places, round, @standards)
+  apply(edit @places, round, reports, @seasons_passed)
   @last_worked = proof_only(@places)
-  used
+  reports
+}
+
+fn Wall.check_round(self, round: [AimedJob]) fails Problem {
+  for AimedJob { job, area } in round {
+    check_mix(job.mix, @materials)
+    if area is :places(listed) and listed.first_where(at => at >= @places.size) is some(unknown) {
+      fail :no_such_place(unknown)
+    }
+  }
 }
 
 // Mends, blocks or moves a spout, for the seasons that follow.

@@ -1,8 +1,10 @@
-// Shares out a stock of plaster, and applies it as new coats.
+// Shares out the stocks of a round of jobs, and applies them as new coats.
 
-import ./layers { Coat, is_built_on }
-import ./place { Place, is_coated_from, keeps_blame_until_filled, volume }
-import ./priorities { Defect, rank, shortfall_of }
+import ./areas { Area, Areas }
+import ./layers { Coat }
+import ./patches { Patch, Sheet }
+import ./place { Place }
+import ./priorities { Priority, rank }
 import ./survey { Standards, Thickness }
 
 // How far down the priorities a job goes. Each includes the ones before it.
@@ -10,7 +12,7 @@ pub type Scope =
   | thin_places
   | exposed_brick
   | blemishes
-  // Makes good all wear, however slight, and then adds up to this much over the whole facade.
+  // Makes good all wear, however slight, and then adds up to this much over the job's whole area.
   | whole_wall(Thickness)
 
 pub data Job {
@@ -20,103 +22,122 @@ pub data Job {
   scope: Scope,
 }
 
-table includes(scope: Scope, defect: Defect) -> Bool {
-  :thin_places   | :exposed_brick or :blemish => false
-  :exposed_brick | :blemish                   => false
-  _              | _                          => true
+// One of a round's jobs. Its plaster only leaves its area to bring a place up to the minimum.
+pub data AimedJob { job: Job, area: Area }
+
+// What one of a round's jobs did.
+pub data JobReport {
+  used: Size,
+  // How much of that went outside its area.
+  outside: Size,
+  // Each place that it coated, in the survey's order.
+  patches: List<Patch>,
 }
 
-// Returns how much plaster each place gets.
-pub fn allot(places: [Place], job: Job, standards: Standards) -> List<Size> {
-  spec minimum = standards.minimum_thickness
+// Returns what each job gives to each place.
+pub fn allot(places: [Place], round: [AimedJob], standards: Standards) -> List<JobReport> {
+  if round.is_empty() { return [] }
 
-  claim result.size == places.size and result.sum() <= job.plaster
-  claim every at, place in places {
-    if place.is_opening { result[at] == 0 }
-  }
-
-  claim every at, place in places { result[at] >= shortfall_of(place, minimum) }
-    or (result.sum() == job.plaster
-      and every at, place in places { result[at] <= shortfall_of(place, minimum) })
-
-  var amounts = List<Size>.filled(places.size, 0), left = job.plaster
-  blemish_depth = if job.scope is :whole_wall(_) { 1 } else { standards.blemish_depth }
+  counts_all_wear = round.any(aimed => aimed.job.scope is :whole_wall(_))
+  blemish_depth = if counts_all_wear { 1 } else { standards.blemish_depth }
   priorities = rank(places, Standards { ..standards, blemish_depth })
+  areas = Areas.new(round.map(aimed => aimed.area), priorities)
 
   // Every thin place is made safe before any is made good.
-  for done, priority in priorities {
-    invariant amounts.size == places.size and amounts.sum() + left == job.plaster
-    invariant left == 0
-      or every each in priorities[..done] { amounts[each.place] >= each.shortfall }
+  var stocks = round.map(aimed => aimed.job.plaster), needs = priorities.map(each => each.plaster)
+  urgent = make_safe(priorities, areas, edit stocks, edit needs)
 
-    top_up(edit amounts[priority.place], priority.shortfall, edit left)
+  var sheet = Sheet.new(places.size), reports = List<JobReport>()
+  for index, aimed in round {
+    for patch in urgent[index] { sheet.add(patch.place, patch.thickness) }
+
+    var left = stocks[index]
+    if left > 0 {
+      for rank in areas.ranks_in(index, priorities) {
+        if left == 0 or not includes(aimed.job.scope, priorities[rank], standards) { break }
+        sheet.add(priorities[rank].place, draw(edit left, edit needs[rank]))
+      }
+    }
+
+    if left > 0 and aimed.job.scope is :whole_wall(thickness) {
+      spread(edit sheet, areas.masonry_in(index, places), thickness, left)
+    }
+
+    reports.push(report_of(sheet.take_patches(), index, areas))
   }
 
-  if left == 0 { return amounts }
-
-  for priority in priorities {
-    invariant amounts.size == places.size and amounts.sum() + left == job.plaster
-
-    if not includes(job.scope, priority.defect) { break }
-    top_up(edit amounts[priority.place], priority.plaster, edit left)
-  }
-
-  if job.scope is :whole_wall(thickness) { spread(edit amounts, places, thickness, left) }
-  amounts
+  reports
 }
 
-// Raises `amount` toward `wanted`, out of what's left.
-fn top_up(edit amount: Size, wanted: Size, edit left: Size) {
-  if amount >= wanted { return }
-  given = min(wanted - amount, left)
-  amount += given
-  left -= given
+// Brings the thin places up to the minimum, and returns what each job gave for that.
+fn make_safe(
+  priorities: [Priority],
+  areas: Areas,
+  edit stocks: [Size],
+  edit needs: [Size],
+) -> List<List<Patch>> {
+  var given = stocks.map(_ => List<Patch>()), first_stocked = 0
+  for rank, priority in priorities {
+    if priority.defect != :too_thin or first_stocked == stocks.size { break }
+
+    var short = priority.shortfall
+    for job in areas.jobs_holding(priority.place) {
+      thickness = draw(edit stocks[job], edit short)
+      if thickness > 0 { given[job].push(Patch { place: priority.place, thickness }) }
+    }
+
+    // If it's still short then those jobs have run out, so this only draws on the others.
+    while short > 0 and first_stocked < stocks.size {
+      thickness = draw(edit stocks[first_stocked], edit short)
+      if thickness > 0 {
+        given[first_stocked].push(Patch { place: priority.place, thickness })
+      }
+
+      if stocks[first_stocked] == 0 { first_stocked += 1 }
+    }
+
+    needs[rank] -= priority.shortfall - short
+  }
+
+  given
+}
+
+// Meets as much of a need as a stock can, and returns how much that is.
+fn draw(edit stock: Size, edit need: Size) -> Size {
+  amount = min(stock, need)
+  stock -= amount
+  need -= amount
+  amount
+}
+
+fn includes(scope: Scope, priority: Priority, standards: Standards) -> Bool {
+  match scope {
+    :thin_places => priority.defect == :too_thin
+    :exposed_brick => priority.defect != :blemish
+    // Slighter wear is ranked too, if another job's scope is the whole wall.
+    :blemishes => priority.defect != :blemish or priority.plaster >= standards.blemish_depth
+    :whole_wall(_) => true
+  }
 }
 
 // Adds an even coat. If plaster is short the coat is thinner, so that it leaves no step.
-fn spread(edit amounts: [Size], places: [Place], thickness: Thickness, left: Size) {
-  require amounts.size == places.size
-  claim amounts.sum() <= (old amounts).sum() + left
-  claim every at, amount in amounts { amount >= (old amounts)[at] }
-  claim every at, place in places {
-    if place.is_opening { amounts[at] == (old amounts)[at] }
-  }
-
-  area = places.count(place => not place.is_opening)
-  if area == 0 { return }
-
-  even = min(thickness, left / area)
-  for at, place in places {
-    invariant amounts.sum()
-      == (old amounts).sum() + even * places[..at].count(each => not each.is_opening)
-
-    if not place.is_opening { amounts[at] += even }
-  }
+fn spread(edit sheet: Sheet, masonry: [Size], thickness: Thickness, left: Size) {
+  if masonry.is_empty() { return }
+  even = min(thickness, left / masonry.size)
+  for place in masonry { sheet.add(place, even) }
 }
 
-// Gives each place its amount as one coat, and returns the total.
-pub fn apply(edit places: [Place], amounts: [Size], mix: Size, season: Size) -> Size {
-  require amounts.size == places.size
-  proved require every at, place in places {
-    if place.is_opening { amounts[at] == 0 }
-  }
+fn report_of(take patches: List<Patch>, job: Size, areas: Areas) -> JobReport {
+  used = patches.sum(patch => patch.thickness)
+  outside = patches.sum(patch => if areas.holds(job, patch.place) { 0 } else { patch.thickness })
+  JobReport { used, outside, patches }
+}
 
-  claim places.size == old places.size
-  claim result == amounts.sum() and volume(places) == volume(old places) + result
-  claim every at, place in places {
-    is_built_on(place.layers, (old places)[at].layers)
-      and is_coated_from(place, (old places)[at], mix, season)
-      and keeps_blame_until_filled(place, (old places)[at])
-      and place.layers.thickness == (old places)[at].layers.thickness + amounts[at]
-      and place.is_opening == (old places)[at].is_opening
-      and identical(place.damp_from, (old places)[at].damp_from)
+// Puts on each job's coats, in the jobs' order.
+pub fn apply(edit places: [Place], round: [AimedJob], reports: [JobReport], season: Size) {
+  for index, aimed in round {
+    for Patch { place, thickness } in reports[index].patches {
+      places[place].add_coat(Coat { mix: aimed.job.mix, thickness, season })
+    }
   }
-
-  var used = 0
-  for at, amount in amounts {
-    if amount > 0 { places[at].add_coat(Coat { mix, thickness: amount, season }) }
-    used += amount
-  }
-
-  used
 }

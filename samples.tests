@@ -1,8 +1,10 @@
 // Small walls for the tests to share.
 
+import ./areas { Area }
 import ./earthwall { Wall }
 import ./materials { Material, Materials }
 import ./place { Place }
+import ./repairs { AimedJob, Job, Scope }
 import ./survey { Section, Spout, Standards, Survey, Surveyed }
 import ./weather { Rates, Storm }
 
@@ -58,3 +60,27 @@ pub fn spout_at(column: Size, row: Size) -> Spout {
 pub const calm = Storm { facade_rain: 0, roof_rain: 0, ground_damp: 0, dry_days: 0 }
 
 pub fn thicknesses(wall: Wall) -> List<Int> { wall.surface().map(place => place.thickness) }
+
+pub fn aimed(mix: Size, plaster: Size, scope: Scope, area: Area) -> AimedJob {
+  AimedJob { job: Job { mix, plaster, scope }, area }
+}
+
+pub const leaking_spout = Spout { ..spout_at(1, 0), roof_area: 30 }
+
+// One row, whose places are sound, a blemish, exposed, too thin, slightly worn and an opening. The
+// exposed place and the thin one are a gully, and a spout spills on the blemish.
+pub fn neglected_wall() -> Wall {
+  sections = [(100, 20), (100, 12), (100, 0), (90, 0), (100, 18)]
+  places =
+    sections.map(((brick, plaster)) => Surveyed.masonry(Section { brick, plaster, mix: mud }))
+  brick = Material { resistance: 100, damp_fade: 1000, daily_drying: 0 }
+  Wall.new(
+    Survey { width: 6, height: 1, places: places + [:opening], spouts: [leaking_spout] },
+    Materials {
+      brick,
+      mixes: [Material { ..brick, resistance: 10 }, Material { ..brick, resistance: 50 }],
+    },
+    Rates { turning_depth: 1, saturating_water: 1000, damp_wear: 0 },
+    Standards { minimum_thickness: 100, sound_plaster: 20, blemish_depth: 5, gully_depth: 5 },
+  )
+}
