@@ -7,14 +7,17 @@ pub type Area =
   | whole_facade
   // A place that's listed twice counts once, and an opening is ignored.
   | places(List<Size>)
+  // The places of all the gullies, as the round begins.
+  | gullies
 
 // An area that can quickly say whether it holds a place.
-type Region = everywhere | listed(Set<Size>)
+type Region = everywhere | listed(Set<Size>) | gullies
 
 // A round's areas, each named by its job's index. Lists are indexed, so that a round can have a job
 // for each of thousands of small areas, without each of them searching the wall.
 pub type Areas {
   regions: List<Region>,
+  is_in_gully: [Bool],
   // The jobs whose areas aren't lists, and for each place, the jobs that list it.
   wide_jobs: List<Size>,
   jobs_listing: Map<Size, List<Size>>,
@@ -22,7 +25,8 @@ pub type Areas {
   ranks: Map<Size, Size>,
 }
 
-pub fn Areas.new(areas: [Area], priorities: [Priority]) -> Areas {
+// `is_in_gully` needs a value for each place only if some area is the gullies.
+pub fn Areas.new(areas: [Area], is_in_gully: [Bool], priorities: [Priority]) -> Areas {
   regions = areas.map(area => region_of(area))
   var wide_jobs = List<Size>(), jobs_listing = Map<Size, List<Size>>()
   for job, region in regions {
@@ -38,13 +42,14 @@ pub fn Areas.new(areas: [Area], priorities: [Priority]) -> Areas {
     if jobs_listing.has(priority.place) { ranks[priority.place] = rank }
   }
 
-  Areas { regions, wide_jobs, jobs_listing, ranks }
+  Areas { regions, is_in_gully, wide_jobs, jobs_listing, ranks }
 }
 
 fn region_of(area: Area) -> Region {
   match area {
     :whole_facade => :everywhere
     :places(listed) => :listed(Set.of(listed))
+    :gullies => :gullies
   }
 }
 
@@ -52,6 +57,7 @@ pub fn Areas.holds(self, job: Size, place: Size) -> Bool {
   match @regions[job] {
     :everywhere => true
     :listed(listed) => listed.has(place)
+    :gullies => @is_in_gully[place]
   }
 }
 

@@ -1,7 +1,7 @@
 // Rain, rising damp and replastering on an earthen wall, for a program in C++ to call.
 
 import ./damp { dry_out, raise_damp, wet_ground }
-import ./gullies { Gully, find_gullies, has_true_sources }
+import ./gullies { Gully, find_gullies, has_true_sources, mark_gullies }
 import ./layers { Coat, is_built_on }
 import ./materials { Materials }
 import ./place {
@@ -216,7 +216,14 @@ export fn Wall.repair(edit self, job: Job) -> Size fails Problem {
 // minimum, wherever they are, and then the jobs take turns, each in its own area.
 export fn Wall.do_round(edit self, round: [AimedJob]) -> List<JobReport> fails Problem {
   @check_round(round)
-  reports = allot(@places, round, @standards)
+  needs_gullies = round.any(aimed => aimed.area is :gullies)
+  is_in_gully = if needs_gullies {
+    mark_gullies(@places, @width, @standards.gully_depth)
+  } else {
+    []
+  }
+
+  reports = allot(@places, round, is_in_gully, @standards)
   apply(edit @places, round, reports, @seasons_passed)
   @last_worked = proof_only(@places)
   reports

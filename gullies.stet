@@ -38,7 +38,7 @@ pub fn find_gullies(places: [Place], width: Side, gully_depth: PositiveThickness
     every earlier in 0..later { result[earlier].depth >= result[later].depth }
   }
 
-  depths = places.chunks(width).list().flat_map(row => depths_in(row))
+  depths = depths_of(places, width)
   var is_waiting = depths.map(depth => depth >= gully_depth), gullies = List<Gully>()
 
   // Only a row that a gully crosses needs its medians.
@@ -55,6 +55,11 @@ pub fn find_gullies(places: [Place], width: Side, gully_depth: PositiveThickness
 
   gullies.sort_by(gully => -gully.depth)
   gullies
+}
+
+// Returns whether each place is part of a gully.
+pub fn mark_gullies(places: [Place], width: Side, gully_depth: PositiveThickness) -> List<Bool> {
+  depths_of(places, width).map(depth => depth >= gully_depth)
 }
 
 fn gully_of(
@@ -91,6 +96,10 @@ fn median_wear_in(row: [Place]) -> Tally {
   }
 
   Tally.median_of(tallies)
+}
+
+fn depths_of(places: [Place], width: Side) -> List<Int> {
+  places.chunks(width).list().flat_map(row => depths_in(row))
 }
 
 // Returns how much more each place has lost than the median of its row. Measuring loss, and not

@@ -35,13 +35,18 @@ pub data JobReport {
 }
 
 // Returns what each job gives to each place.
-pub fn allot(places: [Place], round: [AimedJob], standards: Standards) -> List<JobReport> {
+pub fn allot(
+  places: [Place],
+  round: [AimedJob],
+  is_in_gully: [Bool],
+  standards: Standards,
+) -> List<JobReport> {
   if round.is_empty() { return [] }
 
   counts_all_wear = round.any(aimed => aimed.job.scope is :whole_wall(_))
   blemish_depth = if counts_all_wear { 1 } else { standards.blemish_depth }
   priorities = rank(places, Standards { ..standards, blemish_depth })
-  areas = Areas.new(round.map(aimed => aimed.area), priorities)
+  areas = Areas.new(round.map(aimed => aimed.area), is_in_gully, priorities)
 
   // Every thin place is made safe before any is made good.
   var stocks = round.map(aimed => aimed.job.plaster), needs = priorities.map(each => each.plaster)

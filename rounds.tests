@@ -38,6 +38,22 @@ test "no job does its own work while a place is too thin" {
   expect thicknesses(wall)[3] == 97 and wall.priorities()[0].place == 3
 }
 
+test "shea goes in the gullies, and mud finishes them and coats the rest" {
+  var wall = neglected_wall()
+  round = [aimed(shea, 35, :blemishes, :gullies), aimed(mud, 100, :whole_wall(3), :whole_facade)]
+  expect work(edit wall, round)
+    == [(35, 0, [(2, 15), (3, 20)]), (30, 0, [(0, 3), (1, 11), (2, 8), (3, 3), (4, 5)])]
+  expect wall.coats_at(3).map(coat => (coat.mix, coat.thickness)) == [(shea, 20), (mud, 3)]
+  expect thicknesses(wall) == [123, 123, 123, 113, 123, 0]
+}
+
+test "the gullies are those that the round began with, even once they're filled" {
+  var wall = wall_of("959")
+  round = [aimed(mud, 99, :blemishes, :whole_facade), aimed(shea, 99, :whole_wall(2), :gullies)]
+  expect work(edit wall, round) == [(4, 0, [(1, 4)]), (2, 0, [(1, 2)])]
+  expect work(edit wall, round) == [(0, 0, []), (0, 0, [])]
+}
+
 test "an even coat counts a place that's listed twice once, and ignores an opening" {
   var wall = neglected_wall()
   expect work(edit wall, [aimed(mud, 19, :whole_wall(5), :places([4, 0, 4, 5]))])
