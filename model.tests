@@ -1,13 +1,15 @@
 // Compares the library with a slow, plain wall, which keeps each unit of thickness by itself, sends
 // each source's water down alone, dries a day at a time and plasters a unit at a time.
 
+import ./areas { Area }
 import ./earthwall { Wall }
 import ./layers { Coat }
 import ./materials { Material, Materials }
-import ./repairs { Job }
+import ./patches { Patch }
+import ./repairs { AimedJob, Job, JobReport }
 import ./sources { Share, Source }
 import ./survey { Spout, Standards, Survey, Surveyed }
-import ./trials { Trial, draw_trial }
+import ./trials { Trial, draw_planned_trial, draw_trial }
 import ./weather { Rates, Storm }
 
 // One unit of plaster. The jobs are counted from 1, and the survey's plaster has 0.
@@ -231,42 +233,96 @@ fn Model.ranking(self, blemish_depth: Int) -> List<List<Int>> {
   [thin, bare, marked]
 }
 
-fn Model.plaster(edit self, at: Int, mix: Int, target: Int, edit left: Int) {
-  daub = Daub { mix, season: @seasons, job: @jobs }
-  edit cell = @cells[at]
-  while cell.units.size < target and left > 0 {
-    cell.units.push(daub)
-    (cell.strain, cell.damp_strain, left) = (0, 0, left - 1)
-    if cell.units.size >= cell.finished { (cell.finished, cell.worn_by) = (cell.units.size, Map()) }
+fn Model.places_in(self, area: Area) -> List<Int> {
+  gullies = if area is :gullies { @gullies() } else { [] }
+  List
+    .filled_by(@cells.size, at => at)
+    .filter(
+      at => not @cells[at].is_opening and match area {
+        :whole_facade => true
+        :places(listed) => listed.has(at)
+        :gullies => gullies.any(((_, places)) => places.has(at))
+      }
+    )
+}
+
+// A job in a round. `heaps` has the units that it has set aside for each place.
+data Crew { job: Job, area: List<Int>, left: Int, heaps: List<Int> }
+
+// Sets a job's plaster aside for a place, until all the jobs' together would make it this thick.
+fn Model.set_aside(self, edit crews: [Crew], index: Int, at: Int, target: Int) {
+  while crews[index].left > 0 and @promised(crews, at) < target {
+    crews[index].left -= 1
+    crews[index].heaps[at] += 1
   }
 }
 
-fn Model.repair(edit self, job: Job) -> Int {
-  (kinds, blemish_depth, coat) = match job.scope {
+fn Model.promised(self, crews: [Crew], at: Int) -> Int {
+  @cells[at].units.size + crews.sum(crew => crew.heaps[at])
+}
+
+fn Model.take_turn(self, edit crews: [Crew], index: Int) {
+  (kinds, blemish_depth, coat) = match crews[index].job.scope {
     :thin_places => (1, 1, 0)
     :exposed_brick => (2, 1, 0)
     :blemishes => (3, Int(@standards.blemish_depth), 0)
     :whole_wall(thickness) => (3, 1, Int(thickness))
   }
 
-  @jobs += 1
-  ranking = @ranking(blemish_depth)
-  var left: Int = job.plaster
-  for at in ranking[0] {
-    @plaster(at, job.mix, @standards.minimum_thickness, edit left)
+  area = copy crews[index].area
+  for kind in @ranking(blemish_depth)[..kinds] {
+    for at in kind {
+      if area.has(at) { @set_aside(edit crews, index, at, @cells[at].finished) }
+    }
   }
 
-  for kind in ranking[..kinds] {
-    for at in kind { @plaster(at, job.mix, @cells[at].finished, edit left) }
-  }
-
-  masonry = List.filled_by(@cells.size, at => at).filter(at => not @cells[at].is_opening)
   for _ in 0..coat {
-    if masonry.is_empty() or left < masonry.size { break }
-    for at in masonry { @plaster(at, job.mix, @cells[at].units.size + 1, edit left) }
+    if area.is_empty() or crews[index].left < area.size { break }
+    for at in area { @set_aside(edit crews, index, at, @promised(crews, at) + 1) }
+  }
+}
+
+fn Model.round(edit self, round: [AimedJob]) -> List<JobReport> {
+  var crews = round.map(aimed => Crew {
+    job: aimed.job,
+    area: @places_in(aimed.area),
+    left: aimed.job.plaster,
+    heaps: List.filled(@cells.size, 0),
+  })
+
+  for at in @ranking(1)[0] {
+    for is_own in [true, false] {
+      for index in 0..crews.size {
+        if crews[index].area.has(at) == is_own {
+          @set_aside(edit crews, index, at, @standards.minimum_thickness)
+        }
+      }
+    }
   }
 
-  job.plaster - left
+  for index in 0..crews.size { @take_turn(edit crews, index) }
+  crews.map(crew => @plaster(crew))
+}
+
+fn Model.plaster(edit self, crew: Crew) -> JobReport {
+  @jobs += 1
+  daub = Daub { mix: crew.job.mix, season: @seasons, job: @jobs }
+  var report = JobReport { used: crew.job.plaster - crew.left, outside: 0, patches: [] }
+  for at, heap in crew.heaps {
+    if heap > 0 { report.patches.push(Patch { place: at, thickness: heap }) }
+    if not crew.area.has(at) { report.outside += heap }
+
+    edit cell = @cells[at]
+    for _ in 0..heap {
+      cell.units.push(daub)
+      (cell.strain, cell.damp_strain) = (0, 0)
+      if cell.units.size >= cell.finished {
+        (cell.finished, cell.worn_by) = (cell.units.size, Map())
+      }
+    }
+  }
+
+  report
 }
 
 // Returns the most by which a place is deeper than at least half of its row's masonry.
@@ -412,7 +468,10 @@ fn expect_agreement(trial: Trial) {
         for storm in storms { model.storm(storm) }
         model.seasons += 1
       }
-      :repair(job) => expect wall.repair(job) == model.repair(job)
+      :repair(job) => {
+        expect wall.repair(job) == model.round([AimedJob { job, area: :whole_facade }])[0].used
+      }
+      :round(round) => expect wall.do_round(round) == model.round(round)
       :replace_spout(index, spout) => {
         wall.replace_spout(index, spout)
         model.spouts[index] = spout
@@ -429,6 +488,14 @@ test "the wall agrees with a plain model" { expect_agreement(draw_trial(each(0..
 // Unlike the one above, this finds new trials under `stet test --for`.
 test "the wall agrees with a plain model, for any seed" (seed: Int) {
   expect_agreement(draw_trial(seed))
+}
+
+test "planned work agrees with a plain model" {
+  expect_agreement(draw_planned_trial(each(0..1000)))
+}
+
+test "planned work agrees with a plain model, for any seed" (seed: Int) {
+  expect_agreement(draw_planned_trial(seed))
 }
 
 test "two shares that only rounding makes equal are listed as a tie" {

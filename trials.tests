@@ -2,12 +2,18 @@
 // It draws from a seed because generated values lean toward 0, which leaves most walls dry.
 
 import random { Rng }
+import ./areas { Area }
 import ./materials { Material, Materials }
-import ./repairs { Job, Scope }
+import ./repairs { AimedJob, Job, Scope }
 import ./survey { Section, Spout, Standards, Survey, Surveyed }
 import ./weather { Rates, Storm }
 
-pub type Step = season(List<Storm>) | repair(Job) | replace_spout(Size, Spout) | go_on_with_a_copy
+pub type Step =
+  | season(List<Storm>)
+  | repair(Job)
+  | round(List<AimedJob>)
+  | replace_spout(Size, Spout)
+  | go_on_with_a_copy
 
 pub data Trial {
   survey: Survey,
@@ -40,6 +46,21 @@ pub fn draw_trial(seed: Int) -> Trial {
   survey = draw_survey(edit rng, materials)
   steps = List.filled_by(10, _ => draw_step(edit rng, survey, materials))
   Trial { survey, materials, rates, standards, steps }
+}
+
+// Draws the same trial, but with some planned work between its steps.
+pub fn draw_planned_trial(seed: Int) -> Trial {
+  trial = draw_trial(seed)
+  var rng = random.new(~seed), steps = List<Step>()
+  for step in trial.steps {
+    if rng.chance(0.5) {
+      steps.push(draw_planned_work(edit rng, trial.survey, trial.materials))
+    }
+
+    steps.push(step)
+  }
+
+  Trial { ..trial, steps }
 }
 
 // Includes both ends, and favors them.
@@ -120,4 +141,23 @@ fn draw_step(edit rng: Rng, survey: Survey, materials: Materials) -> Step {
     4 => :go_on_with_a_copy
     else => :season(List.filled_by(pick(edit rng, 0, 3), _ => draw_storm(edit rng)))
   }
+}
+
+fn draw_area(edit rng: Rng, place_count: Int) -> Area {
+  match rng.below(4) {
+    0 => :whole_facade
+    1 => :gullies
+    else => :places(List.filled_by(pick(edit rng, 0, place_count), _ => rng.below(place_count)))
+  }
+}
+
+fn draw_round(edit rng: Rng, survey: Survey, materials: Materials) -> List<AimedJob> {
+  List.filled_by(pick(edit rng, 0, 4), _ => AimedJob {
+    job: draw_job(edit rng, materials),
+    area: draw_area(edit rng, survey.places.size),
+  })
+}
+
+fn draw_planned_work(edit rng: Rng, survey: Survey, materials: Materials) -> Step {
+  :round(draw_round(edit rng, survey, materials))
 }
