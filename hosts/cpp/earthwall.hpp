@@ -18,6 +18,7 @@ namespace earthwall {
 using Coat = earthwall_Coat;
 using Job = earthwall_Job;
 using Material = earthwall_Material;
+using Patch = earthwall_Patch;
 using Priority = earthwall_Priority;
 using Rates = earthwall_Rates;
 using Scope = earthwall_Scope;
@@ -57,6 +58,27 @@ struct Gully {
   std::vector<Share> sources;
 };
 
+struct Area {
+  decltype(earthwall_Area::kind) kind;
+  std::vector<int64_t> places;
+};
+
+inline Area whole_facade() { return {.kind = earthwall_Area_whole_facade, .places = {}}; }
+inline Area at_places(std::vector<int64_t> places) { return {.kind = earthwall_Area_places, .places = std::move(places)}; }
+inline Area in_gullies() { return {.kind = earthwall_Area_gullies, .places = {}}; }
+
+struct AimedJob {
+  Job job;
+  Area area;
+};
+
+using Round = std::vector<AimedJob>;
+
+struct JobReport {
+  int64_t used, outside;
+  std::vector<Patch> patches;
+};
+
 inline std::string name_of(const Source &source) {
   if (source.kind == earthwall_Source_spout) return "spout " + std::to_string(source.spout);
   if (source.kind == earthwall_Source_spout_damp) return "damp from spout " + std::to_string(source.spout_damp);
@@ -85,7 +107,7 @@ inline void check(earthwall_TryStatus status) {
   if (status == earthwall_OUT_OF_MEMORY) throw std::bad_alloc();
   std::string reason = earthwall_stopped();
   if (reason.find("the host's value") != std::string::npos) throw std::invalid_argument(reason);
-  if (reason == "Where at the boundary") throw std::invalid_argument("a scope or a surveyed place has an unknown kind");
+  if (reason == "Where at the boundary") throw std::invalid_argument("a scope, an area or a surveyed place has an unknown kind");
   throw std::runtime_error(reason);
 }
 
@@ -111,6 +133,14 @@ List lend(const std::vector<Item> &items) {
   return {const_cast<Item *>(items.data()), items.size(), 0};
 }
 
+inline std::vector<earthwall_AimedJob> lend_jobs(const Round &round) {
+  std::vector<earthwall_AimedJob> lent;
+  for (const auto &[job, area] : round) {
+    lent.push_back({.job = job, .area = {.kind = area.kind, .places = lend<earthwall_IntList>(area.places)}});
+  }
+  return lent;
+}
+
 template <class List>
 auto copy_of(const List &list) {
   return std::vector(list.data, list.data + list.size);
@@ -120,6 +150,15 @@ template <class List>
 auto to_vector(List list, void (*drop)(List *)) {
   std::unique_ptr<List, void (*)(List *)> owner(&list, drop);
   return copy_of(list);
+}
+
+// For items that hold lists of their own.
+template <class List, class Convert>
+auto to_vector(List list, void (*drop)(List *), Convert convert) {
+  std::unique_ptr<List, void (*)(List *)> owner(&list, drop);
+  std::vector<decltype(convert(*list.data))> items;
+  for (const auto &item : std::span(list.data, list.size)) items.push_back(convert(item));
+  return items;
 }
 
 }  // namespace detail
@@ -163,6 +202,20 @@ class Wall {
     return used;
   }
 
+  // Returns a report for each job.
+  std::vector<JobReport> do_round(const Round &round) {
+    std::vector<JobReport> reports;
+    change([&](earthwall_Wall *wall) {
+      auto jobs = detail::lend_jobs(round);
+      auto done = detail::call_or_throw<earthwall_JobReportListOrProblem>(
+          earthwall_try_Wall_do_round, wall, earthwall_AimedJobSlice{jobs.data(), jobs.size()});
+      reports = detail::to_vector(done.ok, earthwall_drop_JobReportList, [](const earthwall_JobReport &report) {
+        return JobReport{report.used, report.outside, detail::copy_of(report.patches)};
+      });
+    });
+    return reports;
+  }
+
   void replace_spout(int64_t index, const Spout &spout) {
     change([&](earthwall_Wall *wall) {
       detail::call_or_throw<earthwall_NothingOrProblem>(earthwall_try_Wall_replace_spout, wall, index, &spout);
@@ -186,12 +239,9 @@ class Wall {
 
   std::vector<Gully> gullies() const {
     auto found = detail::call<earthwall_GullyList>(earthwall_try_Wall_gullies, handle());
-    std::unique_ptr<earthwall_GullyList, void (*)(earthwall_GullyList *)> owner(&found, earthwall_drop_GullyList);
-    std::vector<Gully> gullies;
-    for (const earthwall_Gully &gully : std::span(found.data, found.size)) {
-      gullies.push_back({detail::copy_of(gully.places), gully.depth, detail::copy_of(gully.sources)});
-    }
-    return gullies;
+    return detail::to_vector(found, earthwall_drop_GullyList, [](const earthwall_Gully &gully) {
+      return Gully{detail::copy_of(gully.places), gully.depth, detail::copy_of(gully.sources)};
+    });
   }
 
   std::vector<Priority> priorities() const {

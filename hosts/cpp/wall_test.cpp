@@ -44,6 +44,8 @@ static Survey small_survey() {
 // Takes 5 units off the plaster under the spout.
 static const Storm roof_storm{.facade_rain = 0, .roof_rain = 5, .ground_damp = 0, .dry_days = 0};
 
+static const Job patching{.mix = 0, .plaster = 100, .scope = blemishes()};
+
 static void reads_a_survey_back() {
   Survey survey = small_survey();
   survey.places[1] = opening();
@@ -138,6 +140,9 @@ static void try_damaged(Argument argument, Call call) {
 
 static void refuses_any_bad_argument() {
   try_damaged(Job{.mix = 0, .plaster = 99, .scope = whole_wall(2)}, [](Wall &wall, Job job) { wall.repair(job); });
+  try_damaged(patching, [](Wall &wall, Job job) { wall.do_round({{patching, in_gullies()}, {job, whole_facade()}}); });
+  try_damaged(int64_t(0), [](Wall &wall, int64_t place) { wall.do_round({{patching, at_places({1, place})}}); });
+  try_damaged(whole_facade().kind, [](Wall &wall, auto kind) { wall.do_round({{patching, {kind, {1}}}}); });
   try_damaged(roof_storm, [](Wall &wall, Storm storm) { wall.run_season({roof_storm, storm}); });
   try_damaged(small_survey().spouts[0], [](Wall &wall, Spout spout) { wall.replace_spout(0, spout); });
   try_damaged(int64_t(0), [](Wall &wall, int64_t index) { wall.replace_spout(index, small_survey().spouts[0]); });
@@ -291,6 +296,41 @@ static void repairs_a_copy_as_far_as_each_scope() {
   EXPECT(used_by(blemishes()) == 23 && used_by(whole_wall(0)) == 24);
 }
 
+static const Spout leaking{.column = 1, .row = 0, .width = 1, .roof_area = 30, .spill_per_mille = 1000};
+
+// One row, whose places are sound, a blemish, exposed, too thin, slightly worn and an opening.
+static Wall neglected_wall() {
+  std::vector places{masonry(100, 20, 0), masonry(100, 12, 0), masonry(100, 0, 0), masonry(90, 0, 0), masonry(100, 18, 0), opening()};
+  auto resisting = [](int64_t resistance) { return Material{.resistance = resistance, .damp_fade = 1000, .daily_drying = 0}; };
+  return Wall({.width = 6, .height = 1, .places = places, .spouts = {leaking}},
+              {.brick = resisting(100), .mixes = {resisting(10), resisting(50)}},
+              {.turning_depth = 1, .saturating_water = 1000, .damp_wear = 0},
+              {.minimum_thickness = 100, .sound_plaster = 20, .blemish_depth = 5, .gully_depth = 5});
+}
+
+static bool reports(const JobReport &report, int64_t used, int64_t outside, std::vector<std::pair<int64_t, int64_t>> coats) {
+  std::vector<std::pair<int64_t, int64_t>> patches;
+  for (const Patch &patch : report.patches) patches.emplace_back(patch.place, patch.thickness);
+  return report.used == used && report.outside == outside && patches == coats;
+}
+
+static void aims_each_job_of_a_round() {
+  auto listed = neglected_wall().do_round({{{.mix = 1, .plaster = 50, .scope = blemishes()}, at_places({1, 2})},
+                                           {{.mix = 0, .plaster = 6, .scope = thin_places()}, at_places({3})}});
+  EXPECT(listed.size() == 2 && reports(listed[0], 32, 4, {{1, 8}, {2, 20}, {3, 4}}) && reports(listed[1], 6, 0, {{3, 6}}));
+
+  auto wide = neglected_wall().do_round({{{.mix = 1, .plaster = 35, .scope = blemishes()}, in_gullies()},
+                                         {{.mix = 0, .plaster = 100, .scope = whole_wall(3)}, whole_facade()}});
+  EXPECT(reports(wide.at(0), 35, 0, {{2, 15}, {3, 20}}));
+  EXPECT(reports(wide.at(1), 30, 0, {{0, 3}, {1, 11}, {2, 8}, {3, 3}, {4, 5}}));
+
+  Wall wall = neglected_wall();
+  EXPECT_REFUSED(wall.do_round({{patching, whole_facade()}, {patching, at_places({6})}}), "there's no place 6");
+  EXPECT_REFUSED(wall.do_round({{patching, whole_facade()}, {patching, at_places({-1})}}), "isn't a valid Size");
+  EXPECT(wall.do_round({}).empty() && state_of(wall) == state_of(neglected_wall()));
+  EXPECT(reports(wall.do_round({{patching, at_places({})}}).at(0), 10, 10, {{3, 10}}));
+}
+
 // Follows one plan on a copy of the wall, and returns each year's outcome.
 static std::vector<int64_t> outcomes_of(const Wall &surveyed, int64_t plaster) {
   Wall wall = surveyed;
@@ -354,6 +394,7 @@ int main() {
   ranks_a_thin_place_first();
   repairs_within_the_stock();
   repairs_a_copy_as_far_as_each_scope();
+  aims_each_job_of_a_round();
   tries_plans_on_several_threads();
   gives_up_a_wall_that_ran_out_of_memory();
   std::puts("The C++ tests passed.");
