@@ -8,6 +8,7 @@ import ./place {
   Place, Surface, are_blamed_for_wear, are_worn_from, newly_blames, is_as_surveyed, is_coated_from,
   has_landed, is_damp_explained, keeps_blame_until_filled, volume,
 }
+import ./plans { Plan, Season, Year, YearRecord }
 import ./priorities { Priority, is_bare, is_too_thin, rank }
 import ./repairs { AimedJob, Job, JobReport, allot, apply }
 import ./runoff { Drainage, could_wet, path_from, spills }
@@ -23,6 +24,8 @@ pub type Problem =
   | no_such_place(Size)
   | no_such_spout(Size)
   | spout_off_wall(Size)
+  // A plan doesn't have a year for each season. This holds the number that it should have.
+  | wrong_year_count(Size)
 
 // What the caller gave to make a wall.
 spec data Given { survey: Survey, materials: Materials, rates: Rates, standards: Standards }
@@ -250,10 +253,47 @@ export fn Wall.replace_spout(edit self, index: Size, spout: Spout) fails Problem
       and identical(self, Wall { ..old self, spouts: @spouts })
   }
 
-  if index >= @spouts.size { fail :no_such_spout(index) }
-  if not spout.lands_within(@width, @height) { fail :spout_off_wall(index) }
+  @check_spout(index, spout)
   @spouts[index] = spout
 }
+
+fn Wall.check_spout(self, index: Size, spout: Spout) fails Problem {
+  if index >= @spouts.size { fail :no_such_spout(index) }
+  if not spout.lands_within(@width, @height) { fail :spout_off_wall(index) }
+}
+
+// Does each year's work and then runs its season, and returns a record of each year.
+export fn Wall.follow(edit self, plan: Plan, seasons: [Season]) -> List<YearRecord> fails Problem {
+  @check_plan(plan, seasons.size)
+
+  var record = List<YearRecord>()
+  for index, year in plan { record.push(@follow_year(year, seasons[index])) }
+  record
+}
+
+fn Wall.check_plan(self, plan: Plan, season_count: Size) fails Problem {
+  if plan.size != season_count { fail :wrong_year_count(season_count) }
+  for year in plan {
+    for change in year.spout_changes { @check_spout(change.index, change.spout) }
+    @check_round(year.round)
+  }
+}
+
+fn Wall.follow_year(edit self, year: Year, season: Season) -> YearRecord fails Problem {
+  for change in year.spout_changes { @replace_spout(change.index, change.spout) }
+  plaster_used = @do_round(year.round).map(report => report.used)
+
+  brick = @total_brick()
+  @run_season(season)
+  YearRecord {
+    plaster_used,
+    too_thin: @places.count(place => place.is_thinner_than(@standards.minimum_thickness)),
+    exposed: @places.count(place => place.is_exposed()),
+    brick_lost: brick - @total_brick(),
+  }
+}
+
+fn Wall.total_brick(self) -> Int { @places.sum(place => place.layers.brick) }
 
 // Returns the places that water would now cross, from this one to the foot of the wall.
 export fn Wall.runoff_from(self, place: Size) -> List<Size> fails Problem {

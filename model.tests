@@ -6,6 +6,7 @@ import ./earthwall { Wall }
 import ./layers { Coat }
 import ./materials { Material, Materials }
 import ./patches { Patch }
+import ./plans { Plan, Season, YearRecord }
 import ./repairs { AimedJob, Job, JobReport }
 import ./sources { Share, Source }
 import ./survey { Spout, Standards, Survey, Surveyed }
@@ -325,6 +326,30 @@ fn Model.plaster(edit self, crew: Crew) -> JobReport {
   report
 }
 
+fn Model.season(edit self, storms: Season) {
+  for storm in storms { @storm(storm) }
+  @seasons += 1
+}
+
+fn Model.bricks(self) -> Int {
+  @cells.flat_map(cell => cell.units).count(unit => unit is none)
+}
+
+fn Model.follow(edit self, plan: Plan, seasons: [Season]) -> List<YearRecord> {
+  List.filled_by(plan.size, year => {
+    for change in plan[year].spout_changes { @spouts[change.index] = change.spout }
+    reports = @round(plan[year].round)
+    bricks = @bricks()
+    @season(seasons[year])
+    YearRecord {
+      plaster_used: reports.map(report => report.used),
+      too_thin: @ranking(1)[0].size,
+      exposed: @cells.count(cell => not cell.is_opening and cell.outer_mix() is none),
+      brick_lost: bricks - @bricks(),
+    }
+  })
+}
+
 // Returns the most by which a place is deeper than at least half of its row's masonry.
 fn Model.depth(self, at: Int) -> Int {
   row = @cells[at / @width * @width..][..@width].filter(other => not other.is_opening)
@@ -465,13 +490,13 @@ fn expect_agreement(trial: Trial) {
     match step {
       :season(storms) => {
         wall.run_season(storms)
-        for storm in storms { model.storm(storm) }
-        model.seasons += 1
+        model.season(storms)
       }
       :repair(job) => {
         expect wall.repair(job) == model.round([AimedJob { job, area: :whole_facade }])[0].used
       }
       :round(round) => expect wall.do_round(round) == model.round(round)
+      :follow(plan, seasons) => expect wall.follow(plan, seasons) == model.follow(plan, seasons)
       :replace_spout(index, spout) => {
         wall.replace_spout(index, spout)
         model.spouts[index] = spout

@@ -56,6 +56,10 @@ pub fn Place.loss(self) -> Int { @finished - @layers.thickness }
 
 pub fn Place.is_exposed(self) -> Bool { not @is_opening and @layers.coats.is_empty() }
 
+pub fn Place.is_thinner_than(self, minimum: Int) -> Bool {
+  not @is_opening and @layers.thickness < minimum
+}
+
 pub spec fn volume(places: [Place]) -> Int { places.sum(place => place.layers.thickness) }
 
 // Says that every place has only lost material, and only from its outside. Its finished face is

@@ -89,7 +89,7 @@ pub fn rank(places: [Place], standards: Standards) -> List<Priority> {
 
 fn defect_of(place: Place, standards: Standards) -> Defect? {
   if place.is_opening { return none }
-  if place.layers.thickness < standards.minimum_thickness { return :too_thin }
+  if place.is_thinner_than(standards.minimum_thickness) { return :too_thin }
   if place.is_exposed() { return :exposed_brick }
   if place.loss() >= standards.blemish_depth { :blemish } else { none }
 }

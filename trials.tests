@@ -4,6 +4,7 @@
 import random { Rng }
 import ./areas { Area }
 import ./materials { Material, Materials }
+import ./plans { Plan, Season, SpoutChange, Year }
 import ./repairs { AimedJob, Job, Scope }
 import ./survey { Section, Spout, Standards, Survey, Surveyed }
 import ./weather { Rates, Storm }
@@ -12,6 +13,7 @@ pub type Step =
   | season(List<Storm>)
   | repair(Job)
   | round(List<AimedJob>)
+  | follow(Plan, List<Season>)
   | replace_spout(Size, Spout)
   | go_on_with_a_copy
 
@@ -118,6 +120,10 @@ fn draw_storm(edit rng: Rng) -> Storm {
   }
 }
 
+fn draw_season(edit rng: Rng) -> Season {
+  List.filled_by(pick(edit rng, 0, 3), _ => draw_storm(edit rng))
+}
+
 fn draw_job(edit rng: Rng, materials: Materials) -> Job {
   scope: Scope = match rng.below(5) {
     0 => :thin_places
@@ -139,7 +145,7 @@ fn draw_step(edit rng: Rng, survey: Survey, materials: Materials) -> Step {
       :replace_spout(index, draw_spout(edit rng, survey.width, survey.height))
     }
     4 => :go_on_with_a_copy
-    else => :season(List.filled_by(pick(edit rng, 0, 3), _ => draw_storm(edit rng)))
+    else => :season(draw_season(edit rng))
   }
 }
 
@@ -158,6 +164,19 @@ fn draw_round(edit rng: Rng, survey: Survey, materials: Materials) -> List<Aimed
   })
 }
 
+fn draw_year(edit rng: Rng, survey: Survey, materials: Materials) -> Year {
+  changes = if survey.spouts.is_empty() { 0 } else { pick(edit rng, 0, 2) }
+  spout_changes = List.filled_by(changes, _ => SpoutChange {
+    index: rng.below(survey.spouts.size),
+    spout: draw_spout(edit rng, survey.width, survey.height),
+  })
+
+  Year { spout_changes, round: draw_round(edit rng, survey, materials) }
+}
+
 fn draw_planned_work(edit rng: Rng, survey: Survey, materials: Materials) -> Step {
-  :round(draw_round(edit rng, survey, materials))
+  if rng.chance(0.6) { return :round(draw_round(edit rng, survey, materials)) }
+
+  seasons = List.filled_by(pick(edit rng, 0, 3), _ => draw_season(edit rng))
+  :follow(seasons.map(_ => draw_year(edit rng, survey, materials)), seasons)
 }

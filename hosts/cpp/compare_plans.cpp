@@ -63,13 +63,13 @@ std::vector<Storm> season_of(int year) {
   return storms;
 }
 
-struct Plan {
+struct Proposal {
   const char *name;
   Job yearly_job;
   bool mends_spouts;
 };
 
-const Plan plans[] = {
+const Proposal plans[] = {
     {"No upkeep", {.mix = mud, .plaster = 0, .scope = blemishes()}, false},
     {"Patch with mud", {.mix = mud, .plaster = 40 * units_per_litre, .scope = blemishes()}, false},
     {"Mend spouts, patch with shea", {.mix = shea_butter, .plaster = 40 * units_per_litre, .scope = blemishes()}, true},
@@ -77,7 +77,7 @@ const Plan plans[] = {
 };
 
 // Returns the plaster that was used. The masons work just before each year's rains.
-int64_t follow(const Plan &plan, const Survey &survey, Wall &wall) {
+int64_t follow(const Proposal &plan, const Survey &survey, Wall &wall) {
   for (size_t index = 0; plan.mends_spouts && index < survey.spouts.size(); index++) {
     Spout mended = survey.spouts[index];
     mended.spill_per_mille = 2;
@@ -92,7 +92,7 @@ int64_t follow(const Plan &plan, const Survey &survey, Wall &wall) {
   return used;
 }
 
-void report(const Plan &plan, const Wall &wall, int64_t used) {
+void report(const Proposal &plan, const Wall &wall, int64_t used) {
   auto exposed = std::ranges::count_if(wall.surface(), &Surface::is_exposed);
   auto thin = std::ranges::count(wall.priorities(), earthwall_Defect_too_thin, &Priority::defect);
   std::printf("%s: %ld litres used, %td places exposed, %td too thin\n", plan.name, long(used / units_per_litre), exposed, thin);
@@ -112,7 +112,7 @@ std::string color_of(const Surface &place) {
   return "hsl(33,45%," + std::to_string(std::max<int64_t>(72 - place.loss / 7, 30)) + "%)";
 }
 
-void draw(std::ostream &svg, int panel, const Plan &plan, const Wall &wall) {
+void draw(std::ostream &svg, int panel, const Proposal &plan, const Wall &wall) {
   svg << "<g transform='translate(" << 5 + panel % 2 * (width + 5) << ' ' << 10 + panel / 2 * (height + 12) << ")'>"
       << "<text y='-3'>" << plan.name << "</text>\n";
   auto surface = wall.surface();
@@ -131,7 +131,7 @@ int main(int argument_count, char **arguments) {
   svg << "<svg xmlns='http://www.w3.org/2000/svg' viewBox='0 0 295 202' font-size='4.5' font-family='sans-serif'"
          " shape-rendering='crispEdges'>\n";
   int panel = 0;
-  for (const Plan &plan : plans) {
+  for (const Proposal &plan : plans) {
     Wall wall = surveyed;
     int64_t used = follow(plan, survey, wall);
     report(plan, wall, used);

@@ -2,6 +2,7 @@
 // earthwall.h, which the build writes, describes each record and call.
 #pragma once
 
+#include <deque>
 #include <memory>
 #include <new>
 #include <span>
@@ -25,6 +26,7 @@ using Scope = earthwall_Scope;
 using Share = earthwall_Share;
 using Source = earthwall_Source;
 using Spout = earthwall_Spout;
+using SpoutChange = earthwall_SpoutChange;
 using Standards = earthwall_Standards;
 using Storm = earthwall_Storm;
 using Surface = earthwall_Surface;
@@ -79,6 +81,21 @@ struct JobReport {
   std::vector<Patch> patches;
 };
 
+struct Year {
+  std::vector<SpoutChange> spout_changes;
+  Round round;
+};
+
+using Plan = std::vector<Year>;
+using Season = std::vector<Storm>;
+
+struct YearRecord {
+  std::vector<int64_t> plaster_used;
+  int64_t too_thin, exposed, brick_lost;
+
+  bool operator==(const YearRecord &) const = default;
+};
+
 inline std::string name_of(const Source &source) {
   if (source.kind == earthwall_Source_spout) return "spout " + std::to_string(source.spout);
   if (source.kind == earthwall_Source_spout_damp) return "damp from spout " + std::to_string(source.spout_damp);
@@ -95,6 +112,7 @@ inline std::string describe(const earthwall_Problem &problem) {
     case earthwall_Problem_no_such_place: return "there's no place " + to_string(problem.no_such_place);
     case earthwall_Problem_no_such_spout: return "there's no spout " + to_string(problem.no_such_spout);
     case earthwall_Problem_spout_off_wall: return "spout " + to_string(problem.spout_off_wall) + " misses the wall";
+    case earthwall_Problem_wrong_year_count: return "a plan needs " + to_string(problem.wrong_year_count) + " years, one for each season";
   }
   throw std::logic_error("earthwall.hpp is older than the library");
 }
@@ -141,6 +159,29 @@ inline std::vector<earthwall_AimedJob> lend_jobs(const Round &round) {
   return lent;
 }
 
+// Keeps the C forms of some plans' lists for as long as a call needs them.
+class PlanLender {
+ public:
+  earthwall_YearList lend_plan(const Plan &plan) {
+    auto &years = plans_.emplace_back();
+    for (const Year &year : plan) {
+      years.push_back({.spout_changes = lend<earthwall_SpoutChangeList>(year.spout_changes),
+                       .round = lend<earthwall_AimedJobList>(rounds_.emplace_back(lend_jobs(year.round)))});
+    }
+    return lend<earthwall_YearList>(years);
+  }
+
+ private:
+  std::deque<std::vector<earthwall_Year>> plans_;
+  std::deque<std::vector<earthwall_AimedJob>> rounds_;
+};
+
+inline std::vector<earthwall_StormList> lend_seasons(const std::vector<Season> &seasons) {
+  std::vector<earthwall_StormList> lent;
+  for (const Season &season : seasons) lent.push_back(lend<earthwall_StormList>(season));
+  return lent;
+}
+
 template <class List>
 auto copy_of(const List &list) {
   return std::vector(list.data, list.data + list.size);
@@ -159,6 +200,10 @@ auto to_vector(List list, void (*drop)(List *), Convert convert) {
   std::vector<decltype(convert(*list.data))> items;
   for (const auto &item : std::span(list.data, list.size)) items.push_back(convert(item));
   return items;
+}
+
+inline YearRecord copy_year(const earthwall_YearRecord &year) {
+  return {copy_of(year.plaster_used), year.too_thin, year.exposed, year.brick_lost};
 }
 
 }  // namespace detail
@@ -220,6 +265,20 @@ class Wall {
     change([&](earthwall_Wall *wall) {
       detail::call_or_throw<earthwall_NothingOrProblem>(earthwall_try_Wall_replace_spout, wall, index, &spout);
     });
+  }
+
+  // Takes a season for each of the plan's years, and returns a record of each.
+  std::vector<YearRecord> follow(const Plan &plan, const std::vector<Season> &seasons) {
+    std::vector<YearRecord> record;
+    change([&](earthwall_Wall *wall) {
+      detail::PlanLender lender;
+      auto years = lender.lend_plan(plan);
+      auto storms = detail::lend_seasons(seasons);
+      auto followed = detail::call_or_throw<earthwall_YearRecordListOrProblem>(
+          earthwall_try_Wall_follow, wall, years, earthwall_StormListSlice{storms.data(), storms.size()});
+      record = detail::to_vector(followed.ok, earthwall_drop_YearRecordList, detail::copy_year);
+    });
+    return record;
   }
 
   std::vector<int64_t> runoff_from(int64_t place) const {

@@ -138,6 +138,10 @@ static void try_damaged(Argument argument, Call call) {
   EXPECT(refusals > 0);
 }
 
+static void follow_after_a_good_year(Wall &wall, const Year &year, const Storm &storm) {
+  wall.follow({{{}, {{patching, whole_facade()}}}, year}, {{roof_storm}, {roof_storm, storm}});
+}
+
 static void refuses_any_bad_argument() {
   try_damaged(Job{.mix = 0, .plaster = 99, .scope = whole_wall(2)}, [](Wall &wall, Job job) { wall.repair(job); });
   try_damaged(patching, [](Wall &wall, Job job) { wall.do_round({{patching, in_gullies()}, {job, whole_facade()}}); });
@@ -146,6 +150,13 @@ static void refuses_any_bad_argument() {
   try_damaged(roof_storm, [](Wall &wall, Storm storm) { wall.run_season({roof_storm, storm}); });
   try_damaged(small_survey().spouts[0], [](Wall &wall, Spout spout) { wall.replace_spout(0, spout); });
   try_damaged(int64_t(0), [](Wall &wall, int64_t index) { wall.replace_spout(index, small_survey().spouts[0]); });
+  try_damaged(patching, [](Wall &wall, Job job) { follow_after_a_good_year(wall, {{}, {{job, in_gullies()}}}, roof_storm); });
+  try_damaged(roof_storm, [](Wall &wall, Storm storm) { follow_after_a_good_year(wall, {}, storm); });
+  try_damaged(SpoutChange{0, small_survey().spouts[0]},
+              [](Wall &wall, SpoutChange change) { follow_after_a_good_year(wall, {{change}, {}}, roof_storm); });
+  try_damaged(int64_t(0), [](Wall &wall, int64_t place) {
+    follow_after_a_good_year(wall, {{}, {{patching, at_places({1, place})}}}, roof_storm);
+  });
   try_damaged(int64_t(0), [](Wall &wall, int64_t place) { wall.coats_at(place); });
   try_damaged(int64_t(0), [](Wall &wall, int64_t place) { wall.runoff_from(place); });
   try_damaged(rates, [](Wall &wall, Rates given) { wall = Wall(small_survey(), materials, given, standards); });
@@ -331,6 +342,24 @@ static void aims_each_job_of_a_round() {
   EXPECT(reports(wall.do_round({{patching, at_places({})}}).at(0), 10, 10, {{3, 10}}));
 }
 
+static const std::vector<Season> two_seasons(2, {{.facade_rain = 0, .roof_rain = 10, .ground_damp = 0, .dry_days = 0}});
+static const SpoutChange blocking{.index = 0, .spout = {.column = 1, .row = 0, .width = 1, .roof_area = 30, .spill_per_mille = 0}};
+static const Plan patch_then_block{{.spout_changes = {}, .round = {{patching, whole_facade()}}},
+                                   {.spout_changes = {blocking}, .round = {{patching, whole_facade()}}}};
+
+static void follows_a_plan() {
+  Wall wall = neglected_wall();
+  Plan unknown_mix = patch_then_block;
+  unknown_mix[1].round[0].job.mix = 2;
+  EXPECT_REFUSED(wall.follow(unknown_mix, two_seasons), "there's no mix 2");
+  EXPECT_REFUSED(wall.follow({{}}, two_seasons), "a plan needs 2 years");
+  EXPECT(wall.follow({}, {}).empty());
+
+  EXPECT(wall.follow(patch_then_block, two_seasons) == std::vector<YearRecord>({{{48}, 1, 1, 1}, {{21}, 0, 0, 0}}));
+  EXPECT(wall.surface()[1].brick == 99 && wall.coats_at(1).at(0).season == 1);
+  EXPECT(neglected_wall().follow({{}, {}}, two_seasons) == std::vector<YearRecord>({{{}, 2, 3, 1}, {{}, 2, 3, 3}}));
+}
+
 // Follows one plan on a copy of the wall, and returns each year's outcome.
 static std::vector<int64_t> outcomes_of(const Wall &surveyed, int64_t plaster) {
   Wall wall = surveyed;
@@ -395,6 +424,7 @@ int main() {
   repairs_within_the_stock();
   repairs_a_copy_as_far_as_each_scope();
   aims_each_job_of_a_round();
+  follows_a_plan();
   tries_plans_on_several_threads();
   gives_up_a_wall_that_ran_out_of_memory();
   std::puts("The C++ tests passed.");

@@ -1,0 +1,76 @@
+import ./earthwall { Wall }
+import ./layers { Coat }
+import ./repairs { Scope }
+import ./samples { aimed, calm, leaking_spout, mud, neglected_wall, shea, thicknesses, wall_of }
+
+const wet_season: Season = [Storm { ..calm, roof_rain: 10 }]
+const two_seasons: List<Season> = [wet_season, wet_season]
+
+const blocking = SpoutChange { index: 0, spout: Spout { ..leaking_spout, spill_per_mille: 0 } }
+const idle = Year { spout_changes: [], round: [] }
+
+fn patching(scope: Scope) -> Year {
+  Year { ..idle, round: [aimed(mud, 100, scope, :whole_facade)] }
+}
+
+fn with_spout_blocked(year: Year) -> Year { Year { ..year, spout_changes: [blocking] } }
+
+fn patch_then_block() -> Plan {
+  [patching(:blemishes), with_spout_blocked(patching(:blemishes))]
+}
+
+// It also expects that the spout still spills, and that no season has passed.
+fn expect_as_surveyed(take wall: Wall) {
+  expect wall.surface() == neglected_wall().surface()
+  _ = wall.follow([patching(:blemishes)], [wet_season])
+  expect wall.surface()[1].brick == 99
+  expect wall.coats_at(2) == [Coat { mix: mud, thickness: 20, season: 0 }]
+}
+
+test "a plan does each year's work and then its season, and records both" {
+  var wall = neglected_wall()
+  expect wall.follow(patch_then_block(), two_seasons) == [
+    YearRecord { plaster_used: [48], too_thin: 1, exposed: 1, brick_lost: 1 },
+    YearRecord { plaster_used: [21], too_thin: 0, exposed: 0, brick_lost: 0 },
+  ]
+  expect wall.surface()[1].brick == 99
+  expect wall.coats_at(1) == [Coat { mix: mud, thickness: 21, season: 1 }]
+}
+
+test "a year's last change to a spout stands" {
+  reopening = SpoutChange { index: 0, spout: leaking_spout }
+  var blocked = neglected_wall(), reopened = neglected_wall()
+  _ = blocked.follow([Year { ..idle, spout_changes: [reopening, blocking] }], [wet_season])
+  _ = reopened.follow([Year { ..idle, spout_changes: [blocking, reopening] }], [wet_season])
+  expect (thicknesses(blocked)[1], thicknesses(reopened)[1]) == (112, 99)
+}
+
+test "a hole is thin and exposed, and an opening is neither" {
+  var wall = wall_of("c#")
+  expect wall.follow([idle], [[Storm { ..calm, facade_rain: 1000 }]])
+    == [YearRecord { plaster_used: [], too_thin: 1, exposed: 1, brick_lost: 3 }]
+}
+
+test "a plan may have no years" {
+  var wall = neglected_wall()
+  expect wall.follow([], []).is_empty()
+  expect_as_surveyed(wall)
+}
+
+test "a plan is refused whole for a fault in any year" {
+  var wall = neglected_wall()
+  first = with_spout_blocked(patching(:blemishes))
+  unknown_mix = Year { ..idle, round: [aimed(2, 100, :blemishes, :whole_facade)] }
+  unknown_place = Year { ..idle, round: [aimed(shea, 5, :blemishes, :places([6]))] }
+  unknown_spout = Year { ..idle, spout_changes: [SpoutChange { ..blocking, index: 1 }] }
+  astray = SpoutChange { index: 0, spout: Spout { ..leaking_spout, column: 6 } }
+  off_wall = Year { ..idle, spout_changes: [astray, blocking] }
+
+  expect wall.follow([first, unknown_mix], two_seasons) fails :no_such_mix(2)
+  expect wall.follow([first, unknown_place], two_seasons) fails :no_such_place(6)
+  expect wall.follow([first, unknown_spout], two_seasons) fails :no_such_spout(1)
+  expect wall.follow([first, off_wall], two_seasons) fails :spout_off_wall(0)
+  expect wall.follow([first], two_seasons) fails :wrong_year_count(2)
+  expect wall.follow([first, first], [wet_season]) fails :wrong_year_count(1)
+  expect_as_surveyed(wall)
+}
