@@ -8,7 +8,7 @@ import ./place {
   Place, Surface, are_blamed_for_wear, are_worn_from, newly_blames, is_as_surveyed, is_coated_from,
   has_landed, is_damp_explained, keeps_blame_until_filled, volume,
 }
-import ./plans { Plan, Season, Year, YearRecord }
+import ./plans { Outcome, Plan, Season, Year, YearRecord, best_first }
 import ./priorities { Priority, is_bare, is_too_thin, rank }
 import ./repairs { AimedJob, Job, JobReport, allot, apply }
 import ./runoff { Drainage, could_wet, path_from, spills }
@@ -294,6 +294,26 @@ fn Wall.follow_year(edit self, year: Year, season: Season) -> YearRecord fails P
 }
 
 fn Wall.total_brick(self) -> Int { @places.sum(place => place.layers.brick) }
+
+// Tries each plan from the wall as it stands, and returns their records, best first. The best has
+// the fewest thin places, added up over its years. Ties go to the fewest exposed places, then to
+// the least plaster, and then to the earlier plan.
+export fn Wall.compare(self, plans: [Plan], seasons: [Season]) -> List<Outcome> fails Problem {
+  // A fault in the last plan shouldn't have to wait for the others to be tried.
+  for plan in plans { @check_plan(plan, seasons.size) }
+
+  var outcomes = List<Outcome>()
+  for index, plan in plans {
+    outcomes.push(Outcome { plan: index, record: @record_of(plan, seasons) })
+  }
+
+  best_first(outcomes)
+}
+
+fn Wall.record_of(self, plan: Plan, seasons: [Season]) -> List<YearRecord> fails Problem {
+  var trial = @duplicate()
+  trial.follow(plan, seasons)
+}
 
 // Returns the places that water would now cross, from this one to the foot of the wall.
 export fn Wall.runoff_from(self, place: Size) -> List<Size> fails Problem {

@@ -6,7 +6,7 @@ import ./earthwall { Wall }
 import ./layers { Coat }
 import ./materials { Material, Materials }
 import ./patches { Patch }
-import ./plans { Plan, Season, YearRecord }
+import ./plans { Outcome, Plan, Season, YearRecord }
 import ./repairs { AimedJob, Job, JobReport }
 import ./sources { Share, Source }
 import ./survey { Spout, Standards, Survey, Surveyed }
@@ -350,6 +350,29 @@ fn Model.follow(edit self, plan: Plan, seasons: [Season]) -> List<YearRecord> {
   })
 }
 
+fn Model.compare(self, plans: [Plan], seasons: [Season]) -> List<Outcome> {
+  var outcomes = List<Outcome>()
+  for index, plan in plans {
+    var trial = copy self
+    record = trial.follow(plan, seasons)
+    beaten = outcomes.find_where(other => is_better(record, other.record)) else outcomes.size
+    outcomes.insert(beaten, Outcome { plan: index, record })
+  }
+
+  outcomes
+}
+
+fn is_better(record: [YearRecord], other: [YearRecord]) -> Bool {
+  var thinner = 0, barer = 0, dearer = 0
+  for at, year in record {
+    thinner += year.too_thin - other[at].too_thin
+    barer += year.exposed - other[at].exposed
+    dearer += year.plaster_used.sum() - other[at].plaster_used.sum()
+  }
+
+  if thinner != 0 { thinner < 0 } else if barer != 0 { barer < 0 } else { dearer < 0 }
+}
+
 // Returns the most by which a place is deeper than at least half of its row's masonry.
 fn Model.depth(self, at: Int) -> Int {
   row = @cells[at / @width * @width..][..@width].filter(other => not other.is_opening)
@@ -497,6 +520,8 @@ fn expect_agreement(trial: Trial) {
       }
       :round(round) => expect wall.do_round(round) == model.round(round)
       :follow(plan, seasons) => expect wall.follow(plan, seasons) == model.follow(plan, seasons)
+      :compare(plans, seasons) =>
+        expect wall.compare(plans, seasons) == model.compare(plans, seasons)
       :replace_spout(index, spout) => {
         wall.replace_spout(index, spout)
         model.spouts[index] = spout

@@ -23,3 +23,19 @@ pub data YearRecord {
   // What the season took, summed over the wall.
   brick_lost: Int,
 }
+
+// How one of the plans in a comparison fared. `plan` is its index among them.
+pub data Outcome { plan: Size, record: List<YearRecord> }
+
+// Every year counts, since a plan's last year can hide a bad first one.
+pub fn best_first(take outcomes: List<Outcome>) -> List<Outcome> {
+  outcomes.sort_by(
+    outcome => (
+      outcome.record.sum(year => year.too_thin),
+      outcome.record.sum(year => year.exposed),
+      outcome.record.sum(year => year.plaster_used.sum()),
+      outcome.plan,
+    )
+  )
+  outcomes
+}

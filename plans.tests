@@ -74,3 +74,41 @@ test "a plan is refused whole for a fault in any year" {
   expect wall.follow([first, first], [wet_season]) fails :wrong_year_count(1)
   expect_as_surveyed(wall)
 }
+
+fn totals_of(outcome: Outcome) -> (Int, Int, Int) {
+  var too_thin = 0, exposed = 0, used = 0
+  for year in outcome.record {
+    (too_thin, exposed) = (too_thin + year.too_thin, exposed + year.exposed)
+    used += year.plaster_used.sum()
+  }
+
+  (too_thin, exposed, used)
+}
+
+test "plans are ranked by thin places, exposed places, plaster and then their order" {
+  scopes: List<Scope> = [:thin_places, :blemishes, :exposed_brick, :blemishes]
+  var plans: List<Plan> = [[idle, idle], patch_then_block()]
+  for scope in scopes { plans.push([with_spout_blocked(patching(scope)), idle]) }
+
+  wall = neglected_wall()
+  outcomes = wall.compare(plans, two_seasons)
+  expect outcomes.map(outcome => outcome.plan) == [4, 3, 5, 2, 1, 0]
+  expect outcomes.map(outcome => totals_of(outcome))
+    == [(0, 0, 40), (0, 0, 48), (0, 0, 48), (0, 2, 20), (1, 1, 69), (4, 6, 0)]
+  expect outcomes[5].record.map(year => year.brick_lost) == [1, 3]
+  expect_as_surveyed(wall)
+}
+
+test "a comparison may have no plans, or no years" {
+  expect neglected_wall().compare([], two_seasons).is_empty()
+  expect neglected_wall().compare([[], []], [])
+    == [Outcome { plan: 0, record: [] }, Outcome { plan: 1, record: [] }]
+}
+
+test "a comparison is refused whole for a fault in any plan" {
+  wall = neglected_wall()
+  unknown_mix = Year { ..idle, round: [aimed(2, 100, :blemishes, :whole_facade)] }
+  expect wall.compare([patch_then_block(), [idle]], two_seasons) fails :wrong_year_count(2)
+  expect wall.compare([patch_then_block(), [idle, unknown_mix]], two_seasons) fails :no_such_mix(2)
+  expect_as_surveyed(wall)
+}

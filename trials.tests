@@ -14,6 +14,7 @@ pub type Step =
   | repair(Job)
   | round(List<AimedJob>)
   | follow(Plan, List<Season>)
+  | compare(List<Plan>, List<Season>)
   | replace_spout(Size, Spout)
   | go_on_with_a_copy
 
@@ -178,5 +179,9 @@ fn draw_planned_work(edit rng: Rng, survey: Survey, materials: Materials) -> Ste
   if rng.chance(0.6) { return :round(draw_round(edit rng, survey, materials)) }
 
   seasons = List.filled_by(pick(edit rng, 0, 3), _ => draw_season(edit rng))
-  :follow(seasons.map(_ => draw_year(edit rng, survey, materials)), seasons)
+  plans = List.filled_by(
+    pick(edit rng, 1, 4),
+    _ => seasons.map(_ => draw_year(edit rng, survey, materials)),
+  )
+  if rng.chance(0.5) { :follow(plans[0], seasons) } else { :compare(plans, seasons) }
 }

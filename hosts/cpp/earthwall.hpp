@@ -96,6 +96,13 @@ struct YearRecord {
   bool operator==(const YearRecord &) const = default;
 };
 
+struct Outcome {
+  int64_t plan;
+  std::vector<YearRecord> record;
+
+  bool operator==(const Outcome &) const = default;
+};
+
 inline std::string name_of(const Source &source) {
   if (source.kind == earthwall_Source_spout) return "spout " + std::to_string(source.spout);
   if (source.kind == earthwall_Source_spout_damp) return "damp from spout " + std::to_string(source.spout_damp);
@@ -187,19 +194,18 @@ auto copy_of(const List &list) {
   return std::vector(list.data, list.data + list.size);
 }
 
-template <class List>
-auto to_vector(List list, void (*drop)(List *)) {
-  std::unique_ptr<List, void (*)(List *)> owner(&list, drop);
-  return copy_of(list);
-}
-
 // For items that hold lists of their own.
 template <class List, class Convert>
-auto to_vector(List list, void (*drop)(List *), Convert convert) {
-  std::unique_ptr<List, void (*)(List *)> owner(&list, drop);
+auto copy_of(const List &list, Convert convert) {
   std::vector<decltype(convert(*list.data))> items;
   for (const auto &item : std::span(list.data, list.size)) items.push_back(convert(item));
   return items;
+}
+
+template <class List, class... Convert>
+auto to_vector(List list, void (*drop)(List *), Convert... convert) {
+  std::unique_ptr<List, void (*)(List *)> owner(&list, drop);
+  return copy_of(list, convert...);
 }
 
 inline YearRecord copy_year(const earthwall_YearRecord &year) {
@@ -279,6 +285,20 @@ class Wall {
       record = detail::to_vector(followed.ok, earthwall_drop_YearRecordList, detail::copy_year);
     });
     return record;
+  }
+
+  // Tries each plan on a copy of the wall, and returns the best first.
+  std::vector<Outcome> compare(const std::vector<Plan> &plans, const std::vector<Season> &seasons) const {
+    detail::PlanLender lender;
+    std::vector<earthwall_YearList> lent;
+    for (const Plan &plan : plans) lent.push_back(lender.lend_plan(plan));
+    auto storms = detail::lend_seasons(seasons);
+    auto compared = detail::call_or_throw<earthwall_OutcomeListOrProblem>(
+        earthwall_try_Wall_compare, handle(), earthwall_YearListSlice{lent.data(), lent.size()},
+        earthwall_StormListSlice{storms.data(), storms.size()});
+    return detail::to_vector(compared.ok, earthwall_drop_OutcomeList, [](const earthwall_Outcome &outcome) {
+      return Outcome{outcome.plan, detail::copy_of(outcome.record, detail::copy_year)};
+    });
   }
 
   std::vector<int64_t> runoff_from(int64_t place) const {

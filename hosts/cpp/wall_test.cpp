@@ -157,6 +157,8 @@ static void refuses_any_bad_argument() {
   try_damaged(int64_t(0), [](Wall &wall, int64_t place) {
     follow_after_a_good_year(wall, {{}, {{patching, at_places({1, place})}}}, roof_storm);
   });
+  try_damaged(patching, [](Wall &wall, Job job) { wall.compare({{{}}, {{{}, {{job, at_places({1})}}}}}, {{roof_storm}}); });
+  try_damaged(roof_storm, [](Wall &wall, Storm storm) { wall.compare({{{}, {}}}, {{roof_storm}, {roof_storm, storm}}); });
   try_damaged(int64_t(0), [](Wall &wall, int64_t place) { wall.coats_at(place); });
   try_damaged(int64_t(0), [](Wall &wall, int64_t place) { wall.runoff_from(place); });
   try_damaged(rates, [](Wall &wall, Rates given) { wall = Wall(small_survey(), materials, given, standards); });
@@ -360,6 +362,43 @@ static void follows_a_plan() {
   EXPECT(neglected_wall().follow({{}, {}}, two_seasons) == std::vector<YearRecord>({{{}, 2, 3, 1}, {{}, 2, 3, 3}}));
 }
 
+static std::vector<Plan> six_plans() {
+  std::vector<Plan> plans{Plan(2), patch_then_block};
+  for (Scope scope : {thin_places(), blemishes(), exposed_brick(), blemishes()}) {
+    plans.push_back({{.spout_changes = {blocking}, .round = {{{.mix = 0, .plaster = 100, .scope = scope}, whole_facade()}}}, {}});
+  }
+  return plans;
+}
+
+static void compares_plans() {
+  const Wall wall = neglected_wall();
+  auto plans = six_plans();
+  std::vector<int64_t> order;
+  for (const Outcome &outcome : wall.compare(plans, two_seasons)) {
+    order.push_back(outcome.plan);
+    EXPECT(outcome.record == Wall(wall).follow(plans.at(outcome.plan), two_seasons));
+  }
+  EXPECT(order == std::vector<int64_t>({4, 3, 5, 2, 1, 0}));
+  EXPECT(wall.compare({}, two_seasons).empty());
+  EXPECT_REFUSED(wall.compare({patch_then_block, Plan(1)}, two_seasons), "a plan needs 2 years");
+  EXPECT(state_of(wall) == state_of(neglected_wall()));
+}
+
+static void compares_plans_on_several_threads() {
+  const Wall wall = neglected_wall();
+  const auto plans = six_plans();
+  const auto alone = wall.compare(plans, two_seasons);
+  auto keeps_agreeing = [&] {
+    for (int repeat = 0; repeat < 2000; repeat++) {
+      if (wall.compare(plans, two_seasons) != alone) return false;
+    }
+    return true;
+  };
+  std::vector<std::future<bool>> threads;
+  for (int thread = 0; thread < 4; thread++) threads.push_back(std::async(std::launch::async, keeps_agreeing));
+  for (auto &thread : threads) EXPECT(thread.get());
+}
+
 // Follows one plan on a copy of the wall, and returns each year's outcome.
 static std::vector<int64_t> outcomes_of(const Wall &surveyed, int64_t plaster) {
   Wall wall = surveyed;
@@ -405,6 +444,14 @@ static void gives_up_a_wall_that_ran_out_of_memory() {
   EXPECT(wall.surface()[4].thickness == 29);
 }
 
+static void keeps_a_wall_whose_comparison_ran_out_of_memory() {
+  const Wall wall = neglected_wall();
+  is_memory_short = true;
+  EXPECT(!thrown<std::bad_alloc>([&] { wall.compare(six_plans(), two_seasons); }).empty());
+  is_memory_short = false;
+  EXPECT(wall.compare(six_plans(), two_seasons).at(0).plan == 4);
+}
+
 int main() {
   earthwall_use_allocator(&allocator);
   reads_a_survey_back();
@@ -425,7 +472,10 @@ int main() {
   repairs_a_copy_as_far_as_each_scope();
   aims_each_job_of_a_round();
   follows_a_plan();
+  compares_plans();
+  compares_plans_on_several_threads();
   tries_plans_on_several_threads();
   gives_up_a_wall_that_ran_out_of_memory();
+  keeps_a_wall_whose_comparison_ran_out_of_memory();
   std::puts("The C++ tests passed.");
 }
