@@ -16,8 +16,12 @@ dist/wall_test
 
 build compare_plans
 dist/compare_plans dist/plans.svg > dist/plans.txt
-grep -q '^Mend spouts, patch with shea: .* 0 too thin$' dist/plans.txt
-grep -A1 '^No upkeep' dist/plans.txt | grep -q 'a gully from column 119, .* deep, [0-9]*% spout 2'
+# A plan has its title, the headings, eight years, their totals and then its gullies.
+grep -A10 '^1\. Mend spouts, patch with shea$' dist/plans.txt | grep -q '^ *all  *0 '
+grep -A11 '^5\. No upkeep$' dist/plans.txt | grep -q 'a gully from column 119, .* deep, [0-9]*% spout 2'
+grep -q '^2\. Shea in the gullies, mud elsewhere$' dist/plans.txt
+test "$(grep -c '^  *[1-8] ' dist/plans.txt)" = 40
+test "$(grep -c ' 0% ' dist/plans.txt)" = 0
 grep -q '</svg>' dist/plans.svg
 
 build limits_test

@@ -1,11 +1,13 @@
-// Tries four maintenance plans on one facade for eight years, and prints how each one ends. Given
-// a file's name, it also draws them there as an SVG. The wall and the rates are invented.
+// Compares five maintenance plans on one facade for eight years, and prints each one year by year,
+// best first. Given a file's name, it also draws how they end there, as an SVG. The wall and the
+// rates are invented.
 //
 // A place is 5 cm square, a thickness is in tenths of a millimetre, and rain is in millimetres.
 #include <algorithm>
 #include <cmath>
 #include <cstdio>
 #include <fstream>
+#include <numeric>
 #include <random>
 #include <sstream>
 
@@ -52,9 +54,9 @@ Survey survey_house() {
 }
 
 // Twenty storms, and then the dry season. Every plan gets the same weather.
-std::vector<Storm> season_of(int year) {
+Season season_of(int year) {
   std::mt19937 random(year);
-  std::vector<Storm> storms;
+  Season storms;
   for (int index = 0; index < 20; index++) {
     int64_t rain = 10 + random() % 35;
     storms.push_back({.facade_rain = rain / 6, .roof_rain = rain, .ground_damp = rain * 15, .dry_days = 5});
@@ -65,43 +67,61 @@ std::vector<Storm> season_of(int year) {
 
 struct Proposal {
   const char *name;
-  Job yearly_job;
+  Round yearly_round;
   bool mends_spouts;
 };
 
-const Proposal plans[] = {
-    {"No upkeep", {.mix = mud, .plaster = 0, .scope = blemishes()}, false},
-    {"Patch with mud", {.mix = mud, .plaster = 40 * units_per_litre, .scope = blemishes()}, false},
-    {"Mend spouts, patch with shea", {.mix = shea_butter, .plaster = 40 * units_per_litre, .scope = blemishes()}, true},
-    {"Replaster with mud", {.mix = mud, .plaster = 300 * units_per_litre, .scope = whole_wall(20)}, false},
-};
-
-// Returns the plaster that was used. The masons work just before each year's rains.
-int64_t follow(const Proposal &plan, const Survey &survey, Wall &wall) {
-  for (size_t index = 0; plan.mends_spouts && index < survey.spouts.size(); index++) {
-    Spout mended = survey.spouts[index];
-    mended.spill_per_mille = 2;
-    wall.replace_spout(index, mended);
-  }
-
-  int64_t used = 0;
-  for (int year = 0; year < years; year++) {
-    used += wall.repair(plan.yearly_job);
-    wall.run_season(season_of(year));
-  }
-  return used;
+AimedJob job(Mix mix, int64_t litres, Scope scope, Area area = whole_facade()) {
+  return {.job = {.mix = mix, .plaster = litres * units_per_litre, .scope = scope}, .area = area};
 }
 
-void report(const Proposal &plan, const Wall &wall, int64_t used) {
-  auto exposed = std::ranges::count_if(wall.surface(), &Surface::is_exposed);
-  auto thin = std::ranges::count(wall.priorities(), earthwall_Defect_too_thin, &Priority::defect);
-  std::printf("%s: %ld litres used, %td places exposed, %td too thin\n", plan.name, long(used / units_per_litre), exposed, thin);
+const Proposal proposals[] = {
+    {"No upkeep", {}, false},
+    {"Patch with mud", {job(mud, 40, blemishes())}, false},
+    {"Mend spouts, patch with shea", {job(shea_butter, 40, blemishes())}, true},
+    {"Replaster with mud", {job(mud, 300, whole_wall(20))}, false},
+    {"Shea in the gullies, mud elsewhere", {job(shea_butter, 30, blemishes(), in_gullies()), job(mud, 10, blemishes())}, false},
+};
 
+// The masons work just before each year's rains, and mend any spouts in the first year.
+Plan plan_for(const Proposal &proposal, const Survey &survey) {
+  Plan plan(years, {.spout_changes = {}, .round = proposal.yearly_round});
+  for (size_t index = 0; proposal.mends_spouts && index < survey.spouts.size(); index++) {
+    Spout mended = survey.spouts[index];
+    mended.spill_per_mille = 2;
+    plan[0].spout_changes.push_back({.index = int64_t(index), .spout = mended});
+  }
+  return plan;
+}
+
+void print_row(const std::string &label, int64_t too_thin, int64_t exposed, int64_t used, int64_t brick_lost) {
+  std::printf("  %4s %9ld %8ld %15.1f %18.1f\n", label.c_str(), long(too_thin), long(exposed),
+              double(used) / units_per_litre, double(brick_lost) / units_per_litre);
+}
+
+void print_record(const std::vector<YearRecord> &record) {
+  std::puts("  year  too thin  exposed  litres applied  litres brick lost");
+  int64_t number = 0, too_thin = 0, exposed = 0, all_used = 0, brick_lost = 0;
+  for (const YearRecord &year : record) {
+    int64_t used = std::reduce(year.plaster_used.begin(), year.plaster_used.end());
+    print_row(std::to_string(++number), year.too_thin, year.exposed, used, year.brick_lost);
+    too_thin += year.too_thin;
+    exposed += year.exposed;
+    all_used += used;
+    brick_lost += year.brick_lost;
+  }
+  print_row("all", too_thin, exposed, all_used, brick_lost);
+}
+
+void print_deepest_gullies(const Wall &wall) {
   auto gullies = wall.gullies();
   if (gullies.size() > 2) gullies.resize(2);
   for (const Gully &gully : gullies) {
     std::printf("  a gully from column %ld, %ld mm deep", long(gully.places[0] % width), long(gully.depth / 10));
-    for (const Share &share : gully.sources) std::printf(", %.0f%% %s", share.fraction * 100, name_of(share.source).c_str());
+    for (const Share &share : gully.sources) {
+      long percent = std::lrint(share.fraction * 100);
+      if (percent > 0) std::printf(", %ld%% %s", percent, name_of(share.source).c_str());
+    }
     std::puts("");
   }
 }
@@ -112,9 +132,9 @@ std::string color_of(const Surface &place) {
   return "hsl(33,45%," + std::to_string(std::max<int64_t>(72 - place.loss / 7, 30)) + "%)";
 }
 
-void draw(std::ostream &svg, int panel, const Proposal &plan, const Wall &wall) {
+void draw(std::ostream &svg, int panel, const std::string &title, const Wall &wall) {
   svg << "<g transform='translate(" << 5 + panel % 2 * (width + 5) << ' ' << 10 + panel / 2 * (height + 12) << ")'>"
-      << "<text y='-3'>" << plan.name << "</text>\n";
+      << "<text y='-3'>" << title << "</text>\n";
   auto surface = wall.surface();
   for (size_t at = 0; at < surface.size(); at++) {
     if (surface[at].is_opening) continue;
@@ -127,17 +147,27 @@ int main(int argument_count, char **arguments) {
   Survey survey = survey_house();
   Wall surveyed(survey, materials, rates, standards);
 
+  std::vector<Season> seasons;
+  for (int year = 0; year < years; year++) seasons.push_back(season_of(year));
+  std::vector<Plan> plans;
+  for (const Proposal &proposal : proposals) plans.push_back(plan_for(proposal, survey));
+
   std::ostringstream svg;
-  svg << "<svg xmlns='http://www.w3.org/2000/svg' viewBox='0 0 295 202' font-size='4.5' font-family='sans-serif'"
+  svg << "<svg xmlns='http://www.w3.org/2000/svg' viewBox='0 0 295 298' font-size='4.5' font-family='sans-serif'"
          " shape-rendering='crispEdges'>\n";
   int panel = 0;
-  for (const Proposal &plan : plans) {
+  for (const Outcome &outcome : surveyed.compare(plans, seasons)) {
+    std::string title = std::to_string(panel + 1) + ". " + proposals[outcome.plan].name;
+    std::printf("%s%s\n", panel == 0 ? "" : "\n", title.c_str());
+    print_record(outcome.record);
+
+    // A comparison keeps only the records, so the plan is followed again to see how the wall ends.
     Wall wall = surveyed;
-    int64_t used = follow(plan, survey, wall);
-    report(plan, wall, used);
-    draw(svg, panel++, plan, wall);
+    wall.follow(plans[outcome.plan], seasons);
+    print_deepest_gullies(wall);
+    draw(svg, panel++, title, wall);
   }
-  svg << "<text x='5' y='198'>Darker plaster is more worn. Red is exposed brick, and dark red is below the minimum"
+  svg << "<text x='5' y='294'>Darker plaster is more worn. Red is exposed brick, and dark red is below the minimum"
          " thickness.</text></svg>\n";
 
   if (argument_count > 1 && !(std::ofstream(arguments[1]) << svg.str() << std::flush)) {
