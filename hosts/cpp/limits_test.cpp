@@ -34,8 +34,13 @@ static bool survives(int64_t width, int64_t height, int64_t spouts, int64_t resi
   }
 
   std::printf("%ld by %ld: %zu thin places, %zu gullies\n", long(width), long(height), thin, wall.gullies().size());
+  Job largest{.mix = 0, .plaster = int64_t(1) << 56, .scope = whole_wall(max_thickness)};
+  Plan lavish{{.spout_changes = {}, .round = {{largest, in_gullies()}, {largest, whole_facade()}}}};
+  auto outcomes = wall.compare({Plan(1), lavish}, {{}});
+  if (outcomes.at(0).record.at(0).too_thin != 0 || outcomes.at(1).record.at(0).too_thin != int64_t(thin)) return false;
+
   Wall repaired = wall;
-  repaired.repair({.mix = 0, .plaster = int64_t(1) << 56, .scope = whole_wall(max_thickness)});
+  repaired.repair(largest);
   return repaired.priorities().empty() && int64_t(repaired.runoff_from(0).size()) == height;
 }
 
@@ -54,6 +59,29 @@ static bool traces_quickly(int64_t side) {
   return storms < 20;
 }
 
+// A round with a job for every ten places shouldn't take much longer than one job for them all. The
+// wall is all too thin, and every other job has no stock, so half of it draws on other areas' jobs.
+static bool does_many_jobs_quickly(int64_t side) {
+  Material mud{.resistance = 100, .damp_fade = 100, .daily_drying = 100};
+  Wall wall({.width = side, .height = side, .places = std::vector(side * side, masonry(390, 0, 0)), .spouts = {}},
+            {.brick = mud, .mixes = {mud}}, {.turning_depth = 0, .saturating_water = 1000, .damp_wear = 1},
+            {.minimum_thickness = 400, .sound_plaster = 20, .blemish_depth = 1, .gully_depth = 1});
+  Round round;
+  for (int64_t at = 0; at < side * side; at++) {
+    if (at % 10 == 0) round.push_back({{.mix = 0, .plaster = at % 20 == 0 ? 400 : 0, .scope = whole_wall(1)}, at_places({})});
+    round.back().area.places.push_back(at);
+  }
+
+  Wall repaired = wall;
+  std::clock_t start = std::clock();
+  repaired.repair({.mix = 0, .plaster = int64_t(1) << 56, .scope = whole_wall(1)});
+  std::clock_t after_repair = std::clock();
+  auto record = wall.follow({{.spout_changes = {}, .round = round}}, {{}});
+  double repairs = double(std::clock() - after_repair) / (after_repair - start + 1);
+  std::printf("A round of %zu jobs took as long as %.1f repairs\n", round.size(), repairs);
+  return record.at(0).too_thin == 0 && repairs < 100;
+}
+
 int main(int argument_count, char **arguments) {
   int64_t side = argument_count > 1 ? std::atoi(arguments[1]) : 1000;
   constexpr int64_t hardest = 1'000'000'000'000, leaves_half_thin = 20'000'100;
@@ -61,6 +89,7 @@ int main(int argument_count, char **arguments) {
       && survives(2, max_side, 20, 1) && survives(3, 200, max_spouts, hardest) && traces_quickly(side);
   // On dry ground, the spouts' damp spreads to every place.
   has_passed = has_passed && survives(side, side, 1, leaves_half_thin, 0) && survives(3, 20, max_spouts, hardest, 0);
+  has_passed = has_passed && does_many_jobs_quickly(side);
   std::puts(has_passed ? "The limits hold." : "limits_test.cpp: failed");
   return has_passed ? 0 : 1;
 }
