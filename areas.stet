@@ -10,6 +10,14 @@ pub type Area =
   // The places of all the gullies, as the round begins.
   | gullies
 
+pub spec fn is_in(area: Area, at: Int, is_in_gully: [Bool]) -> Bool {
+  match area {
+    :whole_facade => true
+    :places(listed) => any place in listed { place == at }
+    :gullies => 0 <= at < is_in_gully.size and is_in_gully[at]
+  }
+}
+
 // An area that can quickly say whether it holds a place.
 type Region = everywhere | listed(Set<Size>) | gullies
 
@@ -25,8 +33,25 @@ pub type Areas {
   ranks: Map<Size, Size>,
 }
 
+pub spec fn Areas.covers(self, job: Int, at: Size) -> Bool {
+  0 <= job < @regions.size and match @regions[job] {
+    :everywhere => true
+    :listed(listed) => listed.has(at)
+    :gullies => at < @is_in_gully.size and @is_in_gully[at]
+  }
+}
+
+pub spec fn Areas.are_ranked_by(self, priorities: [Priority]) -> Bool {
+  every place, rank in @ranks { rank < priorities.size and priorities[rank].place == place }
+}
+
 // `is_in_gully` needs a value for each place only if some area is the gullies.
 pub fn Areas.new(areas: [Area], is_in_gully: [Bool], priorities: [Priority]) -> Areas {
+  claim result.are_ranked_by(priorities)
+  claim every job, area in areas {
+    every at: Size { result.covers(job, at) == is_in(area, at, is_in_gully) }
+  }
+
   regions = areas.map(area => region_of(area))
   var wide_jobs = List<Size>(), jobs_listing = Map<Size, List<Size>>()
   for job, region in regions {
@@ -54,6 +79,8 @@ fn region_of(area: Area) -> Region {
 }
 
 pub fn Areas.holds(self, job: Size, place: Size) -> Bool {
+  claim result == @covers(job, place)
+
   match @regions[job] {
     :everywhere => true
     :listed(listed) => listed.has(place)
@@ -74,6 +101,11 @@ pub fn Areas.jobs_holding(self, place: Size) -> List<Size> {
 
 // Returns the indexes of the priorities that are in a job's area, in order.
 pub fn Areas.ranks_in(self, job: Size, priorities: [Priority]) -> List<Size> {
+  proved require @are_ranked_by(priorities)
+  claim every rank in result {
+    rank < priorities.size and @covers(job, priorities[rank].place)
+  }
+
   if @regions[job] is :listed(listed) {
     return listed.filter_map(place => @ranks.get(place)).sorted()
   }
@@ -82,6 +114,10 @@ pub fn Areas.ranks_in(self, job: Size, priorities: [Priority]) -> List<Size> {
 }
 
 pub fn Areas.masonry_in(self, job: Size, places: [Place]) -> List<Size> {
+  claim every at in result {
+    at < places.size and not places[at].is_opening and @covers(job, at)
+  }
+
   if @regions[job] is :listed(listed) {
     return listed.keys().filter(at => not places[at].is_opening)
   }
@@ -89,7 +125,7 @@ pub fn Areas.masonry_in(self, job: Size, places: [Place]) -> List<Size> {
   indexes_where(places.size, at => @holds(job, at) and not places[at].is_opening)
 }
 
-fn indexes_where(count: Size, is_wanted: fn(Size) -> Bool) -> List<Size> {
+inline fn indexes_where(count: Size, is_wanted: fn(Size) -> Bool) -> List<Size> {
   var indexes = List<Size>()
   for index in 0..count {
     if is_wanted(index) { indexes.push(index) }

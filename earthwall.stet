@@ -9,8 +9,10 @@ import ./place {
   has_landed, is_damp_explained, keeps_blame_until_filled, volume,
 }
 import ./plans { Outcome, Plan, Season, Year, YearRecord, best_first }
-import ./priorities { Priority, is_bare, is_too_thin, rank }
-import ./repairs { AimedJob, Job, JobReport, allot, apply }
+import ./priorities { Priority, is_bare, is_too_thin, rank, shortfall_of }
+import ./repairs {
+  AimedJob, Job, JobReport, allot, apply, coats_for, gain_at, is_sound, stray_gain_at,
+}
 import ./runoff { Drainage, could_wet, path_from, spills }
 import ./sources { Flow, Source }
 import ./survey { Side, Spout, Standards, Survey, Surveyed }
@@ -218,21 +220,78 @@ export fn Wall.repair(edit self, job: Job) -> Size fails Problem {
 // Does some jobs together, and reports what each did. Thin places are first brought up to the
 // minimum, wherever they are, and then the jobs take turns, each in its own area.
 export fn Wall.do_round(edit self, round: [AimedJob]) -> List<JobReport> fails Problem {
-  @check_round(round)
-  needs_gullies = round.any(aimed => aimed.area is :gullies)
-  is_in_gully = if needs_gullies {
-    mark_gullies(@places, @width, @standards.gully_depth)
-  } else {
-    []
+  spec before = old @places
+  spec minimum = old @given.standards.minimum_thickness
+  spec in_gullies = (old self).gullies_for(round)
+
+  claim succeeds == @allows_round(round)
+  claim if fails { identical(self, old self) }
+  claim identical(self, Wall { ..old self, places: @places, last_worked: @last_worked })
+
+  // No coat that was there has changed. A place that's made good blames nothing, and any other
+  // blames what it did.
+  claim @places.size == before.size
+  claim every at, place in @places {
+    is_built_on(place.layers, before[at].layers) and keeps_blame_until_filled(place, before[at])
   }
 
-  reports = allot(@places, round, is_in_gully, @standards)
+  // No job uses more than its stock, coats an opening or a place twice, or misstates its totals.
+  claim if succeeds {
+    result.size == round.size
+      and every index, report in result { is_sound(report, round[index], before, in_gullies) }
+  }
+
+  // The wall gains just what's reported, where it's reported, as a coat for each job in their
+  // order.
+  claim if succeeds {
+    volume(@places) == volume(before) + result.sum(report => report.used)
+      and every at, place in @places {
+        place.layers.coats
+            == before[at].layers.coats + coats_for(at, result, round, @seasons_passed)
+          and place.layers.thickness == before[at].layers.thickness + gain_at(at, result)
+      }
+  }
+
+  // A place is only left too thin if all of every job's plaster went on reaching the minimum.
+  claim if succeeds and any place in @places { is_too_thin(place, minimum) } {
+    every index, report in result { report.used == round[index].job.plaster }
+      and every at, place in @places {
+        place.layers.thickness <= max(before[at].layers.thickness, minimum)
+      }
+  }
+
+  // Plaster only leaves its job's area to reach the minimum.
+  claim if succeeds {
+    every at, place in before {
+      stray_gain_at(at, result, round, in_gullies) <= shortfall_of(place, minimum)
+    }
+  }
+
+  @check_round(round)
+  reports = allot(@places, round, @gullies_for(round), @standards)
   apply(edit @places, round, reports, @seasons_passed)
   @last_worked = proof_only(@places)
   reports
 }
 
+// Returns whether each place is in a gully, or an empty list if no job is aimed at them.
+fn Wall.gullies_for(self, round: [AimedJob]) -> List<Bool> {
+  if not round.any(aimed => aimed.area is :gullies) { return [] }
+  mark_gullies(@places, @width, @standards.gully_depth)
+}
+
+spec fn Wall.allows_round(self, round: [AimedJob]) -> Bool {
+  every aimed in round {
+    aimed.job.mix < @materials.mixes.size
+      and if aimed.area is :places(listed) {
+        every at in listed { at < @places.size }
+      }
+  }
+}
+
 fn Wall.check_round(self, round: [AimedJob]) fails Problem {
+  claim succeeds == @allows_round(round)
+
   for AimedJob { job, area } in round {
     check_mix(job.mix, @materials)
     if area is :places(listed) and listed.first_where(at => at >= @places.size) is some(unknown) {

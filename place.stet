@@ -1,6 +1,6 @@
 // One cell of the thickness map, and what has happened to it.
 
-import ./layers { Coat, Layers, is_worn_from }
+import ./layers { Coat, Layers, is_built_on, is_worn_from }
 import ./materials { Materials }
 import ./sources { Flow, Proportions, Source, Tally }
 import ./survey { PerMille, Section, Standards, Surveyed }
@@ -129,6 +129,24 @@ pub spec fn keeps_blame_until_filled(now: Place, before: Place) -> Bool {
     now.layers.thickness > before.layers.thickness and now.layers.thickness >= before.finished
   every source: Source {
     now.worn_by.blames(source) == (before.worn_by.blames(source) and not is_filled)
+  }
+}
+
+// Says that the places have only gained coats, and what follows from that.
+pub spec fn are_replastered(now: [Place], before: [Place]) -> Bool {
+  now.size == before.size and every at in 0..now.size {
+    thickness = now[at].layers.thickness
+    is_built_on(now[at].layers, before[at].layers)
+      and thickness >= before[at].layers.thickness
+      and now[at].finished
+        == if thickness > before[at].layers.thickness {
+          max(before[at].finished, thickness)
+        } else {
+          before[at].finished
+        }
+      and keeps_blame_until_filled(now[at], before[at])
+      and now[at].is_opening == before[at].is_opening
+      and identical(now[at].damp_from, before[at].damp_from)
   }
 }
 

@@ -1,10 +1,11 @@
 // Shares out the stocks of a round of jobs, and applies them as new coats.
 
-import ./areas { Area, Areas }
+import ./areas { Area, Areas, is_in }
 import ./layers { Coat }
-import ./patches { Patch, Sheet }
-import ./place { Place }
-import ./priorities { Priority, rank }
+import ./patches { Patch, Sheet, are_in_order, thickness_at, total_of }
+import ./place { Place, are_replastered, volume }
+import ./priorities { Priority, rank, shortfall_of }
+import ./stocks { Stock, draw, make_safe, urgent_at }
 import ./survey { Standards, Thickness }
 
 // How far down the priorities a job goes. Each includes the ones before it.
@@ -34,6 +35,66 @@ pub data JobReport {
   patches: List<Patch>,
 }
 
+// Says that a job kept within its stock, coated only masonry, and has its totals right.
+pub spec fn is_sound(
+  report: JobReport,
+  aimed: AimedJob,
+  places: [Place],
+  is_in_gully: [Bool],
+) -> Bool {
+  report.used <= aimed.job.plaster
+    and report.used == total_of(report.patches)
+    and report.outside
+      == report.patches.sum(patch => if is_in(aimed.area, patch.place, is_in_gully) {
+        0
+      } else {
+        patch.thickness
+      })
+    and are_in_order(report.patches)
+    and are_on_masonry(report.patches, places)
+}
+
+spec fn are_on_masonry(patches: [Patch], places: [Place]) -> Bool {
+  every patch in patches {
+    patch.place < places.size and not places[patch.place].is_opening
+  }
+}
+
+// Returns what a place got from all the jobs.
+pub spec fn gain_at(at: Int, reports: [JobReport]) -> Int {
+  reports.sum(report => thickness_at(report.patches, at))
+}
+
+// Returns what a place got from the jobs whose areas don't hold it.
+pub spec fn stray_gain_at(
+  at: Int,
+  reports: [JobReport],
+  round: [AimedJob],
+  is_in_gully: [Bool],
+) -> Int {
+  last = reports.size - 1
+  if not 0 <= last < round.size { return 0 }
+  stray_gain_at(at, reports[..last], round, is_in_gully)
+    + if is_in(round[last].area, at, is_in_gully) {
+      0
+    } else {
+      thickness_at(reports[last].patches, at)
+    }
+}
+
+// Returns the coats that are reported for a place, in the jobs' order.
+pub spec fn coats_for(at: Int, reports: [JobReport], round: [AimedJob], season: Size) -> [Coat] {
+  last = reports.size - 1
+  if not 0 <= last < round.size { return [] }
+  coats_for(at, reports[..last], round, season)
+    + coat_for(at, reports[last].patches, round[last].job.mix, season)
+}
+
+spec fn coat_for(at: Int, patches: [Patch], mix: Size, season: Size) -> [Coat] {
+  patch = patches.first_where(each => each.place == at) else return []
+  [Coat { mix, thickness: patch.thickness, season }]
+}
+
 // Returns what each job gives to each place.
 pub fn allot(
   places: [Place],
@@ -41,6 +102,18 @@ pub fn allot(
   is_in_gully: [Bool],
   standards: Standards,
 ) -> List<JobReport> {
+  spec minimum = standards.minimum_thickness
+
+  claim result.size == round.size
+  claim every index, report in result { is_sound(report, round[index], places, is_in_gully) }
+  claim every at, place in places { gain_at(at, result) >= shortfall_of(place, minimum) }
+    or (every index, report in result { report.used == round[index].job.plaster }
+      and every at, place in places { gain_at(at, result) <= shortfall_of(place, minimum) })
+
+  claim every at, place in places {
+    stray_gain_at(at, result, round, is_in_gully) <= shortfall_of(place, minimum)
+  }
+
   if round.is_empty() { return [] }
 
   counts_all_wear = round.any(aimed => aimed.job.scope is :whole_wall(_))
@@ -49,70 +122,86 @@ pub fn allot(
   areas = Areas.new(round.map(aimed => aimed.area), is_in_gully, priorities)
 
   // Every thin place is made safe before any is made good.
-  var stocks = round.map(aimed => aimed.job.plaster), needs = priorities.map(each => each.plaster)
-  urgent = make_safe(priorities, areas, edit stocks, edit needs)
+  var stocks = round.map(aimed => Stock { left: aimed.job.plaster })
+  var needs = priorities.map(priority => priority.plaster)
+  make_safe(priorities, areas, edit stocks, edit needs)
+  prove every at: Int {
+    urgent_at(at, stocks)
+      <= if 0 <= at < places.size { shortfall_of(places[at], minimum) } else { 0 }
+  }
+
+  prove every stock in stocks { stock.left == 0 }
+    or every at, place in places { urgent_at(at, stocks) >= shortfall_of(place, minimum) }
 
   var sheet = Sheet.new(places.size), reports = List<JobReport>()
   for index, aimed in round {
-    for patch in urgent[index] { sheet.add(patch.place, patch.thickness) }
+    invariant reports.size == index and sheet.amounts.size == places.size
+    invariant every amount in sheet.amounts { amount == 0 }
+    invariant every done, report in reports {
+      is_sound(report, round[done], places, is_in_gully)
+        and report.used >= total_of(stocks[done].urgent)
+    }
 
-    var left = stocks[index]
+    invariant every at in 0..places.size {
+      stray_gain_at(at, reports, round, is_in_gully) <= urgent_at(at, stocks[..index])
+        and gain_at(at, reports) >= urgent_at(at, stocks[..index])
+    }
+
+    invariant if every stock in stocks { stock.left == 0 } {
+      every at in 0..places.size { gain_at(at, reports) == urgent_at(at, stocks[..index]) }
+    }
+
+    sheet.add_all(stocks[index].urgent)
+    prove every at, place in places {
+      if place.is_opening { sheet.amounts[at] == 0 }
+    } by {
+      sum_without(stocks, index, stock => thickness_at(stock.urgent, at))
+    }
+
+    var left = stocks[index].left
     if left > 0 {
-      for rank in areas.ranks_in(index, priorities) {
-        if left == 0 or not includes(aimed.job.scope, priorities[rank], standards) { break }
-        sheet.add(priorities[rank].place, draw(edit left, edit needs[rank]))
-      }
+      queue = areas.ranks_in(index, priorities)
+      fill(edit sheet, queue, priorities, edit needs, aimed.job.scope, standards, edit left)
     }
 
     if left > 0 and aimed.job.scope is :whole_wall(thickness) {
       spread(edit sheet, areas.masonry_in(index, places), thickness, left)
     }
 
-    reports.push(report_of(sheet.take_patches(), index, areas))
+    patches = sheet.take_patches()
+    proof sum_same(
+      patches,
+      patch => if areas.covers(index, patch.place) { 0 } else { patch.thickness },
+      patch => if is_in(aimed.area, patch.place, is_in_gully) { 0 } else { patch.thickness },
+    )
+    reports.push(report_of(patches, index, areas))
   }
 
   reports
 }
 
-// Brings the thin places up to the minimum, and returns what each job gave for that.
-fn make_safe(
+// Gives each place in the queue what it still needs, as far as the scope and the stock go.
+fn fill(
+  edit sheet: Sheet,
+  queue: [Size],
   priorities: [Priority],
-  areas: Areas,
-  edit stocks: [Size],
   edit needs: [Size],
-) -> List<List<Patch>> {
-  var given = stocks.map(_ => List<Patch>()), first_stocked = 0
-  for rank, priority in priorities {
-    if priority.defect != :too_thin or first_stocked == stocks.size { break }
-
-    var short = priority.shortfall
-    for job in areas.jobs_holding(priority.place) {
-      thickness = draw(edit stocks[job], edit short)
-      if thickness > 0 { given[job].push(Patch { place: priority.place, thickness }) }
-    }
-
-    // If it's still short then those jobs have run out, so this only draws on the others.
-    while short > 0 and first_stocked < stocks.size {
-      thickness = draw(edit stocks[first_stocked], edit short)
-      if thickness > 0 {
-        given[first_stocked].push(Patch { place: priority.place, thickness })
-      }
-
-      if stocks[first_stocked] == 0 { first_stocked += 1 }
-    }
-
-    needs[rank] -= priority.shortfall - short
+  scope: Scope,
+  standards: Standards,
+  edit left: Size,
+) {
+  claim sheet.amounts.size == old sheet.amounts.size
+  claim sheet.amounts.sum() + left == (old sheet.amounts).sum() + old left and left <= old left
+  claim every at, amount in sheet.amounts {
+    amount >= (old sheet.amounts)[at]
+      and (amount == (old sheet.amounts)[at]
+        or any rank in queue { rank < priorities.size and priorities[rank].place == at })
   }
 
-  given
-}
-
-// Meets as much of a need as a stock can, and returns how much that is.
-fn draw(edit stock: Size, edit need: Size) -> Size {
-  amount = min(stock, need)
-  stock -= amount
-  need -= amount
-  amount
+  for rank in queue {
+    if left == 0 or not includes(scope, priorities[rank], standards) { break }
+    sheet.add(priorities[rank].place, draw(edit left, edit needs[rank]))
+  }
 }
 
 fn includes(scope: Scope, priority: Priority, standards: Standards) -> Bool {
@@ -127,12 +216,26 @@ fn includes(scope: Scope, priority: Priority, standards: Standards) -> Bool {
 
 // Adds an even coat. If plaster is short the coat is thinner, so that it leaves no step.
 fn spread(edit sheet: Sheet, masonry: [Size], thickness: Thickness, left: Size) {
+  claim sheet.amounts.size == old sheet.amounts.size
+  claim (old sheet.amounts).sum() <= sheet.amounts.sum() <= (old sheet.amounts).sum() + left
+  claim every at, amount in sheet.amounts {
+    amount >= (old sheet.amounts)[at] and (amount == (old sheet.amounts)[at] or masonry.has(at))
+  }
+
   if masonry.is_empty() { return }
   even = min(thickness, left / masonry.size)
-  for place in masonry { sheet.add(place, even) }
+  for done, place in masonry {
+    invariant sheet.amounts.sum() == (old sheet.amounts).sum() + even * done
+
+    sheet.add(place, even)
+  }
 }
 
 fn report_of(take patches: List<Patch>, job: Size, areas: Areas) -> JobReport {
+  claim result.patches == old patches and result.used == total_of(result.patches)
+  claim result.outside
+    == result.patches.sum(patch => if areas.covers(job, patch.place) { 0 } else { patch.thickness })
+
   used = patches.sum(patch => patch.thickness)
   outside = patches.sum(patch => if areas.holds(job, patch.place) { 0 } else { patch.thickness })
   JobReport { used, outside, patches }
@@ -140,9 +243,49 @@ fn report_of(take patches: List<Patch>, job: Size, areas: Areas) -> JobReport {
 
 // Puts on each job's coats, in the jobs' order.
 pub fn apply(edit places: [Place], round: [AimedJob], reports: [JobReport], season: Size) {
+  proved require reports.size == round.size
+  proved require every report in reports { are_in_order(report.patches) }
+  claim are_replastered(places, old places)
+  claim volume(places) == volume(old places) + reports.sum(report => total_of(report.patches))
+  claim every at, place in places {
+    place.layers.coats == (old places)[at].layers.coats + coats_for(at, reports, round, season)
+      and place.layers.thickness == (old places)[at].layers.thickness + gain_at(at, reports)
+  }
+
   for index, aimed in round {
-    for Patch { place, thickness } in reports[index].patches {
-      places[place].add_coat(Coat { mix: aimed.job.mix, thickness, season })
+    invariant are_replastered(places, old places)
+    invariant volume(places)
+      == volume(old places) + reports[..index].sum(report => total_of(report.patches))
+    invariant every at, place in places {
+      place.layers.coats
+          == (old places)[at].layers.coats + coats_for(at, reports[..index], round, season)
+        and place.layers.thickness
+          == (old places)[at].layers.thickness + gain_at(at, reports[..index])
     }
+
+    apply_job(edit places, reports[index].patches, aimed.job.mix, season)
+  }
+}
+
+fn apply_job(edit places: [Place], patches: [Patch], mix: Size, season: Size) {
+  proved require are_in_order(patches)
+  claim are_replastered(places, old places)
+  claim volume(places) == volume(old places) + total_of(patches)
+  claim every at, place in places {
+    place.layers.coats == (old places)[at].layers.coats + coat_for(at, patches, mix, season)
+      and place.layers.thickness == (old places)[at].layers.thickness + thickness_at(patches, at)
+  }
+
+  for done, patch in patches {
+    invariant are_replastered(places, old places)
+    invariant volume(places) == volume(old places) + total_of(patches[..done])
+    invariant every at, place in places {
+      place.layers.coats
+          == (old places)[at].layers.coats + coat_for(at, patches[..done], mix, season)
+        and place.layers.thickness
+          == (old places)[at].layers.thickness + thickness_at(patches[..done], at)
+    }
+
+    places[patch.place].add_coat(Coat { mix, thickness: patch.thickness, season })
   }
 }
