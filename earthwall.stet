@@ -8,7 +8,7 @@ import ./place {
   Place, Surface, are_blamed_for_wear, are_worn_from, newly_blames, is_as_surveyed, is_coated_from,
   has_landed, is_damp_explained, keeps_blame_until_filled, volume,
 }
-import ./plans { Outcome, Plan, Season, Year, YearRecord, best_first }
+import ./plans { Outcome, Plan, Season, Year, YearRecord, best_first, is_ahead_of }
 import ./priorities { Priority, is_bare, is_too_thin, rank, shortfall_of }
 import ./repairs {
   AimedJob, Job, JobReport, allot, apply, coats_for, gain_at, is_sound, stray_gain_at,
@@ -323,14 +323,76 @@ fn Wall.check_spout(self, index: Size, spout: Spout) fails Problem {
 
 // Does each year's work and then runs its season, and returns a record of each year.
 export fn Wall.follow(edit self, plan: Plan, seasons: [Season]) -> List<YearRecord> fails Problem {
+  claim succeeds == (old self).allows_plan(plan, seasons.size)
+  claim if fails { identical(self, old self) }
+
+  // The wall and the record are what doing the years one by one would give.
+  claim if succeeds {
+    result.size == plan.size
+      and any history: History { history.leads(old self, self, plan, seasons, result) }
+  }
+
   @check_plan(plan, seasons.size)
 
   var record = List<YearRecord>()
-  for index, year in plan { record.push(@follow_year(year, seasons[index])) }
+  spec var history = History { walls: [self] }
+  for index, year in plan {
+    invariant @allows_plan(plan, seasons.size) and record.size == index
+    invariant history.leads(old self, self, plan, seasons, record)
+
+    record.push(@follow_year(year, seasons[index]))
+    spec history = History { walls: history.walls + [self] }
+  }
+
   record
 }
 
+// A wall before its first year, and after each.
+spec data History { walls: List<Wall> }
+
+// Says that each year that's recorded takes one wall to the next, and gives that record.
+spec fn History.leads(
+  self,
+  first: Wall,
+  last: Wall,
+  plan: Plan,
+  seasons: [Season],
+  record: [YearRecord],
+) -> Bool {
+  @walls.size == record.size + 1
+    and record.size <= plan.size
+    and plan.size == seasons.size
+    and identical(@walls[0], first)
+    and identical(@walls[record.size], last)
+    and every index, noted in record {
+      if @walls[index].after_year(plan[index], seasons[index]) returns (after, year) {
+        identical(after, @walls[index + 1]) and year == noted
+      }
+    }
+}
+
+// Only claims use this, since they can't call a method that edits.
+fn Wall.after_year(self, year: Year, season: Season) -> (Wall, YearRecord) fails Problem {
+  var trial = self
+  record = trial.follow_year(year, season)
+  (trial, record)
+}
+
+spec fn Wall.allows_plan(self, plan: Plan, season_count: Int) -> Bool {
+  plan.size == season_count and every year in plan { @allows_year(year) }
+}
+
+spec fn Wall.allows_year(self, year: Year) -> Bool {
+  @allows_round(year.round) and every change in year.spout_changes {
+    change.index < @spouts.size
+      and change.spout.column + change.spout.width <= @width
+      and change.spout.row < @height
+  }
+}
+
 fn Wall.check_plan(self, plan: Plan, season_count: Size) fails Problem {
+  claim succeeds == @allows_plan(plan, season_count)
+
   if plan.size != season_count { fail :wrong_year_count(season_count) }
   for year in plan {
     for change in year.spout_changes { @check_spout(change.index, change.spout) }
@@ -339,6 +401,18 @@ fn Wall.check_plan(self, plan: Plan, season_count: Size) fails Problem {
 }
 
 fn Wall.follow_year(edit self, year: Year, season: Season) -> YearRecord fails Problem {
+  claim if (old self).allows_year(year) { succeeds }
+  claim @given == old @given and @spouts.size == old @spouts.size
+
+  // The counts are of the wall that the season left, and all the brick that's gone is reported.
+  claim if succeeds {
+    result.too_thin
+        == @places.count(place => is_too_thin(place, @given.standards.minimum_thickness))
+      and result.exposed == @places.count(place => is_bare(place))
+      and result.brick_lost
+        == (old @places).sum(place => place.layers.brick) - @places.sum(place => place.layers.brick)
+  }
+
   for change in year.spout_changes { @replace_spout(change.index, change.spout) }
   plaster_used = @do_round(year.round).map(report => report.used)
 
@@ -358,6 +432,23 @@ fn Wall.total_brick(self) -> Int { @places.sum(place => place.layers.brick) }
 // the fewest thin places, added up over its years. Ties go to the fewest exposed places, then to
 // the least plaster, and then to the earlier plan.
 export fn Wall.compare(self, plans: [Plan], seasons: [Season]) -> List<Outcome> fails Problem {
+  claim succeeds == every plan in plans { @allows_plan(plan, seasons.size) }
+
+  // Each plan is listed once, with the record of following it alone on a copy of the wall.
+  claim if succeeds {
+    result.size == plans.size and every outcome in result {
+      outcome.plan < plans.size and outcome.record == @record_of(plans[outcome.plan], seasons)
+    }
+  }
+
+  claim if succeeds {
+    every later in 0..result.size {
+      every earlier in 0..later {
+        result[earlier].plan != result[later].plan and is_ahead_of(result[earlier], result[later])
+      }
+    }
+  }
+
   // A fault in the last plan shouldn't have to wait for the others to be tried.
   for plan in plans { @check_plan(plan, seasons.size) }
 

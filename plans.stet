@@ -27,15 +27,38 @@ pub data YearRecord {
 // How one of the plans in a comparison fared. `plan` is its index among them.
 pub data Outcome { plan: Size, record: List<YearRecord> }
 
+spec fn too_thin_in(outcome: Outcome) -> Int { outcome.record.sum(year => year.too_thin) }
+spec fn exposed_in(outcome: Outcome) -> Int { outcome.record.sum(year => year.exposed) }
+spec fn plaster_in(outcome: Outcome) -> Int { outcome.record.sum(year => year.plaster_used.sum()) }
+
+pub spec fn is_ahead_of(a: Outcome, b: Outcome) -> Bool {
+  if too_thin_in(a) != too_thin_in(b) { return too_thin_in(a) < too_thin_in(b) }
+  if exposed_in(a) != exposed_in(b) { return exposed_in(a) < exposed_in(b) }
+  if plaster_in(a) != plaster_in(b) { return plaster_in(a) < plaster_in(b) }
+  a.plan < b.plan
+}
+
 // Every year counts, since a plan's last year can hide a bad first one.
 pub fn best_first(take outcomes: List<Outcome>) -> List<Outcome> {
-  outcomes.sort_by(
-    outcome => (
-      outcome.record.sum(year => year.too_thin),
-      outcome.record.sum(year => year.exposed),
-      outcome.record.sum(year => year.plaster_used.sum()),
-      outcome.plan,
-    )
-  )
+  claim is_permutation(result, old outcomes)
+  claim every later in 0..result.size {
+    every earlier in 0..later { not is_ahead_of(result[later], result[earlier]) }
+  }
+
+  outcomes.sort_by(outcome => score_of(outcome))
   outcomes
+}
+
+fn score_of(outcome: Outcome) -> (Int, Int, Int, Int) {
+  claim result.0 == too_thin_in(outcome) and result.1 == exposed_in(outcome)
+  claim result.2 == plaster_in(outcome) and result.3 == outcome.plan
+
+  var too_thin = 0, exposed = 0, plaster = 0
+  for year in outcome.record {
+    too_thin += year.too_thin
+    exposed += year.exposed
+    for used in year.plaster_used { plaster += used }
+  }
+
+  (too_thin, exposed, plaster, outcome.plan)
 }
