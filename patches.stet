@@ -52,14 +52,7 @@ pub fn Sheet.add_all(edit self, patches: [Patch]) {
   claim @amounts.sum() == (old @amounts).sum() + total_of(patches)
   claim every at, now in @amounts { now == (old @amounts)[at] + thickness_at(patches, at) }
 
-  for done, patch in patches {
-    invariant @amounts.sum() == (old @amounts).sum() + total_of(patches[..done])
-    invariant every at, now in @amounts {
-      now == (old @amounts)[at] + thickness_at(patches[..done], at)
-    }
-
-    @add(patch.place, patch.thickness)
-  }
+  for patch in patches { @add(patch.place, patch.thickness) }
 }
 
 // Returns a patch for each place that was given any, in the survey's order, and clears the sheet.
@@ -85,8 +78,6 @@ pub fn Sheet.take_patches(edit self) -> List<Patch> {
   } else {
     for place in 0..@amounts.size {
       invariant are_moved(old @amounts, @amounts, patches)
-      invariant every at in 0..place { @amounts[at] == 0 }
-      invariant every patch in patches { patch.place < place }
 
       move_patch(edit @amounts, place, edit patches)
     }

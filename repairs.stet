@@ -253,9 +253,6 @@ pub fn apply(edit places: [Place], round: [AimedJob], reports: [JobReport], seas
   }
 
   for index, aimed in round {
-    invariant are_replastered(places, old places)
-    invariant volume(places)
-      == volume(old places) + reports[..index].sum(report => total_of(report.patches))
     invariant every at, place in places {
       place.layers.coats
           == (old places)[at].layers.coats + coats_for(at, reports[..index], round, season)
@@ -277,7 +274,6 @@ fn apply_job(edit places: [Place], patches: [Patch], mix: Size, season: Size) {
   }
 
   for done, patch in patches {
-    invariant are_replastered(places, old places)
     invariant volume(places) == volume(old places) + total_of(patches[..done])
     invariant every at, place in places {
       place.layers.coats

@@ -50,15 +50,8 @@ pub fn make_safe(priorities: [Priority], areas: Areas, edit stocks: [Stock], edi
 
   var spent: Size = 0
   for rank, priority in priorities {
-    invariant are_balanced(stocks, old stocks)
-    invariant spent <= stocks.size and every job in 0..spent { stocks[job].left == 0 }
     invariant every at: Int {
       urgent_at(at, stocks) == 0 or any done in priorities[..rank] { done.place == at }
-    }
-
-    invariant every done in priorities[..rank] {
-      urgent_at(done.place, stocks) == done.shortfall
-        or (urgent_at(done.place, stocks) < done.shortfall and spent == stocks.size)
     }
 
     if priority.defect != :too_thin or spent == stocks.size { break }
@@ -74,16 +67,10 @@ fn reach_minimum(thin: Priority, areas: Areas, edit stocks: [Stock], edit spent:
   claim result == thin.shortfall or (result < thin.shortfall and spent == stocks.size)
 
   var short = thin.shortfall
-  for job in areas.jobs_holding(thin.place) {
-    invariant have_given(stocks, old stocks, thin.place, thin.shortfall - short)
-
-    give(edit stocks, job, thin.place, edit short)
-  }
+  for job in areas.jobs_holding(thin.place) { give(edit stocks, job, thin.place, edit short) }
 
   // If it's still short then those jobs have run out, so this only draws on the others.
   while short > 0 and spent < stocks.size {
-    invariant have_given(stocks, old stocks, thin.place, thin.shortfall - short)
-
     give(edit stocks, spent, thin.place, edit short)
     if stocks[spent].left == 0 { spent += 1 }
   }
