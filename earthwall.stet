@@ -43,7 +43,7 @@ pub type Wall {
   standards: Standards,
   seasons_passed: Size = 0,
   given: ProofOnly<Given>,
-  // The places as the survey, the latest storm or the latest repair left them. A claim on `every
+  // The places as the survey, the latest storm or the latest round left them. A claim on `every
   // method` would do the same job, but a release's header lists any such claim as not proved.
   last_worked: ProofOnly<List<Place>>,
   // All the water that has ever reached the ground.
