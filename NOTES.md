@@ -1,7 +1,11 @@
 # Notes
 
 ## Open questions about the spec
-There are none.
+- **May a job go on to looks when a coat limit leaves a place too thin?** The ticket on coat limits says
+  that the job goes on to its next place, and rule 5 says that no plaster goes on looks while any place
+  is too thin. Both the limit and rule 5 are kept. The jobs go on to the other thin places, as far as
+  the minimum, and the rest of their plaster is left unused. So one deep hollow can hold up all other
+  work for several rounds, unless a round has enough jobs to bring it up to the minimum.
 
 ## Rules that must always hold
 1. Erosion takes the outermost coat first. It never touches a coat, or the brick, that's still covered.
@@ -17,6 +21,9 @@ There are none.
 9. Blame decides nothing else: no thickness, coat, damp, path or repair, no gully's places or depth,
    and no priority's rank.
 10. A plan's record is what doing its years one by one would give, whatever it's compared with.
+11. In one round, no job gives a place more than its coat limit. What that holds back is never reported
+    as used.
+12. A job with no coat limit is never held back, however much a place needs.
 
 ## Other rules
 ### Water and wear
@@ -55,6 +62,16 @@ There are none.
 - A job gives a place one coat at most, and the coats go on in the jobs' order, whichever was drawn on
   first.
 - A round with no jobs does nothing, even if there are thin places.
+
+### Coat limits
+- A limit holds at a thin place too, and outside the job's area. A thin place passes over a job that has
+  given it its limit, just as it does one that has run out, and draws on the next.
+- Thin places draw on the jobs in the usual order, even if another way of sharing would make more of them
+  safe. Whether any is left too thin is judged once they've all drawn on every job.
+- A later round ranks a partly filled place as it then is. It's no longer exposed, and it's only a blemish
+  if it still lacks the blemish depth.
+- `whole_wall`'s even coat doesn't wait for a hollow that the limit has left partly filled. That place
+  gets none of it, and no later job owes it what it missed.
 
 ### Plans
 - A year's changes of spout are made in order, so the last one to a spout stands. Each has to be valid,
