@@ -5,7 +5,7 @@ import ./layers { Coat }
 import ./patches { Patch, Sheet, are_in_order, thickness_at, total_of }
 import ./place { Place, are_replastered, volume }
 import ./priorities { Priority, rank, shortfall_of }
-import ./stocks { Stock, draw, make_safe, urgent_at }
+import ./stocks { Stock, draw, make_safe, urgent_at, within_limit }
 import ./survey { Standards, Thickness }
 
 // How far down the priorities a job goes. Each includes the ones before it.
@@ -21,6 +21,8 @@ pub data Job {
   // What's available. One unit of plaster makes one place one unit thicker.
   plaster: Size,
   scope: Scope,
+  // The most that it gives to any one place in a round, or 0 for no limit.
+  coat_limit: Thickness = 0,
 }
 
 // One of a round's jobs. Its plaster only leaves its area to bring a place up to the minimum.
@@ -122,9 +124,10 @@ pub fn allot(
   areas = Areas.new(round.map(aimed => aimed.area), is_in_gully, priorities)
 
   // Every thin place is made safe before any is made good.
-  var stocks = round.map(aimed => Stock { left: aimed.job.plaster })
+  var stocks =
+    round.map(aimed => Stock { left: aimed.job.plaster, coat_limit: aimed.job.coat_limit })
   var needs = priorities.map(priority => priority.plaster)
-  make_safe(priorities, areas, edit stocks, edit needs)
+  is_safe = make_safe(priorities, areas, edit stocks, edit needs)
   prove every at: Int {
     urgent_at(at, stocks)
       <= if 0 <= at < places.size { shortfall_of(places[at], minimum) } else { 0 }
@@ -158,14 +161,15 @@ pub fn allot(
       sum_without(stocks, index, stock => thickness_at(stock.urgent, at))
     }
 
-    var left = stocks[index].left
+    // Coat limits can leave a place too thin with plaster to spare. None of that goes on looks.
+    var left = if is_safe { stocks[index].left } else { 0 }
     if left > 0 {
       queue = areas.ranks_in(index, priorities)
-      fill(edit sheet, queue, priorities, edit needs, aimed.job.scope, standards, edit left)
+      fill(edit sheet, queue, priorities, edit needs, aimed.job, standards, edit left)
     }
 
     if left > 0 and aimed.job.scope is :whole_wall(thickness) {
-      spread(edit sheet, areas.masonry_in(index, places), thickness, left)
+      spread(edit sheet, areas.masonry_in(index, places), thickness, aimed.job.coat_limit, left)
     }
 
     patches = sheet.take_patches()
@@ -180,13 +184,13 @@ pub fn allot(
   reports
 }
 
-// Gives each place in the queue what it still needs, as far as the scope and the stock go.
+// Gives each place in the queue what it still needs, as far as the job's scope, stock and limit go.
 fn fill(
   edit sheet: Sheet,
   queue: [Size],
   priorities: [Priority],
   edit needs: [Size],
-  scope: Scope,
+  job: Job,
   standards: Standards,
   edit left: Size,
 ) {
@@ -199,8 +203,11 @@ fn fill(
   }
 
   for rank in queue {
-    if left == 0 or not includes(scope, priorities[rank], standards) { break }
-    sheet.add(priorities[rank].place, draw(edit left, edit needs[rank]))
+    if left == 0 or not includes(job.scope, priorities[rank], standards) { break }
+
+    place = priorities[rank].place
+    allowed = within_limit(needs[rank], job.coat_limit, sheet.amounts[place])
+    sheet.add(place, draw(edit left, edit needs[rank], allowed))
   }
 }
 
@@ -214,8 +221,15 @@ fn includes(scope: Scope, priority: Priority, standards: Standards) -> Bool {
   }
 }
 
-// Adds an even coat. If plaster is short the coat is thinner, so that it leaves no step.
-fn spread(edit sheet: Sheet, masonry: [Size], thickness: Thickness, left: Size) {
+// Adds an even coat. If plaster is short the coat is thinner, so that it leaves no step. What the
+// limit holds back at one place doesn't thicken it at the others.
+fn spread(
+  edit sheet: Sheet,
+  masonry: [Size],
+  thickness: Thickness,
+  coat_limit: Thickness,
+  left: Size,
+) {
   claim sheet.amounts.size == old sheet.amounts.size
   claim (old sheet.amounts).sum() <= sheet.amounts.sum() <= (old sheet.amounts).sum() + left
   claim every at, amount in sheet.amounts {
@@ -225,9 +239,9 @@ fn spread(edit sheet: Sheet, masonry: [Size], thickness: Thickness, left: Size) 
   if masonry.is_empty() { return }
   even = min(thickness, left / masonry.size)
   for done, place in masonry {
-    invariant sheet.amounts.sum() == (old sheet.amounts).sum() + even * done
+    invariant sheet.amounts.sum() <= (old sheet.amounts).sum() + even * done
 
-    sheet.add(place, even)
+    sheet.add(place, within_limit(even, coat_limit, sheet.amounts[place]))
   }
 }
 

@@ -1,20 +1,7 @@
 // Rounds of jobs, each aimed at its own area.
 
-import ./earthwall { Wall }
 import ./layers { Coat }
-import ./repairs { AimedJob }
-import ./samples { aimed, mud, neglected_wall, shea, thicknesses, wall_of }
-
-// Returns what each job used, how much of that was outside its area, and its coats by place.
-fn work(edit wall: Wall, round: [AimedJob]) -> List<(Int, Int, List<(Int, Int)>)> {
-  wall.do_round(round).map(
-    report => (
-      Int(report.used),
-      Int(report.outside),
-      report.patches.map(patch => (Int(patch.place), Int(patch.thickness))),
-    )
-  )
-}
+import ./samples { aimed, mud, neglected_wall, shea, thicknesses, wall_of, work }
 
 test "a job leaves its area only to reach the minimum" {
   var wall = neglected_wall()

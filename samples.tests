@@ -65,22 +65,37 @@ pub fn aimed(mix: Size, plaster: Size, scope: Scope, area: Area) -> AimedJob {
   AimedJob { job: Job { mix, plaster, scope }, area }
 }
 
+// Returns what each job used, how much of that was outside its area, and its coats by place.
+pub fn work(edit wall: Wall, round: [AimedJob]) -> List<(Int, Int, List<(Int, Int)>)> {
+  wall.do_round(round).map(
+    report => (
+      Int(report.used),
+      Int(report.outside),
+      report.patches.map(patch => (Int(patch.place), Int(patch.thickness))),
+    )
+  )
+}
+
 pub const leaking_spout = Spout { ..spout_at(1, 0), roof_area: 30 }
 
 // One row, whose places are sound, a blemish, exposed, too thin, slightly worn and an opening. The
 // exposed place and the thin one are a gully, and a spout spills on the blemish.
 pub fn neglected_wall() -> Wall {
-  sections = [(100, 20), (100, 12), (100, 0), (90, 0), (100, 18)]
+  row_of([(100, 20), (100, 12), (100, 0), (90, 0), (100, 18)], leaking_spout, 100)
+}
+
+// One row, with the brick and the mud plaster of each place, and then an opening.
+pub fn row_of(sections: [(Int, Int)], spout: Spout, minimum_thickness: Int) -> Wall {
   places =
     sections.map(((brick, plaster)) => Surveyed.masonry(Section { brick, plaster, mix: mud }))
   brick = Material { resistance: 100, damp_fade: 1000, daily_drying: 0 }
   Wall.new(
-    Survey { width: 6, height: 1, places: places + [:opening], spouts: [leaking_spout] },
+    Survey { width: places.size + 1, height: 1, places: places + [:opening], spouts: [spout] },
     Materials {
       brick,
       mixes: [Material { ..brick, resistance: 10 }, Material { ..brick, resistance: 50 }],
     },
     Rates { turning_depth: 1, saturating_water: 1000, damp_wear: 0 },
-    Standards { minimum_thickness: 100, sound_plaster: 20, blemish_depth: 5, gully_depth: 5 },
+    Standards { minimum_thickness, sound_plaster: 20, blemish_depth: 5, gully_depth: 5 },
   )
 }

@@ -3,9 +3,10 @@
 import ./areas { Areas }
 import ./patches { Patch, thickness_at, total_of }
 import ./priorities { Priority }
+import ./survey { Thickness }
 
 // One job's plaster. `urgent` is what it has given to thin places.
-pub data Stock { left: Size, urgent: List<Patch> = [] }
+pub data Stock { left: Size, coat_limit: Thickness, urgent: List<Patch> = [] }
 
 // Returns what all the jobs have given to a thin place.
 pub spec fn urgent_at(at: Int, stocks: [Stock]) -> Int {
@@ -28,8 +29,14 @@ spec fn have_given(now: [Stock], before: [Stock], place: Int, amount: Int) -> Bo
   }
 }
 
-// Goes through the thin places in order, and takes what each is given off its need.
-pub fn make_safe(priorities: [Priority], areas: Areas, edit stocks: [Stock], edit needs: [Size]) {
+// Goes through the thin places in order, and takes what each is given off its need. Returns
+// whether they all reached the minimum.
+pub fn make_safe(
+  priorities: [Priority],
+  areas: Areas,
+  edit stocks: [Stock],
+  edit needs: [Size],
+) -> Bool {
   proved require every stock in stocks { stock.urgent.is_empty() }
   proved require every later in 0..priorities.size {
     every earlier in 0..later {
@@ -48,46 +55,66 @@ pub fn make_safe(priorities: [Priority], areas: Areas, edit stocks: [Stock], edi
     if each.defect == :too_thin { urgent_at(each.place, stocks) == each.shortfall }
   }
 
-  var spent: Size = 0
+  var stocked = List<Size>.filled_by(stocks.size, job => job).reversed(), is_safe = true
   for rank, priority in priorities {
     invariant every at: Int {
       urgent_at(at, stocks) == 0 or any done in priorities[..rank] { done.place == at }
     }
 
-    if priority.defect != :too_thin or spent == stocks.size { break }
-    needs[rank] -= reach_minimum(priority, areas, edit stocks, edit spent)
+    if priority.defect != :too_thin { break }
+    if stocked.is_empty() { return false }
+
+    given = reach_minimum(priority, areas, edit stocks, edit stocked)
+    needs[rank] -= given
+    if given < priority.shortfall { is_safe = false }
   }
+
+  is_safe
 }
 
-// Returns how much the place was given. The first `spent` jobs are known to have run out.
-fn reach_minimum(thin: Priority, areas: Areas, edit stocks: [Stock], edit spent: Size) -> Size {
-  proved require spent <= stocks.size and every job in 0..spent { stocks[job].left == 0 }
-  claim spent <= stocks.size and every job in 0..spent { stocks[job].left == 0 }
+// Returns how much the place was given. `stocked` has the jobs that aren't known to have run out,
+// last first, so that thousands of empty ones aren't asked again for each place.
+fn reach_minimum(
+  thin: Priority,
+  areas: Areas,
+  edit stocks: [Stock],
+  edit stocked: List<Size>,
+) -> Size {
   claim have_given(stocks, old stocks, thin.place, result)
-  claim result == thin.shortfall or (result < thin.shortfall and spent == stocks.size)
 
   var short = thin.shortfall
   for job in areas.jobs_holding(thin.place) { give(edit stocks, job, thin.place, edit short) }
 
-  // If it's still short then those jobs have run out, so this only draws on the others.
-  while short > 0 and spent < stocks.size {
-    give(edit stocks, spent, thin.place, edit short)
-    if stocks[spent].left == 0 { spent += 1 }
+  // If it's still short then those jobs have given all they can, so this only draws on the others.
+  var asked = List<Size>()
+  while short > 0 and stocked.pop() is some(job) {
+    give(edit stocks, job, thin.place, edit short)
+    if stocks[job].left > 0 { asked.push(job) }
   }
 
+  while asked.pop() is some(job) { stocked.push(job) }
   thin.shortfall - short
 }
 
 fn give(edit stocks: [Stock], job: Size, place: Size, edit short: Size) {
   claim short <= old short and have_given(stocks, old stocks, place, old short - short)
 
-  thickness = draw(edit stocks[job].left, edit short)
+  // A job gives a place all that it can the first time that it's asked.
+  if stocks[job].urgent.last()?.place == place { return }
+
+  allowed = within_limit(short, stocks[job].coat_limit, 0)
+  thickness = draw(edit stocks[job].left, edit short, allowed)
   if thickness > 0 { stocks[job].urgent.push(Patch { place, thickness }) }
 }
 
-// Meets as much of a need as what's left of a stock can, and returns how much that is.
-pub fn draw(edit left: Size, edit need: Size) -> Size {
-  amount = min(left, need)
+// Returns how much of what's wanted a job may give to a place, where it has already given some.
+pub fn within_limit(wanted: Size, coat_limit: Thickness, given: Size) -> Size {
+  if coat_limit == 0 { wanted } else { min(wanted, coat_limit - given) }
+}
+
+// Meets as much of a need as is allowed and is left in a stock, and returns how much that is.
+pub fn draw(edit left: Size, edit need: Size, allowed: Size) -> Size {
+  amount = min(left, allowed)
   left -= amount
   need -= amount
   amount

@@ -17,7 +17,6 @@
 namespace earthwall {
 
 using Coat = earthwall_Coat;
-using Job = earthwall_Job;
 using Material = earthwall_Material;
 using Patch = earthwall_Patch;
 using Priority = earthwall_Priority;
@@ -58,6 +57,13 @@ struct Gully {
   std::vector<int64_t> places;
   int64_t depth;
   std::vector<Share> sources;
+};
+
+// Unlike the C struct, this has no coat limit unless it's given one, however it's initialized.
+struct Job {
+  int64_t mix, plaster;
+  Scope scope;
+  int64_t coat_limit = 0;
 };
 
 struct Area {
@@ -158,10 +164,14 @@ List lend(const std::vector<Item> &items) {
   return {const_cast<Item *>(items.data()), items.size(), 0};
 }
 
+inline earthwall_Job lend_job(const Job &job) {
+  return {.mix = job.mix, .plaster = job.plaster, .scope = job.scope, .coat_limit = job.coat_limit};
+}
+
 inline std::vector<earthwall_AimedJob> lend_jobs(const Round &round) {
   std::vector<earthwall_AimedJob> lent;
   for (const auto &[job, area] : round) {
-    lent.push_back({.job = job, .area = {.kind = area.kind, .places = lend<earthwall_IntList>(area.places)}});
+    lent.push_back({.job = lend_job(job), .area = {.kind = area.kind, .places = lend<earthwall_IntList>(area.places)}});
   }
   return lent;
 }
@@ -248,7 +258,8 @@ class Wall {
   int64_t repair(const Job &job) {
     int64_t used = 0;
     change([&](earthwall_Wall *wall) {
-      used = detail::call_or_throw<earthwall_IntOrProblem>(earthwall_try_Wall_repair, wall, &job).ok;
+      earthwall_Job lent = detail::lend_job(job);
+      used = detail::call_or_throw<earthwall_IntOrProblem>(earthwall_try_Wall_repair, wall, &lent).ok;
     });
     return used;
   }

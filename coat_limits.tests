@@ -1,0 +1,133 @@
+// Jobs that limit how thick they lay their plaster.
+
+import ./areas { Area }
+import ./earthwall { Wall }
+import ./layers { Coat }
+import ./plans { Plan, Year }
+import ./repairs { AimedJob, Job, Scope }
+import ./samples {
+  aimed, calm, draw, mud, row_of, sample_materials, sample_rates, sample_standards, shea, spout_at,
+  thicknesses, work,
+}
+import ./survey { Spout, Standards }
+import ./weather { Storm }
+
+fn limited(
+  mix: Size,
+  plaster: Size,
+  scope: Scope,
+  coat_limit: Int,
+  area: Area = :whole_facade,
+) -> AimedJob {
+  AimedJob { job: Job { mix, plaster, scope, coat_limit }, area }
+}
+
+// Places 2, 3 and 1 need 20, 16 and 8, and the first two are a gully. A spout spills on place 2.
+// The places are 120, 112, 100, 104 and 118 thick.
+fn hollowed_wall(minimum: Int = 80) -> Wall {
+  sections = [(100, 20), (100, 12), (100, 0), (100, 4), (100, 18)]
+  row_of(sections, Spout { ..spout_at(2, 0), roof_area: 12 }, minimum)
+}
+
+fn year_of(coat_limit: Int) -> Year {
+  Year { spout_changes: [], round: [limited(mud, 100, :blemishes, coat_limit)] }
+}
+
+test "a repair leaves a deep hollow partly filled" {
+  var wall = hollowed_wall()
+  expect wall.repair(Job { mix: mud, plaster: 100, scope: :blemishes, coat_limit: 10 }) == 28
+  expect thicknesses(wall) == [120, 120, 110, 114, 118, 0]
+  expect wall.priorities().map(each => (each.place, each.defect, each.plaster))
+    == [(2, :blemish, 10), (3, :blemish, 6)]
+}
+
+fn work_on_hollows(round: [AimedJob]) -> List<(Int, Int, List<(Int, Int)>)> {
+  var wall = hollowed_wall()
+  work(edit wall, round)
+}
+
+test "what the limit holds back goes on to the next place" {
+  expect work_on_hollows([limited(mud, 25, :blemishes, 10)])
+    == [(25, 0, [(1, 5), (2, 10), (3, 10)])]
+}
+
+test "a limit of 0 is none, and so is the default" {
+  job = each(limited(mud, 25, :blemishes, 0), aimed(mud, 25, :blemishes, :whole_facade))
+  expect work_on_hollows([job]) == [(25, 0, [(2, 20), (3, 5)])]
+}
+
+test "a job with no limit can lay more than the largest limit" {
+  standards = Standards { ..sample_standards, minimum_thickness: 10_000_000 }
+  var wall = Wall.new(draw("a"), sample_materials, sample_rates, standards), other = copy wall
+  job = Job { mix: mud, plaster: 99_000_000, scope: :whole_wall(10_000_000) }
+  expect wall.repair(job) == 19_999_999
+  expect other.repair(Job { ..job, coat_limit: 10_000_000 }) == 10_000_000
+}
+
+test "a later job gives a place more, as a coat of its own" {
+  var wall = hollowed_wall()
+  round = [limited(shea, 100, :blemishes, 6, :gullies), limited(mud, 100, :blemishes, 12)]
+  expect work(edit wall, round) == [(12, 0, [(2, 6), (3, 6)]), (30, 0, [(1, 8), (2, 12), (3, 10)])]
+  expect wall.coats_at(2).map(coat => (coat.mix, coat.thickness)) == [(shea, 6), (mud, 12)]
+  expect thicknesses(wall)[2] == 118
+}
+
+test "the filling and the even coat share one limit" {
+  expect work_on_hollows([limited(mud, 100, :whole_wall(5), 10)])
+    == [(42, 0, [(0, 5), (1, 10), (2, 10), (3, 10), (4, 7)])]
+}
+
+test "the even coat is worked out over all the masonry, and what's held back of it is unused" {
+  expect work_on_hollows([limited(mud, 45, :whole_wall(5), 10)])
+    == [(38, 0, [(0, 3), (1, 10), (2, 10), (3, 10), (4, 5)])]
+}
+
+test "a later year gives a place more" {
+  var wall = hollowed_wall()
+  record = wall.follow([year_of(10), year_of(10)], [[], []])
+  expect record.map(year => year.plaster_used) == [[28], [16]]
+  expect wall.coats_at(2)
+    == [Coat { mix: mud, thickness: 10, season: 0 }, Coat { mix: mud, thickness: 10, season: 1 }]
+}
+
+test "plans are compared within their limits" {
+  plans: List<Plan> = [[year_of(10)], [year_of(0)], [year_of(15)]]
+  outcomes = hollowed_wall().compare(plans, [[Storm { ..calm, roof_rain: 10 }]])
+  expect outcomes.map(outcome => outcome.plan) == [2, 1, 0]
+  years = outcomes.flat_map(outcome => outcome.record)
+  expect years.map(year => year.plaster_used) == [[38], [44], [28]]
+  expect years.map(year => (year.exposed, year.brick_lost)) == [(0, 0), (0, 0), (1, 0)]
+}
+
+// With a minimum of 110, places 2 and 3 lack 10 and 6 of it.
+
+test "what a thin place was given counts toward the limit" {
+  var wall = hollowed_wall(110)
+  expect work(edit wall, [limited(mud, 100, :blemishes, 12)])
+    == [(32, 0, [(1, 8), (2, 12), (3, 12)])]
+}
+
+test "nothing goes on looks while a limit leaves a place too thin" {
+  var wall = hollowed_wall(110)
+  job = limited(mud, 100, each(Scope.thin_places, :exposed_brick, :blemishes, :whole_wall(5)), 8)
+  expect work(edit wall, [job]) == [(14, 0, [(2, 8), (3, 6)])]
+  expect wall.priorities()[0].shortfall == 2
+}
+
+test "the work goes on in the round that makes the last thin place safe" {
+  var wall = hollowed_wall(110)
+  record = wall.follow([year_of(4), year_of(4), year_of(4)], [[], [], []])
+  expect record.map(year => (year.plaster_used[0], year.too_thin)) == [(8, 2), (6, 1), (12, 0)]
+}
+
+test "a thin place passes over a job that has given its limit, even for one from another area" {
+  var wall = hollowed_wall(110)
+  round = [
+    limited(shea, 100, :blemishes, 3, :places([1])),
+    limited(mud, 0, :blemishes, 0),
+    limited(shea, 100, :blemishes, 0, :places([])),
+    limited(mud, 100, :blemishes, 4, :gullies),
+  ]
+  expect work(edit wall, round)
+    == [(8, 5, [(1, 3), (2, 3), (3, 2)]), (0, 0, []), (3, 3, [(2, 3)]), (8, 0, [(2, 4), (3, 4)])]
+}
