@@ -10,7 +10,7 @@ import ./plans { Outcome, Plan, Season, YearRecord }
 import ./repairs { AimedJob, Job, JobReport }
 import ./sources { Share, Source }
 import ./survey { Spout, Standards, Survey, Surveyed }
-import ./trials { Trial, draw_planned_trial, draw_trial }
+import ./trials { Trial, draw_limited_trial, draw_planned_trial, draw_trial }
 import ./weather { Rates, Storm }
 
 // One unit of plaster. The jobs are counted from 1, and the survey's plaster has 0.
@@ -250,9 +250,15 @@ fn Model.places_in(self, area: Area) -> List<Int> {
 // A job in a round. `heaps` has the units that it has set aside for each place.
 data Crew { job: Job, area: List<Int>, left: Int, heaps: List<Int> }
 
+fn Crew.is_at_limit(self, at: Int) -> Bool {
+  @job.coat_limit != 0 and @heaps[at] == @job.coat_limit
+}
+
 // Sets a job's plaster aside for a place, until all the jobs' together would make it this thick.
 fn Model.set_aside(self, edit crews: [Crew], index: Int, at: Int, target: Int) {
-  while crews[index].left > 0 and @promised(crews, at) < target {
+  while crews[index].left > 0
+      and not crews[index].is_at_limit(at)
+      and @promised(crews, at) < target {
     crews[index].left -= 1
     crews[index].heaps[at] += 1
   }
@@ -277,8 +283,11 @@ fn Model.take_turn(self, edit crews: [Crew], index: Int) {
     }
   }
 
+  // Each pass counts against the stock as a unit for every place, even one that's at its limit.
+  var spare = crews[index].left
   for _ in 0..coat {
-    if area.is_empty() or crews[index].left < area.size { break }
+    if area.is_empty() or spare < area.size { break }
+    spare -= area.size
     for at in area { @set_aside(edit crews, index, at, @promised(crews, at) + 1) }
   }
 }
@@ -301,7 +310,11 @@ fn Model.round(edit self, round: [AimedJob]) -> List<JobReport> {
     }
   }
 
-  for index in 0..crews.size { @take_turn(edit crews, index) }
+  for index in 0..crews.size {
+    if @ranking(1)[0].any(at => @promised(crews, at) < @standards.minimum_thickness) { break }
+    @take_turn(edit crews, index)
+  }
+
   crews.map(crew => @plaster(crew))
 }
 
@@ -546,6 +559,14 @@ test "planned work agrees with a plain model" {
 
 test "planned work agrees with a plain model, for any seed" (seed: Int) {
   expect_agreement(draw_planned_trial(seed))
+}
+
+test "work with coat limits agrees with a plain model" {
+  expect_agreement(draw_limited_trial(each(0..1000)))
+}
+
+test "work with coat limits agrees with a plain model, for any seed" (seed: Int) {
+  expect_agreement(draw_limited_trial(seed))
 }
 
 test "two shares that only rounding makes equal are listed as a tie" {

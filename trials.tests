@@ -66,6 +66,40 @@ pub fn draw_planned_trial(seed: Int) -> Trial {
   Trial { ..trial, steps }
 }
 
+// Draws the same planned trial, but gives most of its jobs a coat limit.
+pub fn draw_limited_trial(seed: Int) -> Trial {
+  var trial = draw_planned_trial(seed), rng = random.new(seed ^ 0x5555)
+
+  // Limits often leave a place too thin, which stops all other work, so some walls ask for less.
+  if rng.chance(0.5) { trial.standards.minimum_thickness /= 4 }
+
+  for edit step in trial.steps {
+    match edit step {
+      :repair(job) => limit_job(edit rng, edit job)
+      :round(round) => limit_round(edit rng, edit round)
+      :follow(plan, _) => limit_plan(edit rng, edit plan)
+      :compare(plans, _) => {
+        for edit plan in plans { limit_plan(edit rng, edit plan) }
+      }
+      :season(_) | :replace_spout(_, _) | :go_on_with_a_copy => {}
+    }
+  }
+
+  trial
+}
+
+fn limit_job(edit rng: Rng, edit job: Job) {
+  job.coat_limit = pick(edit rng, 0, if rng.chance(0.7) { 8 } else { 40 })
+}
+
+fn limit_round(edit rng: Rng, edit round: [AimedJob]) {
+  for edit aimed in round { limit_job(edit rng, edit aimed.job) }
+}
+
+fn limit_plan(edit rng: Rng, edit plan: Plan) {
+  for edit year in plan { limit_round(edit rng, edit year.round) }
+}
+
 // Includes both ends, and favors them.
 fn pick(edit rng: Rng, low: Int, high: Int) -> Int {
   match rng.below(12) {
