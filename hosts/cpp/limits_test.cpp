@@ -39,6 +39,11 @@ static bool survives(int64_t width, int64_t height, int64_t spouts, int64_t resi
   auto outcomes = wall.compare({Plan(1), lavish}, {{}});
   if (outcomes.at(0).record.at(0).too_thin != 0 || outcomes.at(1).record.at(0).too_thin != int64_t(thin)) return false;
 
+  // Every place takes the largest coat limit, and a hole needs all of that to reach the minimum.
+  Job limited = largest;
+  limited.coat_limit = max_thickness;
+  if (Wall(wall).repair(limited) != width * height * max_thickness) return false;
+
   Wall repaired = wall;
   repaired.repair(largest);
   return repaired.priorities().empty() && int64_t(repaired.runoff_from(0).size()) == height;
@@ -72,14 +77,24 @@ static bool does_many_jobs_quickly(int64_t side) {
     round.back().area.places.push_back(at);
   }
 
-  Wall repaired = wall;
+  Wall repaired = wall, unworked = wall;
   std::clock_t start = std::clock();
   repaired.repair({.mix = 0, .plaster = int64_t(1) << 56, .scope = whole_wall(1)});
   std::clock_t after_repair = std::clock();
   auto record = wall.follow({{.spout_changes = {}, .round = round}}, {{}});
   double repairs = double(std::clock() - after_repair) / (after_repair - start + 1);
   std::printf("A round of %zu jobs took as long as %.1f repairs\n", round.size(), repairs);
-  return record.at(0).too_thin == 0 && repairs < 100;
+  if (record.at(0).too_thin != 0 || repairs >= 100) return false;
+
+  // Now every place draws its limit from the first job and the last, and all those between are empty.
+  for (AimedJob &aimed : round) aimed.job.plaster = 0;
+  round.front().job = round.back().job = {.mix = 0, .plaster = int64_t(1) << 56, .scope = whole_wall(1), .coat_limit = 4};
+  std::clock_t before_limited = std::clock();
+  record = unworked.follow({{.spout_changes = {}, .round = round}}, {{}});
+  repairs = double(std::clock() - before_limited) / (after_repair - start + 1);
+  std::printf("With coat limits, it took as long as %.1f repairs\n", repairs);
+  const auto &used = record.at(0).plaster_used;
+  return record.at(0).too_thin == side * side && used.front() == 4 * side * side && used.back() == used.front() && repairs < 100;
 }
 
 int main(int argument_count, char **arguments) {

@@ -311,14 +311,18 @@ static void repairs_a_copy_as_far_as_each_scope() {
 
 static const Spout leaking{.column = 1, .row = 0, .width = 1, .roof_area = 30, .spill_per_mille = 1000};
 
-// One row, whose places are sound, a blemish, exposed, too thin, slightly worn and an opening.
-static Wall neglected_wall() {
-  std::vector places{masonry(100, 20, 0), masonry(100, 12, 0), masonry(100, 0, 0), masonry(90, 0, 0), masonry(100, 18, 0), opening()};
+static Wall row_of(const std::vector<Surveyed> &places, const Spout &spout, int64_t minimum) {
   auto resisting = [](int64_t resistance) { return Material{.resistance = resistance, .damp_fade = 1000, .daily_drying = 0}; };
-  return Wall({.width = 6, .height = 1, .places = places, .spouts = {leaking}},
+  return Wall({.width = int64_t(places.size()), .height = 1, .places = places, .spouts = {spout}},
               {.brick = resisting(100), .mixes = {resisting(10), resisting(50)}},
               {.turning_depth = 1, .saturating_water = 1000, .damp_wear = 0},
-              {.minimum_thickness = 100, .sound_plaster = 20, .blemish_depth = 5, .gully_depth = 5});
+              {.minimum_thickness = minimum, .sound_plaster = 20, .blemish_depth = 5, .gully_depth = 5});
+}
+
+// One row, whose places are sound, a blemish, exposed, too thin, slightly worn and an opening.
+static Wall neglected_wall() {
+  return row_of({masonry(100, 20, 0), masonry(100, 12, 0), masonry(100, 0, 0), masonry(90, 0, 0), masonry(100, 18, 0), opening()},
+                leaking, 100);
 }
 
 static bool reports(const JobReport &report, int64_t used, int64_t outside, std::vector<std::pair<int64_t, int64_t>> coats) {
@@ -382,6 +386,48 @@ static void compares_plans() {
   EXPECT(wall.compare({}, two_seasons).empty());
   EXPECT_REFUSED(wall.compare({patch_then_block, Plan(1)}, two_seasons), "a plan needs 2 years");
   EXPECT(state_of(wall) == state_of(neglected_wall()));
+}
+
+// Places 2, 3 and 1 need 20, 16 and 8, and a spout spills on place 2.
+static Wall hollowed_wall() {
+  return row_of({masonry(100, 20, 0), masonry(100, 12, 0), masonry(100, 0, 0), masonry(100, 4, 0), masonry(100, 18, 0), opening()},
+                {.column = 2, .row = 0, .width = 1, .roof_area = 12, .spill_per_mille = 1000}, 80);
+}
+
+static Job limited(int64_t coat_limit) { return {.mix = 0, .plaster = 100, .scope = blemishes(), .coat_limit = coat_limit}; }
+static Year limited_year(int64_t coat_limit) { return {.spout_changes = {}, .round = {{limited(coat_limit), whole_facade()}}}; }
+
+static void limits_a_coat_wherever_there_is_a_job() {
+  EXPECT(hollowed_wall().repair(limited(10)) == 28);
+  EXPECT(hollowed_wall().repair(limited(0)) == 44 && hollowed_wall().repair(limited(10'000'000)) == 44);
+
+  auto round = hollowed_wall().do_round({{limited(6), in_gullies()}, {limited(12), whole_facade()}});
+  EXPECT(reports(round.at(0), 12, 0, {{2, 6}, {3, 6}}) && reports(round.at(1), 30, 0, {{1, 8}, {2, 12}, {3, 10}}));
+
+  auto record = hollowed_wall().follow({limited_year(10), limited_year(10)}, {{}, {}});
+  EXPECT(record == std::vector<YearRecord>({{{28}, 0, 0, 0}, {{16}, 0, 0, 0}}));
+
+  auto outcomes = hollowed_wall().compare({{limited_year(10)}, {limited_year(0)}, {limited_year(15)}}, {two_seasons[0]});
+  EXPECT(outcomes == std::vector<Outcome>({{2, {{{38}, 0, 0, 0}}}, {1, {{{44}, 0, 0, 0}}}, {0, {{{28}, 0, 1, 0}}}}));
+}
+
+static void has_no_coat_limit_unless_given_one() {
+  Job assigned;
+  assigned.mix = 0;
+  assigned.plaster = 100;
+  assigned.scope = blemishes();
+  for (const Job &job : {assigned, patching, Job{0, 100, blemishes()}}) EXPECT(hollowed_wall().repair(job) == 44);
+}
+
+static void refuses_a_coat_limit_out_of_range() {
+  Wall wall = hollowed_wall();
+  for (int64_t bad : {-1, 10'000'001}) {
+    EXPECT_REFUSED(wall.repair(limited(bad)), "isn't a valid Thickness");
+    EXPECT_REFUSED(wall.do_round({{limited(10), whole_facade()}, {limited(bad), whole_facade()}}), "isn't a valid Thickness");
+    EXPECT_REFUSED(wall.follow({limited_year(10), limited_year(bad)}, two_seasons), "isn't a valid Thickness");
+    EXPECT_REFUSED(wall.compare({{limited_year(10)}, {limited_year(bad)}}, {{}}), "isn't a valid Thickness");
+  }
+  EXPECT(state_of(wall) == state_of(hollowed_wall()));
 }
 
 static void compares_plans_on_several_threads() {
@@ -473,6 +519,9 @@ int main() {
   aims_each_job_of_a_round();
   follows_a_plan();
   compares_plans();
+  limits_a_coat_wherever_there_is_a_job();
+  has_no_coat_limit_unless_given_one();
+  refuses_a_coat_limit_out_of_range();
   compares_plans_on_several_threads();
   tries_plans_on_several_threads();
   gives_up_a_wall_that_ran_out_of_memory();
