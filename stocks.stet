@@ -86,13 +86,16 @@ fn reach_minimum(
   for job in areas.jobs_holding(thin.place) { give(edit stocks, job, thin.place, edit short) }
 
   // If it's still short then those jobs have given all they can, so this only draws on the others.
-  var asked = List<Size>()
-  while short > 0 and stocked.pop() is some(job) {
+  var passed_over = List<Size>()
+  while short > 0 and stocked.last() is some(job) {
     give(edit stocks, job, thin.place, edit short)
-    if stocks[job].left > 0 { asked.push(job) }
+    if short == 0 { break }
+
+    _ = stocked.pop()
+    if stocks[job].left > 0 { passed_over.push(job) }
   }
 
-  while asked.pop() is some(job) { stocked.push(job) }
+  while passed_over.pop() is some(job) { stocked.push(job) }
   thin.shortfall - short
 }
 
