@@ -11,10 +11,12 @@ import ./place {
 import ./plans { Outcome, Plan, Season, Year, YearRecord, best_first, is_ahead_of }
 import ./priorities { Priority, is_bare, is_too_thin, rank, shortfall_of }
 import ./repairs {
-  AimedJob, Job, JobReport, allot, apply, coats_for, gain_at, is_sound, stray_gain_at,
+  AimedJob, Job, JobReport, allot, apply, coats_for, gain_at, have_no_more_for, is_sound,
+  stray_gain_at,
 }
 import ./runoff { Drainage, could_wet, path_from, spills }
 import ./sources { Flow, Source }
+import ./stocks { is_at_limit, is_within }
 import ./survey { Side, Spout, Standards, Survey, Surveyed }
 import ./weather { Rates, Storm }
 
@@ -207,9 +209,22 @@ export fn Wall.repair(edit self, job: Job) -> Size fails Problem {
     result <= job.plaster and volume(@places) == volume(before) + result
   }
 
-  // A place is only left too thin if all of the plaster went on reaching the minimum.
+  // No place gains more than the job's limit.
+  claim every at, place in @places {
+    is_within(place.layers.thickness - before[at].layers.thickness, job.coat_limit)
+  }
+
+  // A place is only left too thin if the plaster ran out, or it was given the job's whole limit.
+  claim every at, place in @places {
+    if succeeds and is_too_thin(place, minimum) {
+      result == job.plaster
+        or is_at_limit(place.layers.thickness - before[at].layers.thickness, job.coat_limit)
+    }
+  }
+
+  // If any place is left too thin, all the plaster that was used went on reaching the minimum.
   claim if succeeds and any place in @places { is_too_thin(place, minimum) } {
-    result == job.plaster and every at, place in @places {
+    every at, place in @places {
       place.layers.thickness <= max(before[at].layers.thickness, minimum)
     }
   }
@@ -235,7 +250,8 @@ export fn Wall.do_round(edit self, round: [AimedJob]) -> List<JobReport> fails P
     is_built_on(place.layers, before[at].layers) and keeps_blame_until_filled(place, before[at])
   }
 
-  // No job uses more than its stock, coats an opening or a place twice, or misstates its totals.
+  // No job goes beyond its stock or its limit, coats an opening or a place twice, or misstates its
+  // totals.
   claim if succeeds {
     result.size == round.size
       and every index, report in result { is_sound(report, round[index], before, in_gullies) }
@@ -252,12 +268,16 @@ export fn Wall.do_round(edit self, round: [AimedJob]) -> List<JobReport> fails P
       }
   }
 
-  // A place is only left too thin if all of every job's plaster went on reaching the minimum.
+  // A place is only left too thin if each job ran out, or gave that place its whole limit.
+  claim every at, place in @places {
+    if succeeds and is_too_thin(place, minimum) { have_no_more_for(at, result, round) }
+  }
+
+  // If any place is left too thin, all the plaster that was used went on reaching the minimum.
   claim if succeeds and any place in @places { is_too_thin(place, minimum) } {
-    every index, report in result { report.used == round[index].job.plaster }
-      and every at, place in @places {
-        place.layers.thickness <= max(before[at].layers.thickness, minimum)
-      }
+    every at, place in @places {
+      place.layers.thickness <= max(before[at].layers.thickness, minimum)
+    }
   }
 
   // Plaster only leaves its job's area to reach the minimum.

@@ -60,7 +60,7 @@ pub fn Sheet.take_patches(edit self) -> List<Patch> {
   claim @amounts.size == old @amounts.size and every amount in @amounts { amount == 0 }
   claim are_in_order(result) and total_of(result) == (old @amounts).sum()
   claim every patch in result {
-    patch.place < @amounts.size and (old @amounts)[patch.place] > 0
+    patch.place < @amounts.size and (old @amounts)[patch.place] == patch.thickness
   }
 
   claim every at, amount in old @amounts { thickness_at(result, at) == amount }
@@ -96,7 +96,7 @@ spec fn are_moved(before: [Size], now: [Size], patches: [Patch]) -> Bool {
       now[at] <= before[at] and thickness_at(patches, at) + now[at] == before[at]
     }
     and every patch in patches {
-      patch.place < now.size and now[patch.place] == 0 and before[patch.place] > 0
+      patch.place < now.size and now[patch.place] == 0 and before[patch.place] == patch.thickness
     }
 }
 

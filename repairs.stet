@@ -5,7 +5,9 @@ import ./layers { Coat }
 import ./patches { Patch, Sheet, are_in_order, thickness_at, total_of }
 import ./place { Place, are_replastered, volume }
 import ./priorities { Priority, rank, shortfall_of }
-import ./stocks { Stock, draw, make_safe, urgent_at, within_limit }
+import ./stocks {
+  Stock, draw, has_no_more_for, is_at_limit, is_within, make_safe, urgent_at, within_limit,
+}
 import ./survey { Standards, Thickness }
 
 // How far down the priorities a job goes. Each includes the ones before it.
@@ -37,7 +39,8 @@ pub data JobReport {
   patches: List<Patch>,
 }
 
-// Says that a job kept within its stock, coated only masonry, and has its totals right.
+// Says that a job kept within its stock and its limit, coated only masonry, and has its totals
+// right.
 pub spec fn is_sound(
   report: JobReport,
   aimed: AimedJob,
@@ -52,6 +55,7 @@ pub spec fn is_sound(
       } else {
         patch.thickness
       })
+    and every patch in report.patches { is_within(patch.thickness, aimed.job.coat_limit) }
     and are_in_order(report.patches)
     and are_on_masonry(report.patches, places)
 }
@@ -59,6 +63,14 @@ pub spec fn is_sound(
 spec fn are_on_masonry(patches: [Patch], places: [Place]) -> Bool {
   every patch in patches {
     patch.place < places.size and not places[patch.place].is_opening
+  }
+}
+
+// Says that each job has used all of its stock, or has given this place its whole limit.
+pub spec fn have_no_more_for(at: Int, reports: [JobReport], round: [AimedJob]) -> Bool {
+  reports.size <= round.size and every index, report in reports {
+    report.used == round[index].job.plaster
+      or is_at_limit(thickness_at(report.patches, at), round[index].job.coat_limit)
   }
 }
 
@@ -109,8 +121,11 @@ pub fn allot(
   claim result.size == round.size
   claim every index, report in result { is_sound(report, round[index], places, is_in_gully) }
   claim every at, place in places { gain_at(at, result) >= shortfall_of(place, minimum) }
-    or (every index, report in result { report.used == round[index].job.plaster }
-      and every at, place in places { gain_at(at, result) <= shortfall_of(place, minimum) })
+    or every at, place in places { gain_at(at, result) <= shortfall_of(place, minimum) }
+
+  claim every at, place in places {
+    gain_at(at, result) >= shortfall_of(place, minimum) or have_no_more_for(at, result, round)
+  }
 
   claim every at, place in places {
     stray_gain_at(at, result, round, is_in_gully) <= shortfall_of(place, minimum)
@@ -133,8 +148,10 @@ pub fn allot(
       <= if 0 <= at < places.size { shortfall_of(places[at], minimum) } else { 0 }
   }
 
-  prove every stock in stocks { stock.left == 0 }
-    or every at, place in places { urgent_at(at, stocks) >= shortfall_of(place, minimum) }
+  prove every at, place in places {
+    urgent_at(at, stocks) >= shortfall_of(place, minimum)
+      or (not is_safe and every stock in stocks { has_no_more_for(at, stock) })
+  }
 
   var sheet = Sheet.new(places.size), reports = List<JobReport>()
   for index, aimed in round {
@@ -150,8 +167,12 @@ pub fn allot(
         and gain_at(at, reports) >= urgent_at(at, stocks[..index])
     }
 
-    invariant if every stock in stocks { stock.left == 0 } {
-      every at in 0..places.size { gain_at(at, reports) == urgent_at(at, stocks[..index]) }
+    invariant if not is_safe {
+      every at in 0..places.size {
+        gain_at(at, reports) == urgent_at(at, stocks[..index]) and every done, report in reports {
+          thickness_at(report.patches, at) == thickness_at(stocks[done].urgent, at)
+        }
+      }
     }
 
     sheet.add_all(stocks[index].urgent)
@@ -202,6 +223,10 @@ fn fill(
         or any rank in queue { rank < priorities.size and priorities[rank].place == at })
   }
 
+  claim every at, amount in sheet.amounts {
+    amount == (old sheet.amounts)[at] or is_within(amount, job.coat_limit)
+  }
+
   for rank in queue {
     if left == 0 or not includes(job.scope, priorities[rank], standards) { break }
 
@@ -234,6 +259,10 @@ fn spread(
   claim (old sheet.amounts).sum() <= sheet.amounts.sum() <= (old sheet.amounts).sum() + left
   claim every at, amount in sheet.amounts {
     amount >= (old sheet.amounts)[at] and (amount == (old sheet.amounts)[at] or masonry.has(at))
+  }
+
+  claim every at, amount in sheet.amounts {
+    amount == (old sheet.amounts)[at] or is_within(amount, coat_limit)
   }
 
   if masonry.is_empty() { return }

@@ -13,10 +13,38 @@ pub spec fn urgent_at(at: Int, stocks: [Stock]) -> Int {
   stocks.sum(stock => thickness_at(stock.urgent, at))
 }
 
+pub spec fn is_within(thickness: Int, coat_limit: Int) -> Bool {
+  coat_limit == 0 or thickness <= coat_limit
+}
+
+pub spec fn is_at_limit(thickness: Int, coat_limit: Int) -> Bool {
+  coat_limit > 0 and thickness == coat_limit
+}
+
+pub spec fn keep_to_limits(stocks: [Stock]) -> Bool {
+  every stock in stocks {
+    every at: Int { is_within(thickness_at(stock.urgent, at), stock.coat_limit) }
+  }
+}
+
+pub spec fn has_no_more_for(at: Int, stock: Stock) -> Bool {
+  stock.left == 0 or is_at_limit(thickness_at(stock.urgent, at), stock.coat_limit)
+}
+
+// Says that a job has given a place nothing yet, or else has just given it all that it can.
+spec fn gives_once(stock: Stock, at: Int, short: Int) -> Bool {
+  if stock.urgent.size > 0 and stock.urgent[stock.urgent.size - 1].place == at {
+    short == 0 or has_no_more_for(at, stock)
+  } else {
+    thickness_at(stock.urgent, at) == 0
+  }
+}
+
 // Says that each job's plaster is all accounted for.
 spec fn are_balanced(now: [Stock], before: [Stock]) -> Bool {
   now.size == before.size and every job in 0..now.size {
     now[job].left <= before[job].left
+      and now[job].coat_limit == before[job].coat_limit
       and total_of(now[job].urgent) + now[job].left
         == total_of(before[job].urgent) + before[job].left
   }
@@ -24,9 +52,15 @@ spec fn are_balanced(now: [Stock], before: [Stock]) -> Bool {
 
 // Says that the jobs have given this much more to one place, and no more to any other.
 spec fn have_given(now: [Stock], before: [Stock], place: Int, amount: Int) -> Bool {
-  are_balanced(now, before) and every at: Int {
-    urgent_at(at, now) == urgent_at(at, before) + if at == place { amount } else { 0 }
-  }
+  are_balanced(now, before)
+    and every at: Int {
+      urgent_at(at, now) == urgent_at(at, before) + if at == place { amount } else { 0 }
+    }
+    and every job in 0..now.size {
+      every at: Int {
+        at == place or thickness_at(now[job].urgent, at) == thickness_at(before[job].urgent, at)
+      }
+    }
 }
 
 // Goes through the thin places in order, and takes what each is given off its need. Returns
@@ -45,20 +79,34 @@ pub fn make_safe(
     }
   }
 
-  claim are_balanced(stocks, old stocks)
+  claim are_balanced(stocks, old stocks) and keep_to_limits(stocks)
   claim every at: Int {
     urgent_at(at, stocks) == 0 or any each in priorities { each.place == at }
   }
 
   claim every each in priorities { urgent_at(each.place, stocks) <= each.shortfall }
-  claim every stock in stocks { stock.left == 0 } or every each in priorities {
-    if each.defect == :too_thin { urgent_at(each.place, stocks) == each.shortfall }
+  claim if result {
+    every each in priorities {
+      if each.defect == :too_thin { urgent_at(each.place, stocks) == each.shortfall }
+    }
+  }
+
+  claim every each in priorities {
+    if each.defect == :too_thin and urgent_at(each.place, stocks) < each.shortfall {
+      every stock in stocks { has_no_more_for(each.place, stock) }
+    }
   }
 
   var stocked = List<Size>.filled_by(stocks.size, job => job).reversed(), is_safe = true
   for rank, priority in priorities {
     invariant every at: Int {
       urgent_at(at, stocks) == 0 or any done in priorities[..rank] { done.place == at }
+    }
+
+    invariant every job, stock in stocks { stock.left == 0 or stocked.has(job) }
+    invariant every done in priorities[..rank] {
+      urgent_at(done.place, stocks) == done.shortfall
+        or (not is_safe and every stock in stocks { has_no_more_for(done.place, stock) })
     }
 
     if priority.defect != :too_thin { break }
@@ -80,14 +128,34 @@ fn reach_minimum(
   edit stocks: [Stock],
   edit stocked: List<Size>,
 ) -> Size {
-  claim have_given(stocks, old stocks, thin.place, result)
+  proved require urgent_at(thin.place, stocks) == 0 and keep_to_limits(stocks)
+  proved require every job, stock in stocks { stock.left == 0 or stocked.has(job) }
+  claim every job, stock in stocks { stock.left == 0 or stocked.has(job) }
+  claim have_given(stocks, old stocks, thin.place, result) and keep_to_limits(stocks)
+  claim result == thin.shortfall
+    or (result < thin.shortfall and every stock in stocks { has_no_more_for(thin.place, stock) })
+
+  prove every job, stock in stocks { gives_once(stock, thin.place, thin.shortfall) } by {
+    sum_without(stocks, job, each => thickness_at(each.urgent, thin.place))
+  }
 
   var short = thin.shortfall
-  for job in areas.jobs_holding(thin.place) { give(edit stocks, job, thin.place, edit short) }
+  for job in areas.jobs_holding(thin.place) {
+    invariant every stock in stocks { gives_once(stock, thin.place, short) }
+
+    give(edit stocks, job, thin.place, edit short)
+  }
 
   // If it's still short then those jobs have given all they can, so this only draws on the others.
   var passed_over = List<Size>()
   while short > 0 and stocked.last() is some(job) {
+    invariant every stock in stocks { gives_once(stock, thin.place, short) }
+    invariant every other, stock in stocks {
+      stock.left == 0
+        or stocked.has(other)
+        or (passed_over.has(other) and has_no_more_for(thin.place, stock))
+    }
+
     give(edit stocks, job, thin.place, edit short)
     if short == 0 { break }
 
@@ -95,12 +163,24 @@ fn reach_minimum(
     if stocks[job].left > 0 { passed_over.push(job) }
   }
 
-  while passed_over.pop() is some(job) { stocked.push(job) }
+  while passed_over.pop() is some(job) {
+    invariant every other, stock in stocks {
+      stock.left == 0 or stocked.has(other) or passed_over.has(other)
+    }
+
+    stocked.push(job)
+  }
+
   thin.shortfall - short
 }
 
 fn give(edit stocks: [Stock], job: Size, place: Size, edit short: Size) {
+  proved require keep_to_limits(stocks)
+    and every stock in stocks { gives_once(stock, place, short) }
+  claim keep_to_limits(stocks) and every stock in stocks { gives_once(stock, place, short) }
   claim short <= old short and have_given(stocks, old stocks, place, old short - short)
+  claim short == 0 or has_no_more_for(place, stocks[job])
+  claim every other, stock in stocks { other == job or stock == (old stocks)[other] }
 
   // A job gives a place all that it can the first time that it's asked.
   if stocks[job].urgent.last()?.place == place { return }
