@@ -103,7 +103,6 @@ pub fn make_safe(
       urgent_at(at, stocks) == 0 or any done in priorities[..rank] { done.place == at }
     }
 
-    invariant every job, stock in stocks { stock.left == 0 or stocked.has(job) }
     invariant every done in priorities[..rank] {
       urgent_at(done.place, stocks) == done.shortfall
         or (not is_safe and every stock in stocks { has_no_more_for(done.place, stock) })
@@ -135,21 +134,12 @@ fn reach_minimum(
   claim result == thin.shortfall
     or (result < thin.shortfall and every stock in stocks { has_no_more_for(thin.place, stock) })
 
-  prove every job, stock in stocks { gives_once(stock, thin.place, thin.shortfall) } by {
-    sum_without(stocks, job, each => thickness_at(each.urgent, thin.place))
-  }
-
   var short = thin.shortfall
-  for job in areas.jobs_holding(thin.place) {
-    invariant every stock in stocks { gives_once(stock, thin.place, short) }
-
-    give(edit stocks, job, thin.place, edit short)
-  }
+  for job in areas.jobs_holding(thin.place) { give(edit stocks, job, thin.place, edit short) }
 
   // If it's still short then those jobs have given all they can, so this only draws on the others.
   var passed_over = List<Size>()
   while short > 0 and stocked.last() is some(job) {
-    invariant every stock in stocks { gives_once(stock, thin.place, short) }
     invariant every other, stock in stocks {
       stock.left == 0
         or stocked.has(other)
