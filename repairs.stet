@@ -176,10 +176,16 @@ pub fn allot(
     }
 
     sheet.add_all(stocks[index].urgent)
-    prove every at, place in places {
-      if place.is_opening { sheet.amounts[at] == 0 }
+
+    // An opening is never thin, so no job has given it any. The first step keeps the proof quick.
+    prove every at in 0..places.size {
+      thickness_at(stocks[index].urgent, at) <= urgent_at(at, stocks)
     } by {
       sum_without(stocks, index, stock => thickness_at(stock.urgent, at))
+    }
+
+    prove every at, place in places {
+      if place.is_opening { sheet.amounts[at] == 0 }
     }
 
     // Coat limits can leave a place too thin with plaster to spare. None of that goes on looks.
