@@ -4,8 +4,10 @@
 - **May a job go on to looks when a coat limit leaves a place too thin?** The ticket on coat limits says
   that the job goes on to its next place, and rule 5 says that no plaster goes on looks while any place
   is too thin. Both the limit and rule 5 are kept. The jobs go on to the other thin places, as far as
-  the minimum, and the rest of their plaster is left unused. So one deep hollow can hold up all other
-  work for several rounds, unless a round has enough jobs to bring it up to the minimum.
+  the minimum, and the rest of their plaster is left unused. So one deep hollow holds up all other work,
+  for good if it wears faster than the limits let it be filled. With a limit of 20 mm on the demo's house,
+  "Patch with mud" lays 78 litres in place of 268, and ends with 536 thin places in place of 87. A round
+  gets past this if it has enough jobs to bring the hollow up to the minimum, a coat at a time.
 
 ## Rules that must always hold
 1. Erosion takes the outermost coat first. It never touches a coat, or the brick, that's still covered.
