@@ -67,3 +67,64 @@ row, with the materials, rates and standards of the cases in the ticket on coat 
 - A million places, with rounds of 1 to 1,000,000 jobs and limits of 0 to 100: about 3 s at worst. The
   demo's house for 400 years: 5 s.
 - The README's example prints what it says, and the demo gives the figures that it quotes.
+
+## 2027-01-09, second review (6886020)
+I found no new bug. The code hasn't changed, so the bug above is still open. That review looked hardest at
+rounds and limits, so I looked at the weather, the survey, the order of plans and the caller's program.
+
+### For the owner to decide
+None of these breaks README.md or NOTES.md, but each could mislead. A storm is (facade rain, roof rain,
+ground damp, dry days), and a place is (brick, plaster, mix). Unless it says otherwise, the materials, rates
+and standards are those of the ticket on coat limits, and a spout spills all of its water.
+
+1. **Doing nothing can be the best plan, though it ends in a hole.** Take one place of (80, 20, 1) under a
+   spout of area 300, for four seasons of (0, 10, 0, 0). Doing (1, 100, blemishes, 0) each year loses 37 of
+   brick, and no upkeep loses all 80. Both are thin and exposed every year, so no upkeep wins on plaster.
+   The order counts places, and never how thin they are.
+2. **Dry weather wets the wall again, if it's entered day by day.** Damp moves in every storm, even
+   (0, 0, 0, 0). Take a wall 1 wide, with (100, 20, 0) above (100, 20, 1). Every damp fade is 100, the damp
+   wear is 10, and daily drying is 100, but 10 for mix 1. After (0, 0, 1000, 90), the top place has lost 3.
+   After (0, 0, 1000, 1) and 89 of (0, 0, 0, 1), which is the same weather, it has lost 21 and its brick is
+   exposed. It takes materials that dry at different rates. On the demo's house, entering up to 40 days of
+   each dry spell singly moved the counts by under 4%.
+3. **A blank row of sky can change which plan wins.** It changes the way that water goes between equal
+   hollows. I put one row of openings above the demo's house, and moved the spouts down to match. "Patch
+   with mud" and "Replaster with mud" then changed places in 7 of 20 runs of eight years. With the demo's
+   seasons 3 to 10, they have 555 and 561 thin places, or with the row, 586 and 566. Nothing says that so
+   small a lead means nothing, and here it outranks three times the brick lost.
+4. **Only the map's last row touches the ground.** If sloping ground or a margin is drawn as openings, the
+   masonry that stands on it draws no damp from below. One such row under the demo's house is accepted, and
+   stops all damp. The best plan's exposed places then fall from 531 to 214.
+5. **A surveyed channel in thick plaster is taken for design too.** README.md says that only of brick. In
+   a row of five places of (100, 60, 0), but with (100, 20, 0) in the middle, there's no gully and no
+   priority, and `whole_wall` doesn't fill the channel. So no gully in a new survey is deeper than
+   `sound_plaster`. Surveying the demo's neglected house afresh turns its deepest from 239 mm into 25 mm.
+6. **A gully's largest share can still name the wrong job.**
+   - A wall 5 by 2 of (100, 60, 0) has a spout of area 2 on the middle of its lower row. Run (0, 10, 0, 0)
+     and then ten of (10, 0, 0, 0). The gully is 22 deep and 91% rain, yet without the spout there's none.
+     This is README.md's limit on rain that a spout's channel gathers.
+   - A row of nine such places has three spouts of area 120, each over three columns, and one of area 10 on
+     the middle place. After (0, 10, 0, 0), the small spout has cut all 10 of the gully, but gets 20% of the
+     blame. With one spout of area 360 in place of the three, the wear is the same and it gets 100%.
+7. **An even drip can cut a gully at its left end.** The odd units always go left. A row of ten places of
+   (100, 20, 0) has one spout over them all, of area 300, that spills 1 per mille. A hundred storms of
+   (0, 10, 0, 0) cut a gully 10 deep in the first three. One of (0, 1000, 0, 0) takes 3 off every place.
+8. **Memory isn't given back after `std::bad_alloc`.** On a million places, a comparison that ran out kept
+   the wall, but leaked 153 MB, so trying again has less room. A wall that's lost is never freed either.
+   README.md's 330 MB also leaves out coats: 20 years of `whole_wall` took 1.1 GB.
+
+### What else I tried, and found right
+- 200,000 small walls for four years each, half with numbers from their whole ranges. Nothing threw, and
+  each gully's shares were in order and added up to 1. A stock of just what the priorities asked for
+  cleared them. Reversing the spouts and the mixes, adding two rows of sky and two columns at each side,
+  and running each storm as its own season changed no surface, share or rank.
+- The C++ tests against `stet release`'s library, since test/hosts.sh uses `stet build`'s. Under the address
+  and undefined-behaviour sanitizers, the only report was the leak of the wall that a test loses.
+- Calls from a shared library, before `main`, on a 128 KB stack, on a fiber, and with floating-point traps
+  and upward rounding. A wall handed between threads, assigned to itself, and moved about in a vector. The
+  demo built with `-Ofast`. All gave the same answers.
+- Memory running out at each of 2,043 allocations in turn. Each threw `std::bad_alloc`, a call that only
+  reads kept its wall, and no half-changed wall could be read.
+- A million places, with rows of 10,000 ties, a spout on every column, 58,000 gullies with a job for each,
+  and a list of one place five million times. No query or round took over 0.6 s, and a storm took about
+  0.4 s at worst. 200,000 tied plans on one place took 1 s.
