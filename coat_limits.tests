@@ -6,8 +6,8 @@ import ./layers { Coat }
 import ./plans { Plan, Year }
 import ./repairs { AimedJob, Job, Scope }
 import ./samples {
-  aimed, calm, draw, mud, row_of, sample_materials, sample_rates, sample_standards, shea, spout_at,
-  thicknesses, work,
+  aimed, calm, draw, mud, row_of, sample_materials, sample_rates, sample_standards, shea, solid_row,
+  spout_at, thicknesses, work,
 }
 import ./survey { Spout, Standards }
 import ./weather { Storm }
@@ -130,4 +130,27 @@ test "a thin place passes over a job that has given its limit, even for one from
   ]
   expect work(edit wall, round)
     == [(8, 5, [(1, 3), (2, 3), (3, 2)]), (0, 0, []), (3, 3, [(2, 3)]), (8, 0, [(2, 4), (3, 4)])]
+}
+
+// Returns what one job gives to each place in a row.
+fn gains(sections: [(Int, Int)], job: AimedJob) -> List<Int> {
+  var wall = solid_row(sections)
+  before = thicknesses(wall)
+  used = wall.do_round([job])[0].used
+  gained = List.filled_by(before.size, at => thicknesses(wall)[at] - before[at])
+  expect gained.sum() == used
+  gained
+}
+
+test "a hollow that the limit leaves too thin doesn't keep the brick beside it bare" {
+  sections = [(100, 20), (100, 0), (69, 0), (100, 0), (100, 20)]
+  expect gains(sections, limited(mud, 1000, :exposed_brick, 10)) == [0, 10, 10, 10, 0]
+  expect gains(sections, limited(mud, 14, :exposed_brick, 10)) == [0, 0, 10, 4, 0]
+}
+
+test "thin places draw first, and the job takes its turn with what's left" {
+  sections = [(100, 0), (60, 0), (75, 0)]
+  expect gains(sections, limited(mud, 15, :blemishes, 10)) == [0, 10, 5]
+  expect gains(sections, limited(mud, 17, :blemishes, 10)) == [0, 10, 7]
+  expect gains(sections, limited(mud, 100, :blemishes, 10)) == [10, 10, 10]
 }

@@ -86,11 +86,23 @@ pub fn neglected_wall() -> Wall {
 
 // One row, with the brick and the mud plaster of each place, and then an opening.
 pub fn row_of(sections: [(Int, Int)], spout: Spout, minimum_thickness: Int) -> Wall {
-  places =
-    sections.map(((brick, plaster)) => Surveyed.masonry(Section { brick, plaster, mix: mud }))
+  dry_row(masonry_of(sections, mud) + [:opening], [spout], minimum_thickness)
+}
+
+// One row with no opening, whose minimum is 80.
+pub fn solid_row(sections: [(Int, Int)], spouts: [Spout] = [], mix: Size = mud) -> Wall {
+  dry_row(masonry_of(sections, mix), spouts, 80)
+}
+
+fn masonry_of(sections: [(Int, Int)], mix: Size) -> List<Surveyed> {
+  sections.map(((brick, plaster)) => Surveyed.masonry(Section { brick, plaster, mix }))
+}
+
+// No damp gets into it.
+fn dry_row(places: [Surveyed], spouts: [Spout], minimum_thickness: Int) -> Wall {
   brick = Material { resistance: 100, damp_fade: 1000, daily_drying: 0 }
   Wall.new(
-    Survey { width: places.size + 1, height: 1, places: places + [:opening], spouts: [spout] },
+    Survey { width: places.size, height: 1, places, spouts },
     Materials {
       brick,
       mixes: [Material { ..brick, resistance: 10 }, Material { ..brick, resistance: 50 }],
