@@ -310,11 +310,7 @@ fn Model.round(edit self, round: [AimedJob]) -> List<JobReport> {
     }
   }
 
-  for index in 0..crews.size {
-    if @ranking(1)[0].any(at => @promised(crews, at) < @standards.minimum_thickness) { break }
-    @take_turn(edit crews, index)
-  }
-
+  for index in 0..crews.size { @take_turn(edit crews, index) }
   crews.map(crew => @plaster(crew))
 }
 

@@ -3,6 +3,7 @@
 
 import random { Rng }
 import ./areas { Area }
+import ./earthwall { Wall }
 import ./materials { Material, Materials }
 import ./plans { Plan, Season, SpoutChange, Year }
 import ./repairs { AimedJob, Job, Scope }
@@ -24,6 +25,19 @@ pub data Trial {
   rates: Rates,
   standards: Standards,
   steps: List<Step>,
+}
+
+pub fn Trial.new_wall(self) -> Wall { Wall.new(@survey, @materials, @rates, @standards) }
+
+pub fn take_step(edit wall: Wall, step: Step) {
+  match step {
+    :season(storms) => wall.run_season(storms)
+    :repair(job) => _ = wall.repair(job)
+    :round(round) => _ = wall.do_round(round)
+    :follow(plan, seasons) => _ = wall.follow(plan, seasons)
+    :replace_spout(index, spout) => wall.replace_spout(index, spout)
+    :compare(_, _) | :go_on_with_a_copy => {}
+  }
 }
 
 pub fn draw_trial(seed: Int) -> Trial {
@@ -70,7 +84,7 @@ pub fn draw_planned_trial(seed: Int) -> Trial {
 pub fn draw_limited_trial(seed: Int) -> Trial {
   var trial = draw_planned_trial(seed), rng = random.new(seed ^ 0x5555)
 
-  // Limits often leave a place too thin, which stops all other work, so some walls ask for less.
+  // Thin places can take all that the limits allow, so some walls ask for less.
   if rng.chance(0.5) { trial.standards.minimum_thickness /= 4 }
 
   for edit step in trial.steps {

@@ -1,0 +1,61 @@
+// What must never mislead a surveyor, on walls that are drawn at random. These only look at what a
+// caller can see, and don't use the model, which could share a mistake in a rule.
+
+import ./areas { Area }
+import ./earthwall { Wall }
+import ./priorities { Defect }
+import ./repairs { AimedJob, Scope }
+import ./trials { Step, draw_limited_trial, take_step }
+
+fn round_of(step: Step) -> List<AimedJob>? {
+  match step {
+    :repair(job) => [AimedJob { job, area: :whole_facade }]
+    :round(round) => round
+    else => none
+  }
+}
+
+// Checks each of a trial's repairs and rounds, given the wall as it begins.
+fn check_rounds(seed: Int, check: fn(Wall, [AimedJob])) {
+  trial = draw_limited_trial(seed)
+  var wall = trial.new_wall()
+  for step in trial.steps {
+    if round_of(step) is some(round) { check(wall, round) }
+    take_step(edit wall, step)
+  }
+}
+
+fn holds(area: Area, at: Size, wall: Wall) -> Bool {
+  match area {
+    :whole_facade => true
+    :places(listed) => listed.has(at)
+    :gullies => wall.gullies().any(gully => gully.places.has(at))
+  }
+}
+
+fn reaches(scope: Scope, defect: Defect) -> Bool {
+  match scope {
+    :thin_places => defect == :too_thin
+    :exposed_brick => defect != :blemish
+    :blemishes | :whole_wall(_) => true
+  }
+}
+
+test "a job with plaster to spare only leaves a defect of its own at its limit" {
+  check_rounds(each(0..500), (before, round) => {
+    var wall = copy before
+    reports = wall.do_round(round)
+    (was, now) = (before.surface(), wall.surface())
+    unfinished = before.priorities()
+      .filter(each => now[each.place].thickness < was[each.place].thickness + each.plaster)
+    for index, AimedJob { job, area } in round {
+      if reports[index].used == job.plaster { continue }
+      for left in unfinished {
+        if not holds(area, left.place, before) or not reaches(job.scope, left.defect) { continue }
+        expect reports[index].patches.any(
+          patch => patch.place == left.place and patch.thickness == job.coat_limit
+        )
+      }
+    }
+  })
+}
