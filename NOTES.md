@@ -1,21 +1,16 @@
 # Notes
 
 ## Open questions about the spec
-- **May a job go on to looks when a coat limit leaves a place too thin?** The ticket on coat limits says
-  that the job goes on to its next place, and rule 5 says that no plaster goes on looks while any place
-  is too thin. Both the limit and rule 5 are kept. The jobs go on to the other thin places, as far as
-  the minimum, and the rest of their plaster is left unused. So one deep hollow holds up all other work,
-  for good if it wears faster than the limits let it be filled. With a limit of 20 mm on the demo's house,
-  "Patch with mud" lays 78 litres in place of 268, and ends with 536 thin places in place of 87. A round
-  gets past this if it has enough jobs to bring the hollow up to the minimum, a coat at a time.
+None.
 
 ## Rules that must always hold
 1. Erosion takes the outermost coat first. It never touches a coat, or the brick, that's still covered.
 2. A coat never grows after it's applied. A repair adds a new coat, and leaves the old ones alone.
 3. No job uses more than its stock, and the wall gains just what's reported, where it's reported.
 4. Every place below the minimum thickness is listed, ahead of every surface blemish.
-5. No plaster goes on looks while any place on the wall is too thin, and plaster leaves its job's
-   area only to reach the minimum.
+5. No job's plaster goes on looks while a thin place could still take some of it. So a place is only
+   left too thin if each job gave it its whole limit, or spent its whole stock on reaching the minimum.
+   Plaster leaves its job's area only to reach the minimum.
 6. A gully names only sources that really wore its own places, and names at least one if any has
    since they were last made good.
 7. A call that's refused leaves the wall as it was.
@@ -69,7 +64,7 @@
 - A limit holds at a thin place too, and outside the job's area. A thin place passes over a job that has
   given it its limit, just as it does one that has run out, and draws on the next.
 - Thin places draw on the jobs in the usual order, even if another way of sharing would make more of them
-  safe. Whether any is left too thin is judged once they've all drawn on every job.
+  safe.
 - A later round ranks a partly filled place as it then is. It's no longer exposed, and it's only a blemish
   if it still lacks the blemish depth.
 - `whole_wall`'s even coat doesn't wait for a hollow that the limit has left partly filled. That place

@@ -107,17 +107,25 @@ test "what a thin place was given counts toward the limit" {
     == [(32, 0, [(1, 8), (2, 12), (3, 12)])]
 }
 
-test "nothing goes on looks while a limit leaves a place too thin" {
+fn work_beside_a_thin_place(scope: Scope) -> List<(Int, Int, List<(Int, Int)>)> {
   var wall = hollowed_wall(110)
-  job = limited(mud, 100, each(Scope.thin_places, :exposed_brick, :blemishes, :whole_wall(5)), 8)
-  expect work(edit wall, [job]) == [(14, 0, [(2, 8), (3, 6)])]
+  done = work(edit wall, [limited(mud, 100, scope, 8)])
   expect wall.priorities()[0].shortfall == 2
+  done
 }
 
-test "the work goes on in the round that makes the last thin place safe" {
+test work_beside_a_thin_place {
+  // The job goes as far as its scope, though the limit leaves place 2 too thin.
+  :thin_places   => [(16, 0, [(2, 8), (3, 8)])]
+  :exposed_brick => [(16, 0, [(2, 8), (3, 8)])]
+  :blemishes     => [(24, 0, [(1, 8), (2, 8), (3, 8)])]
+  :whole_wall(5) => [(36, 0, [(0, 5), (1, 8), (2, 8), (3, 8), (4, 7)])]
+}
+
+test "the work goes on in each of the rounds that it takes to make a thin place safe" {
   var wall = hollowed_wall(110)
   record = wall.follow([year_of(4), year_of(4), year_of(4)], [[], [], []])
-  expect record.map(year => (year.plaster_used[0], year.too_thin)) == [(8, 2), (6, 1), (12, 0)]
+  expect record.map(year => (year.plaster_used[0], year.too_thin)) == [(12, 2), (8, 1), (8, 0)]
 }
 
 test "a thin place passes over a job that has given its limit, even for one from another area" {

@@ -12,7 +12,7 @@ import ./plans { Outcome, Plan, Season, Year, YearRecord, best_first, is_ahead_o
 import ./priorities { Priority, is_bare, is_too_thin, rank, shortfall_of }
 import ./repairs {
   AimedJob, Job, JobReport, allot, apply, coats_for, gain_at, have_no_more_for, is_sound,
-  stray_gain_at,
+  rival_gain_at, stray_gain_at,
 }
 import ./runoff { Drainage, could_wet, path_from, spills }
 import ./sources { Flow, Source }
@@ -214,26 +214,22 @@ export fn Wall.repair(edit self, job: Job) -> Size fails Problem {
     is_within(place.layers.thickness - before[at].layers.thickness, job.coat_limit)
   }
 
-  // A place is only left too thin if the plaster ran out, or it was given the job's whole limit.
-  claim every at, place in @places {
-    if succeeds and is_too_thin(place, minimum) {
-      result == job.plaster
-        or is_at_limit(place.layers.thickness - before[at].layers.thickness, job.coat_limit)
-    }
-  }
-
-  // If any place is left too thin, all the plaster that was used went on reaching the minimum.
-  claim if succeeds and any place in @places { is_too_thin(place, minimum) } {
-    every at, place in @places {
-      place.layers.thickness <= max(before[at].layers.thickness, minimum)
+  // A place is only left too thin if it was given the job's whole limit, or the whole stock went on
+  // reaching the minimum.
+  claim every thin, left in @places {
+    gain = left.layers.thickness - before[thin].layers.thickness
+    if succeeds and is_too_thin(left, minimum) and not is_at_limit(gain, job.coat_limit) {
+      result == job.plaster and every at, place in @places {
+        place.layers.thickness <= max(before[at].layers.thickness, minimum)
+      }
     }
   }
 
   @do_round([AimedJob { job, area: :whole_facade }])[0].used
 }
 
-// Does some jobs together, and reports what each did. Thin places are first brought up to the
-// minimum, wherever they are, and then the jobs take turns, each in its own area.
+// Does some jobs together, and reports what each did. Thin places are first brought as near to the
+// minimum as they can be, wherever they are, and then the jobs take turns, each in its own area.
 export fn Wall.do_round(edit self, round: [AimedJob]) -> List<JobReport> fails Problem {
   spec before = old @places
   spec minimum = old @given.standards.minimum_thickness
@@ -268,15 +264,14 @@ export fn Wall.do_round(edit self, round: [AimedJob]) -> List<JobReport> fails P
       }
   }
 
-  // A place is only left too thin if each job ran out, or gave that place its whole limit.
-  claim every at, place in @places {
-    if succeeds and is_too_thin(place, minimum) { have_no_more_for(at, result, round) }
-  }
-
-  // If any place is left too thin, all the plaster that was used went on reaching the minimum.
-  claim if succeeds and any place in @places { is_too_thin(place, minimum) } {
-    every at, place in @places {
-      place.layers.thickness <= max(before[at].layers.thickness, minimum)
+  // A place is only left too thin if each job gave it its whole limit, or spent its whole stock on
+  // reaching the minimum. So those that weren't at their limits there gave no place more, between
+  // them, than it lacked of the minimum.
+  claim every thin, left in @places {
+    if succeeds and is_too_thin(left, minimum) {
+      have_no_more_for(thin, result, round) and every at, place in before {
+        rival_gain_at(at, thin, result, round) <= shortfall_of(place, minimum)
+      }
     }
   }
 

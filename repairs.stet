@@ -79,6 +79,18 @@ pub spec fn gain_at(at: Int, reports: [JobReport]) -> Int {
   reports.sum(report => thickness_at(report.patches, at))
 }
 
+// Returns what a place got from the jobs whose limits would have let them give more to `thin`.
+pub spec fn rival_gain_at(at: Int, thin: Int, reports: [JobReport], round: [AimedJob]) -> Int {
+  last = reports.size - 1
+  if not 0 <= last < round.size { return 0 }
+  rival_gain_at(at, thin, reports[..last], round)
+    + if is_at_limit(thickness_at(reports[last].patches, thin), round[last].job.coat_limit) {
+      0
+    } else {
+      thickness_at(reports[last].patches, at)
+    }
+}
+
 // Returns what a place got from the jobs whose areas don't hold it.
 pub spec fn stray_gain_at(
   at: Int,
@@ -120,11 +132,12 @@ pub fn allot(
 
   claim result.size == round.size
   claim every index, report in result { is_sound(report, round[index], places, is_in_gully) }
-  claim every at, place in places { gain_at(at, result) >= shortfall_of(place, minimum) }
-    or every at, place in places { gain_at(at, result) <= shortfall_of(place, minimum) }
-
-  claim every at, place in places {
-    gain_at(at, result) >= shortfall_of(place, minimum) or have_no_more_for(at, result, round)
+  claim every thin, left in places {
+    if gain_at(thin, result) < shortfall_of(left, minimum) {
+      have_no_more_for(thin, result, round) and every at, place in places {
+        rival_gain_at(at, thin, result, round) <= shortfall_of(place, minimum)
+      }
+    }
   }
 
   claim every at, place in places {
@@ -138,11 +151,11 @@ pub fn allot(
   priorities = rank(places, Standards { ..standards, blemish_depth })
   areas = Areas.new(round.map(aimed => aimed.area), is_in_gully, priorities)
 
-  // Every thin place is made safe before any is made good.
+  // The thin places draw all that they can before any place is made good.
   var stocks =
     round.map(aimed => Stock { left: aimed.job.plaster, coat_limit: aimed.job.coat_limit })
   var needs = priorities.map(priority => priority.plaster)
-  is_safe = make_safe(priorities, areas, edit stocks, edit needs)
+  make_safe(priorities, areas, edit stocks, edit needs)
   prove every at: Int {
     urgent_at(at, stocks)
       <= if 0 <= at < places.size { shortfall_of(places[at], minimum) } else { 0 }
@@ -150,7 +163,7 @@ pub fn allot(
 
   prove every at, place in places {
     urgent_at(at, stocks) >= shortfall_of(place, minimum)
-      or (not is_safe and every stock in stocks { has_no_more_for(at, stock) })
+      or every stock in stocks { has_no_more_for(at, stock) }
   }
 
   var sheet = Sheet.new(places.size), reports = List<JobReport>()
@@ -167,10 +180,10 @@ pub fn allot(
         and gain_at(at, reports) >= urgent_at(at, stocks[..index])
     }
 
-    invariant if not is_safe {
-      every at in 0..places.size {
-        gain_at(at, reports) == urgent_at(at, stocks[..index]) and every done, report in reports {
-          thickness_at(report.patches, at) == thickness_at(stocks[done].urgent, at)
+    invariant every thin in 0..places.size {
+      if every stock in stocks { has_no_more_for(thin, stock) } {
+        have_no_more_for(thin, reports, round) and every at in 0..places.size {
+          rival_gain_at(at, thin, reports, round) <= urgent_at(at, stocks[..index])
         }
       }
     }
@@ -188,8 +201,7 @@ pub fn allot(
       if place.is_opening { sheet.amounts[at] == 0 }
     }
 
-    // Coat limits can leave a place too thin with plaster to spare. None of that goes on looks.
-    var left = if is_safe { stocks[index].left } else { 0 }
+    var left = stocks[index].left
     if left > 0 {
       queue = areas.ranks_in(index, priorities)
       fill(edit sheet, queue, priorities, edit needs, aimed.job, standards, edit left)

@@ -63,14 +63,8 @@ spec fn have_given(now: [Stock], before: [Stock], place: Int, amount: Int) -> Bo
     }
 }
 
-// Goes through the thin places in order, and takes what each is given off its need. Returns
-// whether they all reached the minimum.
-pub fn make_safe(
-  priorities: [Priority],
-  areas: Areas,
-  edit stocks: [Stock],
-  edit needs: [Size],
-) -> Bool {
+// Goes through the thin places in order, and takes what each is given off its need.
+pub fn make_safe(priorities: [Priority], areas: Areas, edit stocks: [Stock], edit needs: [Size]) {
   proved require every stock in stocks { stock.urgent.is_empty() }
   proved require every later in 0..priorities.size {
     every earlier in 0..later {
@@ -85,19 +79,13 @@ pub fn make_safe(
   }
 
   claim every each in priorities { urgent_at(each.place, stocks) <= each.shortfall }
-  claim if result {
-    every each in priorities {
-      if each.defect == :too_thin { urgent_at(each.place, stocks) == each.shortfall }
-    }
-  }
-
   claim every each in priorities {
     if each.defect == :too_thin and urgent_at(each.place, stocks) < each.shortfall {
       every stock in stocks { has_no_more_for(each.place, stock) }
     }
   }
 
-  var stocked = List<Size>.filled_by(stocks.size, job => job).reversed(), is_safe = true
+  var stocked = List<Size>.filled_by(stocks.size, job => job).reversed()
   for rank, priority in priorities {
     invariant every at: Int {
       urgent_at(at, stocks) == 0 or any done in priorities[..rank] { done.place == at }
@@ -105,18 +93,12 @@ pub fn make_safe(
 
     invariant every done in priorities[..rank] {
       urgent_at(done.place, stocks) == done.shortfall
-        or (not is_safe and every stock in stocks { has_no_more_for(done.place, stock) })
+        or every stock in stocks { has_no_more_for(done.place, stock) }
     }
 
-    if priority.defect != :too_thin { break }
-    if stocked.is_empty() { return false }
-
-    given = reach_minimum(priority, areas, edit stocks, edit stocked)
-    needs[rank] -= given
-    if given < priority.shortfall { is_safe = false }
+    if priority.defect != :too_thin or stocked.is_empty() { break }
+    needs[rank] -= reach_minimum(priority, areas, edit stocks, edit stocked)
   }
-
-  is_safe
 }
 
 // Returns how much the place was given. `stocked` has the jobs that aren't known to have run out,
