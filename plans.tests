@@ -1,7 +1,9 @@
 import ./earthwall { Wall }
 import ./layers { Coat }
-import ./repairs { Scope }
-import ./samples { aimed, calm, leaking_spout, mud, neglected_wall, shea, thicknesses, wall_of }
+import ./repairs { AimedJob, Job, Scope }
+import ./samples {
+  aimed, calm, leaking_spout, mud, neglected_wall, shea, solid_row, spout_at, thicknesses, wall_of,
+}
 
 const wet_season: Season = [Storm { ..calm, roof_rain: 10 }]
 const two_seasons: List<Season> = [wet_season, wet_season]
@@ -97,6 +99,28 @@ test "plans are ranked by thin places, exposed places, plaster and then their or
     == [(0, 0, 40), (0, 0, 48), (0, 0, 48), (0, 2, 20), (1, 1, 69), (4, 6, 0)]
   expect outcomes[5].record.map(year => year.brick_lost) == [1, 3]
   expect_as_surveyed(wall)
+}
+
+test "upkeep that slows a hole beats doing nothing" {
+  wall = solid_row([(80, 20)], [Spout { ..spout_at(0, 0), roof_area: 300 }], shea)
+  upkeep = Year { ..idle, round: [aimed(shea, 100, :blemishes, :whole_facade)] }
+  outcomes =
+    wall.compare([List.filled(4, idle), List.filled(4, upkeep)], List.filled(4, wet_season))
+  expect outcomes.map(outcome => outcome.plan) == [1, 0]
+  expect outcomes.all(
+    outcome => outcome.record.all(year => (year.too_thin, year.exposed) == (1, 1))
+  )
+}
+
+test "how thin the places are counts for more than how many are thin" {
+  plans: List<Plan> = [1, 0, 18].map(coat_limit => {
+    job = Job { mix: mud, plaster: 20, scope: :thin_places, coat_limit }
+    [Year { ..idle, round: [AimedJob { job, area: :whole_facade }] }]
+  })
+
+  outcomes = solid_row([(40, 0), (79, 0), (79, 0)]).compare(plans, [[]])
+  expect outcomes.map(outcome => outcome.plan) == [2, 1, 0]
+  expect outcomes.map(outcome => outcome.record[0].too_thin) == [1, 3, 1]
 }
 
 test "a comparison may have no plans, or no years" {
