@@ -3,6 +3,7 @@
 
 import ./areas { Area }
 import ./earthwall { Wall }
+import ./plans { Plan, Season }
 import ./priorities { Defect }
 import ./repairs { AimedJob, Scope }
 import ./trials { Step, draw_limited_trial, take_step }
@@ -58,4 +59,28 @@ test "a job with plaster to spare only leaves a defect of its own at its limit" 
       }
     }
   })
+}
+
+// Adds up what the priorities say is lacking of the minimum, after each of a plan's years.
+fn thinness_under(plan: Plan, seasons: [Season], take wall: Wall) -> Int {
+  var thinness = 0
+  for index, year in plan {
+    _ = wall.follow([year], [seasons[index]])
+    thinness += wall.priorities().sum(priority => priority.shortfall)
+  }
+
+  thinness
+}
+
+test "a plan never beats one that keeps the wall nearer to the minimum" {
+  trial = draw_limited_trial(each(0..500))
+  var wall = trial.new_wall()
+  for step in trial.steps {
+    if step is :compare(plans, seasons) {
+      outcomes = wall.compare(plans, seasons)
+      expect outcomes.map(outcome => thinness_under(plans[outcome.plan], seasons, wall)).is_sorted()
+    }
+
+    take_step(edit wall, step)
+  }
 }
