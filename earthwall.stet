@@ -426,6 +426,8 @@ fn Wall.follow_year(edit self, year: Year, season: Season) -> YearRecord fails P
       and result.exposed == @places.count(place => is_bare(place))
       and result.brick_lost
         == (old @places).sum(place => place.layers.brick) - @places.sum(place => place.layers.brick)
+      and result.shortfall
+        == @places.sum(place => shortfall_of(place, @given.standards.minimum_thickness))
   }
 
   for change in year.spout_changes { @replace_spout(change.index, change.spout) }
@@ -438,14 +440,15 @@ fn Wall.follow_year(edit self, year: Year, season: Season) -> YearRecord fails P
     too_thin: @places.count(place => place.is_thinner_than(@standards.minimum_thickness)),
     exposed: @places.count(place => place.is_exposed()),
     brick_lost: brick - @total_brick(),
+    shortfall: @places.sum(place => place.shortfall(@standards.minimum_thickness)),
   }
 }
 
 fn Wall.total_brick(self) -> Int { @places.sum(place => place.layers.brick) }
 
 // Tries each plan from the wall as it stands, and returns their records, best first. The best has
-// the fewest thin places, added up over its years. Ties go to the fewest exposed places, then to
-// the least plaster, and then to the earlier plan.
+// the least shortfall, added up over its years. Ties go to the fewest thin places, then to the
+// fewest exposed places, then to the least plaster, and then to the earlier plan.
 export fn Wall.compare(self, plans: [Plan], seasons: [Season]) -> List<Outcome> fails Problem {
   claim succeeds == every plan in plans { @allows_plan(plan, seasons.size) }
 

@@ -355,6 +355,7 @@ fn Model.follow(edit self, plan: Plan, seasons: [Season]) -> List<YearRecord> {
       too_thin: @ranking(1)[0].size,
       exposed: @cells.count(cell => not cell.is_opening and cell.outer_mix() is none),
       brick_lost: bricks - @bricks(),
+      shortfall: @ranking(1)[0].sum(at => @standards.minimum_thickness - @cells[at].units.size),
     }
   })
 }
@@ -372,14 +373,15 @@ fn Model.compare(self, plans: [Plan], seasons: [Season]) -> List<Outcome> {
 }
 
 fn is_better(record: [YearRecord], other: [YearRecord]) -> Bool {
-  var thinner = 0, barer = 0, dearer = 0
+  var shorter = 0, thinner = 0, barer = 0, dearer = 0
   for at, year in record {
+    shorter += year.shortfall - other[at].shortfall
     thinner += year.too_thin - other[at].too_thin
     barer += year.exposed - other[at].exposed
     dearer += year.plaster_used.sum() - other[at].plaster_used.sum()
   }
 
-  if thinner != 0 { thinner < 0 } else if barer != 0 { barer < 0 } else { dearer < 0 }
+  [shorter, thinner, barer, dearer].first_where(more => more != 0) is some(first) and first < 0
 }
 
 // Returns the most by which a place is deeper than at least half of its row's masonry.

@@ -60,6 +60,10 @@ pub fn Place.is_thinner_than(self, minimum: Int) -> Bool {
   not @is_opening and @layers.thickness < minimum
 }
 
+pub fn Place.shortfall(self, minimum: Int) -> Size {
+  if @is_thinner_than(minimum) { minimum - @layers.thickness } else { 0 }
+}
+
 pub spec fn volume(places: [Place]) -> Int { places.sum(place => place.layers.thickness) }
 
 // Says that every place has only lost material, and only from its outside. Its finished face is

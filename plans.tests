@@ -32,8 +32,8 @@ fn expect_as_surveyed(take wall: Wall) {
 test "a plan does each year's work and then its season, and records both" {
   var wall = neglected_wall()
   expect wall.follow(patch_then_block(), two_seasons) == [
-    YearRecord { plaster_used: [48], too_thin: 1, exposed: 1, brick_lost: 1 },
-    YearRecord { plaster_used: [21], too_thin: 0, exposed: 0, brick_lost: 0 },
+    YearRecord { plaster_used: [48], too_thin: 1, exposed: 1, brick_lost: 1, shortfall: 1 },
+    YearRecord { plaster_used: [21], too_thin: 0, exposed: 0, brick_lost: 0, shortfall: 0 },
   ]
   expect wall.surface()[1].brick == 99
   expect wall.coats_at(1) == [Coat { mix: mud, thickness: 21, season: 1 }]
@@ -50,7 +50,7 @@ test "a year's last change to a spout stands" {
 test "a hole is thin and exposed, and an opening is neither" {
   var wall = wall_of("c#")
   expect wall.follow([idle], [[Storm { ..calm, facade_rain: 1000 }]])
-    == [YearRecord { plaster_used: [], too_thin: 1, exposed: 1, brick_lost: 3 }]
+    == [YearRecord { plaster_used: [], too_thin: 1, exposed: 1, brick_lost: 3, shortfall: 15 }]
 }
 
 test "a plan may have no years" {
@@ -87,7 +87,7 @@ fn totals_of(outcome: Outcome) -> (Int, Int, Int) {
   (too_thin, exposed, used)
 }
 
-test "plans are ranked by thin places, exposed places, plaster and then their order" {
+test "plans are ranked by shortfall, thin places, exposed places, plaster and then their order" {
   scopes: List<Scope> = [:thin_places, :blemishes, :exposed_brick, :blemishes]
   var plans: List<Plan> = [[idle, idle], patch_then_block()]
   for scope in scopes { plans.push([with_spout_blocked(patching(scope)), idle]) }
@@ -107,6 +107,8 @@ test "upkeep that slows a hole beats doing nothing" {
   outcomes =
     wall.compare([List.filled(4, idle), List.filled(4, upkeep)], List.filled(4, wet_season))
   expect outcomes.map(outcome => outcome.plan) == [1, 0]
+  expect outcomes[0].record.map(year => year.shortfall) == [20, 30, 35, 37]
+  expect outcomes[1].record.map(year => year.shortfall) == [20, 50, 80, 80]
   expect outcomes.all(
     outcome => outcome.record.all(year => (year.too_thin, year.exposed) == (1, 1))
   )
@@ -120,6 +122,7 @@ test "how thin the places are counts for more than how many are thin" {
 
   outcomes = solid_row([(40, 0), (79, 0), (79, 0)]).compare(plans, [[]])
   expect outcomes.map(outcome => outcome.plan) == [2, 1, 0]
+  expect outcomes.map(outcome => outcome.record[0].shortfall) == [22, 22, 39]
   expect outcomes.map(outcome => outcome.record[0].too_thin) == [1, 3, 1]
 }
 

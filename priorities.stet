@@ -76,7 +76,7 @@ pub fn rank(places: [Place], standards: Standards) -> List<Priority> {
     }
 
     defect = defect_of(place, standards) else continue
-    shortfall = max(standards.minimum_thickness - place.layers.thickness, 0)
+    shortfall = place.shortfall(standards.minimum_thickness)
     plaster = max(place.loss(), shortfall)
     source = place.worn_by.largest()
     priorities.push(Priority { place: at, defect, shortfall, plaster, source })

@@ -20,6 +20,9 @@ dist/compare_plans dist/plans.svg > dist/plans.txt
 grep -A10 '^1\. Mend spouts, patch with shea$' dist/plans.txt | grep -q '^ *all  *0 '
 grep -A11 '^5\. No upkeep$' dist/plans.txt | grep -q 'a gully from column 119, .* deep, [0-9]*% spout 2'
 grep -q '^2\. Shea in the gullies, mud elsewhere$' dist/plans.txt
+# The last column is the shortfall, and the plans come in order of its total.
+test "$(grep -c 'litres shortfall$' dist/plans.txt)" = 5
+awk '$1 == "all" { print $6 }' dist/plans.txt | LC_ALL=C sort -c -n -u
 test "$(grep -c '^  *[1-8] ' dist/plans.txt)" = 40
 test "$(grep -c ' 0% ' dist/plans.txt)" = 0
 grep -q '</svg>' dist/plans.svg

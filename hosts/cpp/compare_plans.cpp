@@ -94,23 +94,26 @@ Plan plan_for(const Proposal &proposal, const Survey &survey) {
   return plan;
 }
 
-void print_row(const std::string &label, int64_t too_thin, int64_t exposed, int64_t used, int64_t brick_lost) {
-  std::printf("  %4s %9ld %8ld %15.1f %18.1f\n", label.c_str(), long(too_thin), long(exposed),
-              double(used) / units_per_litre, double(brick_lost) / units_per_litre);
+double litres_of(int64_t units) { return double(units) / units_per_litre; }
+
+void print_row(const std::string &label, int64_t too_thin, int64_t exposed, int64_t used, int64_t brick_lost, int64_t shortfall) {
+  std::printf("  %4s %9ld %8ld %15.1f %18.1f %17.1f\n", label.c_str(), long(too_thin), long(exposed), litres_of(used),
+              litres_of(brick_lost), litres_of(shortfall));
 }
 
 void print_record(const std::vector<YearRecord> &record) {
-  std::puts("  year  too thin  exposed  litres applied  litres brick lost");
-  int64_t number = 0, too_thin = 0, exposed = 0, all_used = 0, brick_lost = 0;
+  std::puts("  year  too thin  exposed  litres applied  litres brick lost  litres shortfall");
+  int64_t number = 0, too_thin = 0, exposed = 0, all_used = 0, brick_lost = 0, shortfall = 0;
   for (const YearRecord &year : record) {
     int64_t used = std::reduce(year.plaster_used.begin(), year.plaster_used.end());
-    print_row(std::to_string(++number), year.too_thin, year.exposed, used, year.brick_lost);
+    print_row(std::to_string(++number), year.too_thin, year.exposed, used, year.brick_lost, year.shortfall);
     too_thin += year.too_thin;
     exposed += year.exposed;
     all_used += used;
     brick_lost += year.brick_lost;
+    shortfall += year.shortfall;
   }
-  print_row("all", too_thin, exposed, all_used, brick_lost);
+  print_row("all", too_thin, exposed, all_used, brick_lost, shortfall);
 }
 
 void print_deepest_gullies(const Wall &wall) {

@@ -97,7 +97,7 @@ using Season = std::vector<Storm>;
 
 struct YearRecord {
   std::vector<int64_t> plaster_used;
-  int64_t too_thin, exposed, brick_lost;
+  int64_t too_thin, exposed, brick_lost, shortfall;
 
   bool operator==(const YearRecord &) const = default;
 };
@@ -219,7 +219,7 @@ auto to_vector(List list, void (*drop)(List *), Convert... convert) {
 }
 
 inline YearRecord copy_year(const earthwall_YearRecord &year) {
-  return {copy_of(year.plaster_used), year.too_thin, year.exposed, year.brick_lost};
+  return {copy_of(year.plaster_used), year.too_thin, year.exposed, year.brick_lost, year.shortfall};
 }
 
 }  // namespace detail

@@ -28,7 +28,12 @@ static bool survives(int64_t width, int64_t height, int64_t spouts, int64_t resi
   auto surface = wall.surface();
   auto ranked = wall.priorities();
   size_t thin = 0;
-  for (const Surface &place : surface) thin += place.thickness < max_thickness;
+  int64_t shortfall = 0;
+  for (const Surface &place : surface) {
+    if (place.thickness >= max_thickness) continue;
+    thin++;
+    shortfall += max_thickness - place.thickness;
+  }
   for (size_t index = 0; index < thin; index++) {
     if (surface[ranked.at(index).place].thickness >= max_thickness) return false;
   }
@@ -38,6 +43,7 @@ static bool survives(int64_t width, int64_t height, int64_t spouts, int64_t resi
   Plan lavish{{.spout_changes = {}, .round = {{largest, in_gullies()}, {largest, whole_facade()}}}};
   auto outcomes = wall.compare({Plan(1), lavish}, {{}});
   if (outcomes.at(0).record.at(0).too_thin != 0 || outcomes.at(1).record.at(0).too_thin != int64_t(thin)) return false;
+  if (outcomes[0].record[0].shortfall != 0 || outcomes[1].record[0].shortfall != shortfall) return false;
 
   // Every place takes the largest coat limit, and a hole needs all of that to reach the minimum.
   Job limited = largest;

@@ -361,9 +361,9 @@ static void follows_a_plan() {
   EXPECT_REFUSED(wall.follow({{}}, two_seasons), "a plan needs 2 years");
   EXPECT(wall.follow({}, {}).empty());
 
-  EXPECT(wall.follow(patch_then_block, two_seasons) == std::vector<YearRecord>({{{48}, 1, 1, 1}, {{21}, 0, 0, 0}}));
+  EXPECT(wall.follow(patch_then_block, two_seasons) == std::vector<YearRecord>({{{48}, 1, 1, 1, 1}, {{21}, 0, 0, 0, 0}}));
   EXPECT(wall.surface()[1].brick == 99 && wall.coats_at(1).at(0).season == 1);
-  EXPECT(neglected_wall().follow({{}, {}}, two_seasons) == std::vector<YearRecord>({{{}, 2, 3, 1}, {{}, 2, 3, 3}}));
+  EXPECT(neglected_wall().follow({{}, {}}, two_seasons) == std::vector<YearRecord>({{{}, 2, 3, 1, 11}, {{}, 2, 3, 3, 14}}));
 }
 
 static std::vector<Plan> six_plans() {
@@ -405,10 +405,10 @@ static void limits_a_coat_wherever_there_is_a_job() {
   EXPECT(reports(round.at(0), 12, 0, {{2, 6}, {3, 6}}) && reports(round.at(1), 30, 0, {{1, 8}, {2, 12}, {3, 10}}));
 
   auto record = hollowed_wall().follow({limited_year(10), limited_year(10)}, {{}, {}});
-  EXPECT(record == std::vector<YearRecord>({{{28}, 0, 0, 0}, {{16}, 0, 0, 0}}));
+  EXPECT(record == std::vector<YearRecord>({{{28}, 0, 0, 0, 0}, {{16}, 0, 0, 0, 0}}));
 
   auto outcomes = hollowed_wall().compare({{limited_year(10)}, {limited_year(0)}, {limited_year(15)}}, {two_seasons[0]});
-  EXPECT(outcomes == std::vector<Outcome>({{2, {{{38}, 0, 0, 0}}}, {1, {{{44}, 0, 0, 0}}}, {0, {{{28}, 0, 1, 0}}}}));
+  EXPECT(outcomes == std::vector<Outcome>({{2, {{{38}, 0, 0, 0, 0}}}, {1, {{{44}, 0, 0, 0, 0}}}, {0, {{{28}, 0, 1, 0, 0}}}}));
 }
 
 static void has_no_coat_limit_unless_given_one() {
