@@ -9,6 +9,7 @@ import ./samples {
   aimed, calm, draw, mud, row_of, sample_materials, sample_rates, sample_standards, shea, solid_row,
   spout_at, thicknesses, work,
 }
+import ./sources { Share }
 import ./survey { Spout, Standards }
 import ./weather { Storm }
 
@@ -161,4 +162,33 @@ test "thin places draw first, and the job takes its turn with what's left" {
   expect gains(sections, limited(mud, 15, :blemishes, 10)) == [0, 10, 5]
   expect gains(sections, limited(mud, 17, :blemishes, 10)) == [0, 10, 7]
   expect gains(sections, limited(mud, 100, :blemishes, 10)) == [10, 10, 10]
+}
+
+fn losses(wall: Wall) -> List<Int> { wall.surface().map(place => place.loss) }
+
+test "a channel that replastering builds is reported, and can be filled" {
+  var wall = solid_row(List.filled(5, (100, 20)), [Spout { ..spout_at(2, 0), roof_area: 10 }])
+  for _ in 0..10 {
+    wall.run_season([Storm { ..calm, roof_rain: 10 }])
+    _ = wall.do_round([limited(mud, 1000, :whole_wall(5), 10)])
+  }
+
+  expect thicknesses(wall) == [170, 170, 120, 170, 170]
+  expect losses(wall) == [0, 0, 50, 0, 0]
+  expect wall.priorities().map(each => (each.place, each.defect, each.plaster))
+    == [(2, :blemish, 50)]
+  expect wall.gullies().map(gully => (gully.places, gully.depth)) == [([2], 50)]
+  expect wall.gullies()[0].sources == [Share { source: :spout(0), fraction: 1.0 }]
+  expect wall.repair(Job { mix: mud, plaster: 1000, scope: :blemishes }) == 50
+}
+
+test "the face rises by the even coat or the limit, and what a place misses is loss" {
+  sections = [(100, 20), (100, 12), (100, 0), (100, 4), (100, 18)]
+  var thick = solid_row(sections), thin = solid_row(sections)
+  expect work(edit thick, [limited(mud, 100, :whole_wall(5), 10)])
+    == [(42, 0, [(0, 5), (1, 10), (2, 10), (3, 10), (4, 7)])]
+  expect losses(thick) == [0, 3, 15, 11, 0]
+  expect work(edit thin, [limited(mud, 100, :whole_wall(5), 3)])
+    == [(15, 0, [(0, 3), (1, 3), (2, 3), (3, 3), (4, 3)])]
+  expect losses(thin) == [0, 8, 20, 16, 2]
 }
