@@ -6,6 +6,7 @@ import ./earthwall { Wall }
 import ./plans { Plan, Season }
 import ./priorities { Defect }
 import ./repairs { AimedJob, Scope }
+import ./survey { Standards }
 import ./trials { Step, draw_limited_trial, take_step }
 
 fn round_of(step: Step) -> List<AimedJob>? {
@@ -17,11 +18,11 @@ fn round_of(step: Step) -> List<AimedJob>? {
 }
 
 // Checks each of a trial's repairs and rounds, given the wall as it begins.
-fn check_rounds(seed: Int, check: fn(Wall, [AimedJob])) {
+fn check_rounds(seed: Int, check: fn(Wall, [AimedJob], Standards)) {
   trial = draw_limited_trial(seed)
   var wall = trial.new_wall()
   for step in trial.steps {
-    if round_of(step) is some(round) { check(wall, round) }
+    if round_of(step) is some(round) { check(wall, round, trial.standards) }
     take_step(edit wall, step)
   }
 }
@@ -43,7 +44,7 @@ fn reaches(scope: Scope, defect: Defect) -> Bool {
 }
 
 test "a job with plaster to spare only leaves a defect of its own at its limit" {
-  check_rounds(each(0..500), (before, round) => {
+  check_rounds(each(0..500), (before, round, _) => {
     var wall = copy before
     reports = wall.do_round(round)
     (was, now) = (before.surface(), wall.surface())
@@ -57,6 +58,36 @@ test "a job with plaster to spare only leaves a defect of its own at its limit" 
           patch => patch.place == left.place and patch.thickness == job.coat_limit
         )
       }
+    }
+  })
+}
+
+test "any step that a round builds between places that it coats alike shows as loss" {
+  check_rounds(each(0..500), (before, round, standards) => {
+    var wall = copy before, rises = Map<List<Bool>, Int>()
+    _ = wall.do_round(round)
+    now = wall.surface()
+    for at, was in before.surface() {
+      if was.is_opening { continue }
+
+      // Reaching the minimum is the one reason for a place to stand out from the others.
+      level = max(was.thickness + was.loss, min(now[at].thickness, standards.minimum_thickness))
+      rise = now[at].thickness + now[at].loss - level
+      coated_by =
+        round.map(aimed => aimed.job.scope is :whole_wall(_) and holds(aimed.area, at, before))
+      expect rises.get_or_insert(coated_by, rise) == rise
+    }
+  })
+}
+
+test "a place that a round leaves with any loss keeps its blame" {
+  check_rounds(each(0..500), (before, round, _) => {
+    var wall = copy before
+    _ = wall.do_round(round)
+    (blamed, now) = (before.priorities(), wall.surface())
+    for left in wall.priorities() {
+      earlier = blamed.first_where(each => each.place == left.place) else continue
+      if now[left.place].loss > 0 { expect left.source == earlier.source }
     }
   })
 }

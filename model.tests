@@ -268,7 +268,8 @@ fn Model.promised(self, crews: [Crew], at: Int) -> Int {
   @cells[at].units.size + crews.sum(crew => crew.heaps[at])
 }
 
-fn Model.take_turn(self, edit crews: [Crew], index: Int) {
+// `faces` has the finished face that each place is to have after the round.
+fn Model.take_turn(self, edit crews: [Crew], index: Int, edit faces: [Int]) {
   (kinds, blemish_depth, coat) = match crews[index].job.scope {
     :thin_places => (1, 1, 0)
     :exposed_brick => (2, 1, 0)
@@ -285,10 +286,13 @@ fn Model.take_turn(self, edit crews: [Crew], index: Int) {
 
   // Each pass counts against the stock as a unit for every place, even one that's at its limit.
   var spare = crews[index].left
-  for _ in 0..coat {
+  for pass in 0..coat {
     if area.is_empty() or spare < area.size { break }
     spare -= area.size
-    for at in area { @set_aside(edit crews, index, at, @promised(crews, at) + 1) }
+    for at in area {
+      @set_aside(edit crews, index, at, @promised(crews, at) + 1)
+      if crews[index].job.coat_limit == 0 or pass < crews[index].job.coat_limit { faces[at] += 1 }
+    }
   }
 }
 
@@ -310,7 +314,9 @@ fn Model.round(edit self, round: [AimedJob]) -> List<JobReport> {
     }
   }
 
-  for index in 0..crews.size { @take_turn(edit crews, index) }
+  var faces = List.filled_by(@cells.size, at => max(@cells[at].finished, @promised(crews, at)))
+  for index in 0..crews.size { @take_turn(edit crews, index, edit faces) }
+  for at, face in faces { @cells[at].finished = face }
   crews.map(crew => @plaster(crew))
 }
 
@@ -326,9 +332,7 @@ fn Model.plaster(edit self, crew: Crew) -> JobReport {
     for _ in 0..heap {
       cell.units.push(daub)
       (cell.strain, cell.damp_strain) = (0, 0)
-      if cell.units.size >= cell.finished {
-        (cell.finished, cell.worn_by) = (cell.units.size, Map())
-      }
+      if cell.units.size == cell.finished { cell.worn_by = Map() }
     }
   }
 
