@@ -1,7 +1,10 @@
 # Notes
 
 ## Open questions about the spec
-None.
+- **Which face does an even coat raise, where the same round builds a thin place up beyond its face?** The
+  new one, since thin places draw first and what a place misses of the coat is loss. Take a place whose
+  face is at 60, a minimum of 80, and `whole_wall(5)` with a limit of 22. It ends 82 thick, with a loss of
+  3. Raising the old face would show no loss, though the place had missed 3 of the coat.
 
 ## Rules that must always hold
 1. Erosion takes the outermost coat first. It never touches a coat, or the brick, that's still covered.
@@ -21,6 +24,7 @@ None.
 11. In one round, no job gives a place more than its coat limit. What that holds back is never reported
     as used.
 12. A job with no coat limit is never held back, however much a place needs.
+13. What a place misses of an even coat shows as loss, and the place keeps its blame.
 
 ## Other rules
 ### Water and wear
@@ -42,8 +46,8 @@ None.
   too: it's ranked as too thin, and filled with plaster alone.
 - Exposed brick ranks between thin places and blemishes.
 - A place's finished face is its surveyed brick plus the greater of its surveyed plaster and
-  `sound_plaster`. A coat that goes beyond that face becomes the new one, so `whole_wall` thickens a
-  wall year by year.
+  `sound_plaster`. A coat that goes beyond that face becomes the new one, and an even coat raises it, so
+  `whole_wall` thickens a wall year by year.
 - A place that's too thin even at its finished face is built up to exactly the minimum.
 - Thin places rank by how far they're below the minimum. After that, places of one kind rank by the
   plaster that they need, and then from the bottom right.
@@ -68,7 +72,7 @@ None.
 - A later round ranks a partly filled place as it then is. It's no longer exposed, and it's only a blemish
   if it still lacks the blemish depth.
 - `whole_wall`'s even coat doesn't wait for a hollow that the limit has left partly filled. That place
-  gets none of it, and no later job owes it what it missed.
+  gets none of it, and no later job in that round owes it what it missed.
 
 ### Plans
 - A year's changes of spout are made in order, so the last one to a spout stands. Each has to be valid,
@@ -88,7 +92,7 @@ None.
 - Extra wear that's negative, or under a thousandth of a unit (to within a billionth of one), counts
   as none, and a source with none isn't named. If no source has any, the shares are of all the wear at
   the gully's places.
-- A gully that was in the survey has no source until some water wears it.
+- A gully that was in the survey, or that only missed an even coat, has no source until some water wears it.
 
 ### Blame
 - A source's share is of the thickness that was taken, including parts of a unit, and not of the water

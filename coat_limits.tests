@@ -192,3 +192,32 @@ test "the face rises by the even coat or the limit, and what a place misses is l
     == [(15, 0, [(0, 3), (1, 3), (2, 3), (3, 3), (4, 3)])]
   expect losses(thin) == [0, 8, 20, 16, 2]
 }
+
+test "rises add up where areas overlap, and only a later round fills what was missed" {
+  var wall = solid_row([(100, 20), (100, 10), (100, 20)])
+  round = [
+    limited(mud, 100, :whole_wall(5), 10),
+    limited(shea, 100, :whole_wall(2), 0, :places([1, 2])),
+    limited(mud, 100, :blemishes, 0),
+  ]
+  expect work(edit wall, round)
+    == [(20, 0, [(0, 5), (1, 10), (2, 5)]), (4, 0, [(1, 2), (2, 2)]), (0, 0, [])]
+  expect (thicknesses(wall), losses(wall)) == ([125, 122, 127], [0, 5, 0])
+  expect work(edit wall, [round[2]]) == [(5, 0, [(1, 5)])]
+}
+
+// The second place's face is at 60, which is 20 below the minimum. Returns its thickness and loss.
+fn built_up_within(coat_limit: Int) -> (Int, Int) {
+  var wall = solid_row([(60, 20), (40, 20)])
+  _ = wall.do_round([limited(mud, 100, :whole_wall(5), coat_limit)])
+  expect (thicknesses(wall)[0], losses(wall)[0]) == (85, 0)
+  (thicknesses(wall)[1], losses(wall)[1])
+}
+
+test built_up_within {
+  // The plaster that goes on reaching the minimum makes a new face, and the even coat raises that.
+  0  => (85, 0)
+  22 => (82, 3)
+  20 => (80, 5)
+  12 => (72, 5)
+}

@@ -6,13 +6,13 @@ import ./layers { Coat, is_built_on }
 import ./materials { Materials }
 import ./place {
   Place, Surface, are_blamed_for_wear, are_worn_from, newly_blames, is_as_surveyed, is_coated_from,
-  has_landed, is_damp_explained, keeps_blame_until_filled, volume,
+  has_landed, is_damp_explained, keeps_blame_until_filled, keeps_face, volume,
 }
 import ./plans { Outcome, Plan, Season, Year, YearRecord, best_first, is_ahead_of }
 import ./priorities { Priority, is_bare, is_too_thin, rank, shortfall_of }
 import ./repairs {
-  AimedJob, Job, JobReport, allot, apply, coats_for, gain_at, have_no_more_for, is_sound,
-  rival_gain_at, stray_gain_at,
+  AimedJob, Allotment, Job, JobReport, allot, apply, coats_for, gain_at, have_no_more_for,
+  is_due_even_coat, is_sound, raise_faces, rival_gain_at, stray_gain_at,
 }
 import ./runoff { Drainage, could_wet, path_from, spills }
 import ./sources { Flow, Source }
@@ -203,6 +203,7 @@ export fn Wall.repair(edit self, job: Job) -> Size fails Problem {
 
   // A place that's made good blames nothing, and any other blames what it did.
   claim every at, place in @places { keeps_blame_until_filled(place, before[at]) }
+  claim every at, place in @places { keeps_face(place, before[at], job.scope is :whole_wall(_)) }
 
   // The wall gains just what was used, and that was available.
   claim if succeeds {
@@ -246,6 +247,10 @@ export fn Wall.do_round(edit self, round: [AimedJob]) -> List<JobReport> fails P
     is_built_on(place.layers, before[at].layers) and keeps_blame_until_filled(place, before[at])
   }
 
+  claim every at, place in @places {
+    keeps_face(place, before[at], is_due_even_coat(at, round, in_gullies))
+  }
+
   // No job goes beyond its stock or its limit, coats an opening or a place twice, or misstates its
   // totals.
   claim if succeeds {
@@ -283,7 +288,8 @@ export fn Wall.do_round(edit self, round: [AimedJob]) -> List<JobReport> fails P
   }
 
   @check_round(round)
-  reports = allot(@places, round, @gullies_for(round), @standards)
+  Allotment { reports, rises } = allot(@places, round, @gullies_for(round), @standards)
+  raise_faces(edit @places, rises)
   apply(edit @places, round, reports, @seasons_passed)
   @last_worked = proof_only(@places)
   reports

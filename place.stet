@@ -130,10 +130,16 @@ pub spec fn is_damp_explained(places: [Place], landed: [Flow]) -> Bool {
 
 pub spec fn keeps_blame_until_filled(now: Place, before: Place) -> Bool {
   is_filled =
-    now.layers.thickness > before.layers.thickness and now.layers.thickness >= before.finished
+    now.layers.thickness > before.layers.thickness and now.layers.thickness >= now.finished
   every source: Source {
     now.worn_by.blames(source) == (before.worn_by.blames(source) and not is_filled)
   }
+}
+
+// Says that a finished face never falls, and that only an even coat raises it beyond the plaster.
+pub spec fn keeps_face(now: Place, before: Place, is_due_even_coat: Bool) -> Bool {
+  now.finished >= before.finished
+    and (is_due_even_coat or now.finished <= max(before.finished, now.layers.thickness))
 }
 
 // Says that the places have only gained coats, and what follows from that.
@@ -183,6 +189,13 @@ pub fn Place.wear(edit self, flow: Flow, materials: Materials) {
   taken = F64(thickness - @layers.thickness) + (@layers.part_worn(materials) - part_worn)
   @worn_by.add_wear(flow, taken)
 }
+
+pub spec fn is_raised_from(now: Place, before: Place, rise: Int) -> Bool {
+  now.finished == before.finished + rise
+    and identical(now, Place { ..before, finished: now.finished })
+}
+
+pub fn Place.raise_face(edit self, rise: Size) { @finished += rise }
 
 // A coat that stands proud of the finished face becomes the new one.
 pub fn Place.add_coat(edit self, coat: Coat) {

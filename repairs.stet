@@ -3,7 +3,7 @@
 import ./areas { Area, Areas, is_in }
 import ./layers { Coat }
 import ./patches { Patch, Sheet, are_in_order, thickness_at, total_of }
-import ./place { Place, are_replastered, volume }
+import ./place { Place, are_replastered, is_raised_from, volume }
 import ./priorities { Priority, rank, shortfall_of }
 import ./stocks {
   Stock, draw, has_no_more_for, is_at_limit, is_within, make_safe, urgent_at, within_limit,
@@ -16,6 +16,7 @@ pub type Scope =
   | exposed_brick
   | blemishes
   // Makes good all wear, however slight, and then adds up to this much over the job's whole area.
+  // What the job's limit keeps a place from having of that coat is loss.
   | whole_wall(Thickness)
 
 pub data Job {
@@ -37,6 +38,19 @@ pub data JobReport {
   outside: Size,
   // Each place that it coated, in the survey's order.
   patches: List<Patch>,
+}
+
+// What a round is to do.
+pub data Allotment {
+  reports: List<JobReport>,
+  // How far to raise each place's finished face, for the even coats that are aimed at it.
+  rises: List<Size>,
+}
+
+pub spec fn is_due_even_coat(at: Int, round: [AimedJob], is_in_gully: [Bool]) -> Bool {
+  any aimed in round {
+    aimed.job.scope is :whole_wall(_) and is_in(aimed.area, at, is_in_gully)
+  }
 }
 
 // Says that a job kept within its stock and its limit, coated only masonry, and has its totals
@@ -121,30 +135,35 @@ spec fn coat_for(at: Int, patches: [Patch], mix: Size, season: Size) -> [Coat] {
   [Coat { mix, thickness: patch.thickness, season }]
 }
 
-// Returns what each job gives to each place.
+// Returns what each job gives to each place, and how far the even coats raise its face.
 pub fn allot(
   places: [Place],
   round: [AimedJob],
   is_in_gully: [Bool],
   standards: Standards,
-) -> List<JobReport> {
+) -> Allotment {
   spec minimum = standards.minimum_thickness
 
-  claim result.size == round.size
-  claim every index, report in result { is_sound(report, round[index], places, is_in_gully) }
+  claim result.reports.size == round.size
+  claim every index, report in result.reports {
+    is_sound(report, round[index], places, is_in_gully)
+  }
+
   claim every thin, left in places {
-    if gain_at(thin, result) < shortfall_of(left, minimum) {
-      have_no_more_for(thin, result, round) and every at, place in places {
-        rival_gain_at(at, thin, result, round) <= shortfall_of(place, minimum)
+    if gain_at(thin, result.reports) < shortfall_of(left, minimum) {
+      have_no_more_for(thin, result.reports, round) and every at, place in places {
+        rival_gain_at(at, thin, result.reports, round) <= shortfall_of(place, minimum)
       }
     }
   }
 
   claim every at, place in places {
-    stray_gain_at(at, result, round, is_in_gully) <= shortfall_of(place, minimum)
+    stray_gain_at(at, result.reports, round, is_in_gully) <= shortfall_of(place, minimum)
   }
 
-  if round.is_empty() { return [] }
+  claim every at, rise in result.rises { rise == 0 or is_due_even_coat(at, round, is_in_gully) }
+
+  if round.is_empty() { return Allotment { reports: [], rises: [] } }
 
   counts_all_wear = round.any(aimed => aimed.job.scope is :whole_wall(_))
   blemish_depth = if counts_all_wear { 1 } else { standards.blemish_depth }
@@ -167,6 +186,7 @@ pub fn allot(
   }
 
   var sheet = Sheet.new(places.size), reports = List<JobReport>()
+  var rises = List<Size>.filled(places.size, 0)
   for index, aimed in round {
     invariant reports.size == index and sheet.amounts.size == places.size
     invariant every amount in sheet.amounts { amount == 0 }
@@ -208,7 +228,8 @@ pub fn allot(
     }
 
     if left > 0 and aimed.job.scope is :whole_wall(thickness) {
-      spread(edit sheet, areas.masonry_in(index, places), thickness, aimed.job.coat_limit, left)
+      masonry = areas.masonry_in(index, places)
+      spread(edit sheet, edit rises, masonry, thickness, aimed.job.coat_limit, left)
     }
 
     patches = sheet.take_patches()
@@ -220,7 +241,21 @@ pub fn allot(
     reports.push(report_of(patches, index, areas))
   }
 
-  reports
+  add_build_up(edit rises, places, priorities, needs)
+  Allotment { reports, rises }
+}
+
+// A thin place can be built up beyond its face, which makes a new one. Even coats rise from that.
+fn add_build_up(edit rises: [Size], places: [Place], priorities: [Priority], needs: [Size]) {
+  claim rises.size == old rises.size
+  claim every at, rise in rises { rise == 0 or (old rises)[at] > 0 }
+
+  for rank, Priority { place, defect, plaster, .. } in priorities {
+    if defect != :too_thin { break }
+    if rises[place] > 0 {
+      rises[place] += max(plaster - needs[rank] - places[place].loss(), 0)
+    }
+  }
 }
 
 // Gives each place in the queue what it still needs, as far as the job's scope, stock and limit go.
@@ -265,9 +300,11 @@ fn includes(scope: Scope, priority: Priority, standards: Standards) -> Bool {
 }
 
 // Adds an even coat. If plaster is short the coat is thinner, so that it leaves no step. What the
-// limit holds back at one place doesn't thicken it at the others.
+// limit holds back at one place doesn't thicken it at the others, and that place's face rises with
+// theirs.
 fn spread(
   edit sheet: Sheet,
+  edit rises: [Size],
   masonry: [Size],
   thickness: Thickness,
   coat_limit: Thickness,
@@ -283,12 +320,16 @@ fn spread(
     amount == (old sheet.amounts)[at] or is_within(amount, coat_limit)
   }
 
+  claim rises.size == old rises.size
+  claim every at, rise in rises { rise == (old rises)[at] or masonry.has(at) }
+
   if masonry.is_empty() { return }
   even = min(thickness, left / masonry.size)
   for done, place in masonry {
     invariant sheet.amounts.sum() <= (old sheet.amounts).sum() + even * done
 
     sheet.add(place, within_limit(even, coat_limit, sheet.amounts[place]))
+    rises[place] += within_limit(even, coat_limit, 0)
   }
 }
 
@@ -300,6 +341,18 @@ fn report_of(take patches: List<Patch>, job: Size, areas: Areas) -> JobReport {
   used = patches.sum(patch => patch.thickness)
   outside = patches.sum(patch => if areas.holds(job, patch.place) { 0 } else { patch.thickness })
   JobReport { used, outside, patches }
+}
+
+// This comes before the coats go on, so that a place is only made good if it reaches its new face.
+pub fn raise_faces(edit places: [Place], rises: [Size]) {
+  claim places.size == old places.size and volume(places) == volume(old places)
+  claim every at, place in places {
+    is_raised_from(place, (old places)[at], if at < rises.size { rises[at] } else { 0 })
+  }
+
+  for at, rise in rises {
+    if rise > 0 { places[at].raise_face(rise) }
+  }
 }
 
 // Puts on each job's coats, in the jobs' order.
