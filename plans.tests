@@ -126,6 +126,21 @@ test "how thin the places are counts for more than how many are thin" {
   expect outcomes.map(outcome => outcome.record[0].too_thin) == [1, 3, 1]
 }
 
+test "a thin coat each year doesn't stop the brick from wearing" {
+  plans = [1, 6].map(stock => List.filled(20, Year {
+    ..idle,
+    round: [aimed(mud, stock, :exposed_brick, :whole_facade)],
+  }))
+
+  season: Season = [Storm { ..calm, facade_rain: 100 }]
+  outcomes = solid_row([(90, 0)]).compare(plans, List.filled(20, season))
+  expect outcomes.map(outcome => outcome.plan) == [1, 0]
+  expect outcomes.map(outcome => outcome.record.sum(year => year.brick_lost)) == [8, 18]
+  expect outcomes.map(outcome => outcome.record.sum(year => year.shortfall)) == [0, 36]
+  expect outcomes[1].record.map(year => Int(year.too_thin))
+    == List.filled(12, 0) + List.filled(8, 1)
+}
+
 test "a comparison may have no plans, or no years" {
   expect neglected_wall().compare([], two_seasons).is_empty()
   expect neglected_wall().compare([[], []], [])

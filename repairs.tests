@@ -1,4 +1,4 @@
-import ./samples { calm, mud, shea, spout_at, thicknesses, wall_of }
+import ./samples { calm, mud, shea, solid_row, spout_at, thicknesses, wall_of }
 import ./weather { Storm }
 
 // The wall has slight wear, a blemish, bare brick, an opening and two thin places. They begin at
@@ -71,4 +71,26 @@ test "wear is measured from the latest coat over the whole wall" {
   _ = wall.repair(Job { mix: mud, plaster: 9, scope: :whole_wall(5) })
   wall.run_season([Storm { ..calm, facade_rain: 20 }])
   expect wall.surface()[0].loss == 2
+}
+
+test "an old coat goes on from the wear that it had when it was covered" {
+  var wall = solid_row([(100, 20)], mix: shea)
+  wall.run_season([Storm { ..calm, facade_rain: 40 }])
+  _ = wall.repair(Job { mix: mud, plaster: 100, scope: :whole_wall(1) })
+  wall.run_season([Storm { ..calm, facade_rain: 20 }])
+  expect wall.coats_at(0) == [Coat { mix: shea, thickness: 19, season: 0 }]
+}
+
+test "damp's wear is kept too, even if it's less than a unit of water" {
+  // A day of this damp wears the brick by 0.6 of a unit of water, and a coat by 0.7.
+  var wall = wall_of("t")
+  damp_day = Storm { ..calm, ground_damp: 360, dry_days: 1 }
+  wall.run_season([Storm { ..calm, facade_rain: 49 }, damp_day])
+  _ = wall.repair(Job { mix: mud, plaster: 1, scope: :exposed_brick })
+  wall.run_season([Storm { ..damp_day, ground_damp: 270 }, Storm { ..calm, facade_rain: 9 }])
+  expect thicknesses(wall) == [21]
+
+  // This takes the coat with 0.7 to spare, and the brick only had 0.4 to go.
+  wall.run_season([Storm { ..calm, facade_rain: 1 }])
+  expect thicknesses(wall) == [19]
 }
