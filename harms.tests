@@ -1,13 +1,17 @@
 // What must never mislead a surveyor, on walls that are drawn at random. These only look at what a
 // caller can see, and don't use the model, which could share a mistake in a rule.
 
+import random
 import ./areas { Area }
 import ./earthwall { Wall }
+import ./materials { Material, Materials }
 import ./plans { Plan, Season }
 import ./priorities { Defect }
-import ./repairs { AimedJob, Scope }
+import ./repairs { AimedJob, Job, Scope }
+import ./samples { calm, draw, sample_standards }
 import ./survey { Standards }
 import ./trials { Step, draw_limited_trial, take_step }
+import ./weather { Rates, Storm }
 
 fn round_of(step: Step) -> List<AimedJob>? {
   match step {
@@ -113,5 +117,39 @@ test "a plan never beats one that keeps the wall nearer to the minimum" {
     }
 
     take_step(edit wall, step)
+  }
+}
+
+test "whenever brick is bare, it has had all the wear that its coats didn't take" {
+  var rng = random.new(each(0..500))
+
+  // Each storm's damp comes from the ground alone, and lasts for just one day.
+  kinds = List.filled_by(4, _ => Material {
+    resistance: 1 + rng.below(8),
+    damp_fade: 0,
+    daily_drying: 1000,
+  })
+
+  materials = Materials { brick: kinds[3], mixes: kinds[..3] }
+  rates = Rates { turning_depth: 0, saturating_water: 1_000_000, damp_wear: 1 + rng.below(3) }
+  var wall = Wall.new(draw("z"), materials, rates, sample_standards)
+
+  // In thousandths of a unit of water.
+  var unspent = 0
+  for _ in 0..80 {
+    if rng.chance(0.2) {
+      job = Job { mix: rng.below(3), plaster: 1 + rng.below(2), scope: :whole_wall(2) }
+      unspent -= wall.repair(job) * materials.mixes[job.mix].resistance * 1000
+    }
+
+    storm = Storm { ..calm, facade_rain: rng.below(3), ground_damp: rng.below(1001), dry_days: 1 }
+    wall.run_season([storm])
+    unspent += storm.facade_rain * 1000 + storm.ground_damp * rates.damp_wear
+
+    place = wall.surface()[0]
+    if place.thickness == 0 { break }
+    if place.is_exposed {
+      expect 26 - place.brick == unspent / (materials.brick.resistance * 1000)
+    }
   }
 }

@@ -24,6 +24,8 @@ data Cell {
   strain: Int = 0,
   // In thousandths of a unit of water.
   damp_strain: Int = 0,
+  // Both strains of each unit that has been plastered over, by how thick the cell then was.
+  covered: Map<Int, (Int, Int)> = Map(),
   damp: Int = 0,
   // How many parts of the damp each source has.
   damp_parts: Map<Source, Int> = Map(),
@@ -77,9 +79,11 @@ fn Cell.wear(edit self, water: Int, parts: Map<Source, Int>, materials: Material
     }
 
     @strain += 1
-    if @strain == resistance {
-      @strain = 0
+    while not @units.is_empty() and @strain == @material(materials).resistance {
       _ = @units.pop()
+      (strain, damp_strain) = @covered.swap_remove(@units.size) else (0, 0)
+      @strain = strain + (@damp_strain + damp_strain) / 1000
+      @damp_strain = (@damp_strain + damp_strain) % 1000
     }
   }
 }
@@ -150,11 +154,9 @@ fn Model.storm(edit self, storm: Storm) {
     for _ in 0..storm.dry_days {
       drying = cell.material(@materials).daily_drying
       cell.damp_strain += cell.damp * @rates.damp_wear
-      while cell.damp_strain >= 1000 {
-        cell.damp_strain -= 1000
-        cell.wear(1, cell.damp_parts, @materials)
-      }
-
+      water = cell.damp_strain / 1000
+      cell.damp_strain %= 1000
+      cell.wear(water, cell.damp_parts, @materials)
       cell.damp = max(cell.damp - drying, 0)
     }
   }
@@ -330,6 +332,7 @@ fn Model.plaster(edit self, crew: Crew) -> JobReport {
 
     edit cell = @cells[at]
     for _ in 0..heap {
+      cell.covered[cell.units.size] = (cell.strain, cell.damp_strain)
       cell.units.push(daub)
       (cell.strain, cell.damp_strain) = (0, 0)
       if cell.units.size == cell.finished { cell.worn_by = Map() }
