@@ -25,6 +25,7 @@
     as used.
 12. A job with no coat limit is never held back, however much a place needs.
 13. What a place misses of an even coat shows as loss, and the place keeps its blame.
+14. Plastering never undoes any wear of what it covers.
 
 ## Other rules
 ### Water and wear
@@ -37,7 +38,8 @@
   drips straight through one that's below it. A place that's worn right through isn't an opening.
 - A spout's spill is rounded down to whole units of water, and shared among its columns with any
   odd units on the left.
-- Wear too slight to take a whole unit is carried over to later storms. A new coat starts with none.
+- Wear too slight to take a whole unit is carried over to later storms, down to a thousandth of a unit
+  of water. Brick or a coat keeps it while it's covered, and a new coat starts with none.
 - Damp only moves during a storm, and never downward. The ground keeps none between storms.
 - On each dry day, a place dries at the rate of whatever was outermost when that day began.
 
@@ -99,6 +101,7 @@
   that passed. Two shares within a billionth of each other's size are made equal.
 - Equal shares are listed as rain, rising damp, the spouts in order, and then the spouts' damp in
   order. A priority goes by all the wear at its place, and names the first of the largest.
+- The wear that brick or a coat had when it was covered isn't blamed on the water that uncovers it.
 - Water that passes over a place that's already worn right through wears nothing, and takes no blame.
 - A storm's rain and spouts wear a place together, and share the blame by the water that each brought
   there. The damp acts afterward. "Spout 0" means only that spout's running water.

@@ -180,6 +180,23 @@ test "damp is still a spout's after a repair" {
   expect_gully(wall, 95, [(:spout_damp(0), 1.0)])
 }
 
+test "the wear that a coat had when it was covered isn't blamed on the water that uncovers it" {
+  // The first spout takes 0.9 off the old coat. The second takes the new coat, and then 9.1 more.
+  var wall = wall_with([spout_of(90), spout_of(0)])
+  wall.run_season([storm(0, 1, 0, 0)])
+  _ = wall.repair(Job { mix: 0, plaster: 5, scope: :whole_wall(1) })
+  wall.replace_spout(0, spout_of(0))
+  wall.replace_spout(1, spout_of(1010))
+  wall.run_season([storm(0, 1, 0, 0)])
+  expect_gully(wall, 11, [(:spout(1), 1.0)])
+
+  // The first spout then takes 9.9, against the second's 10.1.
+  wall.replace_spout(0, spout_of(990))
+  wall.replace_spout(1, spout_of(0))
+  wall.run_season([storm(0, 1, 0, 0)])
+  expect_gully(wall, 20, [(:spout(1), 0.505), (:spout(0), 0.495)])
+}
+
 test "damp from the left wins a tie with damp from the right" {
   var wall = wall_with([spout_of(100, 3), spout_of(100, 1)])
   wall.run_season([storm(0, 10, 0, 100)])

@@ -113,8 +113,7 @@ fn dry(edit place: Place, days: Days, rates: Rates, materials: Materials) {
     spell = days_in_outer_coat(place, left, rates, materials)
     wear = damp_wear(place, spell, rates, materials)
     place.damp = max(place.damp - drying_of(place, materials) * spell, 0)
-    place.wear(place.damp_from.flow_of(wear / saturated), materials)
-    place.pending_damp_wear = wear % saturated
+    place.crumble(wear, materials)
     left -= spell
   }
 }
@@ -133,13 +132,12 @@ fn days_in_outer_coat(place: Place, days: Days, rates: Rates, materials: Materia
 }
 
 fn outlasts(place: Place, days: Days, rates: Rates, materials: Materials) -> Bool {
-  not place.layers.would_lose_coat(damp_wear(place, days, rates, materials) / saturated, materials)
+  not place.layers.would_lose_coat(damp_wear(place, days, rates, materials), materials)
 }
 
-// Returns the wear that's due after some days, in thousandths of a unit of water.
+// Returns the wear of some days, in thousandths of a unit of water.
 fn damp_wear(place: Place, days: Days, rates: Rates, materials: Materials) -> Int {
-  place.pending_damp_wear
-    + damp_days(place.damp, drying_of(place, materials), days) * rates.damp_wear
+  damp_days(place.damp, drying_of(place, materials), days) * rates.damp_wear
 }
 
 // Adds up the damp at the start of each day.

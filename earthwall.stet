@@ -193,7 +193,7 @@ export fn Wall.repair(edit self, job: Job) -> Size fails Problem {
   claim if fails { identical(self, old self) }
   claim identical(self, Wall { ..old self, places: @places, last_worked: @last_worked })
 
-  // No coat that was there has changed.
+  // The brick and the coats that were there haven't changed, and nor has their wear.
   claim @places.size == before.size
   claim every at, place in @places { is_built_on(place.layers, before[at].layers) }
 
@@ -240,8 +240,8 @@ export fn Wall.do_round(edit self, round: [AimedJob]) -> List<JobReport> fails P
   claim if fails { identical(self, old self) }
   claim identical(self, Wall { ..old self, places: @places, last_worked: @last_worked })
 
-  // No coat that was there has changed. A place that's made good blames nothing, and any other
-  // blames what it did.
+  // The brick and the coats that were there haven't changed, and nor has their wear. A place that's
+  // made good blames nothing, and any other blames what it did.
   claim @places.size == before.size
   claim every at, place in @places {
     is_built_on(place.layers, before[at].layers) and keeps_blame_until_filled(place, before[at])
@@ -512,13 +512,21 @@ export fn Wall.surface(self) -> List<Surface> {
 // Returns the coats that remain at a place, innermost first.
 export fn Wall.coats_at(self, place: Size) -> List<Coat> fails Problem {
   claim if place < @places.size {
-    succeeds and result == @places[place].layers.coats
+    succeeds
+      and result.size == @places[place].layers.coats.size
+      and every index, laid in @places[place].layers.coats {
+        result[index] == Coat { mix: laid.mix, thickness: laid.thickness, season: laid.season }
+      }
   } else {
     fails
   }
 
   if place >= @places.size { fail :no_such_place(place) }
-  @places[place].layers.coats
+  @places[place].layers.coats.map(laid => Coat {
+    mix: laid.mix,
+    thickness: laid.thickness,
+    season: laid.season,
+  })
 }
 
 // Returns the gullies, deepest first, each with the water that cut it.

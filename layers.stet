@@ -1,7 +1,7 @@
 // The brick at one place on the wall, and the coats of plaster over it. Only this module can change
 // a thickness.
 
-import ./materials { Material, Materials }
+import ./materials { Material, Materials, Resistance }
 
 pub type CoatThickness = Int where it >= 1
 
@@ -12,17 +12,32 @@ pub data Coat {
   season: Size,
 }
 
+pub type Remainder = Int where 0 <= it < 1000
+
+// Wear that hasn't yet taken a whole unit of thickness, so that many light storms count as a heavy
+// one. It's in units of water, and the thousandths of one that damp leaves over.
+pub data Wear { water: Size, thousandths: Remainder }
+
+pub const no_wear = Wear { water: 0, thousandths: 0 }
+
+fn Wear.plus(self, other: Wear) -> Wear {
+  thousandths = @thousandths + other.thousandths
+  Wear { water: @water + other.water + thousandths / 1000, thousandths: thousandths % 1000 }
+}
+
+// A coat as it lies on the wall, with its own wear.
+pub data LaidCoat { mix: Size, thickness: CoatThickness, season: Size, wear: Wear = no_wear }
+
 pub type Layers {
   pub readonly brick: Size,
+  pub readonly brick_wear: Wear = no_wear,
   // The innermost comes first. A coat that has worn away is removed.
-  pub readonly coats: List<Coat> = [],
+  pub readonly coats: List<LaidCoat> = [],
   // Of the brick and the coats together.
   pub readonly thickness: Int,
-  // Wear that hasn't yet added up to a whole unit, so that many light storms count as a heavy one.
-  pending_wear: Size = 0,
 }
   claim @thickness == @brick + @coats.sum(coat => coat.thickness)
-  claim if @thickness == 0 { @pending_wear == 0 }
+  claim if @brick == 0 { @brick_wear == no_wear }
 
 pub fn Layers.new(brick: Size) -> Layers { Layers { brick, thickness: brick } }
 
@@ -30,15 +45,12 @@ pub fn Layers.outer_material(self, materials: Materials) -> Material {
   if @coats.last() is some(outer) { materials.mixes[outer.mix] } else { materials.brick }
 }
 
-// Returns how much of the outermost unit has been worn away, from 0 to less than 1.
-pub fn Layers.part_worn(self, materials: Materials) -> F64 {
-  F64(@pending_wear) / F64(@outer_material(materials).resistance)
-}
-
-// Returns whether this much more wear would take all that's left of the outermost coat.
-pub fn Layers.would_lose_coat(self, wear: Size, materials: Materials) -> Bool {
+// Returns whether this many more thousandths of a unit of water would take all that's left of the
+// outermost coat.
+pub fn Layers.would_lose_coat(self, thousandths: Int, materials: Materials) -> Bool {
   outer = @coats.last() else return false
-  (@pending_wear + wear) / materials.mixes[outer.mix].resistance >= outer.thickness
+  water = outer.wear.water + (outer.wear.thousandths + thousandths) / 1000
+  water / materials.mixes[outer.mix].resistance >= outer.thickness
 }
 
 // Says that `now` is what's left of `before` once something has been taken off its outside.
@@ -52,75 +64,118 @@ pub spec fn is_worn_from(now: Layers, before: Layers) -> Bool {
         and now.coats[i].season == before.coats[i].season
     }
     // Whatever is still covered is untouched.
-    and (now.coats.is_empty() or now.brick == before.brick)
+    and (now.coats.is_empty()
+      or (now.brick == before.brick and now.brick_wear == before.brick_wear))
     and every i in 0..now.coats.size - 1 { now.coats[i] == before.coats[i] }
 }
 
-// Says that `now` has all that `before` had, untouched, with any new coats outside it.
+// Says that `now` has all that `before` had, with just the wear that it had, and any new coats
+// outside it.
 pub spec fn is_built_on(now: Layers, before: Layers) -> Bool {
   now.brick == before.brick
+    and now.brick_wear == before.brick_wear
     and now.coats.size >= before.coats.size
     and every i in 0..before.coats.size { now.coats[i] == before.coats[i] }
 }
 
-// Returns how much more water it would take to wear right through.
+// Returns how much more water it would take to wear right through, leaving out the thousandths.
 pub spec fn Layers.endurance(self, materials: Materials) -> Int {
   @brick * materials.brick.resistance
+    - @brick_wear.water
     + @coats.sum(coat => endurance_of(coat, materials))
-    - @pending_wear
 }
 
-spec fn endurance_of(coat: Coat, materials: Materials) -> Int {
+spec fn endurance_of(coat: LaidCoat, materials: Materials) -> Int {
   if coat.mix < materials.mixes.size {
-    coat.thickness * materials.mixes[coat.mix].resistance
+    coat.thickness * materials.mixes[coat.mix].resistance - coat.wear.water
   } else {
     0
   }
 }
 
-// Wears the layers away from the outside. `wear` is in units of water. Returns how much of it was
-// spent on them, which is all of it unless they're worn right through.
-pub fn Layers.erode(edit self, wear: Size, materials: Materials) -> Size {
+// Returns the same in thousandths of a unit of water, leaving nothing out.
+spec fn Layers.exact_endurance(self, materials: Materials) -> Int {
+  @endurance(materials) * 1000 - @brick_wear.thousandths - @coats.sum(coat => coat.wear.thousandths)
+}
+
+// Wears the layers away from the outside. Returns the thickness that this water took, including
+// parts of a unit, but not the earlier wear of what it uncovered.
+pub fn Layers.erode(edit self, water: Size, materials: Materials) -> F64 {
+  spec before = (old self).exact_endurance(materials)
+
   claim is_worn_from(self, old self)
 
-  // They're weaker by just the water that was spent, and a hole spends none.
-  claim @endurance(materials) == (old self).endurance(materials) - result
-  claim result == wear or (result < wear and @thickness == 0)
-  claim if old @thickness == 0 { result == 0 }
+  // They're weaker by just this water, unless it wears right through.
+  claim @exact_endurance(materials) == before - water * 1000
+    or (@thickness == 0 and before <= water * 1000)
+  claim if water > 0 and old @thickness > 0 {
+    @endurance(materials) < (old self).endurance(materials)
+  }
 
-  @pending_wear += wear
+  var arriving = Wear { ..no_wear, water }, taken = 0.0
   while @coats.last() is some(outer) {
     invariant @thickness == @brick + @coats.sum(coat => coat.thickness)
-    invariant @coats.sum(coat => endurance_of(coat, materials)) - @pending_wear
-      == (old @coats).sum(coat => endurance_of(coat, materials)) - old @pending_wear - wear
 
-    resistance = materials.mixes[outer.mix].resistance
-    if @pending_wear < resistance { return wear }
+    cut = cut_into(outer.thickness, outer.wear, arriving, materials.mixes[outer.mix].resistance)
+    taken += cut.taken
+    @thickness -= cut.lost
+    if cut.lost < outer.thickness {
+      @coats[@coats.size - 1] = LaidCoat {
+        ..outer,
+        thickness: outer.thickness - cut.lost,
+        wear: cut.rest,
+      }
 
-    lost = min(@pending_wear / resistance, outer.thickness)
-    @pending_wear -= lost * resistance
-    @thickness -= lost
-    if lost < outer.thickness {
-      @coats[@coats.size - 1].thickness -= lost
-      return wear
+      return taken
     }
 
     _ = @coats.pop()
+    arriving = cut.rest
   }
 
-  lost = min(@pending_wear / materials.brick.resistance, @brick)
-  @pending_wear -= lost * materials.brick.resistance
-  @brick -= lost
-  @thickness -= lost
-  if @brick > 0 { wear } else { wear - replace(edit @pending_wear, 0) }
+  cut = cut_into(@brick, @brick_wear, arriving, materials.brick.resistance)
+  @brick -= cut.lost
+  @thickness -= cut.lost
+  @brick_wear = if @brick > 0 { cut.rest } else { no_wear }
+  taken + cut.taken
 }
 
-// Puts a new coat over all the others. It starts with no wear.
-pub fn Layers.add_coat(edit self, coat: Coat) {
-  claim @coats == old @coats + [coat] and @brick == old @brick
-  claim @thickness == old @thickness + coat.thickness
+// What some more wear does to a coat, or to the brick.
+data Cut {
+  // In whole units of thickness.
+  lost: Size,
+  // The wear that's left over. It stays with the layer, or passes on if that's gone.
+  rest: Wear,
+  // The thickness that the new wear's own water took.
+  taken: F64,
+}
 
-  @coats.push(coat)
+fn cut_into(thickness: Size, earlier: Wear, arriving: Wear, resistance: Resistance) -> Cut {
+  require earlier.water < resistance
+
+  var rest = earlier.plus(arriving)
+  lost = if rest.water < resistance { 0 } else { min(rest.water / resistance, thickness) }
+  rest.water -= lost * resistance
+  spent = if lost < thickness { arriving.water } else { arriving.water - rest.water }
+  Cut { lost, rest, taken: F64(spent) / F64(resistance) }
+}
+
+// Adds thousandths of a unit of water to those that the outermost layer has. Returns the whole
+// units that they make, which are still to be eroded.
+pub fn Layers.gather(edit self, thousandths: Int) -> Size {
+  if @thickness == 0 { return 0 }
+  edit wear = if @coats.is_empty() { @brick_wear } else { @coats[@coats.size - 1].wear }
+  gathered = wear.thousandths + thousandths
+  wear.thousandths = gathered % 1000
+  gathered / 1000
+}
+
+// Puts a new coat over all the others. It starts with no wear, and they keep theirs.
+pub fn Layers.add_coat(edit self, coat: Coat) {
+  claim @coats
+    == old @coats + [LaidCoat { mix: coat.mix, thickness: coat.thickness, season: coat.season }]
+  claim is_built_on(self, old self) and @thickness == old @thickness + coat.thickness
+
+  @coats.push(LaidCoat { mix: coat.mix, thickness: coat.thickness, season: coat.season })
   @thickness += coat.thickness
-  @pending_wear = 0
 }

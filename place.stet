@@ -5,8 +5,6 @@ import ./materials { Materials }
 import ./sources { Flow, Proportions, Source, Tally }
 import ./survey { PerMille, Section, Standards, Surveyed }
 
-pub type Remainder = Int where 0 <= it < 1000
-
 // Only this module can wear a place, or say what wore it.
 pub type Place {
   // An opening has no thickness, and never gets any.
@@ -17,8 +15,6 @@ pub type Place {
   pub damp: PerMille = 0,
   // Whose damp it is, as of the last time that it was made damper.
   pub damp_from: Proportions = Proportions.all_rising(),
-  // Damp's wear that hasn't yet added up to a unit of water, in thousandths of one.
-  pub pending_damp_wear: Remainder = 0,
   // The thickness that each source has taken, since it was last in good repair.
   pub readonly worn_by: Tally = Tally.new(),
 }
@@ -181,13 +177,17 @@ pub fn Place.wear(edit self, flow: Flow, materials: Materials) {
         or (flow.carries(source) and is_weaker(self, old self, materials)))
   }
 
-  if @is_opening or flow.water == 0 { return }
-  (thickness, part_worn) = (@layers.thickness, @layers.part_worn(materials))
-  if @layers.erode(flow.water, materials) == 0 { return }
+  if @is_opening or flow.water == 0 or @layers.thickness == 0 { return }
 
   // Water is blamed for the thickness that it takes, which is little if the surface is hard.
-  taken = F64(thickness - @layers.thickness) + (@layers.part_worn(materials) - part_worn)
+  taken = @layers.erode(flow.water, materials)
   @worn_by.add_wear(flow, taken)
+}
+
+// Wears the place by its damp, in thousandths of a unit of water.
+pub fn Place.crumble(edit self, thousandths: Int, materials: Materials) {
+  water = @layers.gather(thousandths)
+  @wear(@damp_from.flow_of(water), materials)
 }
 
 pub spec fn is_raised_from(now: Place, before: Place, rise: Int) -> Bool {
@@ -200,7 +200,6 @@ pub fn Place.raise_face(edit self, rise: Size) { @finished += rise }
 // A coat that stands proud of the finished face becomes the new one.
 pub fn Place.add_coat(edit self, coat: Coat) {
   @layers.add_coat(coat)
-  @pending_damp_wear = 0
   if @layers.thickness >= @finished { (@finished, @worn_by) = (@layers.thickness, Tally.new()) }
 }
 

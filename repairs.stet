@@ -1,7 +1,7 @@
 // Shares out the stocks of a round of jobs, and applies them as new coats.
 
 import ./areas { Area, Areas, is_in }
-import ./layers { Coat }
+import ./layers { Coat, LaidCoat }
 import ./patches { Patch, Sheet, are_in_order, thickness_at, total_of }
 import ./place { Place, are_replastered, is_raised_from, volume }
 import ./priorities { Priority, rank, shortfall_of }
@@ -122,17 +122,22 @@ pub spec fn stray_gain_at(
     }
 }
 
-// Returns the coats that are reported for a place, in the jobs' order.
-pub spec fn coats_for(at: Int, reports: [JobReport], round: [AimedJob], season: Size) -> [Coat] {
+// Returns the coats that are reported for a place, in the jobs' order. They have no wear.
+pub spec fn coats_for(
+  at: Int,
+  reports: [JobReport],
+  round: [AimedJob],
+  season: Size,
+) -> [LaidCoat] {
   last = reports.size - 1
   if not 0 <= last < round.size { return [] }
   coats_for(at, reports[..last], round, season)
     + coat_for(at, reports[last].patches, round[last].job.mix, season)
 }
 
-spec fn coat_for(at: Int, patches: [Patch], mix: Size, season: Size) -> [Coat] {
+spec fn coat_for(at: Int, patches: [Patch], mix: Size, season: Size) -> [LaidCoat] {
   patch = patches.first_where(each => each.place == at) else return []
-  [Coat { mix, thickness: patch.thickness, season }]
+  [LaidCoat { mix, thickness: patch.thickness, season }]
 }
 
 // Returns what each job gives to each place, and how far the even coats raise its face.
