@@ -1,6 +1,8 @@
 import random
+import ./earthwall { Wall }
 import ./layers { Coat, Layers }
-import ./samples { calm, places_of, sample_materials, sample_rates }
+import ./samples { calm, mud, places_of, sample_materials, sample_rates, shea }
+import ./survey { Section, Standards, Survey, Surveyed }
 import ./trials { Trial, draw_trial }
 
 fn damp_in(drawing: Str, levels: [PerMille]) -> List<Int> {
@@ -56,4 +58,41 @@ test "a dry spell does what its days would, one by one" {
 
   days = rng.below(100)
   expect dried(places, [days], trial) == dried(places, List<Days>.filled(days, 1), trial)
+}
+
+// Returns the loss and the damp of two places, of which the upper dries ten times as fast.
+fn mud_over_shea_after(storms: [Storm]) -> List<(Int, Int)> {
+  places = [mud, shea].map(mix => Surveyed.masonry(Section { brick: 100, plaster: 20, mix }))
+  brick = Material { resistance: 100, damp_fade: 100, daily_drying: 100 }
+  mixes = [
+    Material { ..brick, resistance: 10 },
+    Material { ..brick, resistance: 50, daily_drying: 10 },
+  ]
+  var wall = Wall.new(
+    Survey { width: 1, height: 2, places, spouts: [] },
+    Materials { brick, mixes },
+    Rates { turning_depth: 1, saturating_water: 1000, damp_wear: 10 },
+    Standards { minimum_thickness: 80, sound_plaster: 20, blemish_depth: 5, gully_depth: 5 },
+  )
+
+  wall.run_season(storms)
+  wall.surface().map(place => (place.loss, place.damp))
+}
+
+const soaking = Storm { ..calm, ground_damp: 1000, dry_days: 1 }
+
+test "dry weather doesn't wet the wall again if it's entered day by day" {
+  expect mud_over_shea_after([Storm { ..soaking, dry_days: 90 }]) == [(3, 0), (8, 0)]
+  expect mud_over_shea_after([soaking] + List.filled(89, Storm { ..calm, dry_days: 1 }))
+    == [(3, 0), (8, 0)]
+}
+
+test "any rain or ground damp at all moves the damp that's in the wall" {
+  expect mud_over_shea_after([soaking]) == [(0, 700), (0, 890)]
+  slight = each(
+    Storm { ..calm, facade_rain: 1 },
+    Storm { ..calm, roof_rain: 1 },
+    Storm { ..calm, ground_damp: 1 },
+  )
+  expect mud_over_shea_after([soaking, slight]) == [(0, 790), (0, 890)]
 }
