@@ -153,6 +153,13 @@ export fn Wall.run_season(edit self, storms: [Storm]) {
     }
   }
 
+  // No place gets damper without some rain or ground damp.
+  claim if every storm in storms {
+    storm.facade_rain == 0 and storm.roof_rain == 0 and storm.ground_damp == 0
+  } {
+    every at, place in @places { place.damp <= (old @places)[at].damp }
+  }
+
   // One more season has passed, and nothing else but the places and the ground has changed.
   claim @seasons_passed == old @seasons_passed + 1
   claim identical(self, Wall {

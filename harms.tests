@@ -10,7 +10,7 @@ import ./priorities { Defect }
 import ./repairs { AimedJob, Job, Scope }
 import ./samples { calm, draw, sample_standards }
 import ./survey { Standards }
-import ./trials { Step, draw_limited_trial, take_step }
+import ./trials { Step, draw_gauged_trial, draw_limited_trial, take_step }
 import ./weather { Rates, Storm }
 
 fn round_of(step: Step) -> List<AimedJob>? {
@@ -151,5 +151,16 @@ test "whenever brick is bare, it has had all the wear that its coats didn't take
     if place.is_exposed {
       expect 26 - place.brick == unspent / (materials.brick.resistance * 1000)
     }
+  }
+}
+
+test "splitting a storm's dry days among storms with no water changes no thickness and no damp" {
+  seed = each(0..500)
+  (whole, split) = (draw_limited_trial(seed), draw_gauged_trial(seed))
+  var wall = whole.new_wall(), gauged = split.new_wall()
+  for index, step in whole.steps {
+    take_step(edit wall, step)
+    take_step(edit gauged, split.steps[index])
+    expect gauged.surface() == wall.surface()
   }
 }

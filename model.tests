@@ -10,7 +10,7 @@ import ./plans { Outcome, Plan, Season, YearRecord }
 import ./repairs { AimedJob, Job, JobReport }
 import ./sources { Share, Source }
 import ./survey { Spout, Standards, Survey, Surveyed }
-import ./trials { Trial, draw_limited_trial, draw_planned_trial, draw_trial }
+import ./trials { Trial, draw_gauged_trial, draw_limited_trial, draw_planned_trial, draw_trial }
 import ./weather { Rates, Storm }
 
 // One unit of plaster. The jobs are counted from 1, and the survey's plaster has 0.
@@ -143,7 +143,8 @@ fn Model.storm(edit self, storm: Storm) {
 
   ground = pools.map(pool => @soil(storm, pool))
   before = @cells.map(cell => cell.damp)
-  while @seep(ground.map(soil => soil.damp)) {}
+  while storm.facade_rain + storm.roof_rain + storm.ground_damp > 0
+    and @seep(ground.map(soil => soil.damp)) {}
 
   traced = List.filled_by(@cells.size, at => @trace_damp(at, [-1, 1], before, ground))
   for at, parts in traced {
@@ -572,6 +573,10 @@ test "work with coat limits agrees with a plain model" {
 
 test "work with coat limits agrees with a plain model, for any seed" (seed: Int) {
   expect_agreement(draw_limited_trial(seed))
+}
+
+test "dry days that are entered apart agree with a plain model" {
+  expect_agreement(draw_gauged_trial(each(0..300)))
 }
 
 test "two shares that only rounding makes equal are listed as a tie" {

@@ -102,6 +102,34 @@ pub fn draw_limited_trial(seed: Int) -> Trial {
   trial
 }
 
+// Draws the same limited trial, but leaves some of each storm's dry days to storms with no water.
+pub fn draw_gauged_trial(seed: Int) -> Trial {
+  var trial = draw_limited_trial(seed), rng = random.new(seed ^ 0x3333)
+  for edit step in trial.steps {
+    match edit step {
+      :season(storms) => split_dry_days(edit rng, edit storms)
+      :follow(_, seasons) | :compare(_, seasons) => {
+        for edit storms in seasons { split_dry_days(edit rng, edit storms) }
+      }
+      :repair(_) | :round(_) | :replace_spout(_, _) | :go_on_with_a_copy => {}
+    }
+  }
+
+  trial
+}
+
+fn split_dry_days(edit rng: Rng, edit storms: Season) {
+  for storm in replace(edit storms, []) {
+    var left: Int = pick(edit rng, 0, storm.dry_days)
+    storms.push(Storm { ..storm, dry_days: storm.dry_days - left })
+    while left > 0 {
+      dry_days = pick(edit rng, 0, min(left, 3))
+      storms.push(Storm { facade_rain: 0, roof_rain: 0, ground_damp: 0, dry_days })
+      left -= dry_days
+    }
+  }
+}
+
 fn limit_job(edit rng: Rng, edit job: Job) {
   job.coat_limit = pick(edit rng, 0, if rng.chance(0.7) { 8 } else { 40 })
 }
