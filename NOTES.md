@@ -26,6 +26,7 @@
 12. A job with no coat limit is never held back, however much a place needs.
 13. What a place misses of an even coat shows as loss, and the place keeps its blame.
 14. Plastering never undoes any wear of what it covers.
+15. Splitting a storm's dry days among storms with no rain and no ground damp changes no thickness and no damp.
 
 ## Other rules
 ### Water and wear
@@ -40,7 +41,8 @@
   odd units on the left.
 - Wear too slight to take a whole unit is carried over to later storms, down to a thousandth of a unit
   of water. Brick or a coat keeps it while it's covered, and a new coat starts with none.
-- Damp only moves during a storm, and never downward. The ground keeps none between storms.
+- Damp only moves during a storm that has some facade rain, roof rain or ground damp, and never downward.
+  The ground keeps none between storms.
 - On each dry day, a place dries at the rate of whatever was outermost when that day began.
 
 ### Repairs and priorities

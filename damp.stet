@@ -82,6 +82,7 @@ pub fn dry_out(edit places: [Place], days: Days, rates: Rates, materials: Materi
   claim are_worn_from(places, old places)
   claim are_blamed_for_wear(places, old places, materials)
   claim every at, place in places { identical(place.damp_from, (old places)[at].damp_from) }
+  claim every at, place in places { place.damp <= (old places)[at].damp }
   claim every at, place in places {
     every source: Source {
       if newly_blames(place, (old places)[at], source) {

@@ -171,11 +171,14 @@ export fn Wall.run_season(edit self, storms: [Storm]) {
   })
 
   for storm in storms {
-    drainage = Drainage.new(@places, @width, @rates.turning_depth)
-    at_foot = drainage.run(edit @places, storm, @spouts, @materials)
-    @landed = proof_only(@landed + at_foot)
-    ground = at_foot.map(runoff => wet_ground(storm, runoff, @rates))
-    raise_damp(edit @places, @width, ground, @materials)
+    if storm.brings_water() {
+      drainage = Drainage.new(@places, @width, @rates.turning_depth)
+      at_foot = drainage.run(edit @places, storm, @spouts, @materials)
+      @landed = proof_only(@landed + at_foot)
+      ground = at_foot.map(runoff => wet_ground(storm, runoff, @rates))
+      raise_damp(edit @places, @width, ground, @materials)
+    }
+
     dry_out(edit @places, storm.dry_days, @rates, @materials)
     @last_worked = proof_only(@places)
   }

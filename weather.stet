@@ -19,6 +19,9 @@ pub data Storm {
   dry_days: Days,
 }
 
+// Returns false for an entry that only records dry days.
+pub fn Storm.brings_water(self) -> Bool { @facade_rain > 0 or @roof_rain > 0 or @ground_damp > 0 }
+
 pub data Rates {
   // Running water only turns aside for a place that's deeper, by more than this, than the one
   // straight below it.
