@@ -1,5 +1,6 @@
 // Raises moisture from the ground into the wall, and lets it crumble the surface as it dries.
 
+import ./layers { Wear }
 import ./materials { Material, Materials }
 import ./place { Place, are_blamed_for_wear, are_worn_from, newly_blames }
 import ./sources { Flow, Proportions, Source }
@@ -136,9 +137,8 @@ fn outlasts(place: Place, days: Days, rates: Rates, materials: Materials) -> Boo
   not place.layers.would_lose_coat(damp_wear(place, days, rates, materials), materials)
 }
 
-// Returns the wear of some days, in thousandths of a unit of water.
-fn damp_wear(place: Place, days: Days, rates: Rates, materials: Materials) -> Int {
-  damp_days(place.damp, drying_of(place, materials), days) * rates.damp_wear
+fn damp_wear(place: Place, days: Days, rates: Rates, materials: Materials) -> Wear {
+  u64(damp_days(place.damp, drying_of(place, materials), days) * rates.damp_wear)
 }
 
 // Adds up the damp at the start of each day.

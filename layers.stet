@@ -12,32 +12,24 @@ pub data Coat {
   season: Size,
 }
 
-pub type Remainder = Int where 0 <= it < 1000
+// In thousandths of a unit of water, since damp's is that slight. All the water that a storm can
+// bring to one place is just too much for an Int.
+pub type Wear = u64
 
-// Wear that hasn't yet taken a whole unit of thickness, so that many light storms count as a heavy
-// one. It's in units of water, and the thousandths of one that damp leaves over.
-pub data Wear { water: Size, thousandths: Remainder }
-
-pub const no_wear = Wear { water: 0, thousandths: 0 }
-
-fn Wear.plus(self, other: Wear) -> Wear {
-  thousandths = @thousandths + other.thousandths
-  Wear { water: @water + other.water + thousandths / 1000, thousandths: thousandths % 1000 }
-}
-
-// A coat as it lies on the wall, with its own wear.
-pub data LaidCoat { mix: Size, thickness: CoatThickness, season: Size, wear: Wear = no_wear }
+// A coat as it lies on the wall. Like the brick, it keeps any wear that hasn't yet taken a whole
+// unit off it, so that many light storms count as a heavy one.
+pub data LaidCoat { mix: Size, thickness: CoatThickness, season: Size, wear: Wear = 0 }
 
 pub type Layers {
   pub readonly brick: Size,
-  pub readonly brick_wear: Wear = no_wear,
+  pub readonly brick_wear: Wear = 0,
   // The innermost comes first. A coat that has worn away is removed.
   pub readonly coats: List<LaidCoat> = [],
   // Of the brick and the coats together.
   pub readonly thickness: Int,
 }
   claim @thickness == @brick + @coats.sum(coat => coat.thickness)
-  claim if @brick == 0 { @brick_wear == no_wear }
+  claim if @brick == 0 { @brick_wear == 0 }
 
 pub fn Layers.new(brick: Size) -> Layers { Layers { brick, thickness: brick } }
 
@@ -45,12 +37,10 @@ pub fn Layers.outer_material(self, materials: Materials) -> Material {
   if @coats.last() is some(outer) { materials.mixes[outer.mix] } else { materials.brick }
 }
 
-// Returns whether this many more thousandths of a unit of water would take all that's left of the
-// outermost coat.
-pub fn Layers.would_lose_coat(self, thousandths: Int, materials: Materials) -> Bool {
+// Returns whether this much more wear would take all that's left of the outermost coat.
+pub fn Layers.would_lose_coat(self, wear: Wear, materials: Materials) -> Bool {
   outer = @coats.last() else return false
-  water = outer.wear.water + (outer.wear.thousandths + thousandths) / 1000
-  water / materials.mixes[outer.mix].resistance >= outer.thickness
+  Int((outer.wear + wear) / 1000) / materials.mixes[outer.mix].resistance >= outer.thickness
 }
 
 // Says that `now` is what's left of `before` once something has been taken off its outside.
@@ -81,13 +71,13 @@ pub spec fn is_built_on(now: Layers, before: Layers) -> Bool {
 // Returns how much more water it would take to wear right through, leaving out the thousandths.
 pub spec fn Layers.endurance(self, materials: Materials) -> Int {
   @brick * materials.brick.resistance
-    - @brick_wear.water
+    - Int(@brick_wear / 1000)
     + @coats.sum(coat => endurance_of(coat, materials))
 }
 
 spec fn endurance_of(coat: LaidCoat, materials: Materials) -> Int {
   if coat.mix < materials.mixes.size {
-    coat.thickness * materials.mixes[coat.mix].resistance - coat.wear.water
+    coat.thickness * materials.mixes[coat.mix].resistance - Int(coat.wear / 1000)
   } else {
     0
   }
@@ -95,7 +85,7 @@ spec fn endurance_of(coat: LaidCoat, materials: Materials) -> Int {
 
 // Returns the same in thousandths of a unit of water, leaving nothing out.
 spec fn Layers.exact_endurance(self, materials: Materials) -> Int {
-  @endurance(materials) * 1000 - @brick_wear.thousandths - @coats.sum(coat => coat.wear.thousandths)
+  @endurance(materials) * 1000 - Int(@brick_wear % 1000) - @coats.sum(coat => Int(coat.wear % 1000))
 }
 
 // Wears the layers away from the outside. Returns the thickness that this water took, including
@@ -112,7 +102,7 @@ pub fn Layers.erode(edit self, water: Size, materials: Materials) -> F64 {
     @endurance(materials) < (old self).endurance(materials)
   }
 
-  var arriving = Wear { ..no_wear, water }, taken = 0.0
+  var arriving = u64(water) * 1000, taken = 0.0
   while @coats.last() is some(outer) {
     invariant @thickness == @brick + @coats.sum(coat => coat.thickness)
 
@@ -136,7 +126,7 @@ pub fn Layers.erode(edit self, water: Size, materials: Materials) -> F64 {
   cut = cut_into(@brick, @brick_wear, arriving, materials.brick.resistance)
   @brick -= cut.lost
   @thickness -= cut.lost
-  @brick_wear = if @brick > 0 { cut.rest } else { no_wear }
+  @brick_wear = if @brick > 0 { cut.rest } else { 0 }
   taken + cut.taken
 }
 
@@ -151,23 +141,23 @@ data Cut {
 }
 
 fn cut_into(thickness: Size, earlier: Wear, arriving: Wear, resistance: Resistance) -> Cut {
-  require earlier.water < resistance
+  require earlier < u64(resistance) * 1000
 
-  var rest = earlier.plus(arriving)
-  lost = if rest.water < resistance { 0 } else { min(rest.water / resistance, thickness) }
-  rest.water -= lost * resistance
-  spent = if lost < thickness { arriving.water } else { arriving.water - rest.water }
+  (wear, per_unit) = (earlier + arriving, u64(resistance) * 1000)
+  lost = if wear < per_unit { 0 } else { min(Int(wear / per_unit), thickness) }
+  rest = wear - u64(lost) * per_unit
+  spent = arriving / 1000 - if lost < thickness { 0 } else { rest / 1000 }
   Cut { lost, rest, taken: F64(spent) / F64(resistance) }
 }
 
-// Adds thousandths of a unit of water to those that the outermost layer has. Returns the whole
-// units that they make, which are still to be eroded.
-pub fn Layers.gather(edit self, thousandths: Int) -> Size {
+// Adds some wear to the odd thousandths that the outermost layer has. Returns the whole units of
+// water that they make, which are still to be eroded.
+pub fn Layers.gather(edit self, wear: Wear) -> Size {
   if @thickness == 0 { return 0 }
-  edit wear = if @coats.is_empty() { @brick_wear } else { @coats[@coats.size - 1].wear }
-  gathered = wear.thousandths + thousandths
-  wear.thousandths = gathered % 1000
-  gathered / 1000
+  edit outer = if @coats.is_empty() { @brick_wear } else { @coats[@coats.size - 1].wear }
+  gathered = outer % 1000 + wear
+  outer = outer - outer % 1000 + gathered % 1000
+  Int(gathered / 1000)
 }
 
 // Puts a new coat over all the others. It starts with no wear, and they keep theirs.

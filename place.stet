@@ -1,6 +1,6 @@
 // One cell of the thickness map, and what has happened to it.
 
-import ./layers { Coat, Layers, is_built_on, is_worn_from }
+import ./layers { Coat, Layers, Wear, is_built_on, is_worn_from }
 import ./materials { Materials }
 import ./sources { Flow, Proportions, Source, Tally }
 import ./survey { PerMille, Section, Standards, Surveyed }
@@ -184,9 +184,9 @@ pub fn Place.wear(edit self, flow: Flow, materials: Materials) {
   @worn_by.add_wear(flow, taken)
 }
 
-// Wears the place by its damp, in thousandths of a unit of water.
-pub fn Place.crumble(edit self, thousandths: Int, materials: Materials) {
-  water = @layers.gather(thousandths)
+// Wears the place by its damp.
+pub fn Place.crumble(edit self, wear: Wear, materials: Materials) {
+  water = @layers.gather(wear)
   @wear(@damp_from.flow_of(water), materials)
 }
 
