@@ -71,13 +71,13 @@ pub spec fn is_built_on(now: Layers, before: Layers) -> Bool {
 // Returns how much more water it would take to wear right through, leaving out the thousandths.
 pub spec fn Layers.endurance(self, materials: Materials) -> Int {
   @brick * materials.brick.resistance
-    - Int(@brick_wear / 1000)
+    - @brick_wear / 1000
     + @coats.sum(coat => endurance_of(coat, materials))
 }
 
 spec fn endurance_of(coat: LaidCoat, materials: Materials) -> Int {
   if coat.mix < materials.mixes.size {
-    coat.thickness * materials.mixes[coat.mix].resistance - Int(coat.wear / 1000)
+    coat.thickness * materials.mixes[coat.mix].resistance - coat.wear / 1000
   } else {
     0
   }
@@ -85,7 +85,11 @@ spec fn endurance_of(coat: LaidCoat, materials: Materials) -> Int {
 
 // Returns the same in thousandths of a unit of water, leaving nothing out.
 spec fn Layers.exact_endurance(self, materials: Materials) -> Int {
-  @endurance(materials) * 1000 - Int(@brick_wear % 1000) - @coats.sum(coat => Int(coat.wear % 1000))
+  @brick * materials.brick.resistance * 1000 - @brick_wear + exact_endurance_of(@coats, materials)
+}
+
+spec fn exact_endurance_of(coats: [LaidCoat], materials: Materials) -> Int {
+  coats.sum(coat => endurance_of(coat, materials) * 1000 - coat.wear % 1000)
 }
 
 // Wears the layers away from the outside. Returns the thickness that this water took, including
@@ -105,6 +109,11 @@ pub fn Layers.erode(edit self, water: Size, materials: Materials) -> F64 {
   var arriving = u64(water) * 1000, taken = 0.0
   while @coats.last() is some(outer) {
     invariant @thickness == @brick + @coats.sum(coat => coat.thickness)
+    invariant exact_endurance_of(@coats, materials) - arriving
+      == exact_endurance_of(old @coats, materials) - water * 1000
+    invariant (@coats == old @coats and arriving == water * 1000)
+      or @coats.sum(coat => endurance_of(coat, materials))
+        < (old @coats).sum(coat => endurance_of(coat, materials))
 
     cut = cut_into(outer.thickness, outer.wear, arriving, materials.mixes[outer.mix].resistance)
     taken += cut.taken

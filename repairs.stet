@@ -195,6 +195,7 @@ pub fn allot(
   for index, aimed in round {
     invariant reports.size == index and sheet.amounts.size == places.size
     invariant every amount in sheet.amounts { amount == 0 }
+    invariant every at, rise in rises { rise == 0 or is_due_even_coat(at, round, is_in_gully) }
     invariant every done, report in reports {
       is_sound(report, round[done], places, is_in_gully)
         and report.used >= total_of(stocks[done].urgent)
