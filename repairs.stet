@@ -373,13 +373,6 @@ pub fn apply(edit places: [Place], round: [AimedJob], reports: [JobReport], seas
   }
 
   for index, aimed in round {
-    invariant every at, place in places {
-      place.layers.coats
-          == (old places)[at].layers.coats + coats_for(at, reports[..index], round, season)
-        and place.layers.thickness
-          == (old places)[at].layers.thickness + gain_at(at, reports[..index])
-    }
-
     apply_job(edit places, reports[index].patches, aimed.job.mix, season)
   }
 }

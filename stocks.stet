@@ -87,10 +87,7 @@ pub fn make_safe(priorities: [Priority], areas: Areas, edit stocks: [Stock], edi
 
   var stocked = List<Size>.filled_by(stocks.size, job => job).reversed()
   for rank, priority in priorities {
-    invariant every at: Int {
-      urgent_at(at, stocks) == 0 or any done in priorities[..rank] { done.place == at }
-    }
-
+    // A place that's left short has had all that each job could give it, and no stock grows again.
     invariant every done in priorities[..rank] {
       urgent_at(done.place, stocks) == done.shortfall
         or every stock in stocks { has_no_more_for(done.place, stock) }
