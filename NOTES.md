@@ -26,7 +26,8 @@
 12. A job with no coat limit is never held back, however much a place needs.
 13. What a place misses of an even coat shows as loss, and the place keeps its blame.
 14. Plastering never undoes any wear of what it covers.
-15. Splitting a storm's dry days among storms with no rain and no ground damp changes no thickness and no damp.
+15. Splitting a storm's dry days among storms with no rain and no ground damp changes no
+    thickness and no damp.
 
 ## Other rules
 ### Water and wear
@@ -96,7 +97,8 @@
 - Extra wear that's negative, or under a thousandth of a unit (to within a billionth of one), counts
   as none, and a source with none isn't named. If no source has any, the shares are of all the wear at
   the gully's places.
-- A gully that was in the survey, or that only missed an even coat, has no source until some water wears it.
+- A gully that was in the survey, or that only missed an even coat, has no source until some water
+  wears it.
 
 ### Blame
 - A source's share is of the thickness that was taken, including parts of a unit, and not of the water

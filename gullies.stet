@@ -12,7 +12,7 @@ pub data Gully {
   depth: Int,
   // The water that has worn these places more than the rest of their rows, since they were last
   // made good, largest share first. If none has, it's all the water that has worn them. It's empty
-  // for a gully that was in the survey, until some water wears it.
+  // for a gully that was in the survey or only missed an even coat, until some water wears it.
   sources: List<Share>,
 }
 

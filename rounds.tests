@@ -18,7 +18,7 @@ test "a thin place draws first on the jobs that hold it, and its coats go on in 
     == [Coat { mix: shea, thickness: 4, season: 0 }, Coat { mix: mud, thickness: 6, season: 0 }]
 }
 
-test "no job does its own work while a place is too thin" {
+test "no job does its own work while a thin place could take its plaster" {
   var wall = neglected_wall()
   round = [aimed(shea, 3, :blemishes, :places([1])), aimed(mud, 4, :whole_wall(5), :places([0]))]
   expect work(edit wall, round) == [(3, 3, [(3, 3)]), (4, 4, [(3, 4)])]
