@@ -1,33 +1,26 @@
 # Notes
 
-## Open questions about the spec
-- **Which face does an even coat raise, where the same round builds a thin place up beyond its face?** The
-  new one, since thin places draw first and what a place misses of the coat is loss. Take a place whose
-  face is at 60, a minimum of 80, and `whole_wall(5)` with a limit of 22. It ends 82 thick, with a loss of
-  3. Raising the old face would show no loss, though the place had missed 3 of the coat.
-
 ## Rules that must always hold
 1. Erosion takes the outermost coat first. It never touches a coat, or the brick, that's still covered.
-2. A coat never grows after it's applied. A repair adds a new coat, and leaves the old ones alone.
+2. A coat never grows after it's applied. Plastering adds a new coat, and leaves what it covers as it
+   was, with all of its wear.
 3. No job uses more than its stock, and the wall gains just what's reported, where it's reported.
-4. Every place below the minimum thickness is listed, ahead of every surface blemish.
-5. No job's plaster goes on looks while a thin place could still take some of it. So a place is only
+4. In one round, no job gives a place more than its coat limit. A job with no limit is never held back,
+   however much a place needs.
+5. Every place below the minimum thickness is listed, ahead of every surface blemish.
+6. No job's plaster goes on looks while a thin place could still take some of it. So a place is only
    left too thin if each job gave it its whole limit, or spent its whole stock on reaching the minimum.
    Plaster leaves its job's area only to reach the minimum.
-6. A gully names only sources that really wore its own places, and names at least one if any has
+7. What a place misses of an even coat shows as loss, and the place keeps its blame.
+8. A gully names only sources that really wore its own places, and names at least one if any has
    since they were last made good.
-7. A call that's refused leaves the wall as it was.
-8. Damp is never blamed on a spout whose water has never reached the ground.
-9. Blame decides nothing else: no thickness, coat, damp, path or repair, no gully's places or depth,
-   and no priority's rank.
-10. A plan's record is what doing its years one by one would give, whatever it's compared with.
-11. In one round, no job gives a place more than its coat limit. What that holds back is never reported
-    as used.
-12. A job with no coat limit is never held back, however much a place needs.
-13. What a place misses of an even coat shows as loss, and the place keeps its blame.
-14. Plastering never undoes any wear of what it covers.
-15. Splitting a storm's dry days among storms with no rain and no ground damp changes no
-    thickness and no damp.
+9. Damp is never blamed on a spout whose water has never reached the ground.
+10. Blame decides nothing else: no thickness, coat, damp, path or repair, no gully's places or depth,
+    and no priority's rank.
+11. A plan's record is what doing its years one by one would give, whatever it's compared with.
+12. Splitting a storm's dry days among storms with no rain and no ground damp changes no thickness and
+    no damp.
+13. A call that's refused leaves the wall as it was.
 
 ## Other rules
 ### Water and wear
@@ -51,9 +44,9 @@
   too: it's ranked as too thin, and filled with plaster alone.
 - Exposed brick ranks between thin places and blemishes.
 - A place's finished face is its surveyed brick plus the greater of its surveyed plaster and
-  `sound_plaster`. A coat that goes beyond that face becomes the new one, and an even coat raises it, so
-  `whole_wall` thickens a wall year by year.
-- A place that's too thin even at its finished face is built up to exactly the minimum.
+  `sound_plaster`.
+- A place that's too thin even at its finished face is built up to exactly the minimum, and plaster that
+  goes beyond the face makes a new one. An even coat in the same round raises that new face.
 - Thin places rank by how far they're below the minimum. After that, places of one kind rank by the
   plaster that they need, and then from the bottom right.
 - The last place that a job's plaster reaches may be only partly filled. If there's too little for
