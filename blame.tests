@@ -3,8 +3,9 @@
 import ./earthwall { Wall }
 import ./materials { Material, Materials }
 import ./repairs { Job }
+import ./samples { Site, losses, masonry }
 import ./sources { Source }
-import ./survey { Section, Spout, Standards, Survey, Surveyed }
+import ./survey { Section, Spout, Standards, Surveyed }
 import ./weather { Rates, Storm }
 
 const plastered = Surveyed.masonry(Section { brick: 400, plaster: 200, mix: 0 })
@@ -15,19 +16,22 @@ fn material(resistance: Int) -> Material {
   Material { resistance, damp_fade: 300, daily_drying: 0 }
 }
 
-fn wall_with(
-  spouts: [Spout],
-  places: [Surveyed] = [plastered, plastered, plastered, plastered, plastered],
-  height: Int = 1,
-  saturating_water: Int = 1000,
-) -> Wall {
-  Wall.new(
-    Survey { width: places.size / height, height, places, spouts },
-    Materials { brick: material(900), mixes: [material(100), material(50), material(1000)] },
-    Rates { turning_depth: 1, saturating_water, damp_wear: 100 },
-    Standards { minimum_thickness: 400, sound_plaster: 200, blemish_depth: 5, gully_depth: 5 },
-  )
+// Damp gets into a wall here, and never dries.
+const damp_site = Site {
+  materials: Materials {
+    brick: material(900),
+    mixes: [material(100), material(50), material(1000)],
+  },
+  rates: Rates { turning_depth: 1, saturating_water: 1000, damp_wear: 100 },
+  standards: Standards {
+    minimum_thickness: 400,
+    sound_plaster: 200,
+    blemish_depth: 5,
+    gully_depth: 5,
+  },
 }
+
+const sound_row: List<Surveyed> = List.filled(5, plastered)
 
 fn spout_of(roof_area: Int, column: Int = 2, width: Int = 1) -> Spout {
   Spout { column, row: 0, width, roof_area, spill_per_mille: 1000 }
@@ -36,8 +40,6 @@ fn spout_of(roof_area: Int, column: Int = 2, width: Int = 1) -> Spout {
 fn storm(facade_rain: Int, roof_rain: Int, ground_damp: Int, dry_days: Int) -> Storm {
   Storm { facade_rain, roof_rain, ground_damp, dry_days }
 }
-
-fn losses(wall: Wall) -> List<Int> { wall.surface().map(place => place.loss) }
 
 // Returns each priority's source, in the order of their places.
 fn named(wall: Wall) -> List<Source?> {
@@ -53,7 +55,7 @@ fn expect_gully(wall: Wall, depth: Int, shares: [(Source, F64)], places: [Size] 
 }
 
 test "rain that wore the whole row has no share in a spout's gully" {
-  var wall = wall_with([spout_of(100)])
+  var wall = damp_site.wall(sound_row, [spout_of(100)])
   wall.run_season([storm(9000, 10, 0, 0)])
   expect losses(wall) == [90, 90, 100, 90, 90]
   expect_gully(wall, 10, [(:spout(0), 1.0)])
@@ -61,21 +63,21 @@ test "rain that wore the whole row has no share in a spout's gully" {
 }
 
 test "rain has a share where it wore a soft place more than the rest" {
-  var wall = wall_with([spout_of(150)], [plastered, plastered, soft, plastered, plastered])
+  var wall = damp_site.wall([plastered, plastered, soft, plastered, plastered], [spout_of(150)])
   wall.run_season([storm(1000, 10, 0, 0)])
   expect losses(wall) == [10, 10, 50, 10, 10]
   expect_gully(wall, 40, [(:spout(0), 0.75), (:rain, 0.25)])
 }
 
 test "where no source has extra wear, all the wear is shared" {
-  var wall = wall_with([spout_of(300, 0, 3), spout_of(300, 2, 3)])
+  var wall = damp_site.wall(sound_row, [spout_of(300, 0, 3), spout_of(300, 2, 3)])
   wall.run_season([storm(0, 10, 0, 0)])
   expect losses(wall) == [10, 10, 20, 10, 10]
   expect_gully(wall, 10, [(:spout(0), 0.5), (:spout(1), 0.5)])
 }
 
 test "on ground that's saturated anyway, a spout is only blamed for its running water" {
-  var wall = wall_with([spout_of(50)])
+  var wall = damp_site.wall(sound_row, [spout_of(50)])
   wall.run_season([storm(0, 10, 1000, 100)])
   expect losses(wall) == [70, 70, 75, 70, 70]
   expect_gully(wall, 5, [(:spout(0), 1.0)])
@@ -85,20 +87,20 @@ test "on ground that's saturated anyway, a spout is only blamed for its running 
 test "a source's median is the lower of the middle two, and is zero where it never wore" {
   // The first spout takes 2 units off half of the row.
   var wall =
-    wall_with([spout_of(40, 2, 2), spout_of(60)], [plastered, plastered, plastered, plastered])
+    damp_site.wall([plastered, plastered, plastered, plastered], [spout_of(40, 2, 2), spout_of(60)])
   wall.run_season([storm(0, 10, 0, 0)])
   expect_gully(wall, 8, [(:spout(1), 0.75), (:spout(0), 0.25)])
 }
 
 test "openings don't count toward a source's median" {
-  var wall = wall_with([spout_of(100)], [:opening, plastered, plastered, :opening, :opening])
+  var wall = damp_site.wall([:opening, plastered, plastered, :opening, :opening], [spout_of(100)])
   wall.run_season([storm(9000, 10, 0, 0)])
   expect_gully(wall, 10, [(:spout(0), 1.0)])
 }
 
 test "less wear than usual at one place doesn't cancel extra wear at another" {
   // The rain takes 20 units off the soft place, 1 off the hard one, and 10 off the rest.
-  var wall = wall_with([spout_of(3000)], [plastered, soft, hard, plastered, plastered])
+  var wall = damp_site.wall([plastered, soft, hard, plastered, plastered], [spout_of(3000)])
   wall.run_season([storm(1000, 10, 0, 0)])
   expect_gully(wall, 21, [(:spout(0), 0.75), (:rain, 0.25)], [1, 2])
 }
@@ -106,27 +108,21 @@ test "less wear than usual at one place doesn't cancel extra wear at another" {
 test "a thousandth of a unit of extra wear counts, however much the row has lost" {
   // One spout covers the row and brings one more unit of water to its left end, where the other is.
   units = each(0..150)
-  var wall = wall_with([spout_of(3000 * units + 1, 0, 3), spout_of(9999, 0)], [hard, hard, hard])
+  var wall =
+    damp_site.wall([hard, hard, hard], [spout_of(3000 * units + 1, 0, 3), spout_of(9999, 0)])
   wall.run_season([storm(0, 1, 0, 0)])
   expect_gully(wall, 10, [(:spout(1), 0.9999), (:spout(0), 0.0001)], [0])
 }
 
 test "less than a thousandth of a unit counts as none" {
   // The second spout comes once the plaster is gone, and spills one unit of water on the brick.
-  survey = Survey {
-    width: 3,
-    height: 1,
-    places: List<Surveyed>.filled(3, :masonry(Section { brick: 400, plaster: 5, mix: 0 })),
-    spouts: [spout_of(500), spout_of(0)],
+  site = Site {
+    ..damp_site,
+    materials: Materials { brick: material(1001), mixes: [material(100)] },
+    standards: Standards { ..damp_site.standards, sound_plaster: 5 },
   }
 
-  var wall = Wall.new(
-    survey,
-    Materials { brick: material(1001), mixes: [material(100)] },
-    Rates { turning_depth: 1, saturating_water: 1000, damp_wear: 100 },
-    Standards { minimum_thickness: 400, sound_plaster: 5, blemish_depth: 5, gully_depth: 5 },
-  )
-
+  var wall = site.wall(masonry(List.filled(3, (400, 5))), [spout_of(500), spout_of(0)])
   wall.run_season([storm(0, 1, 0, 0)])
   wall.replace_spout(1, spout_of(1))
   wall.run_season([storm(0, 1, 0, 0)])
@@ -140,13 +136,13 @@ fn expect_hollow_from_damp(wall: Wall) {
 }
 
 test "on dry ground, the damp under a spout is that spout's" {
-  var wall = wall_with([spout_of(50)])
+  var wall = damp_site.wall(sound_row, [spout_of(50)])
   wall.run_season([storm(0, 10, 0, 475)])
   expect_hollow_from_damp(wall)
 }
 
 test "spouts share their damp by the water that each brought" {
-  var wall = wall_with([spout_of(10), spout_of(40)])
+  var wall = damp_site.wall(sound_row, [spout_of(10), spout_of(40)])
   wall.run_season([storm(0, 10, 0, 475)])
   expect_gully(wall, 100, [
     (:spout_damp(1), 0.76),
@@ -157,7 +153,7 @@ test "spouts share their damp by the water that each brought" {
 }
 
 test "damp keeps its proportions as it spreads, and that from below wins a tie" {
-  var wall = wall_with([spout_of(60)])
+  var wall = damp_site.wall(sound_row, [spout_of(60)])
   wall.run_season([storm(100, 10, 300, 100)])
   expect losses(wall) == [11, 41, 77, 41, 11]
   expect_gully(wall, 36, [(:spout_damp(0), 0.5), (:ground, 1.0 / 3.0), (:spout(0), 1.0 / 6.0)])
@@ -165,7 +161,7 @@ test "damp keeps its proportions as it spreads, and that from below wins a tie" 
 }
 
 test "damp is still a spout's after that spout has been moved and mended" {
-  var wall = wall_with([spout_of(50)])
+  var wall = damp_site.wall(sound_row, [spout_of(50)])
   wall.run_season([storm(0, 10, 0, 0)])
   wall.replace_spout(0, Spout { ..spout_of(50, 0), spill_per_mille: 0 })
   wall.run_season([storm(0, 0, 0, 475)])
@@ -173,7 +169,7 @@ test "damp is still a spout's after that spout has been moved and mended" {
 }
 
 test "damp is still a spout's after a repair" {
-  var wall = wall_with([spout_of(50)])
+  var wall = damp_site.wall(sound_row, [spout_of(50)])
   wall.run_season([storm(0, 10, 0, 0)])
   expect wall.repair(Job { mix: 0, plaster: 99, scope: :blemishes }) == 5
   wall.run_season([storm(0, 0, 0, 475)])
@@ -182,7 +178,7 @@ test "damp is still a spout's after a repair" {
 
 test "the wear that a coat had when it was covered isn't blamed on the water that uncovers it" {
   // The first spout takes 0.9 off the old coat. The second takes the new coat, and then 9.1 more.
-  var wall = wall_with([spout_of(90), spout_of(0)])
+  var wall = damp_site.wall(sound_row, [spout_of(90), spout_of(0)])
   wall.run_season([storm(0, 1, 0, 0)])
   _ = wall.repair(Job { mix: 0, plaster: 5, scope: :whole_wall(1) })
   wall.replace_spout(0, spout_of(0))
@@ -198,7 +194,7 @@ test "the wear that a coat had when it was covered isn't blamed on the water tha
 }
 
 test "damp from the left wins a tie with damp from the right" {
-  var wall = wall_with([spout_of(100, 3), spout_of(100, 1)])
+  var wall = damp_site.wall(sound_row, [spout_of(100, 3), spout_of(100, 1)])
   wall.run_season([storm(0, 10, 0, 100)])
   expect named(wall)
     == [:spout_damp(1), :spout_damp(1), :spout_damp(1), :spout_damp(0), :spout_damp(0)]
@@ -206,7 +202,7 @@ test "damp from the left wins a tie with damp from the right" {
 
 // A spout brings the ground to 500, and then a second storm has this ground damp.
 fn named_after(ground_damp: Int) -> List<Source?> {
-  var wall = wall_with([spout_of(50, 0)], [plastered])
+  var wall = damp_site.wall([plastered], [spout_of(50, 0)])
   wall.run_season([storm(0, 10, 0, 0), storm(0, 0, ground_damp, 100)])
   named(wall)
 }
@@ -219,7 +215,8 @@ test named_after {
 
 // It takes 1,000 units of water to add a thousandth to this ground's damp.
 fn sources_on_thirsty_ground(spilled: Int) -> List<Source> {
-  var wall = wall_with([spout_of(spilled)], saturating_water: 1_000_000)
+  site = Site { ..damp_site, rates: Rates { ..damp_site.rates, saturating_water: 1_000_000 } }
+  var wall = site.wall(sound_row, [spout_of(spilled)])
   wall.run_season([storm(100, 1, 400, 100)])
   wall.gullies()[0].sources.map(share => share.source)
 }
@@ -234,7 +231,7 @@ test sources_on_thirsty_ground {
 
 test "damp that the rain feeds is rising damp, even down a spout's channel" {
   // The spout cuts a channel and wets the ground to 500. The rain then brings that to 800.
-  var wall = wall_with([spout_of(50, 1)], List.filled(6, plastered), 2)
+  var wall = damp_site.wall(List.filled(6, plastered), [spout_of(50, 1)], height: 2)
   wall.run_season([storm(0, 10, 0, 0), storm(200, 0, 0, 1000)])
   expect wall.surface()[4].damp == 500
   expect named(wall) == [:ground, :ground, :ground, :ground]
@@ -243,7 +240,7 @@ test "damp that the rain feeds is rising damp, even down a spout's channel" {
 test "equal shares are listed in the same order, however their wear was added up" {
   // Two spouts spill 700 units each. One does it all at once, and the other over several storms.
   (storms, sudden) = (each(7, 10, 14, 35, 100), each(0, 1))
-  var wall = wall_with([spout_of(0), spout_of(0)])
+  var wall = damp_site.wall(sound_row, [spout_of(0), spout_of(0)])
   wall.replace_spout(1 - sudden, spout_of(700 / storms))
   wall.run_season(List.filled(storms, storm(0, 1, 0, 0)))
   wall.replace_spout(1 - sudden, spout_of(0))
@@ -256,12 +253,9 @@ test "equal shares are listed in the same order, however their wear was added up
 test "equal shares are listed as rain, rising damp, the spouts, and then the spouts' damp" {
   // Each source takes 6 units more off the soft place than off the ends of its row, which damp
   // can't reach. The ground is at 300 without the spouts, and 900 with them.
-  places: List<Surveyed> = [plastered, :opening, soft, :opening, plastered]
-  var wall = wall_with(
-    [spout_of(300), spout_of(300)],
-    places + [:opening, :opening, plastered, :opening, :opening],
-    2,
-  )
+  top: List<Surveyed> = [plastered, :opening, soft, :opening, plastered]
+  places = top + [:opening, :opening, plastered, :opening, :opening]
+  var wall = damp_site.wall(places, [spout_of(300), spout_of(300)], height: 2)
   rain = each(2, 3, 4, 5, 6, 10, 12, 15)
   wall.run_season(List.filled(600 / rain, storm(rain, 0, 0, 0)) + [storm(0, 1, 300, 30)])
   in_order: List<Source> = [:rain, :ground, :spout(0), :spout(1), :spout_damp(0), :spout_damp(1)]

@@ -1,37 +1,26 @@
 // Jobs that limit how thick they lay their plaster.
 
-import ./areas { Area }
 import ./earthwall { Wall }
 import ./layers { Coat }
 import ./plans { Plan, Year }
 import ./repairs { AimedJob, Job, Scope }
 import ./samples {
-  aimed, calm, draw, mud, row_of, sample_materials, sample_rates, sample_standards, shea, solid_row,
-  spout_at, thicknesses, work,
+  aimed, calm, draw, dry_site, losses, masonry, mud, sample_materials, sample_rates,
+  sample_standards, shea, spout_at, thicknesses, work,
 }
 import ./sources { Share }
 import ./survey { Spout, Standards }
 import ./weather { Storm }
 
-fn limited(
-  mix: Size,
-  plaster: Size,
-  scope: Scope,
-  coat_limit: Int,
-  area: Area = :whole_facade,
-) -> AimedJob {
-  AimedJob { job: Job { mix, plaster, scope, coat_limit }, area }
-}
-
 // Places 2, 3 and 1 need 20, 16 and 8, and the first two are a gully. A spout spills on place 2.
 // The places are 120, 112, 100, 104 and 118 thick.
 fn hollowed_wall(minimum: Int = 80) -> Wall {
-  sections = [(100, 20), (100, 12), (100, 0), (100, 4), (100, 18)]
-  row_of(sections, Spout { ..spout_at(2, 0), roof_area: 12 }, minimum)
+  places = masonry([(100, 20), (100, 12), (100, 0), (100, 4), (100, 18)]) + [:opening]
+  dry_site.with_minimum(minimum).wall(places, [Spout { ..spout_at(2, 0), roof_area: 12 }])
 }
 
 fn year_of(coat_limit: Int) -> Year {
-  Year { spout_changes: [], round: [limited(mud, 100, :blemishes, coat_limit)] }
+  Year { spout_changes: [], round: [aimed(mud, 100, :blemishes, limit: coat_limit)] }
 }
 
 test "a repair leaves a deep hollow partly filled" {
@@ -48,13 +37,14 @@ fn work_on_hollows(round: [AimedJob]) -> List<(Int, Int, List<(Int, Int)>)> {
 }
 
 test "what the limit holds back goes on to the next place" {
-  expect work_on_hollows([limited(mud, 25, :blemishes, 10)])
+  expect work_on_hollows([aimed(mud, 25, :blemishes, limit: 10)])
     == [(25, 0, [(1, 5), (2, 10), (3, 10)])]
 }
 
 test "a limit of 0 is none, and so is the default" {
-  job = each(limited(mud, 25, :blemishes, 0), aimed(mud, 25, :blemishes, :whole_facade))
-  expect work_on_hollows([job]) == [(25, 0, [(2, 20), (3, 5)])]
+  unlimited = Job { mix: mud, plaster: 25, scope: :blemishes }
+  job = each(unlimited, Job { ..unlimited, coat_limit: 0 })
+  expect work_on_hollows([AimedJob { job, area: :whole_facade }]) == [(25, 0, [(2, 20), (3, 5)])]
 }
 
 test "a job with no limit can lay more than the largest limit" {
@@ -67,19 +57,19 @@ test "a job with no limit can lay more than the largest limit" {
 
 test "a later job gives a place more, as a coat of its own" {
   var wall = hollowed_wall()
-  round = [limited(shea, 100, :blemishes, 6, :gullies), limited(mud, 100, :blemishes, 12)]
+  round = [aimed(shea, 100, :blemishes, :gullies, limit: 6), aimed(mud, 100, :blemishes, limit: 12)]
   expect work(edit wall, round) == [(12, 0, [(2, 6), (3, 6)]), (30, 0, [(1, 8), (2, 12), (3, 10)])]
   expect wall.coats_at(2).map(coat => (coat.mix, coat.thickness)) == [(shea, 6), (mud, 12)]
   expect thicknesses(wall)[2] == 118
 }
 
 test "the filling and the even coat share one limit" {
-  expect work_on_hollows([limited(mud, 100, :whole_wall(5), 10)])
+  expect work_on_hollows([aimed(mud, 100, :whole_wall(5), limit: 10)])
     == [(42, 0, [(0, 5), (1, 10), (2, 10), (3, 10), (4, 7)])]
 }
 
 test "the even coat is worked out over all the masonry, and what's held back of it is unused" {
-  expect work_on_hollows([limited(mud, 45, :whole_wall(5), 10)])
+  expect work_on_hollows([aimed(mud, 45, :whole_wall(5), limit: 10)])
     == [(38, 0, [(0, 3), (1, 10), (2, 10), (3, 10), (4, 5)])]
 }
 
@@ -104,13 +94,13 @@ test "plans are compared within their limits" {
 
 test "what a thin place was given counts toward the limit" {
   var wall = hollowed_wall(110)
-  expect work(edit wall, [limited(mud, 100, :blemishes, 12)])
+  expect work(edit wall, [aimed(mud, 100, :blemishes, limit: 12)])
     == [(32, 0, [(1, 8), (2, 12), (3, 12)])]
 }
 
 fn work_beside_a_thin_place(scope: Scope) -> List<(Int, Int, List<(Int, Int)>)> {
   var wall = hollowed_wall(110)
-  done = work(edit wall, [limited(mud, 100, scope, 8)])
+  done = work(edit wall, [aimed(mud, 100, scope, limit: 8)])
   expect wall.priorities()[0].shortfall == 2
   done
 }
@@ -132,10 +122,10 @@ test "the work goes on in each of the rounds that it takes to make a thin place 
 test "a thin place passes over a job that has given its limit, even for one from another area" {
   var wall = hollowed_wall(110)
   round = [
-    limited(shea, 100, :blemishes, 3, :places([1])),
-    limited(mud, 0, :blemishes, 0),
-    limited(shea, 100, :blemishes, 0, :places([])),
-    limited(mud, 100, :blemishes, 4, :gullies),
+    aimed(shea, 100, :blemishes, :places([1]), limit: 3),
+    aimed(mud, 0, :blemishes),
+    aimed(shea, 100, :blemishes, :places([])),
+    aimed(mud, 100, :blemishes, :gullies, limit: 4),
   ]
   expect work(edit wall, round)
     == [(8, 5, [(1, 3), (2, 3), (3, 2)]), (0, 0, []), (3, 3, [(2, 3)]), (8, 0, [(2, 4), (3, 4)])]
@@ -143,7 +133,7 @@ test "a thin place passes over a job that has given its limit, even for one from
 
 // Returns what one job gives to each place in a row.
 fn gains(sections: [(Int, Int)], job: AimedJob) -> List<Int> {
-  var wall = solid_row(sections)
+  var wall = dry_site.wall(masonry(sections))
   before = thicknesses(wall)
   used = wall.do_round([job])[0].used
   gained = List.filled_by(before.size, at => thicknesses(wall)[at] - before[at])
@@ -153,24 +143,23 @@ fn gains(sections: [(Int, Int)], job: AimedJob) -> List<Int> {
 
 test "a hollow that the limit leaves too thin doesn't keep the brick beside it bare" {
   sections = [(100, 20), (100, 0), (69, 0), (100, 0), (100, 20)]
-  expect gains(sections, limited(mud, 1000, :exposed_brick, 10)) == [0, 10, 10, 10, 0]
-  expect gains(sections, limited(mud, 14, :exposed_brick, 10)) == [0, 0, 10, 4, 0]
+  expect gains(sections, aimed(mud, 1000, :exposed_brick, limit: 10)) == [0, 10, 10, 10, 0]
+  expect gains(sections, aimed(mud, 14, :exposed_brick, limit: 10)) == [0, 0, 10, 4, 0]
 }
 
 test "thin places draw first, and the job takes its turn with what's left" {
   sections = [(100, 0), (60, 0), (75, 0)]
-  expect gains(sections, limited(mud, 15, :blemishes, 10)) == [0, 10, 5]
-  expect gains(sections, limited(mud, 17, :blemishes, 10)) == [0, 10, 7]
-  expect gains(sections, limited(mud, 100, :blemishes, 10)) == [10, 10, 10]
+  expect gains(sections, aimed(mud, 15, :blemishes, limit: 10)) == [0, 10, 5]
+  expect gains(sections, aimed(mud, 17, :blemishes, limit: 10)) == [0, 10, 7]
+  expect gains(sections, aimed(mud, 100, :blemishes, limit: 10)) == [10, 10, 10]
 }
 
-fn losses(wall: Wall) -> List<Int> { wall.surface().map(place => place.loss) }
-
 test "a channel that replastering builds is reported, and can be filled" {
-  var wall = solid_row(List.filled(5, (100, 20)), [Spout { ..spout_at(2, 0), roof_area: 10 }])
+  var wall =
+    dry_site.wall(masonry(List.filled(5, (100, 20))), [Spout { ..spout_at(2, 0), roof_area: 10 }])
   for _ in 0..10 {
     wall.run_season([Storm { ..calm, roof_rain: 10 }])
-    _ = wall.do_round([limited(mud, 1000, :whole_wall(5), 10)])
+    _ = wall.do_round([aimed(mud, 1000, :whole_wall(5), limit: 10)])
   }
 
   expect thicknesses(wall) == [170, 170, 120, 170, 170]
@@ -184,21 +173,21 @@ test "a channel that replastering builds is reported, and can be filled" {
 
 test "the face rises by the even coat or the limit, and what a place misses is loss" {
   sections = [(100, 20), (100, 12), (100, 0), (100, 4), (100, 18)]
-  var thick = solid_row(sections), thin = solid_row(sections)
-  expect work(edit thick, [limited(mud, 100, :whole_wall(5), 10)])
+  var thick = dry_site.wall(masonry(sections)), thin = dry_site.wall(masonry(sections))
+  expect work(edit thick, [aimed(mud, 100, :whole_wall(5), limit: 10)])
     == [(42, 0, [(0, 5), (1, 10), (2, 10), (3, 10), (4, 7)])]
   expect losses(thick) == [0, 3, 15, 11, 0]
-  expect work(edit thin, [limited(mud, 100, :whole_wall(5), 3)])
+  expect work(edit thin, [aimed(mud, 100, :whole_wall(5), limit: 3)])
     == [(15, 0, [(0, 3), (1, 3), (2, 3), (3, 3), (4, 3)])]
   expect losses(thin) == [0, 8, 20, 16, 2]
 }
 
 test "rises add up where areas overlap, and only a later round fills what was missed" {
-  var wall = solid_row([(100, 20), (100, 10), (100, 20)])
+  var wall = dry_site.wall(masonry([(100, 20), (100, 10), (100, 20)]))
   round = [
-    limited(mud, 100, :whole_wall(5), 10),
-    limited(shea, 100, :whole_wall(2), 0, :places([1, 2])),
-    limited(mud, 100, :blemishes, 0),
+    aimed(mud, 100, :whole_wall(5), limit: 10),
+    aimed(shea, 100, :whole_wall(2), :places([1, 2])),
+    aimed(mud, 100, :blemishes),
   ]
   expect work(edit wall, round)
     == [(20, 0, [(0, 5), (1, 10), (2, 5)]), (4, 0, [(1, 2), (2, 2)]), (0, 0, [])]
@@ -208,8 +197,8 @@ test "rises add up where areas overlap, and only a later round fills what was mi
 
 // The second place's face is at 60, which is 20 below the minimum. Returns its thickness and loss.
 fn built_up_within(coat_limit: Int) -> (Int, Int) {
-  var wall = solid_row([(60, 20), (40, 20)])
-  _ = wall.do_round([limited(mud, 100, :whole_wall(5), coat_limit)])
+  var wall = dry_site.wall(masonry([(60, 20), (40, 20)]))
+  _ = wall.do_round([aimed(mud, 100, :whole_wall(5), limit: coat_limit)])
   expect (thicknesses(wall)[0], losses(wall)[0]) == (85, 0)
   (thicknesses(wall)[1], losses(wall)[1])
 }

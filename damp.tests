@@ -1,8 +1,8 @@
 import random
-import ./earthwall { Wall }
 import ./layers { Coat, Layers }
-import ./samples { calm, mud, places_of, sample_materials, sample_rates, shea }
-import ./survey { Section, Standards, Survey, Surveyed }
+import ./samples {
+  Site, calm, dry_site, masonry, mud, places_of, sample_materials, sample_rates, shea,
+}
 import ./trials { Trial, draw_trial }
 
 fn damp_in(drawing: Str, levels: [PerMille]) -> List<Int> {
@@ -62,19 +62,18 @@ test "a dry spell does what its days would, one by one" {
 
 // Returns the loss and the damp of two places, of which the upper dries ten times as fast.
 fn mud_over_shea_after(storms: [Storm]) -> List<(Int, Int)> {
-  places = [mud, shea].map(mix => Surveyed.masonry(Section { brick: 100, plaster: 20, mix }))
   brick = Material { resistance: 100, damp_fade: 100, daily_drying: 100 }
   mixes = [
     Material { ..brick, resistance: 10 },
     Material { ..brick, resistance: 50, daily_drying: 10 },
   ]
-  var wall = Wall.new(
-    Survey { width: 1, height: 2, places, spouts: [] },
-    Materials { brick, mixes },
-    Rates { turning_depth: 1, saturating_water: 1000, damp_wear: 10 },
-    Standards { minimum_thickness: 80, sound_plaster: 20, blemish_depth: 5, gully_depth: 5 },
-  )
+  site = Site {
+    ..dry_site,
+    materials: Materials { brick, mixes },
+    rates: Rates { ..dry_site.rates, damp_wear: 10 },
+  }
 
+  var wall = site.wall(masonry([(100, 20)], mud) + masonry([(100, 20)], shea), height: 2)
   wall.run_season(storms)
   wall.surface().map(place => (place.loss, place.damp))
 }

@@ -1,8 +1,9 @@
 import ./earthwall { Wall }
 import ./layers { Coat }
-import ./repairs { AimedJob, Job, Scope }
+import ./repairs { Scope }
 import ./samples {
-  aimed, calm, leaking_spout, mud, neglected_wall, shea, solid_row, spout_at, thicknesses, wall_of,
+  aimed, calm, dry_site, leaking_spout, masonry, mud, neglected_wall, shea, spout_at, thicknesses,
+  wall_of,
 }
 
 const wet_season: Season = [Storm { ..calm, roof_rain: 10 }]
@@ -11,9 +12,7 @@ const two_seasons: List<Season> = [wet_season, wet_season]
 const blocking = SpoutChange { index: 0, spout: Spout { ..leaking_spout, spill_per_mille: 0 } }
 const idle = Year { spout_changes: [], round: [] }
 
-fn patching(scope: Scope) -> Year {
-  Year { ..idle, round: [aimed(mud, 100, scope, :whole_facade)] }
-}
+fn patching(scope: Scope) -> Year { Year { ..idle, round: [aimed(mud, 100, scope)] } }
 
 fn with_spout_blocked(year: Year) -> Year { Year { ..year, spout_changes: [blocking] } }
 
@@ -62,7 +61,7 @@ test "a plan may have no years" {
 test "a plan is refused whole for a fault in any year" {
   var wall = neglected_wall()
   first = with_spout_blocked(patching(:blemishes))
-  unknown_mix = Year { ..idle, round: [aimed(2, 100, :blemishes, :whole_facade)] }
+  unknown_mix = Year { ..idle, round: [aimed(2, 100, :blemishes)] }
   unknown_place = Year { ..idle, round: [aimed(shea, 5, :blemishes, :places([6]))] }
   unknown_spout = Year { ..idle, spout_changes: [SpoutChange { ..blocking, index: 1 }] }
   astray = SpoutChange { index: 0, spout: Spout { ..leaking_spout, column: 6 } }
@@ -102,8 +101,8 @@ test "plans are ranked by shortfall, thin places, exposed places, plaster and th
 }
 
 test "upkeep that slows a hole beats doing nothing" {
-  wall = solid_row([(80, 20)], [Spout { ..spout_at(0, 0), roof_area: 300 }], shea)
-  upkeep = Year { ..idle, round: [aimed(shea, 100, :blemishes, :whole_facade)] }
+  wall = dry_site.wall(masonry([(80, 20)], shea), [Spout { ..spout_at(0, 0), roof_area: 300 }])
+  upkeep = Year { ..idle, round: [aimed(shea, 100, :blemishes)] }
   outcomes =
     wall.compare([List.filled(4, idle), List.filled(4, upkeep)], List.filled(4, wet_season))
   expect outcomes.map(outcome => outcome.plan) == [1, 0]
@@ -115,12 +114,9 @@ test "upkeep that slows a hole beats doing nothing" {
 }
 
 test "how thin the places are counts for more than how many are thin" {
-  plans: List<Plan> = [1, 0, 18].map(coat_limit => {
-    job = Job { mix: mud, plaster: 20, scope: :thin_places, coat_limit }
-    [Year { ..idle, round: [AimedJob { job, area: :whole_facade }] }]
-  })
-
-  outcomes = solid_row([(40, 0), (79, 0), (79, 0)]).compare(plans, [[]])
+  plans: List<Plan> =
+    [1, 0, 18].map(limit => [Year { ..idle, round: [aimed(mud, 20, :thin_places, limit: limit)] }])
+  outcomes = dry_site.wall(masonry([(40, 0), (79, 0), (79, 0)])).compare(plans, [[]])
   expect outcomes.map(outcome => outcome.plan) == [2, 1, 0]
   expect outcomes.map(outcome => outcome.record[0].shortfall) == [22, 22, 39]
   expect outcomes.map(outcome => outcome.record[0].too_thin) == [1, 3, 1]
@@ -129,11 +125,11 @@ test "how thin the places are counts for more than how many are thin" {
 test "a thin coat each year doesn't stop the brick from wearing" {
   plans = [1, 6].map(stock => List.filled(20, Year {
     ..idle,
-    round: [aimed(mud, stock, :exposed_brick, :whole_facade)],
+    round: [aimed(mud, stock, :exposed_brick)],
   }))
 
   season: Season = [Storm { ..calm, facade_rain: 100 }]
-  outcomes = solid_row([(90, 0)]).compare(plans, List.filled(20, season))
+  outcomes = dry_site.wall(masonry([(90, 0)])).compare(plans, List.filled(20, season))
   expect outcomes.map(outcome => outcome.plan) == [1, 0]
   expect outcomes.map(outcome => outcome.record.sum(year => year.brick_lost)) == [8, 18]
   expect outcomes.map(outcome => outcome.record.sum(year => year.shortfall)) == [0, 36]
@@ -149,7 +145,7 @@ test "a comparison may have no plans, or no years" {
 
 test "a comparison is refused whole for a fault in any plan" {
   wall = neglected_wall()
-  unknown_mix = Year { ..idle, round: [aimed(2, 100, :blemishes, :whole_facade)] }
+  unknown_mix = Year { ..idle, round: [aimed(2, 100, :blemishes)] }
   expect wall.compare([patch_then_block(), [idle]], two_seasons) fails :wrong_year_count(2)
   expect wall.compare([patch_then_block(), [idle, unknown_mix]], two_seasons) fails :no_such_mix(2)
   expect_as_surveyed(wall)

@@ -1,4 +1,4 @@
-import ./samples { calm, mud, shea, solid_row, spout_at, thicknesses, wall_of }
+import ./samples { calm, dry_site, masonry, mud, shea, spout_at, thicknesses, wall_of }
 import ./weather { Storm }
 
 // The wall has slight wear, a blemish, bare brick, an opening and two thin places. They begin at
@@ -74,7 +74,7 @@ test "wear is measured from the latest coat over the whole wall" {
 }
 
 test "an old coat goes on from the wear that it had when it was covered" {
-  var wall = solid_row([(100, 20)], mix: shea)
+  var wall = dry_site.wall(masonry([(100, 20)], shea))
   wall.run_season([Storm { ..calm, facade_rain: 40 }])
   _ = wall.repair(Job { mix: mud, plaster: 100, scope: :whole_wall(1) })
   wall.run_season([Storm { ..calm, facade_rain: 20 }])

@@ -27,7 +27,7 @@ test "no job does its own work while a thin place could take its plaster" {
 
 test "shea goes in the gullies, and mud finishes them and coats the rest" {
   var wall = neglected_wall()
-  round = [aimed(shea, 35, :blemishes, :gullies), aimed(mud, 100, :whole_wall(3), :whole_facade)]
+  round = [aimed(shea, 35, :blemishes, :gullies), aimed(mud, 100, :whole_wall(3))]
   expect work(edit wall, round)
     == [(35, 0, [(2, 15), (3, 20)]), (30, 0, [(0, 3), (1, 11), (2, 8), (3, 3), (4, 5)])]
   expect wall.coats_at(3).map(coat => (coat.mix, coat.thickness)) == [(shea, 20), (mud, 3)]
@@ -36,7 +36,7 @@ test "shea goes in the gullies, and mud finishes them and coats the rest" {
 
 test "the gullies are those that the round began with, even once they're filled" {
   var wall = wall_of("959")
-  round = [aimed(mud, 99, :blemishes, :whole_facade), aimed(shea, 99, :whole_wall(2), :gullies)]
+  round = [aimed(mud, 99, :blemishes), aimed(shea, 99, :whole_wall(2), :gullies)]
   expect work(edit wall, round) == [(4, 0, [(1, 4)]), (2, 0, [(1, 2)])]
   expect work(edit wall, round) == [(0, 0, []), (0, 0, [])]
 }
@@ -75,7 +75,7 @@ test "a place keeps its rank and its defect after another job has partly filled 
 
 test "slight wear isn't a blemish just because another job makes good all wear" {
   var wall = wall_of("878")
-  round = [aimed(shea, 99, :blemishes, :whole_facade), aimed(mud, 99, :whole_wall(0), :places([0]))]
+  round = [aimed(shea, 99, :blemishes), aimed(mud, 99, :whole_wall(0), :places([0]))]
   expect work(edit wall, round) == [(2, 0, [(1, 2)]), (1, 0, [(0, 1)])]
 }
 
@@ -91,7 +91,7 @@ test "small jobs on a long wall report their places in the survey's order" {
 
 test "a round with an unknown place or mix is refused whole" {
   var wall = neglected_wall()
-  first = aimed(mud, 100, :blemishes, :whole_facade)
+  first = aimed(mud, 100, :blemishes)
   expect wall.do_round([first, aimed(mud, 5, :blemishes, :places([6]))]) fails :no_such_place(6)
   expect wall.do_round([first, aimed(2, 0, :blemishes, :places([]))]) fails :no_such_mix(2)
   expect wall.surface() == neglected_wall().surface()

@@ -52,6 +52,37 @@ pub fn wall_of(drawing: Str, spouts: [Spout] = []) -> Wall {
   Wall.new(Survey { ..draw(drawing), spouts }, sample_materials, sample_rates, sample_standards)
 }
 
+// All that a wall needs besides its survey.
+pub data Site { materials: Materials, rates: Rates, standards: Standards }
+
+// No damp gets into a wall here.
+pub const dry_site = Site {
+  materials: Materials { brick: sealed(100), mixes: [sealed(10), sealed(50)] },
+  rates: Rates { turning_depth: 1, saturating_water: 1000, damp_wear: 0 },
+  standards: Standards {
+    minimum_thickness: 80,
+    sound_plaster: 20,
+    blemish_depth: 5,
+    gully_depth: 5,
+  },
+}
+
+fn sealed(resistance: Int) -> Material { Material { resistance, damp_fade: 1000, daily_drying: 0 } }
+
+pub fn Site.with_minimum(self, minimum_thickness: Int) -> Site {
+  Site { ..self, standards: Standards { ..@standards, minimum_thickness } }
+}
+
+pub fn Site.wall(self, places: [Surveyed], spouts: [Spout] = [], height: Int = 1) -> Wall {
+  survey = Survey { width: places.size / height, height, places, spouts }
+  Wall.new(survey, @materials, @rates, @standards)
+}
+
+// Takes the brick and the plaster of each place.
+pub fn masonry(sections: [(Int, Int)], mix: Size = mud) -> List<Surveyed> {
+  sections.map(((brick, plaster)) => Surveyed.masonry(Section { brick, plaster, mix }))
+}
+
 // Spills one unit of water for each unit of rain on the roof.
 pub fn spout_at(column: Size, row: Size) -> Spout {
   Spout { column, row, width: 1, roof_area: 1, spill_per_mille: 1000 }
@@ -61,8 +92,16 @@ pub const calm = Storm { facade_rain: 0, roof_rain: 0, ground_damp: 0, dry_days:
 
 pub fn thicknesses(wall: Wall) -> List<Int> { wall.surface().map(place => place.thickness) }
 
-pub fn aimed(mix: Size, plaster: Size, scope: Scope, area: Area) -> AimedJob {
-  AimedJob { job: Job { mix, plaster, scope }, area }
+pub fn losses(wall: Wall) -> List<Int> { wall.surface().map(place => place.loss) }
+
+pub fn aimed(
+  mix: Size,
+  plaster: Size,
+  scope: Scope,
+  area: Area = :whole_facade,
+  limit: Int = 0,
+) -> AimedJob {
+  AimedJob { job: Job { mix, plaster, scope, coat_limit: limit }, area }
 }
 
 // Returns what each job used, how much of that was outside its area, and its coats by place.
@@ -81,33 +120,6 @@ pub const leaking_spout = Spout { ..spout_at(1, 0), roof_area: 30 }
 // One row, whose places are sound, a blemish, exposed, too thin, slightly worn and an opening. The
 // exposed place and the thin one are a gully, and a spout spills on the blemish.
 pub fn neglected_wall() -> Wall {
-  row_of([(100, 20), (100, 12), (100, 0), (90, 0), (100, 18)], leaking_spout, 100)
-}
-
-// One row, with the brick and the mud plaster of each place, and then an opening.
-pub fn row_of(sections: [(Int, Int)], spout: Spout, minimum_thickness: Int) -> Wall {
-  dry_row(masonry_of(sections, mud) + [:opening], [spout], minimum_thickness)
-}
-
-// One row with no opening, whose minimum is 80.
-pub fn solid_row(sections: [(Int, Int)], spouts: [Spout] = [], mix: Size = mud) -> Wall {
-  dry_row(masonry_of(sections, mix), spouts, 80)
-}
-
-fn masonry_of(sections: [(Int, Int)], mix: Size) -> List<Surveyed> {
-  sections.map(((brick, plaster)) => Surveyed.masonry(Section { brick, plaster, mix }))
-}
-
-// No damp gets into it.
-fn dry_row(places: [Surveyed], spouts: [Spout], minimum_thickness: Int) -> Wall {
-  brick = Material { resistance: 100, damp_fade: 1000, daily_drying: 0 }
-  Wall.new(
-    Survey { width: places.size, height: 1, places, spouts },
-    Materials {
-      brick,
-      mixes: [Material { ..brick, resistance: 10 }, Material { ..brick, resistance: 50 }],
-    },
-    Rates { turning_depth: 1, saturating_water: 1000, damp_wear: 0 },
-    Standards { minimum_thickness, sound_plaster: 20, blemish_depth: 5, gully_depth: 5 },
-  )
+  places = masonry([(100, 20), (100, 12), (100, 0), (90, 0), (100, 18)]) + [:opening]
+  dry_site.with_minimum(100).wall(places, [leaking_spout])
 }
