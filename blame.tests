@@ -3,7 +3,7 @@
 import ./earthwall { Wall }
 import ./materials { Material, Materials }
 import ./repairs { Job }
-import ./samples { Site, losses, masonry }
+import ./samples { Site, dry_site, losses, masonry }
 import ./sources { Source }
 import ./survey { Section, Spout, Standards, Surveyed }
 import ./weather { Rates, Storm }
@@ -191,6 +191,16 @@ test "the wear that a coat had when it was covered isn't blamed on the water tha
   wall.replace_spout(1, spout_of(0))
   wall.run_season([storm(0, 1, 0, 0)])
   expect_gully(wall, 20, [(:spout(1), 0.505), (:spout(0), 0.495)])
+}
+
+test "a blocked spout can still lead a gully that was only partly refilled" {
+  var wall = dry_site.wall(masonry(List.filled(3, (100, 20))), [spout_of(15, 1), spout_of(0, 1)])
+  wall.run_season([storm(0, 10, 0, 0)])
+  _ = wall.repair(Job { mix: 0, plaster: 100, scope: :blemishes, coat_limit: 14 })
+  wall.replace_spout(0, spout_of(0, 1))
+  wall.replace_spout(1, spout_of(5, 1))
+  wall.run_season([storm(0, 10, 0, 0)])
+  expect_gully(wall, 6, [(:spout(0), 0.75), (:spout(1), 0.25)], [1])
 }
 
 test "damp from the left wins a tie with damp from the right" {

@@ -1,7 +1,9 @@
 // Jobs that limit how thick they lay their plaster.
 
 import ./earthwall { Wall }
+import ./gullies { Gully }
 import ./layers { Coat }
+import ./patches { Patch }
 import ./plans { Plan, Year }
 import ./repairs { AimedJob, Job, Scope }
 import ./samples {
@@ -131,6 +133,15 @@ test "a thin place passes over a job that has given its limit, even for one from
     == [(8, 5, [(1, 3), (2, 3), (3, 2)]), (0, 0, []), (3, 3, [(2, 3)]), (8, 0, [(2, 4), (3, 4)])]
 }
 
+test "a limit is each job's own, so several can together lay more at one thin place" {
+  var wall = dry_site.wall(masonry([(100, 20), (100, 20), (30, 0), (100, 20), (100, 20)]))
+  round = List.filled_by(5, at => aimed(mud, 100, :thin_places, :places([at]), limit: 10))
+  reports = wall.do_round(round)
+  expect reports.all(report => report.patches == [Patch { place: 2, thickness: 10 }])
+  expect reports.map(report => report.outside) == [10, 10, 0, 10, 10]
+  expect thicknesses(wall) == [120, 120, 80, 120, 120]
+}
+
 // Returns what one job gives to each place in a row.
 fn gains(sections: [(Int, Int)], job: AimedJob) -> List<Int> {
   var wall = dry_site.wall(masonry(sections))
@@ -209,4 +220,30 @@ test built_up_within {
   22 => (82, 3)
   20 => (80, 5)
   12 => (72, 5)
+}
+
+test "a place that's built up to the minimum and misses the even coat is a blemish and a gully" {
+  var wall = dry_site.wall(masonry([(100, 20), (100, 20), (40, 20), (100, 20), (100, 20)]))
+  expect work(edit wall, [aimed(mud, 100, :whole_wall(5), limit: 20)])
+    == [(40, 0, [(0, 5), (1, 5), (2, 20), (3, 5), (4, 5)])]
+  expect (thicknesses(wall)[2], losses(wall)[2]) == (80, 5)
+  expect wall.priorities().map(each => (each.place, each.defect, each.source))
+    == [(2, :blemish, none)]
+  expect wall.gullies() == [Gully { places: [2], depth: 5, sources: [] }]
+
+  expect wall.repair(Job { mix: mud, plaster: 100, scope: :blemishes }) == 5
+  expect wall.priorities().is_empty() and wall.gullies().is_empty()
+}
+
+// Returns the coats that this stock gives, and the losses that it leaves.
+fn coated_from_stock(stock: Size) -> (List<(Int, Int)>, List<Int>) {
+  var wall = dry_site.wall(masonry([(100, 20), (100, 5), (100, 20)]))
+  (_, _, coats) = work(edit wall, [aimed(mud, stock, :whole_wall(5), limit: 8)])[0]
+  (coats, losses(wall))
+}
+
+test coated_from_stock {
+  // The hollow takes 8, and the faces only rise by the even coat that the rest of the stock makes.
+  14 => ([(0, 2), (1, 8), (2, 2)], [0, 9, 0])
+  9  => ([(1, 8)], [0, 7, 0])
 }

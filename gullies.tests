@@ -2,7 +2,10 @@ import random
 import ./earthwall { Wall }
 import ./materials { Material, Materials }
 import ./repairs { Job }
-import ./samples { calm, draw, sample_materials, sample_rates, sample_standards, spout_at, wall_of }
+import ./samples {
+  aimed, calm, draw, dry_site, losses, masonry, mud, sample_materials, sample_rates,
+  sample_standards, spout_at, wall_of, work,
+}
 import ./survey { Section, Spout, Standards, Survey, Surveyed }
 import ./trials { draw_trial }
 import ./weather { Storm }
@@ -27,6 +30,35 @@ test surveyed_gullies {
   "zaz"               => []
   // Openings don't count toward the row's median.
   "##95#"             => [(4, [3])]
+}
+
+test "a place that's alone in its row is never a gully" {
+  sound = masonry([(100, 20)])[0]
+  places: List<Surveyed> = [:opening, sound, :opening, sound, sound, sound]
+  var wall = dry_site.wall(places, [Spout { ..spout_at(1, 0), roof_area: 10 }], height: 2)
+  wall.run_season([Storm { ..calm, roof_rain: 10 }])
+  expect losses(wall) == [0, 10, 0, 0, 10, 0]
+  expect wall.priorities().map(priority => priority.place) == [4, 1]
+  expect wall.gullies().map(gully => (gully.places, gully.depth)) == [([4], 10)]
+}
+
+test "a surveyed channel in plaster that's thicker than sound is taken for design" {
+  var wall = dry_site.wall(masonry([(100, 60), (100, 20), (100, 60)]))
+  expect wall.priorities().is_empty() and wall.gullies().is_empty()
+  expect work(edit wall, [aimed(mud, 100, :whole_wall(5))]) == [(15, 0, [(0, 5), (1, 5), (2, 5)])]
+  expect wall.priorities().is_empty() and wall.gullies().is_empty()
+}
+
+test "a slight drip over many columns cuts their left end, though one heavy storm doesn't" {
+  wide = Spout { ..spout_at(0, 0), width: 5 }
+  var dripped_on = dry_site.wall(masonry(List.filled(5, (100, 20))), [wide])
+  var drenched = dripped_on.duplicate()
+  dripped_on.run_season(List.filled(50, Storm { ..calm, roof_rain: 2 }))
+  expect losses(dripped_on) == [5, 5, 0, 0, 0]
+  expect dripped_on.gullies().map(gully => gully.places) == [[0, 1]]
+
+  drenched.run_season([Storm { ..calm, roof_rain: 100 }])
+  expect losses(drenched) == [2, 2, 2, 2, 2] and drenched.gullies().is_empty()
 }
 
 test "a gully that no water has reached is blamed on none" {

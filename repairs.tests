@@ -94,3 +94,24 @@ test "damp's wear is kept too, even if it's less than a unit of water" {
   wall.run_season([Storm { ..calm, facade_rain: 1 }])
   expect thicknesses(wall) == [19]
 }
+
+// Returns a place's thickness, and whether it's exposed, after this rain on two new coats. The
+// brick has had 90 of the 100 that would take a unit, and the inner coat 40 of its 50.
+fn twice_covered_after(facade_rain: Int) -> (Int, Bool) {
+  var wall = dry_site.wall(masonry([(100, 0)]))
+  wall.run_season([Storm { ..calm, facade_rain: 90 }])
+  _ = wall.repair(Job { mix: shea, plaster: 2, scope: :exposed_brick })
+  wall.run_season([Storm { ..calm, facade_rain: 40 }])
+  _ = wall.repair(Job { mix: mud, plaster: 1, scope: :blemishes })
+  expect wall.coats_at(0).map(coat => (coat.mix, coat.thickness)) == [(shea, 2), (mud, 1)]
+
+  wall.run_season([Storm { ..calm, facade_rain }])
+  (thicknesses(wall)[0], wall.surface()[0].is_exposed)
+}
+
+test twice_covered_after {
+  19 => (102, false)
+  20 => (101, false)
+  79 => (100, true)
+  80 => (99, true)
+}
