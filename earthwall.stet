@@ -512,7 +512,7 @@ export fn Wall.surface(self) -> List<Surface> {
     layers = @places[at].layers
     shown.is_opening == @places[at].is_opening
       and shown.brick == layers.brick
-      and shown.thickness == layers.brick + layers.coats.sum(coat => coat.thickness)
+      and shown.thickness == layers.brick + layers.coats.sum(laid => laid.coat.thickness)
       and shown.is_exposed == (not shown.is_opening and shown.thickness == shown.brick)
   }
 
@@ -524,19 +524,13 @@ export fn Wall.coats_at(self, place: Size) -> List<Coat> fails Problem {
   claim if place < @places.size {
     succeeds
       and result.size == @places[place].layers.coats.size
-      and every index, laid in @places[place].layers.coats {
-        result[index] == Coat { mix: laid.mix, thickness: laid.thickness, season: laid.season }
-      }
+      and every index, laid in @places[place].layers.coats { result[index] == laid.coat }
   } else {
     fails
   }
 
   if place >= @places.size { fail :no_such_place(place) }
-  @places[place].layers.coats.map(laid => Coat {
-    mix: laid.mix,
-    thickness: laid.thickness,
-    season: laid.season,
-  })
+  @places[place].layers.coats.map(laid => laid.coat)
 }
 
 // Returns the gullies, deepest first, each with the water that cut it.

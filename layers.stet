@@ -18,7 +18,7 @@ pub type Wear = u64
 
 // A coat as it lies on the wall. Like the brick, it keeps any wear that hasn't yet taken a whole
 // unit off it, so that many light storms count as a heavy one.
-pub data LaidCoat { mix: Size, thickness: CoatThickness, season: Size, wear: Wear = 0 }
+pub data LaidCoat { coat: Coat, wear: Wear = 0 }
 
 pub type Layers {
   pub readonly brick: Size,
@@ -28,19 +28,20 @@ pub type Layers {
   // Of the brick and the coats together.
   pub readonly thickness: Int,
 }
-  claim @thickness == @brick + @coats.sum(coat => coat.thickness)
+  claim @thickness == @brick + @coats.sum(laid => laid.coat.thickness)
   claim if @brick == 0 { @brick_wear == 0 }
 
 pub fn Layers.new(brick: Size) -> Layers { Layers { brick, thickness: brick } }
 
 pub fn Layers.outer_material(self, materials: Materials) -> Material {
-  if @coats.last() is some(outer) { materials.mixes[outer.mix] } else { materials.brick }
+  if @coats.last() is some(outer) { materials.mixes[outer.coat.mix] } else { materials.brick }
 }
 
 // Returns whether this much more wear would take all that's left of the outermost coat.
 pub fn Layers.would_lose_coat(self, wear: Wear, materials: Materials) -> Bool {
   outer = @coats.last() else return false
-  Int((outer.wear + wear) / 1000) / materials.mixes[outer.mix].resistance >= outer.thickness
+  Int((outer.wear + wear) / 1000) / materials.mixes[outer.coat.mix].resistance
+    >= outer.coat.thickness
 }
 
 // Says that `now` is what's left of `before` once something has been taken off its outside.
@@ -49,9 +50,9 @@ pub spec fn is_worn_from(now: Layers, before: Layers) -> Bool {
     // No coat has grown, or turned into another, and nor has the brick.
     and now.brick <= before.brick
     and every i in 0..now.coats.size {
-      now.coats[i].thickness <= before.coats[i].thickness
-        and now.coats[i].mix == before.coats[i].mix
-        and now.coats[i].season == before.coats[i].season
+      now.coats[i].coat.thickness <= before.coats[i].coat.thickness
+        and now.coats[i].coat.mix == before.coats[i].coat.mix
+        and now.coats[i].coat.season == before.coats[i].coat.season
     }
     // Whatever is still covered is untouched.
     and (now.coats.is_empty()
@@ -75,9 +76,10 @@ pub spec fn Layers.endurance(self, materials: Materials) -> Int {
     + @coats.sum(coat => endurance_of(coat, materials))
 }
 
-spec fn endurance_of(coat: LaidCoat, materials: Materials) -> Int {
+spec fn endurance_of(laid: LaidCoat, materials: Materials) -> Int {
+  coat = laid.coat
   if coat.mix < materials.mixes.size {
-    coat.thickness * materials.mixes[coat.mix].resistance - coat.wear / 1000
+    coat.thickness * materials.mixes[coat.mix].resistance - laid.wear / 1000
   } else {
     0
   }
@@ -108,20 +110,24 @@ pub fn Layers.erode(edit self, water: Size, materials: Materials) -> F64 {
 
   var arriving = u64(water) * 1000, taken = 0.0
   while @coats.last() is some(outer) {
-    invariant @thickness == @brick + @coats.sum(coat => coat.thickness)
+    invariant @thickness == @brick + @coats.sum(laid => laid.coat.thickness)
     invariant exact_endurance_of(@coats, materials) - arriving
       == exact_endurance_of(old @coats, materials) - water * 1000
     invariant (@coats == old @coats and arriving == water * 1000)
       or @coats.sum(coat => endurance_of(coat, materials))
         < (old @coats).sum(coat => endurance_of(coat, materials))
 
-    cut = cut_into(outer.thickness, outer.wear, arriving, materials.mixes[outer.mix].resistance)
+    cut = cut_into(
+      outer.coat.thickness,
+      outer.wear,
+      arriving,
+      materials.mixes[outer.coat.mix].resistance,
+    )
     taken += cut.taken
     @thickness -= cut.lost
-    if cut.lost < outer.thickness {
+    if cut.lost < outer.coat.thickness {
       @coats[@coats.size - 1] = LaidCoat {
-        ..outer,
-        thickness: outer.thickness - cut.lost,
+        coat: Coat { ..outer.coat, thickness: outer.coat.thickness - cut.lost },
         wear: cut.rest,
       }
 
@@ -171,10 +177,9 @@ pub fn Layers.gather(edit self, wear: Wear) -> Size {
 
 // Puts a new coat over all the others. It starts with no wear, and they keep theirs.
 pub fn Layers.add_coat(edit self, coat: Coat) {
-  claim @coats
-    == old @coats + [LaidCoat { mix: coat.mix, thickness: coat.thickness, season: coat.season }]
+  claim @coats == old @coats + [LaidCoat { coat }]
   claim is_built_on(self, old self) and @thickness == old @thickness + coat.thickness
 
-  @coats.push(LaidCoat { mix: coat.mix, thickness: coat.thickness, season: coat.season })
+  @coats.push(LaidCoat { coat })
   @thickness += coat.thickness
 }

@@ -11,7 +11,7 @@ fn two_coats() -> Layers {
 fn left_after(wear: Size) -> (Int, List<Int>) {
   var layers = two_coats()
   _ = layers.erode(wear, sample_materials)
-  (layers.brick, layers.coats.map(coat => Int(coat.thickness)))
+  (layers.brick, layers.coats.map(laid => Int(laid.coat.thickness)))
 }
 
 test left_after {

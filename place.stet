@@ -27,7 +27,7 @@ pub spec fn is_as_surveyed(place: Place, surveyed: Surveyed, sound_plaster: Int)
       and layers.brick == brick
       and layers.thickness == brick + plaster
       and layers.coats.size <= 1
-      and every coat in layers.coats { coat.mix == mix and coat.season == 0 }
+      and every laid in layers.coats { laid.coat.mix == mix and laid.coat.season == 0 }
       and place.finished == brick + max(plaster, sound_plaster)
   }
 }
@@ -77,7 +77,7 @@ pub spec fn are_worn_from(now: [Place], before: [Place]) -> Bool {
 pub spec fn is_coated_from(now: Place, before: Place, mix: Int, season: Int) -> Bool {
   now.layers.coats.size <= before.layers.coats.size + if before.is_opening { 0 } else { 1 }
     and every i in before.layers.coats.size..now.layers.coats.size {
-      now.layers.coats[i].mix == mix and now.layers.coats[i].season == season
+      now.layers.coats[i].coat.mix == mix and now.layers.coats[i].coat.season == season
     }
 }
 

@@ -137,7 +137,7 @@ pub spec fn coats_for(
 
 spec fn coat_for(at: Int, patches: [Patch], mix: Size, season: Size) -> [LaidCoat] {
   patch = patches.first_where(each => each.place == at) else return []
-  [LaidCoat { mix, thickness: patch.thickness, season }]
+  [LaidCoat { coat: Coat { mix, thickness: patch.thickness, season } }]
 }
 
 // Returns what each job gives to each place, and how far the even coats raise its face.
