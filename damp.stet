@@ -81,7 +81,7 @@ fn soak(edit place: Place, neighbor: PerMille, damp_from: Proportions, materials
 // Dries the wall for some days. Each place crumbles by how damp it is on each of them.
 pub fn dry_out(edit places: [Place], days: Days, rates: Rates, materials: Materials) {
   claim are_worn_from(places, old places)
-  claim are_blamed_for_wear(places, old places, materials)
+  claim are_blamed_for_wear(places, old places)
   claim every at, place in places { identical(place.damp_from, (old places)[at].damp_from) }
   claim every at, place in places { place.damp <= (old places)[at].damp }
   claim every at, place in places {
@@ -137,6 +137,7 @@ fn outlasts(place: Place, days: Days, rates: Rates, materials: Materials) -> Boo
   not place.layers.would_lose_coat(damp_wear(place, days, rates, materials), materials)
 }
 
+// Damp is in thousandths, as wear is, so this needs no scaling.
 fn damp_wear(place: Place, days: Days, rates: Rates, materials: Materials) -> Wear {
   u64(damp_days(place.damp, drying_of(place, materials), days) * rates.damp_wear)
 }

@@ -137,7 +137,7 @@ export fn Wall.run_season(edit self, storms: [Storm]) {
 
   // A place only blames new water if it's been weakened, by a storm that could have brought that
   // water.
-  claim are_blamed_for_wear(@places, old @places, @materials)
+  claim are_blamed_for_wear(@places, old @places)
   claim every at, place in @places {
     every source: Source {
       if newly_blames(place, (old @places)[at], source) {

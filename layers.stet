@@ -1,7 +1,7 @@
 // The brick at one place on the wall, and the coats of plaster over it. Only this module can change
 // a thickness.
 
-import ./materials { Material, Materials, Resistance }
+import ./materials { Material, Materials }
 
 pub type CoatThickness = Int where it >= 1
 
@@ -15,6 +15,13 @@ pub data Coat {
 // In thousandths of a unit of water, since damp's is that slight. All the water that a storm can
 // bring to one place is just too much for an Int.
 pub type Wear = u64
+
+const wear_per_water = 1000
+
+pub fn wear_of(water: Size) -> Wear { u64(water) * wear_per_water }
+
+// Rounds down to whole units.
+fn water_in(wear: Wear) -> Size { Int(wear / wear_per_water) }
 
 // A coat as it lies on the wall. Like the brick, it keeps any wear that hasn't yet taken a whole
 // unit off it, so that many light storms count as a heavy one.
@@ -37,11 +44,12 @@ pub fn Layers.outer_material(self, materials: Materials) -> Material {
   if @coats.last() is some(outer) { materials.mixes[outer.coat.mix] } else { materials.brick }
 }
 
+fn Layers.outer_wear(self) -> Wear { @coats.last()?.wear else @brick_wear }
+
 // Returns whether this much more wear would take all that's left of the outermost coat.
 pub fn Layers.would_lose_coat(self, wear: Wear, materials: Materials) -> Bool {
-  outer = @coats.last() else return false
-  Int((outer.wear + wear) / 1000) / materials.mixes[outer.coat.mix].resistance
-    >= outer.coat.thickness
+  LaidCoat { coat, wear: earlier } = @coats.last() else return false
+  cut_into(coat.thickness, earlier, wear, materials.mixes[coat.mix]).lost == coat.thickness
 }
 
 // Says that `now` is what's left of `before` once something has been taken off its outside.
@@ -69,110 +77,103 @@ pub spec fn is_built_on(now: Layers, before: Layers) -> Bool {
     and every i in 0..before.coats.size { now.coats[i] == before.coats[i] }
 }
 
-// Returns how much more water it would take to wear right through, leaving out the thousandths.
-pub spec fn Layers.endurance(self, materials: Materials) -> Int {
-  @brick * materials.brick.resistance
-    - @brick_wear / 1000
-    + @coats.sum(coat => endurance_of(coat, materials))
+// Says that `now` is thinner than `before`, or else that its surface has had another whole unit of
+// water. That's the least wear for which anything is blamed.
+pub spec fn is_weaker(now: Layers, before: Layers) -> Bool {
+  now.thickness < before.thickness
+    or (now.thickness == before.thickness and water_on_surface(now) > water_on_surface(before))
 }
 
-spec fn endurance_of(laid: LaidCoat, materials: Materials) -> Int {
-  coat = laid.coat
-  if coat.mix < materials.mixes.size {
-    coat.thickness * materials.mixes[coat.mix].resistance - laid.wear / 1000
-  } else {
-    0
-  }
+spec fn water_on_surface(layers: Layers) -> Int {
+  size = layers.coats.size
+  (if size == 0 { layers.brick_wear } else { layers.coats[size - 1].wear }) / wear_per_water
 }
 
-// Returns the same in thousandths of a unit of water, leaving nothing out.
-spec fn Layers.exact_endurance(self, materials: Materials) -> Int {
-  @brick * materials.brick.resistance * 1000 - @brick_wear + exact_endurance_of(@coats, materials)
+// Returns how much more wear it would take to go right through.
+spec fn Layers.endurance(self, materials: Materials) -> Int {
+  @brick * materials.brick.resistance * wear_per_water
+    - @brick_wear
+    + @coats.sum(laid => laid.endurance(materials))
 }
 
-spec fn exact_endurance_of(coats: [LaidCoat], materials: Materials) -> Int {
-  coats.sum(coat => endurance_of(coat, materials) * 1000 - coat.wear % 1000)
+spec fn LaidCoat.endurance(self, materials: Materials) -> Int {
+  if @coat.mix >= materials.mixes.size { return 0 }
+  @coat.thickness * materials.mixes[@coat.mix].resistance * wear_per_water - @wear
 }
 
-// Wears the layers away from the outside. Returns the thickness that this water took, including
-// parts of a unit, but not the earlier wear of what it uncovered.
-pub fn Layers.erode(edit self, water: Size, materials: Materials) -> F64 {
-  spec before = (old self).exact_endurance(materials)
+// What's to be blamed for some wear. Blame goes by whole units of water, so slighter wear counts
+// once it has added up to one.
+pub data Erosion {
+  water: Size,
+  // The thickness that this water took, including parts of a unit, but not the earlier wear of what
+  // it uncovered.
+  taken: F64,
+}
+
+// Wears the layers away from the outside. It's inline so that a storm, which calls it at every
+// place, only works out the part of the result that it uses.
+pub inline fn Layers.erode(edit self, wear: Wear, materials: Materials) -> Erosion {
+  spec before = (old self).endurance(materials)
 
   claim is_worn_from(self, old self)
 
-  // They're weaker by just this water, unless it wears right through.
-  claim @exact_endurance(materials) == before - water * 1000
-    or (@thickness == 0 and before <= water * 1000)
-  claim if water > 0 and old @thickness > 0 {
-    @endurance(materials) < (old self).endurance(materials)
-  }
+  // They've had just this wear, unless it went right through.
+  claim @endurance(materials) == before - wear or (@thickness == 0 and before <= wear)
 
-  var arriving = u64(water) * 1000, taken = 0.0
-  while @coats.last() is some(outer) {
+  // There's water to blame just if they're weaker, as a whole unit of it always leaves them.
+  claim (result.water > 0) == is_weaker(self, old self) and not is_weaker(old self, self)
+  claim if wear >= wear_per_water and old @thickness > 0 { result.water > 0 }
+
+  if @thickness == 0 { return Erosion { water: 0, taken: 0.0 } }
+
+  water = water_in(@outer_wear() % wear_per_water + wear)
+  var arriving = wear, unspent = water, taken = 0.0
+  while @coats.last() is some(LaidCoat { coat, wear: earlier }) {
     invariant @thickness == @brick + @coats.sum(laid => laid.coat.thickness)
-    invariant exact_endurance_of(@coats, materials) - arriving
-      == exact_endurance_of(old @coats, materials) - water * 1000
-    invariant (@coats == old @coats and arriving == water * 1000)
-      or @coats.sum(coat => endurance_of(coat, materials))
-        < (old @coats).sum(coat => endurance_of(coat, materials))
+    invariant @coats.sum(laid => laid.endurance(materials)) - arriving
+      == (old @coats).sum(laid => laid.endurance(materials)) - wear
 
-    cut = cut_into(
-      outer.coat.thickness,
-      outer.wear,
-      arriving,
-      materials.mixes[outer.coat.mix].resistance,
-    )
-    taken += cut.taken
+    cut = cut_into(coat.thickness, earlier, arriving, materials.mixes[coat.mix])
+    taken += cut.taken_by(unspent, materials.mixes[coat.mix])
     @thickness -= cut.lost
-    if cut.lost < outer.coat.thickness {
-      @coats[@coats.size - 1] = LaidCoat {
-        coat: Coat { ..outer.coat, thickness: outer.coat.thickness - cut.lost },
-        wear: cut.rest,
-      }
-
-      return taken
+    if cut.lost < coat.thickness {
+      left = Coat { ..coat, thickness: coat.thickness - cut.lost }
+      @coats[@coats.size - 1] = LaidCoat { coat: left, wear: cut.kept }
+      return Erosion { water, taken }
     }
 
     _ = @coats.pop()
-    arriving = cut.rest
+    (arriving, unspent) = (cut.passed, water_in(cut.passed))
   }
 
-  cut = cut_into(@brick, @brick_wear, arriving, materials.brick.resistance)
+  cut = cut_into(@brick, @brick_wear, arriving, materials.brick)
   @brick -= cut.lost
   @thickness -= cut.lost
-  @brick_wear = if @brick > 0 { cut.rest } else { 0 }
-  taken + cut.taken
+  @brick_wear = cut.kept
+  Erosion { water, taken: taken + cut.taken_by(unspent, materials.brick) }
 }
 
 // What some more wear does to a coat, or to the brick.
 data Cut {
   // In whole units of thickness.
   lost: Size,
-  // The wear that's left over. It stays with the layer, or passes on if that's gone.
-  rest: Wear,
-  // The thickness that the new wear's own water took.
-  taken: F64,
+  // The wear that's left over is kept by the layer, or passed on if that's gone.
+  kept: Wear = 0,
+  passed: Wear = 0,
 }
 
-fn cut_into(thickness: Size, earlier: Wear, arriving: Wear, resistance: Resistance) -> Cut {
-  require earlier < u64(resistance) * 1000
+fn cut_into(thickness: Size, earlier: Wear, arriving: Wear, material: Material) -> Cut {
+  require earlier < wear_of(material.resistance)
 
-  (wear, per_unit) = (earlier + arriving, u64(resistance) * 1000)
+  (wear, per_unit) = (earlier + arriving, wear_of(material.resistance))
   lost = if wear < per_unit { 0 } else { min(Int(wear / per_unit), thickness) }
   rest = wear - u64(lost) * per_unit
-  spent = arriving / 1000 - if lost < thickness { 0 } else { rest / 1000 }
-  Cut { lost, rest, taken: F64(spent) / F64(resistance) }
+  if lost < thickness { Cut { lost, kept: rest } } else { Cut { lost, passed: rest } }
 }
 
-// Adds some wear to the odd thousandths that the outermost layer has. Returns the whole units of
-// water that they make, which are still to be eroded.
-pub fn Layers.gather(edit self, wear: Wear) -> Size {
-  if @thickness == 0 { return 0 }
-  edit outer = if @coats.is_empty() { @brick_wear } else { @coats[@coats.size - 1].wear }
-  gathered = outer % 1000 + wear
-  outer = outer - outer % 1000 + gathered % 1000
-  Int(gathered / 1000)
+// Returns the thickness that some water took from the layer, before any of it was passed on.
+fn Cut.taken_by(self, water: Size, material: Material) -> F64 {
+  F64(water - water_in(@passed)) / F64(material.resistance)
 }
 
 // Puts a new coat over all the others. It starts with no wear, and they keep theirs.

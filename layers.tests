@@ -8,9 +8,9 @@ fn two_coats() -> Layers {
   layers
 }
 
-fn left_after(wear: Size) -> (Int, List<Int>) {
+fn left_after(water: Size) -> (Int, List<Int>) {
   var layers = two_coats()
-  _ = layers.erode(wear, sample_materials)
+  _ = layers.erode(wear_of(water), sample_materials)
   (layers.brick, layers.coats.map(laid => Int(laid.coat.thickness)))
 }
 
@@ -25,17 +25,24 @@ test left_after {
   1_000_000 => (0, [])
 }
 
-test "many light storms wear as much as one heavy one" (wears: List<u8>) {
+test "many light storms wear as much as one heavy one" (waters: List<u8>) {
   var gradual = two_coats(), sudden = two_coats()
-  for wear in wears { _ = gradual.erode(wear, sample_materials) }
-  _ = sudden.erode(wears.sum(wear => Int(wear)), sample_materials)
+  for water in waters { _ = gradual.erode(wear_of(water), sample_materials) }
+  _ = sudden.erode(wear_of(waters.sum(water => Int(water))), sample_materials)
   expect gradual == sudden
+}
+
+test "slight wear is blamed once it adds up to a unit of water" {
+  var layers = two_coats()
+  expect layers.erode(600, sample_materials) == Erosion { water: 0, taken: 0.0 }
+  expect layers.erode(399, sample_materials) == Erosion { water: 0, taken: 0.0 }
+  expect layers.erode(1, sample_materials) == Erosion { water: 1, taken: 0.1 }
 }
 
 test "a new coat doesn't inherit the wear of the one beneath" {
   var layers = two_coats()
-  _ = layers.erode(149, sample_materials)
+  _ = layers.erode(wear_of(149), sample_materials)
   layers.add_coat(Coat { mix: mud, thickness: 4, season: 2 })
-  _ = layers.erode(9, sample_materials)
+  _ = layers.erode(wear_of(9), sample_materials)
   expect layers.thickness == 27
 }

@@ -1,6 +1,6 @@
 // One cell of the thickness map, and what has happened to it.
 
-import ./layers { Coat, Layers, Wear, is_built_on, is_worn_from }
+import ./layers { Coat, Layers, Wear, is_built_on, is_weaker, is_worn_from, wear_of }
 import ./materials { Materials }
 import ./sources { Flow, Proportions, Source, Tally }
 import ./survey { PerMille, Section, Standards, Surveyed }
@@ -81,24 +81,19 @@ pub spec fn is_coated_from(now: Place, before: Place, mix: Int, season: Int) -> 
     }
 }
 
-// Says that less water would now wear it right through, even if it hasn't yet lost a whole unit.
-pub spec fn is_weaker(now: Place, before: Place, materials: Materials) -> Bool {
-  now.layers.endurance(materials) < before.layers.endurance(materials)
-}
-
 // Says that each place blames all that it did, and blames something new only if it's weaker. One
 // that's weaker blames something.
-pub spec fn are_blamed_for_wear(now: [Place], before: [Place], materials: Materials) -> Bool {
+pub spec fn are_blamed_for_wear(now: [Place], before: [Place]) -> Bool {
   now.size == before.size and every at in 0..now.size {
-    not is_weaker(before[at], now[at], materials)
+    not is_weaker(before[at].layers, now[at].layers)
       and every source: Source {
-        if is_weaker(now[at], before[at], materials) {
+        if is_weaker(now[at].layers, before[at].layers) {
           if before[at].worn_by.blames(source) { now[at].worn_by.blames(source) }
         } else {
           now[at].worn_by.blames(source) == before[at].worn_by.blames(source)
         }
       }
-      and if is_weaker(now[at], before[at], materials) {
+      and if is_weaker(now[at].layers, before[at].layers) {
         any source: Source { now[at].worn_by.blames(source) }
       }
   }
@@ -165,29 +160,41 @@ pub fn Place.wear(edit self, flow: Flow, materials: Materials) {
   // Each of the water's sources is blamed just if the place was weakened, which takes some water
   // and some masonry.
   spec could_wear = flow.water > 0 and not old @is_opening and old @layers.thickness > 0
-  claim if is_weaker(self, old self, materials) {
+  claim if is_weaker(@layers, old @layers) {
     could_wear and any source: Source { flow.carries(source) }
   } else {
-    @layers.endurance(materials) == (old @layers).endurance(materials)
+    not is_weaker(old @layers, @layers)
   }
 
   claim every source: Source {
     @worn_by.blames(source)
       == ((old @worn_by).blames(source)
-        or (flow.carries(source) and is_weaker(self, old self, materials)))
+        or (flow.carries(source) and is_weaker(@layers, old @layers)))
   }
 
   if @is_opening or flow.water == 0 or @layers.thickness == 0 { return }
 
   // Water is blamed for the thickness that it takes, which is little if the surface is hard.
-  taken = @layers.erode(flow.water, materials)
-  @worn_by.add_wear(flow, taken)
+  erosion = @layers.erode(wear_of(flow.water), materials)
+  @worn_by.add_wear(flow, erosion.taken)
 }
 
 // Wears the place by its damp.
 pub fn Place.crumble(edit self, wear: Wear, materials: Materials) {
-  water = @layers.gather(wear)
-  @wear(@damp_from.flow_of(water), materials)
+  claim is_worn_from(@layers, old @layers) and not is_weaker(old @layers, @layers)
+  claim identical(self, Place { ..old self, layers: @layers, worn_by: @worn_by })
+
+  // Each of the damp's sources is blamed just if the place was weakened.
+  claim every source: Source {
+    @worn_by.blames(source)
+      == ((old @worn_by).blames(source)
+        or (@damp_from.blames(source) and is_weaker(@layers, old @layers)))
+  }
+
+  erosion = @layers.erode(wear, materials)
+  if erosion.water > 0 {
+    @worn_by.add_wear(@damp_from.flow_of(erosion.water), erosion.taken)
+  }
 }
 
 pub spec fn is_raised_from(now: Place, before: Place, rise: Int) -> Bool {

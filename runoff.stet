@@ -90,7 +90,7 @@ pub fn Drainage.run(
 ) -> List<Flow> {
   proved require every spout in spouts { spout.column + spout.width <= @width }
   claim are_worn_from(places, old places)
-  claim are_blamed_for_wear(places, old places, materials)
+  claim are_blamed_for_wear(places, old places)
   claim every at, place in places {
     every source: Source {
       if newly_blames(place, (old places)[at], source) {
