@@ -1,8 +1,8 @@
 // Which water a surveyor is told to stop, on walls whose answers can be worked out by hand.
 
 import ./earthwall { Wall }
+import ./jobs { Job }
 import ./materials { Material, Materials }
-import ./repairs { Job }
 import ./samples { Site, dry_site, losses, masonry }
 import ./sources { Source }
 import ./survey { Section, Spout, Standards, Surveyed }

@@ -2,10 +2,10 @@
 
 import ./earthwall { Wall }
 import ./gullies { Gully }
+import ./jobs { AimedJob, Job, Scope }
 import ./layers { Coat }
 import ./patches { Patch }
 import ./plans { Plan, Year }
-import ./repairs { AimedJob, Job, Scope }
 import ./samples {
   aimed, calm, draw, dry_site, losses, masonry, mud, sample_materials, sample_rates,
   sample_standards, shea, spout_at, thicknesses, work,

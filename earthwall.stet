@@ -2,6 +2,7 @@
 
 import ./damp { dry_out, raise_damp, wet_ground }
 import ./gullies { Gully, find_gullies, has_true_sources, mark_gullies }
+import ./jobs { AimedJob, Job, is_at_limit, is_due_even_coat, is_within }
 import ./layers { Coat, is_built_on }
 import ./materials { Materials }
 import ./place {
@@ -10,13 +11,12 @@ import ./place {
 }
 import ./plans { Outcome, Plan, Season, Year, YearRecord, best_first, is_ahead_of }
 import ./priorities { Priority, is_bare, is_too_thin, rank, shortfall_of }
-import ./repairs {
-  AimedJob, Allotment, Job, JobReport, allot, apply, coats_for, gain_at, have_no_more_for,
-  is_due_even_coat, is_sound, raise_faces, rival_gain_at, stray_gain_at,
+import ./repairs { Allotment, allot, apply, raise_faces }
+import ./reports {
+  JobReport, coats_for, gain_at, have_no_more_for, is_sound, rival_gain_at, stray_gain_at,
 }
 import ./runoff { Drainage, could_wet, path_from, spills }
 import ./sources { Flow, Source }
-import ./stocks { is_at_limit, is_within }
 import ./survey { Side, Spout, Standards, Survey, Surveyed }
 import ./weather { Rates, Storm }
 

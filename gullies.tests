@@ -1,7 +1,7 @@
 import random
 import ./earthwall { Wall }
+import ./jobs { Job }
 import ./materials { Material, Materials }
-import ./repairs { Job }
 import ./samples {
   aimed, calm, draw, dry_site, losses, masonry, mud, sample_materials, sample_rates,
   sample_standards, spout_at, wall_of, work,

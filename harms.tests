@@ -4,10 +4,10 @@
 import random
 import ./areas { Area }
 import ./earthwall { Wall }
+import ./jobs { AimedJob, Job, Scope }
 import ./materials { Material, Materials }
 import ./plans { Plan, Season }
 import ./priorities { Defect }
-import ./repairs { AimedJob, Job, Scope }
 import ./samples { calm, draw, sample_standards }
 import ./survey { Standards }
 import ./trials { Step, draw_gauged_trial, draw_limited_trial, take_step }

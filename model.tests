@@ -3,11 +3,12 @@
 
 import ./areas { Area }
 import ./earthwall { Wall }
+import ./jobs { AimedJob, Job }
 import ./layers { Coat }
 import ./materials { Material, Materials }
 import ./patches { Patch }
 import ./plans { Outcome, Plan, Season, YearRecord }
-import ./repairs { AimedJob, Job, JobReport }
+import ./reports { JobReport }
 import ./sources { Share, Source }
 import ./survey { Spout, Standards, Survey, Surveyed }
 import ./trials { Trial, draw_gauged_trial, draw_limited_trial, draw_planned_trial, draw_trial }

@@ -1,6 +1,6 @@
 // Maintenance plans, and the records of following them.
 
-import ./repairs { AimedJob }
+import ./jobs { AimedJob }
 import ./survey { Spout }
 import ./weather { Storm }
 

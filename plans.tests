@@ -1,6 +1,6 @@
 import ./earthwall { Wall }
+import ./jobs { Scope }
 import ./layers { Coat }
-import ./repairs { Scope }
 import ./samples {
   aimed, calm, dry_site, leaking_spout, masonry, mud, neglected_wall, shea, spout_at, thicknesses,
   wall_of,

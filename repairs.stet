@@ -1,143 +1,23 @@
 // Shares out the stocks of a round of jobs, and applies them as new coats.
 
-import ./areas { Area, Areas, is_in }
-import ./layers { Coat, LaidCoat }
+import ./areas { Areas, is_in }
+import ./jobs { AimedJob, Job, is_due_even_coat, is_within, within_limit }
+import ./layers { Coat }
 import ./patches { Patch, Sheet, are_in_order, thickness_at, total_of }
 import ./place { Place, are_replastered, is_raised_from, volume }
 import ./priorities { Priority, rank, shortfall_of }
-import ./stocks {
-  Stock, draw, has_no_more_for, is_at_limit, is_within, make_safe, urgent_at, within_limit,
+import ./reports {
+  JobReport, coat_for, coats_for, gain_at, have_no_more_for, is_sound, report_of, rival_gain_at,
+  stray_gain_at,
 }
+import ./stocks { Stock, draw, has_no_more_for, make_safe, urgent_at }
 import ./survey { Standards, Thickness }
-
-// How far down the priorities a job goes. Each includes the ones before it.
-pub type Scope =
-  | thin_places
-  | exposed_brick
-  | blemishes
-  // Makes good all wear, however slight, and then adds up to this much over the job's whole area.
-  // What the job's limit keeps a place from having of that coat is loss.
-  | whole_wall(Thickness)
-
-pub data Job {
-  mix: Size,
-  // What's available. One unit of plaster makes one place one unit thicker.
-  plaster: Size,
-  scope: Scope,
-  // The most that it gives to any one place in a round, or 0 for no limit.
-  coat_limit: Thickness = 0,
-}
-
-// One of a round's jobs. Its plaster only leaves its area to bring a place up to the minimum.
-pub data AimedJob { job: Job, area: Area }
-
-// What one of a round's jobs did.
-pub data JobReport {
-  used: Size,
-  // How much of that went outside its area.
-  outside: Size,
-  // Each place that it coated, in the survey's order.
-  patches: List<Patch>,
-}
 
 // What a round is to do.
 pub data Allotment {
   reports: List<JobReport>,
   // How far to raise each place's finished face, for the even coats that are aimed at it.
   rises: List<Size>,
-}
-
-pub spec fn is_due_even_coat(at: Int, round: [AimedJob], is_in_gully: [Bool]) -> Bool {
-  any aimed in round {
-    aimed.job.scope is :whole_wall(_) and is_in(aimed.area, at, is_in_gully)
-  }
-}
-
-// Says that a job kept within its stock and its limit, coated only masonry, and has its totals
-// right.
-pub spec fn is_sound(
-  report: JobReport,
-  aimed: AimedJob,
-  places: [Place],
-  is_in_gully: [Bool],
-) -> Bool {
-  report.used <= aimed.job.plaster
-    and report.used == total_of(report.patches)
-    and report.outside
-      == report.patches.sum(patch => if is_in(aimed.area, patch.place, is_in_gully) {
-        0
-      } else {
-        patch.thickness
-      })
-    and every patch in report.patches { is_within(patch.thickness, aimed.job.coat_limit) }
-    and are_in_order(report.patches)
-    and are_on_masonry(report.patches, places)
-}
-
-spec fn are_on_masonry(patches: [Patch], places: [Place]) -> Bool {
-  every patch in patches {
-    patch.place < places.size and not places[patch.place].is_opening
-  }
-}
-
-// Says that each job has used all of its stock, or has given this place its whole limit.
-pub spec fn have_no_more_for(at: Int, reports: [JobReport], round: [AimedJob]) -> Bool {
-  reports.size <= round.size and every index, report in reports {
-    report.used == round[index].job.plaster
-      or is_at_limit(thickness_at(report.patches, at), round[index].job.coat_limit)
-  }
-}
-
-// Returns what a place got from all the jobs.
-pub spec fn gain_at(at: Int, reports: [JobReport]) -> Int {
-  reports.sum(report => thickness_at(report.patches, at))
-}
-
-// Returns what a place got from the jobs whose limits would have let them give more to `thin`.
-pub spec fn rival_gain_at(at: Int, thin: Int, reports: [JobReport], round: [AimedJob]) -> Int {
-  last = reports.size - 1
-  if not 0 <= last < round.size { return 0 }
-  rival_gain_at(at, thin, reports[..last], round)
-    + if is_at_limit(thickness_at(reports[last].patches, thin), round[last].job.coat_limit) {
-      0
-    } else {
-      thickness_at(reports[last].patches, at)
-    }
-}
-
-// Returns what a place got from the jobs whose areas don't hold it.
-pub spec fn stray_gain_at(
-  at: Int,
-  reports: [JobReport],
-  round: [AimedJob],
-  is_in_gully: [Bool],
-) -> Int {
-  last = reports.size - 1
-  if not 0 <= last < round.size { return 0 }
-  stray_gain_at(at, reports[..last], round, is_in_gully)
-    + if is_in(round[last].area, at, is_in_gully) {
-      0
-    } else {
-      thickness_at(reports[last].patches, at)
-    }
-}
-
-// Returns the coats that are reported for a place, in the jobs' order. They have no wear.
-pub spec fn coats_for(
-  at: Int,
-  reports: [JobReport],
-  round: [AimedJob],
-  season: Size,
-) -> [LaidCoat] {
-  last = reports.size - 1
-  if not 0 <= last < round.size { return [] }
-  coats_for(at, reports[..last], round, season)
-    + coat_for(at, reports[last].patches, round[last].job.mix, season)
-}
-
-spec fn coat_for(at: Int, patches: [Patch], mix: Size, season: Size) -> [LaidCoat] {
-  patch = patches.first_where(each => each.place == at) else return []
-  [LaidCoat { coat: Coat { mix, thickness: patch.thickness, season } }]
 }
 
 // Returns what each job gives to each place, and how far the even coats raise its face.
@@ -287,21 +167,11 @@ fn fill(
   }
 
   for rank in queue {
-    if left == 0 or not includes(job.scope, priorities[rank], standards) { break }
+    if left == 0 or not job.scope.includes(priorities[rank], standards) { break }
 
     place = priorities[rank].place
     allowed = within_limit(needs[rank], job.coat_limit, sheet.amounts[place])
     sheet.add(place, draw(edit left, edit needs[rank], allowed))
-  }
-}
-
-fn includes(scope: Scope, priority: Priority, standards: Standards) -> Bool {
-  match scope {
-    :thin_places => priority.defect == :too_thin
-    :exposed_brick => priority.defect != :blemish
-    // Slighter wear is ranked too, if another job's scope is the whole wall.
-    :blemishes => priority.defect != :blemish or priority.plaster >= standards.blemish_depth
-    :whole_wall(_) => true
   }
 }
 
@@ -337,16 +207,6 @@ fn spread(
     sheet.add(place, within_limit(even, coat_limit, sheet.amounts[place]))
     rises[place] += within_limit(even, coat_limit, 0)
   }
-}
-
-fn report_of(take patches: List<Patch>, job: Size, areas: Areas) -> JobReport {
-  claim result.patches == old patches and result.used == total_of(result.patches)
-  claim result.outside
-    == result.patches.sum(patch => if areas.covers(job, patch.place) { 0 } else { patch.thickness })
-
-  used = patches.sum(patch => patch.thickness)
-  outside = patches.sum(patch => if areas.holds(job, patch.place) { 0 } else { patch.thickness })
-  JobReport { used, outside, patches }
 }
 
 // This comes before the coats go on, so that a place is only made good if it reaches its new face.

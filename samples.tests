@@ -2,9 +2,9 @@
 
 import ./areas { Area }
 import ./earthwall { Wall }
+import ./jobs { AimedJob, Job, Scope }
 import ./materials { Material, Materials }
 import ./place { Place }
-import ./repairs { AimedJob, Job, Scope }
 import ./survey { Section, Spout, Standards, Survey, Surveyed }
 import ./weather { Rates, Storm }
 

@@ -1,6 +1,7 @@
 // Draws on a round's stocks to bring the thin places up to the minimum.
 
 import ./areas { Areas }
+import ./jobs { is_at_limit, is_within, within_limit }
 import ./patches { Patch, thickness_at, total_of }
 import ./priorities { Priority }
 import ./survey { Thickness }
@@ -11,14 +12,6 @@ pub data Stock { left: Size, coat_limit: Thickness, urgent: List<Patch> = [] }
 // Returns what all the jobs have given to a thin place.
 pub spec fn urgent_at(at: Int, stocks: [Stock]) -> Int {
   stocks.sum(stock => thickness_at(stock.urgent, at))
-}
-
-pub spec fn is_within(thickness: Int, coat_limit: Int) -> Bool {
-  coat_limit == 0 or thickness <= coat_limit
-}
-
-pub spec fn is_at_limit(thickness: Int, coat_limit: Int) -> Bool {
-  coat_limit > 0 and thickness == coat_limit
 }
 
 pub spec fn keep_to_limits(stocks: [Stock]) -> Bool {
@@ -157,11 +150,6 @@ fn give(edit stocks: [Stock], job: Size, place: Size, edit short: Size) {
   allowed = within_limit(short, stocks[job].coat_limit, 0)
   thickness = draw(edit stocks[job].left, edit short, allowed)
   if thickness > 0 { stocks[job].urgent.push(Patch { place, thickness }) }
-}
-
-// Returns how much of what's wanted a job may give to a place, where it has already given some.
-pub fn within_limit(wanted: Size, coat_limit: Thickness, given: Size) -> Size {
-  if coat_limit == 0 { wanted } else { min(wanted, coat_limit - given) }
 }
 
 // Meets as much of a need as is allowed and is left in a stock, and returns how much that is.

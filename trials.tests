@@ -4,9 +4,9 @@
 import random { Rng }
 import ./areas { Area }
 import ./earthwall { Wall }
+import ./jobs { AimedJob, Job, Scope }
 import ./materials { Material, Materials }
 import ./plans { Plan, Season, SpoutChange, Year }
-import ./repairs { AimedJob, Job, Scope }
 import ./survey { Section, Spout, Standards, Survey, Surveyed }
 import ./weather { Rates, Storm }
 
