@@ -1,5 +1,6 @@
 import random
 import ./layers { Coat, Layers }
+import ./place { Work }
 import ./samples {
   Site, calm, dry_site, masonry, mud, places_of, sample_materials, sample_rates, shea,
 }
@@ -52,7 +53,8 @@ test "a dry spell does what its days would, one by one" {
     place.damp = rng.below(1001)
     for _ in 0..rng.below(4) {
       mix = rng.below(trial.materials.mixes.size)
-      place.add_coat(Coat { mix, thickness: 1 + rng.below(3), season: 0 })
+      thickness = 1 + rng.below(3)
+      place.add_coat(Coat { mix, thickness, season: 0 }, Work { mending: thickness })
     }
   }
 

@@ -11,7 +11,7 @@ import ./place {
 }
 import ./plans { Outcome, Plan, Season, Year, YearRecord, best_first, is_ahead_of }
 import ./priorities { Priority, is_bare, is_too_thin, rank, shortfall_of }
-import ./repairs { Allotment, allot, apply, raise_faces }
+import ./repairs { Allotment, allot, apply }
 import ./reports {
   JobReport, coats_for, gain_at, have_no_more_for, is_sound, rival_gain_at, stray_gain_at,
 }
@@ -298,9 +298,8 @@ export fn Wall.do_round(edit self, round: [AimedJob]) -> List<JobReport> fails P
   }
 
   @check_round(round)
-  Allotment { reports, rises } = allot(@places, round, @gullies_for(round), @standards)
-  raise_faces(edit @places, rises)
-  apply(edit @places, round, reports, @seasons_passed)
+  Allotment { reports, work } = allot(@places, round, @gullies_for(round), @standards)
+  apply(edit @places, round, reports, work, @seasons_passed)
   @last_worked = proof_only(@places)
   reports
 }

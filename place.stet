@@ -127,24 +127,27 @@ pub spec fn keeps_blame_until_filled(now: Place, before: Place) -> Bool {
   }
 }
 
-// Says that a finished face never falls, and that only an even coat raises it beyond the plaster.
+// Says that a finished face never falls, that no new coat stands proud of it, and that only an even
+// coat raises it beyond the plaster.
 pub spec fn keeps_face(now: Place, before: Place, is_due_even_coat: Bool) -> Bool {
   now.finished >= before.finished
+    and now.layers.thickness <= max(before.layers.thickness, now.finished)
     and (is_due_even_coat or now.finished <= max(before.finished, now.layers.thickness))
+}
+
+// Says that a place's face is where this work puts it, if it has been coated. Only plaster that the
+// work leaves out could take it further.
+pub spec fn is_faced_by(now: Place, before: Place, work: Work) -> Bool {
+  if now.layers.thickness == before.layers.thickness { return now.finished == before.finished }
+  face = max(before.finished, before.layers.thickness + work.mending) + work.even_coats
+  face <= now.finished <= max(face, now.layers.thickness)
 }
 
 // Says that the places have only gained coats, and what follows from that.
 pub spec fn are_replastered(now: [Place], before: [Place]) -> Bool {
   now.size == before.size and every at in 0..now.size {
-    thickness = now[at].layers.thickness
     is_built_on(now[at].layers, before[at].layers)
-      and thickness >= before[at].layers.thickness
-      and now[at].finished
-        == if thickness > before[at].layers.thickness {
-          max(before[at].finished, thickness)
-        } else {
-          before[at].finished
-        }
+      and now[at].layers.thickness >= before[at].layers.thickness
       and keeps_blame_until_filled(now[at], before[at])
       and now[at].is_opening == before[at].is_opening
       and identical(now[at].damp_from, before[at].damp_from)
@@ -197,17 +200,22 @@ pub fn Place.crumble(edit self, wear: Wear, materials: Materials) {
   }
 }
 
-pub spec fn is_raised_from(now: Place, before: Place, rise: Int) -> Bool {
-  now.finished == before.finished + rise
-    and identical(now, Place { ..before, finished: now.finished })
+// What all of a round's jobs add up to at one place.
+pub data Work {
+  // The plaster that goes on reaching the minimum, or on filling the place up to its face.
+  mending: Size = 0,
+  // The even coats that are aimed at it, including whatever it misses of them.
+  even_coats: Size = 0,
 }
 
-pub fn Place.raise_face(edit self, rise: Size) { @finished += rise }
+// Puts on a coat. A round's first coat here comes with all of that round's work, and any later one
+// with none, so that the place is only made good if it reaches the face that the round leaves.
+pub fn Place.add_coat(edit self, coat: Coat, work: Work) {
+  // Mending that goes beyond the face makes a new one, and the even coats raise that.
+  @finished = max(@finished, @layers.thickness + work.mending) + work.even_coats
 
-// A coat that stands proud of the finished face becomes the new one.
-pub fn Place.add_coat(edit self, coat: Coat) {
   @layers.add_coat(coat)
-  if @layers.thickness >= @finished { (@finished, @worn_by) = (@layers.thickness, Tally.new()) }
+  if @layers.thickness >= @finished { @worn_by = Tally.new() }
 }
 
 // What a place looks like now.

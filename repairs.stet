@@ -4,23 +4,19 @@ import ./areas { Areas, is_in }
 import ./jobs { AimedJob, Job, is_due_even_coat, is_within, within_limit }
 import ./layers { Coat }
 import ./patches { Patch, Sheet, are_in_order, thickness_at, total_of }
-import ./place { Place, are_replastered, is_raised_from, volume }
+import ./place { Place, Work, are_replastered, is_faced_by, volume }
 import ./priorities { Priority, rank, shortfall_of }
 import ./reports {
   JobReport, coat_for, coats_for, gain_at, have_no_more_for, is_sound, report_of, rival_gain_at,
   stray_gain_at,
 }
-import ./stocks { Stock, draw, has_no_more_for, make_safe, urgent_at }
+import ./stocks { Stock, has_no_more_for, make_safe, urgent_at }
 import ./survey { Standards, Thickness }
 
-// What a round is to do.
-pub data Allotment {
-  reports: List<JobReport>,
-  // How far to raise each place's finished face, for the even coats that are aimed at it.
-  rises: List<Size>,
-}
+// What a round is to do, by job and by place.
+pub data Allotment { reports: List<JobReport>, work: List<Work> }
 
-// Returns what each job gives to each place, and how far the even coats raise its face.
+// Returns what each job gives to each place, and what that adds up to there.
 pub fn allot(
   places: [Place],
   round: [AimedJob],
@@ -46,9 +42,13 @@ pub fn allot(
     stray_gain_at(at, result.reports, round, is_in_gully) <= shortfall_of(place, minimum)
   }
 
-  claim every at, rise in result.rises { rise == 0 or is_due_even_coat(at, round, is_in_gully) }
+  claim round.is_empty() or result.work.size == places.size
+  claim every at, work in result.work {
+    work.mending <= gain_at(at, result.reports) <= work.mending + work.even_coats
+      and (work.even_coats == 0 or is_due_even_coat(at, round, is_in_gully))
+  }
 
-  if round.is_empty() { return Allotment { reports: [], rises: [] } }
+  if round.is_empty() { return Allotment { reports: [], work: [] } }
 
   counts_all_wear = round.any(aimed => aimed.job.scope is :whole_wall(_))
   blemish_depth = if counts_all_wear { 1 } else { standards.blemish_depth }
@@ -58,8 +58,7 @@ pub fn allot(
   // The thin places draw all that they can before any place is made good.
   var stocks =
     round.map(aimed => Stock { left: aimed.job.plaster, coat_limit: aimed.job.coat_limit })
-  var needs = priorities.map(priority => priority.plaster)
-  make_safe(priorities, areas, edit stocks, edit needs)
+  make_safe(priorities, areas, edit stocks)
   prove every at: Int {
     urgent_at(at, stocks)
       <= if 0 <= at < places.size { shortfall_of(places[at], minimum) } else { 0 }
@@ -71,11 +70,18 @@ pub fn allot(
   }
 
   var sheet = Sheet.new(places.size), reports = List<JobReport>()
-  var rises = List<Size>.filled(places.size, 0)
+  var work = List.filled(places.size, Work {})
+  for stock in stocks {
+    for patch in stock.urgent { work[patch.place].mending += patch.thickness }
+  }
+
   for index, aimed in round {
     invariant reports.size == index and sheet.amounts.size == places.size
     invariant every amount in sheet.amounts { amount == 0 }
-    invariant every at, rise in rises { rise == 0 or is_due_even_coat(at, round, is_in_gully) }
+    invariant every at, each in work {
+      each.even_coats == 0 or is_due_even_coat(at, round, is_in_gully)
+    }
+
     invariant every done, report in reports {
       is_sound(report, round[done], places, is_in_gully)
         and report.used >= total_of(stocks[done].urgent)
@@ -110,12 +116,12 @@ pub fn allot(
     var left = stocks[index].left
     if left > 0 {
       queue = areas.ranks_in(index, priorities)
-      fill(edit sheet, queue, priorities, edit needs, aimed.job, standards, edit left)
+      fill(edit sheet, edit work, queue, priorities, aimed.job, standards, edit left)
     }
 
     if left > 0 and aimed.job.scope is :whole_wall(thickness) {
       masonry = areas.masonry_in(index, places)
-      spread(edit sheet, edit rises, masonry, thickness, aimed.job.coat_limit, left)
+      spread(edit sheet, edit work, masonry, thickness, aimed.job.coat_limit, left)
     }
 
     patches = sheet.take_patches()
@@ -127,29 +133,15 @@ pub fn allot(
     reports.push(report_of(patches, index, areas))
   }
 
-  add_build_up(edit rises, places, priorities, needs)
-  Allotment { reports, rises }
-}
-
-// A thin place can be built up beyond its face, which makes a new one. Even coats rise from that.
-fn add_build_up(edit rises: [Size], places: [Place], priorities: [Priority], needs: [Size]) {
-  claim rises.size == old rises.size
-  claim every at, rise in rises { rise == 0 or (old rises)[at] > 0 }
-
-  for rank, Priority { place, defect, plaster, .. } in priorities {
-    if defect != :too_thin { break }
-    if rises[place] > 0 {
-      rises[place] += max(plaster - needs[rank] - places[place].loss(), 0)
-    }
-  }
+  Allotment { reports, work }
 }
 
 // Gives each place in the queue what it still needs, as far as the job's scope, stock and limit go.
 fn fill(
   edit sheet: Sheet,
+  edit work: [Work],
   queue: [Size],
   priorities: [Priority],
-  edit needs: [Size],
   job: Job,
   standards: Standards,
   edit left: Size,
@@ -169,18 +161,20 @@ fn fill(
   for rank in queue {
     if left == 0 or not job.scope.includes(priorities[rank], standards) { break }
 
-    place = priorities[rank].place
-    allowed = within_limit(needs[rank], job.coat_limit, sheet.amounts[place])
-    sheet.add(place, draw(edit left, edit needs[rank], allowed))
+    Priority { place, plaster, .. } = priorities[rank]
+    need = plaster - work[place].mending
+    amount = min(within_limit(need, job.coat_limit, sheet.amounts[place]), left)
+    sheet.add(place, amount)
+    work[place].mending += amount
+    left -= amount
   }
 }
 
 // Adds an even coat. If plaster is short the coat is thinner, so that it leaves no step. What the
-// limit holds back at one place doesn't thicken it at the others, and that place's face rises with
-// theirs.
+// limit holds back at one place doesn't thicken it at the others.
 fn spread(
   edit sheet: Sheet,
-  edit rises: [Size],
+  edit work: [Work],
   masonry: [Size],
   thickness: Thickness,
   coat_limit: Thickness,
@@ -196,8 +190,8 @@ fn spread(
     amount == (old sheet.amounts)[at] or is_within(amount, coat_limit)
   }
 
-  claim rises.size == old rises.size
-  claim every at, rise in rises { rise == (old rises)[at] or masonry.has(at) }
+  claim work.size == old work.size
+  claim every at, each in work { each == (old work)[at] or masonry.has(at) }
 
   if masonry.is_empty() { return }
   even = min(thickness, left / masonry.size)
@@ -205,27 +199,25 @@ fn spread(
     invariant sheet.amounts.sum() <= (old sheet.amounts).sum() + even * done
 
     sheet.add(place, within_limit(even, coat_limit, sheet.amounts[place]))
-    rises[place] += within_limit(even, coat_limit, 0)
-  }
-}
-
-// This comes before the coats go on, so that a place is only made good if it reaches its new face.
-pub fn raise_faces(edit places: [Place], rises: [Size]) {
-  claim places.size == old places.size and volume(places) == volume(old places)
-  claim every at, place in places {
-    is_raised_from(place, (old places)[at], if at < rises.size { rises[at] } else { 0 })
-  }
-
-  for at, rise in rises {
-    if rise > 0 { places[at].raise_face(rise) }
+    work[place].even_coats += within_limit(even, coat_limit, 0)
   }
 }
 
 // Puts on each job's coats, in the jobs' order.
-pub fn apply(edit places: [Place], round: [AimedJob], reports: [JobReport], season: Size) {
+pub fn apply(
+  edit places: [Place],
+  round: [AimedJob],
+  reports: [JobReport],
+  take work: List<Work>,
+  season: Size,
+) {
   proved require reports.size == round.size
   proved require every report in reports { are_in_order(report.patches) }
   claim are_replastered(places, old places)
+  claim every at, each in old work {
+    at < places.size and is_faced_by(places[at], (old places)[at], each)
+  }
+
   claim volume(places) == volume(old places) + reports.sum(report => total_of(report.patches))
   claim every at, place in places {
     place.layers.coats == (old places)[at].layers.coats + coats_for(at, reports, round, season)
@@ -233,11 +225,12 @@ pub fn apply(edit places: [Place], round: [AimedJob], reports: [JobReport], seas
   }
 
   for index, aimed in round {
-    apply_job(edit places, reports[index].patches, aimed.job.mix, season)
+    apply_job(edit places, edit work, reports[index].patches, aimed.job.mix, season)
   }
 }
 
-fn apply_job(edit places: [Place], patches: [Patch], mix: Size, season: Size) {
+// `work` is what hasn't yet gone on with a coat.
+fn apply_job(edit places: [Place], edit work: [Work], patches: [Patch], mix: Size, season: Size) {
   proved require are_in_order(patches)
   claim are_replastered(places, old places)
   claim volume(places) == volume(old places) + total_of(patches)
@@ -255,6 +248,7 @@ fn apply_job(edit places: [Place], patches: [Patch], mix: Size, season: Size) {
           == (old places)[at].layers.thickness + thickness_at(patches[..done], at)
     }
 
-    places[patch.place].add_coat(Coat { mix, thickness: patch.thickness, season })
+    coat = Coat { mix, thickness: patch.thickness, season }
+    places[patch.place].add_coat(coat, replace(edit work[patch.place], Work {}))
   }
 }

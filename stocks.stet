@@ -56,8 +56,8 @@ spec fn have_given(now: [Stock], before: [Stock], place: Int, amount: Int) -> Bo
     }
 }
 
-// Goes through the thin places in order, and takes what each is given off its need.
-pub fn make_safe(priorities: [Priority], areas: Areas, edit stocks: [Stock], edit needs: [Size]) {
+// Goes through the thin places in order, and notes in each stock what it gives them.
+pub fn make_safe(priorities: [Priority], areas: Areas, edit stocks: [Stock]) {
   proved require every stock in stocks { stock.urgent.is_empty() }
   proved require every later in 0..priorities.size {
     every earlier in 0..later {
@@ -87,7 +87,7 @@ pub fn make_safe(priorities: [Priority], areas: Areas, edit stocks: [Stock], edi
     }
 
     if priority.defect != :too_thin or stocked.is_empty() { break }
-    needs[rank] -= reach_minimum(priority, areas, edit stocks, edit stocked)
+    _ = reach_minimum(priority, areas, edit stocks, edit stocked)
   }
 }
 
@@ -147,15 +147,8 @@ fn give(edit stocks: [Stock], job: Size, place: Size, edit short: Size) {
   // A job gives a place all that it can the first time that it's asked.
   if stocks[job].urgent.last()?.place == place { return }
 
-  allowed = within_limit(short, stocks[job].coat_limit, 0)
-  thickness = draw(edit stocks[job].left, edit short, allowed)
+  thickness = min(within_limit(short, stocks[job].coat_limit, 0), stocks[job].left)
+  stocks[job].left -= thickness
+  short -= thickness
   if thickness > 0 { stocks[job].urgent.push(Patch { place, thickness }) }
-}
-
-// Meets as much of a need as is allowed and is left in a stock, and returns how much that is.
-pub fn draw(edit left: Size, edit need: Size, allowed: Size) -> Size {
-  amount = min(left, allowed)
-  left -= amount
-  need -= amount
-  amount
 }
