@@ -54,7 +54,7 @@ test "a dry spell does what its days would, one by one" {
     for _ in 0..rng.below(4) {
       mix = rng.below(trial.materials.mixes.size)
       thickness = 1 + rng.below(3)
-      place.add_coat(Coat { mix, thickness, season: 0 }, Work { mending: thickness })
+      place.add_coat(Coat { mix, thickness, season: 0 }, Work { urgent: thickness })
     }
   }
 

@@ -11,13 +11,14 @@ import ./place {
 }
 import ./plans { Outcome, Plan, Season, Year, YearRecord, best_first, is_ahead_of }
 import ./priorities { Priority, is_bare, is_too_thin, rank, shortfall_of }
-import ./repairs { Allotment, allot, apply }
+import ./repairs { allot, apply }
 import ./reports {
   JobReport, coats_for, gain_at, have_no_more_for, is_sound, rival_gain_at, stray_gain_at,
 }
 import ./runoff { Drainage, could_wet, path_from, spills }
 import ./sources { Flow, Source }
 import ./survey { Side, Spout, Standards, Survey, Surveyed }
+import ./turns { Allotment }
 import ./weather { Rates, Storm }
 
 // Why a call was refused. It has then changed nothing.
@@ -298,6 +299,8 @@ export fn Wall.do_round(edit self, round: [AimedJob]) -> List<JobReport> fails P
   }
 
   @check_round(round)
+  if round.is_empty() { return [] }
+
   Allotment { reports, work } = allot(@places, round, @gullies_for(round), @standards)
   apply(edit @places, round, reports, work, @seasons_passed)
   @last_worked = proof_only(@places)

@@ -132,6 +132,8 @@ pub inline fn Layers.erode(edit self, wear: Wear, materials: Materials) -> Erosi
     invariant @thickness == @brick + @coats.sum(laid => laid.coat.thickness)
     invariant @coats.sum(laid => laid.endurance(materials)) - arriving
       == (old @coats).sum(laid => laid.endurance(materials)) - wear
+    invariant (@coats == old @coats and arriving == wear)
+      or (@thickness < old @thickness and water > 0)
 
     cut = cut_into(coat.thickness, earlier, arriving, materials.mixes[coat.mix])
     taken += cut.taken_by(unspent, materials.mixes[coat.mix])

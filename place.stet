@@ -135,11 +135,11 @@ pub spec fn keeps_face(now: Place, before: Place, is_due_even_coat: Bool) -> Boo
     and (is_due_even_coat or now.finished <= max(before.finished, now.layers.thickness))
 }
 
-// Says that a place's face is where this work puts it, if it has been coated. Only plaster that the
-// work leaves out could take it further.
+// Says that a place's face is where this work puts it, if the place has been coated and the coats
+// don't go beyond that.
 pub spec fn is_faced_by(now: Place, before: Place, work: Work) -> Bool {
   if now.layers.thickness == before.layers.thickness { return now.finished == before.finished }
-  face = max(before.finished, before.layers.thickness + work.mending) + work.even_coats
+  face = max(before.finished, before.layers.thickness + work.urgent) + work.even_coats
   face <= now.finished <= max(face, now.layers.thickness)
 }
 
@@ -200,10 +200,10 @@ pub fn Place.crumble(edit self, wear: Wear, materials: Materials) {
   }
 }
 
-// What all of a round's jobs add up to at one place.
+// What all of a round's jobs do at one place that can move its finished face.
 pub data Work {
-  // The plaster that goes on reaching the minimum, or on filling the place up to its face.
-  mending: Size = 0,
+  // The plaster that it draws to reach the minimum.
+  urgent: Size = 0,
   // The even coats that are aimed at it, including whatever it misses of them.
   even_coats: Size = 0,
 }
@@ -211,8 +211,8 @@ pub data Work {
 // Puts on a coat. A round's first coat here comes with all of that round's work, and any later one
 // with none, so that the place is only made good if it reaches the face that the round leaves.
 pub fn Place.add_coat(edit self, coat: Coat, work: Work) {
-  // Mending that goes beyond the face makes a new one, and the even coats raise that.
-  @finished = max(@finished, @layers.thickness + work.mending) + work.even_coats
+  // Being built up beyond its face gives a thin place a new one, and the even coats raise that.
+  @finished = max(@finished, @layers.thickness + work.urgent) + work.even_coats
 
   @layers.add_coat(coat)
   if @layers.thickness >= @finished { @worn_by = Tally.new() }

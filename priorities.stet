@@ -28,6 +28,8 @@ pub spec fn shortfall_of(place: Place, minimum: Int) -> Int {
   if is_too_thin(place, minimum) { minimum - place.layers.thickness } else { 0 }
 }
 
+pub spec fn loss_of(place: Place) -> Int { place.finished - place.layers.thickness }
+
 // Returns every place that has a defect, most urgent first.
 pub fn rank(places: [Place], standards: Standards) -> List<Priority> {
   spec minimum = standards.minimum_thickness
@@ -38,6 +40,7 @@ pub fn rank(places: [Place], standards: Standards) -> List<Priority> {
       and (priority.defect == :too_thin) == is_too_thin(places[priority.place], minimum)
       and if priority.defect == :exposed_brick { is_bare(places[priority.place]) }
       and priority.shortfall == shortfall_of(places[priority.place], minimum)
+      and priority.plaster == max(loss_of(places[priority.place]), priority.shortfall)
       and if priority.source is some(source) { places[priority.place].worn_by.blames(source) }
   }
 

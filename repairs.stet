@@ -1,22 +1,21 @@
 // Shares out the stocks of a round of jobs, and applies them as new coats.
 
-import ./areas { Areas, is_in }
-import ./jobs { AimedJob, Job, is_due_even_coat, is_within, within_limit }
+part proofs/repairs
+
+import ./areas { Areas }
+import ./jobs { AimedJob, is_at_limit, is_due_even_coat }
 import ./layers { Coat }
-import ./patches { Patch, Sheet, are_in_order, thickness_at, total_of }
+import ./patches { Patch, are_in_order, thickness_at, total_of }
 import ./place { Place, Work, are_replastered, is_faced_by, volume }
-import ./priorities { Priority, rank, shortfall_of }
+import ./priorities { loss_of, rank, shortfall_of }
 import ./reports {
-  JobReport, coat_for, coats_for, gain_at, have_no_more_for, is_sound, report_of, rival_gain_at,
-  stray_gain_at,
+  JobReport, coat_for, coats_for, gain_at, have_no_more_for, is_sound, rival_gain_at, stray_gain_at,
 }
-import ./stocks { Stock, has_no_more_for, make_safe, urgent_at }
-import ./survey { Standards, Thickness }
+import ./stocks { Stock, are_drawn_from, has_no_more_for, keep_to_limits, make_safe, urgent_at }
+import ./survey { Standards }
+import ./turns { Allotment, Brief, take_turns }
 
-// What a round is to do, by job and by place.
-pub data Allotment { reports: List<JobReport>, work: List<Work> }
-
-// Returns what each job gives to each place, and what that adds up to there.
+// Works out what each job gives to each place, without yet changing any.
 pub fn allot(
   places: [Place],
   round: [AimedJob],
@@ -42,165 +41,33 @@ pub fn allot(
     stray_gain_at(at, result.reports, round, is_in_gully) <= shortfall_of(place, minimum)
   }
 
-  claim round.is_empty() or result.work.size == places.size
+  // No place is given more than would bring it up to the face that its work makes.
+  claim result.work.size == places.size
   claim every at, work in result.work {
-    work.mending <= gain_at(at, result.reports) <= work.mending + work.even_coats
+    work.urgent
+        <= gain_at(at, result.reports)
+        <= max(loss_of(places[at]), work.urgent) + work.even_coats
       and (work.even_coats == 0 or is_due_even_coat(at, round, is_in_gully))
   }
 
-  if round.is_empty() { return Allotment { reports: [], work: [] } }
-
+  // A job for the whole wall makes good all wear, so then even the slightest is ranked.
   counts_all_wear = round.any(aimed => aimed.job.scope is :whole_wall(_))
   blemish_depth = if counts_all_wear { 1 } else { standards.blemish_depth }
   priorities = rank(places, Standards { ..standards, blemish_depth })
   areas = Areas.new(round.map(aimed => aimed.area), is_in_gully, priorities)
 
   // The thin places draw all that they can before any place is made good.
-  var stocks =
-    round.map(aimed => Stock { left: aimed.job.plaster, coat_limit: aimed.job.coat_limit })
-  make_safe(priorities, areas, edit stocks)
-  prove every at: Int {
-    urgent_at(at, stocks)
-      <= if 0 <= at < places.size { shortfall_of(places[at], minimum) } else { 0 }
-  }
-
+  stocks = make_safe(round, priorities, areas)
   prove every at, place in places {
-    urgent_at(at, stocks) >= shortfall_of(place, minimum)
-      or every stock in stocks { has_no_more_for(at, stock) }
+    urgent_at(at, stocks) == shortfall_of(place, minimum)
+      or (urgent_at(at, stocks) < shortfall_of(place, minimum)
+        and every stock in stocks { has_no_more_for(at, stock) })
   }
 
-  var sheet = Sheet.new(places.size), reports = List<JobReport>()
-  var work = List.filled(places.size, Work {})
-  for stock in stocks {
-    for patch in stock.urgent { work[patch.place].mending += patch.thickness }
-  }
-
-  for index, aimed in round {
-    invariant reports.size == index and sheet.amounts.size == places.size
-    invariant every amount in sheet.amounts { amount == 0 }
-    invariant every at, each in work {
-      each.even_coats == 0 or is_due_even_coat(at, round, is_in_gully)
-    }
-
-    invariant every done, report in reports {
-      is_sound(report, round[done], places, is_in_gully)
-        and report.used >= total_of(stocks[done].urgent)
-    }
-
-    invariant every at in 0..places.size {
-      stray_gain_at(at, reports, round, is_in_gully) <= urgent_at(at, stocks[..index])
-        and gain_at(at, reports) >= urgent_at(at, stocks[..index])
-    }
-
-    invariant every thin in 0..places.size {
-      if every stock in stocks { has_no_more_for(thin, stock) } {
-        have_no_more_for(thin, reports, round) and every at in 0..places.size {
-          rival_gain_at(at, thin, reports, round) <= urgent_at(at, stocks[..index])
-        }
-      }
-    }
-
-    sheet.add_all(stocks[index].urgent)
-
-    // An opening is never thin, so no job has given it any. The first step keeps the proof quick.
-    prove every at in 0..places.size {
-      thickness_at(stocks[index].urgent, at) <= urgent_at(at, stocks)
-    } by {
-      sum_without(stocks, index, stock => thickness_at(stock.urgent, at))
-    }
-
-    prove every at, place in places {
-      if place.is_opening { sheet.amounts[at] == 0 }
-    }
-
-    var left = stocks[index].left
-    if left > 0 {
-      queue = areas.ranks_in(index, priorities)
-      fill(edit sheet, edit work, queue, priorities, aimed.job, standards, edit left)
-    }
-
-    if left > 0 and aimed.job.scope is :whole_wall(thickness) {
-      masonry = areas.masonry_in(index, places)
-      spread(edit sheet, edit work, masonry, thickness, aimed.job.coat_limit, left)
-    }
-
-    patches = sheet.take_patches()
-    proof sum_same(
-      patches,
-      patch => if areas.covers(index, patch.place) { 0 } else { patch.thickness },
-      patch => if is_in(aimed.area, patch.place, is_in_gully) { 0 } else { patch.thickness },
-    )
-    reports.push(report_of(patches, index, areas))
-  }
-
-  Allotment { reports, work }
-}
-
-// Gives each place in the queue what it still needs, as far as the job's scope, stock and limit go.
-fn fill(
-  edit sheet: Sheet,
-  edit work: [Work],
-  queue: [Size],
-  priorities: [Priority],
-  job: Job,
-  standards: Standards,
-  edit left: Size,
-) {
-  claim sheet.amounts.size == old sheet.amounts.size
-  claim sheet.amounts.sum() + left == (old sheet.amounts).sum() + old left and left <= old left
-  claim every at, amount in sheet.amounts {
-    amount >= (old sheet.amounts)[at]
-      and (amount == (old sheet.amounts)[at]
-        or any rank in queue { rank < priorities.size and priorities[rank].place == at })
-  }
-
-  claim every at, amount in sheet.amounts {
-    amount == (old sheet.amounts)[at] or is_within(amount, job.coat_limit)
-  }
-
-  for rank in queue {
-    if left == 0 or not job.scope.includes(priorities[rank], standards) { break }
-
-    Priority { place, plaster, .. } = priorities[rank]
-    need = plaster - work[place].mending
-    amount = min(within_limit(need, job.coat_limit, sheet.amounts[place]), left)
-    sheet.add(place, amount)
-    work[place].mending += amount
-    left -= amount
-  }
-}
-
-// Adds an even coat. If plaster is short the coat is thinner, so that it leaves no step. What the
-// limit holds back at one place doesn't thicken it at the others.
-fn spread(
-  edit sheet: Sheet,
-  edit work: [Work],
-  masonry: [Size],
-  thickness: Thickness,
-  coat_limit: Thickness,
-  left: Size,
-) {
-  claim sheet.amounts.size == old sheet.amounts.size
-  claim (old sheet.amounts).sum() <= sheet.amounts.sum() <= (old sheet.amounts).sum() + left
-  claim every at, amount in sheet.amounts {
-    amount >= (old sheet.amounts)[at] and (amount == (old sheet.amounts)[at] or masonry.has(at))
-  }
-
-  claim every at, amount in sheet.amounts {
-    amount == (old sheet.amounts)[at] or is_within(amount, coat_limit)
-  }
-
-  claim work.size == old work.size
-  claim every at, each in work { each == (old work)[at] or masonry.has(at) }
-
-  if masonry.is_empty() { return }
-  even = min(thickness, left / masonry.size)
-  for done, place in masonry {
-    invariant sheet.amounts.sum() <= (old sheet.amounts).sum() + even * done
-
-    sheet.add(place, within_limit(even, coat_limit, sheet.amounts[place]))
-    work[place].even_coats += within_limit(even, coat_limit, 0)
-  }
+  brief = Brief { round, places, is_in_gully, standards, priorities, areas }
+  allotment = take_turns(stocks, brief)
+  proof turns_keep_what_was_drawn(allotment.reports, stocks, brief)
+  allotment
 }
 
 // Puts on each job's coats, in the jobs' order.
@@ -211,13 +78,10 @@ pub fn apply(
   take work: List<Work>,
   season: Size,
 ) {
-  proved require reports.size == round.size
+  proved require reports.size == round.size and work.size == places.size
   proved require every report in reports { are_in_order(report.patches) }
   claim are_replastered(places, old places)
-  claim every at, each in old work {
-    at < places.size and is_faced_by(places[at], (old places)[at], each)
-  }
-
+  claim every at, place in places { is_faced_by(place, (old places)[at], (old work)[at]) }
   claim volume(places) == volume(old places) + reports.sum(report => total_of(report.patches))
   claim every at, place in places {
     place.layers.coats == (old places)[at].layers.coats + coats_for(at, reports, round, season)
@@ -225,14 +89,33 @@ pub fn apply(
   }
 
   for index, aimed in round {
+    invariant have_taken_work(places, work, old places, old work)
+
     apply_job(edit places, edit work, reports[index].patches, aimed.job.mix, season)
   }
 }
 
+// Says that each place that has been coated has had its work, and that the rest is still to come.
+spec fn have_taken_work(now: [Place], left: [Work], before: [Place], work: [Work]) -> Bool {
+  now.size == before.size
+    and left.size == now.size
+    and work.size == now.size
+    and every at in 0..now.size {
+      is_faced_by(now[at], before[at], work[at])
+        and left[at]
+          == if now[at].layers.thickness == before[at].layers.thickness {
+            work[at]
+          } else {
+            Work {}
+          }
+    }
+}
+
 // `work` is what hasn't yet gone on with a coat.
 fn apply_job(edit places: [Place], edit work: [Work], patches: [Patch], mix: Size, season: Size) {
-  proved require are_in_order(patches)
-  claim are_replastered(places, old places)
+  proved require are_in_order(patches) and work.size == places.size
+  claim are_replastered(places, old places) and work.size == places.size
+  claim have_taken_work(places, work, old places, old work)
   claim volume(places) == volume(old places) + total_of(patches)
   claim every at, place in places {
     place.layers.coats == (old places)[at].layers.coats + coat_for(at, patches, mix, season)

@@ -1,4 +1,4 @@
-import ./jobs { Scope }
+import ./jobs { Job, Scope }
 import ./samples { calm, dry_site, masonry, mud, shea, spout_at, thicknesses, wall_of }
 import ./weather { Storm }
 

@@ -1,7 +1,7 @@
 // Draws on a round's stocks to bring the thin places up to the minimum.
 
 import ./areas { Areas }
-import ./jobs { is_at_limit, is_within, within_limit }
+import ./jobs { AimedJob, is_at_limit, is_within, within_limit }
 import ./patches { Patch, thickness_at, total_of }
 import ./priorities { Priority }
 import ./survey { Thickness }
@@ -33,6 +33,14 @@ spec fn gives_once(stock: Stock, at: Int, short: Int) -> Bool {
   }
 }
 
+// Says that these are the jobs' stocks, less what they've given.
+pub spec fn are_drawn_from(stocks: [Stock], round: [AimedJob]) -> Bool {
+  stocks.size == round.size and every index, stock in stocks {
+    stock.coat_limit == round[index].job.coat_limit
+      and total_of(stock.urgent) + stock.left == round[index].job.plaster
+  }
+}
+
 // Says that each job's plaster is all accounted for.
 spec fn are_balanced(now: [Stock], before: [Stock]) -> Bool {
   now.size == before.size and every job in 0..now.size {
@@ -56,9 +64,8 @@ spec fn have_given(now: [Stock], before: [Stock], place: Int, amount: Int) -> Bo
     }
 }
 
-// Goes through the thin places in order, and notes in each stock what it gives them.
-pub fn make_safe(priorities: [Priority], areas: Areas, edit stocks: [Stock]) {
-  proved require every stock in stocks { stock.urgent.is_empty() }
+// Goes through the thin places in order. Returns what each job gave them, and what it has left.
+pub fn make_safe(round: [AimedJob], priorities: [Priority], areas: Areas) -> List<Stock> {
   proved require every later in 0..priorities.size {
     every earlier in 0..later {
       priorities[earlier].place != priorities[later].place
@@ -66,18 +73,20 @@ pub fn make_safe(priorities: [Priority], areas: Areas, edit stocks: [Stock]) {
     }
   }
 
-  claim are_balanced(stocks, old stocks) and keep_to_limits(stocks)
+  claim are_drawn_from(result, round) and keep_to_limits(result)
   claim every at: Int {
-    urgent_at(at, stocks) == 0 or any each in priorities { each.place == at }
+    urgent_at(at, result) == 0 or any each in priorities { each.place == at }
   }
 
-  claim every each in priorities { urgent_at(each.place, stocks) <= each.shortfall }
+  claim every each in priorities { urgent_at(each.place, result) <= each.shortfall }
   claim every each in priorities {
-    if each.defect == :too_thin and urgent_at(each.place, stocks) < each.shortfall {
-      every stock in stocks { has_no_more_for(each.place, stock) }
+    if each.defect == :too_thin and urgent_at(each.place, result) < each.shortfall {
+      every stock in result { has_no_more_for(each.place, stock) }
     }
   }
 
+  var stocks =
+    round.map(aimed => Stock { left: aimed.job.plaster, coat_limit: aimed.job.coat_limit })
   var stocked = List<Size>.filled_by(stocks.size, job => job).reversed()
   for rank, priority in priorities {
     // A place that's left short has had all that each job could give it, and no stock grows again.
@@ -89,6 +98,8 @@ pub fn make_safe(priorities: [Priority], areas: Areas, edit stocks: [Stock]) {
     if priority.defect != :too_thin or stocked.is_empty() { break }
     _ = reach_minimum(priority, areas, edit stocks, edit stocked)
   }
+
+  stocks
 }
 
 // Returns how much the place was given. `stocked` has the jobs that aren't known to have run out,
