@@ -1,4 +1,7 @@
-// Rain, rising damp and replastering on an earthen wall, for a program in C++ to call.
+// Rain, rising damp and replastering on an earthen wall, for a program in C++ to call. This file
+// has the Wall, and every call that C++ sees.
+
+part checks, years
 
 import ./damp { dry_out, raise_damp, wet_ground }
 import ./gullies { Gully, find_gullies, has_true_sources, mark_gullies }
@@ -20,17 +23,6 @@ import ./sources { Flow, Source }
 import ./survey { Side, Spout, Standards, Survey, Surveyed }
 import ./turns { Allotment }
 import ./weather { Rates, Storm }
-
-// Why a call was refused. It has then changed nothing.
-pub type Problem =
-  // The map doesn't have width times height places. This holds the number that it should have.
-  | wrong_map_size(Int)
-  | no_such_mix(Size)
-  | no_such_place(Size)
-  | no_such_spout(Size)
-  | spout_off_wall(Size)
-  // A plan doesn't have a year for each season. This holds the number that it should have.
-  | wrong_year_count(Size)
 
 // What the caller gave to make a wall.
 spec data Given { survey: Survey, materials: Materials, rates: Rates, standards: Standards }
@@ -58,7 +50,7 @@ pub type Wall {
   claim @standards == @given.standards and @materials == @given.materials and @rates == @given.rates
   claim @width == @given.survey.width and @height == @given.survey.height
   claim @places.size == @width * @height and have_openings(@places, @given.survey.places)
-  claim every spout in @spouts { spout.lands_within(@width, @height) }
+  claim every spout in @spouts { fits_within(spout, @width, @height) }
   // Damp is never blamed on a spout whose water has never reached the ground.
   claim is_damp_explained(@places, @landed)
 
@@ -82,46 +74,21 @@ export fn Wall.new(survey: Survey, materials: Materials, rates: Rates, standards
       }
   }
 
-  Survey { width, height, spouts, .. } = survey
-  if survey.places.size != width * height { fail :wrong_map_size(width * height) }
-
-  for surveyed in survey.places {
-    if surveyed is :masonry(section) and section.plaster > 0 { check_mix(section.mix, materials) }
-  }
-
-  for index, spout in spouts {
-    if not spout.lands_within(width, height) { fail :spout_off_wall(index) }
-  }
+  check_survey(survey, materials)
 
   places = survey.places.map(surveyed => Place.new(surveyed, standards))
   spec given = Given { survey, materials, rates, standards }
   Wall {
-    width,
-    height,
+    width: survey.width,
+    height: survey.height,
     places,
-    spouts,
+    spouts: survey.spouts,
     materials,
     rates,
     standards,
     given: proof_only(given),
     last_worked: proof_only(places),
   }
-}
-
-spec fn is_valid(survey: Survey, materials: Materials) -> Bool {
-  survey.places.size == survey.width * survey.height
-    and every surveyed in survey.places {
-      if surveyed is :masonry(section) and section.plaster > 0 {
-        section.mix < materials.mixes.size
-      }
-    }
-    and every spout in survey.spouts {
-      spout.column + spout.width <= survey.width and spout.row < survey.height
-    }
-}
-
-fn check_mix(mix: Size, materials: Materials) fails Problem {
-  if mix >= materials.mixes.size { fail :no_such_mix(mix) }
 }
 
 // Returns a separate wall in the same state, on which to try another plan.
@@ -313,30 +280,9 @@ fn Wall.gullies_for(self, round: [AimedJob]) -> List<Bool> {
   mark_gullies(@places, @width, @standards.gully_depth)
 }
 
-spec fn Wall.allows_round(self, round: [AimedJob]) -> Bool {
-  every aimed in round {
-    aimed.job.mix < @materials.mixes.size
-      and if aimed.area is :places(listed) {
-        every at in listed { at < @places.size }
-      }
-  }
-}
-
-fn Wall.check_round(self, round: [AimedJob]) fails Problem {
-  claim succeeds == @allows_round(round)
-
-  for AimedJob { job, area } in round {
-    check_mix(job.mix, @materials)
-    if area is :places(listed) and listed.first_where(at => at >= @places.size) is some(unknown) {
-      fail :no_such_place(unknown)
-    }
-  }
-}
-
 // Mends, blocks or moves a spout, for the seasons that follow.
 export fn Wall.replace_spout(edit self, index: Size, spout: Spout) fails Problem {
-  claim succeeds
-    == (index < old @spouts.size and spout.column + spout.width <= @width and spout.row < @height)
+  claim succeeds == (old self).allows_spout(index, spout)
   claim if fails { identical(self, old self) }
 
   // Only that spout has changed.
@@ -347,11 +293,6 @@ export fn Wall.replace_spout(edit self, index: Size, spout: Spout) fails Problem
 
   @check_spout(index, spout)
   @spouts[index] = spout
-}
-
-fn Wall.check_spout(self, index: Size, spout: Spout) fails Problem {
-  if index >= @spouts.size { fail :no_such_spout(index) }
-  if not spout.lands_within(@width, @height) { fail :spout_off_wall(index) }
 }
 
 // Does each year's work and then runs its season, and returns a record of each year.
@@ -379,90 +320,6 @@ export fn Wall.follow(edit self, plan: Plan, seasons: [Season]) -> List<YearReco
 
   record
 }
-
-// A wall before its first year, and after each.
-spec data History { walls: List<Wall> }
-
-// Says that each year that's recorded takes one wall to the next, and gives that record.
-spec fn History.leads(
-  self,
-  first: Wall,
-  last: Wall,
-  plan: Plan,
-  seasons: [Season],
-  record: [YearRecord],
-) -> Bool {
-  @walls.size == record.size + 1
-    and record.size <= plan.size
-    and plan.size == seasons.size
-    and identical(@walls[0], first)
-    and identical(@walls[record.size], last)
-    and every index, noted in record {
-      if @walls[index].after_year(plan[index], seasons[index]) returns (after, year) {
-        identical(after, @walls[index + 1]) and year == noted
-      }
-    }
-}
-
-// Only claims use this, since they can't call a method that edits.
-fn Wall.after_year(self, year: Year, season: Season) -> (Wall, YearRecord) fails Problem {
-  var trial = self
-  record = trial.follow_year(year, season)
-  (trial, record)
-}
-
-spec fn Wall.allows_plan(self, plan: Plan, season_count: Int) -> Bool {
-  plan.size == season_count and every year in plan { @allows_year(year) }
-}
-
-spec fn Wall.allows_year(self, year: Year) -> Bool {
-  @allows_round(year.round) and every change in year.spout_changes {
-    change.index < @spouts.size
-      and change.spout.column + change.spout.width <= @width
-      and change.spout.row < @height
-  }
-}
-
-fn Wall.check_plan(self, plan: Plan, season_count: Size) fails Problem {
-  claim succeeds == @allows_plan(plan, season_count)
-
-  if plan.size != season_count { fail :wrong_year_count(season_count) }
-  for year in plan {
-    for change in year.spout_changes { @check_spout(change.index, change.spout) }
-    @check_round(year.round)
-  }
-}
-
-fn Wall.follow_year(edit self, year: Year, season: Season) -> YearRecord fails Problem {
-  claim if (old self).allows_year(year) { succeeds }
-  claim @given == old @given and @spouts.size == old @spouts.size
-
-  // The counts are of the wall that the season left, and all the brick that's gone is reported.
-  claim if succeeds {
-    result.too_thin
-        == @places.count(place => is_too_thin(place, @given.standards.minimum_thickness))
-      and result.exposed == @places.count(place => is_bare(place))
-      and result.brick_lost
-        == (old @places).sum(place => place.layers.brick) - @places.sum(place => place.layers.brick)
-      and result.shortfall
-        == @places.sum(place => shortfall_of(place, @given.standards.minimum_thickness))
-  }
-
-  for change in year.spout_changes { @replace_spout(change.index, change.spout) }
-  plaster_used = @do_round(year.round).map(report => report.used)
-
-  brick = @total_brick()
-  @run_season(season)
-  YearRecord {
-    plaster_used,
-    too_thin: @places.count(place => place.is_thinner_than(@standards.minimum_thickness)),
-    exposed: @places.count(place => place.is_exposed()),
-    brick_lost: brick - @total_brick(),
-    shortfall: @places.sum(place => place.shortfall(@standards.minimum_thickness)),
-  }
-}
-
-fn Wall.total_brick(self) -> Int { @places.sum(place => place.layers.brick) }
 
 // Tries each plan from the wall as it stands, and returns their records, best first. The best has
 // the least shortfall, added up over its years. Ties go to the fewest thin places, then to the
@@ -496,14 +353,9 @@ export fn Wall.compare(self, plans: [Plan], seasons: [Season]) -> List<Outcome> 
   best_first(outcomes)
 }
 
-fn Wall.record_of(self, plan: Plan, seasons: [Season]) -> List<YearRecord> fails Problem {
-  var trial = @duplicate()
-  trial.follow(plan, seasons)
-}
-
 // Returns the places that water would now cross, from this one to the foot of the wall.
 export fn Wall.runoff_from(self, place: Size) -> List<Size> fails Problem {
-  if place >= @places.size { fail :no_such_place(place) }
+  @check_place(place)
   path_from(@places, @width, @rates.turning_depth, place)
 }
 
@@ -531,7 +383,7 @@ export fn Wall.coats_at(self, place: Size) -> List<Coat> fails Problem {
     fails
   }
 
-  if place >= @places.size { fail :no_such_place(place) }
+  @check_place(place)
   @places[place].layers.coats.map(laid => laid.coat)
 }
 
