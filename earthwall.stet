@@ -13,12 +13,15 @@ import ./place {
   has_landed, is_damp_explained, keeps_blame_until_filled, keeps_face, volume,
 }
 import ./plans { Outcome, Plan, Season, Year, YearRecord, best_first, is_ahead_of }
-import ./priorities { Priority, is_bare, is_too_thin, rank, shortfall_of }
+import ./priorities {
+  Priority, are_true_of, is_bare, is_in_order_of_urgency, is_too_thin, lists_all_but_blemishes,
+  rank, shortfall_of,
+}
 import ./repairs { allot, apply }
 import ./reports {
   JobReport, coats_for, gain_at, have_no_more_for, is_sound, rival_gain_at, stray_gain_at,
 }
-import ./runoff { Drainage, could_wet, path_from, spills }
+import ./runoff { Drainage, could_run_over, path_from, spills }
 import ./sources { Flow, Source }
 import ./survey { Side, Spout, Standards, Survey, Surveyed }
 import ./turns { Allotment }
@@ -154,12 +157,10 @@ export fn Wall.run_season(edit self, storms: [Storm]) {
   @seasons_passed += 1
 }
 
+// Damp wears the wall on dry days, and any other water by running over it.
 spec fn could_bring(storm: Storm, source: Source, at: Int, spouts: [Spout], width: Side) -> Bool {
-  match source {
-    :rain => storm.facade_rain > 0
-    :ground | :spout_damp(_) => storm.dry_days > 0
-    :spout(index) => index < spouts.size and could_wet(spouts[index], storm.roof_rain, at, width)
-  }
+  (source is :ground | :spout_damp(_) and storm.dry_days > 0)
+    or could_run_over(source, at, storm, spouts, width)
 }
 
 // Does a round of one job over the whole facade, and returns how much plaster that used.
@@ -402,47 +403,15 @@ export fn Wall.gullies(self) -> List<Gully> {
 export fn Wall.priorities(self) -> List<Priority> {
   spec minimum = @given.standards.minimum_thickness
 
-  // No opening is listed, no place is listed twice, and just the thin ones are called too thin.
-  // Only bare places are called exposed.
-  claim every index, priority in result {
-    priority.place < @places.size
-      and not @places[priority.place].is_opening
-      and every earlier in result[..index] { earlier.place != priority.place }
-      and (priority.defect == :too_thin) == is_too_thin(@places[priority.place], minimum)
-      and if priority.defect == :exposed_brick { is_bare(@places[priority.place]) }
-  }
+  // Thin places come first, then the rest of the exposed brick, and then blemishes.
+  claim is_in_order_of_urgency(result, @places, minimum)
 
-  claim every priority in result {
-    if priority.source is some(source) { @places[priority.place].worn_by.blames(source) }
-  }
+  // No thin or exposed place is left out.
+  claim lists_all_but_blemishes(result, @places, minimum)
 
-  // No exposed brick is left out, and the kinds come in order.
-  claim every at, place in @places {
-    if is_bare(place) {
-      any priority in result { priority.place == at and priority.defect != :blemish }
-    }
-  }
-
-  claim every later in 0..result.size {
-    every earlier in 0..later {
-      if result[later].defect == :exposed_brick { result[earlier].defect != :blemish }
-    }
-  }
-
-  // Every thin place is listed, and only thin places come before it.
-  claim every at, place in @places {
-    if is_too_thin(place, minimum) {
-      any priority in result { priority.place == at }
-    }
-  }
-
-  claim every later in 0..result.size {
-    every earlier in 0..later {
-      if is_too_thin(@places[result[later].place], minimum) {
-        is_too_thin(@places[result[earlier].place], minimum)
-      }
-    }
-  }
+  // Each names a place of masonry that no other does, with its true defect, and a source that it
+  // blames.
+  claim are_true_of(result, @places, minimum)
 
   rank(@places, @standards)
 }

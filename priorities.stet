@@ -30,46 +30,51 @@ pub spec fn shortfall_of(place: Place, minimum: Int) -> Int {
 
 pub spec fn loss_of(place: Place) -> Int { place.finished - place.layers.thickness }
 
+// Returns 0 for a thin place, 1 for any other that's bare, and 2 for the rest.
+spec fn tier_of(place: Place, minimum: Int) -> Int {
+  if is_too_thin(place, minimum) { 0 } else if is_bare(place) { 1 } else { 2 }
+}
+
+pub spec fn is_in_order_of_urgency(priorities: [Priority], places: [Place], minimum: Int) -> Bool {
+  every later in 0..priorities.size {
+    every earlier in 0..later {
+      (first, second) = (priorities[earlier].place, priorities[later].place)
+      max(first, second) < places.size
+        and tier_of(places[first], minimum) <= tier_of(places[second], minimum)
+    }
+  }
+}
+
+pub spec fn lists_all_but_blemishes(priorities: [Priority], places: [Place], minimum: Int) -> Bool {
+  every at, place in places {
+    if is_too_thin(place, minimum) or is_bare(place) {
+      any priority in priorities { priority.place == at }
+    }
+  }
+}
+
+pub spec fn are_true_of(priorities: [Priority], places: [Place], minimum: Int) -> Bool {
+  every index, priority in priorities {
+    priority.place < places.size
+      and is_true_of(priority, places[priority.place], minimum)
+      and every earlier in 0..index { priorities[earlier].place != priority.place }
+  }
+}
+
+spec fn is_true_of(priority: Priority, place: Place, minimum: Int) -> Bool {
+  not place.is_opening
+    and (priority.defect == :too_thin) == is_too_thin(place, minimum)
+    and (priority.defect == :exposed_brick) == (is_bare(place) and not is_too_thin(place, minimum))
+    and priority.shortfall == shortfall_of(place, minimum)
+    and priority.plaster == max(loss_of(place), priority.shortfall)
+    and if priority.source is some(source) { place.worn_by.blames(source) }
+}
+
 // Returns every place that has a defect, most urgent first.
 pub fn rank(places: [Place], standards: Standards) -> List<Priority> {
-  spec minimum = standards.minimum_thickness
-
-  claim every priority in result {
-    priority.place < places.size
-      and not places[priority.place].is_opening
-      and (priority.defect == :too_thin) == is_too_thin(places[priority.place], minimum)
-      and if priority.defect == :exposed_brick { is_bare(places[priority.place]) }
-      and priority.shortfall == shortfall_of(places[priority.place], minimum)
-      and priority.plaster == max(loss_of(places[priority.place]), priority.shortfall)
-      and if priority.source is some(source) { places[priority.place].worn_by.blames(source) }
-  }
-
-  // No thin place is left out, or comes after one that isn't thin.
-  claim every at, place in places {
-    if is_too_thin(place, minimum) {
-      any priority in result { priority.place == at }
-    }
-  }
-
-  claim every later in 0..result.size {
-    every earlier in 0..later {
-      if result[later].defect == :too_thin { result[earlier].defect == :too_thin }
-    }
-  }
-
-  // Nor is exposed brick left out, or put after a blemish.
-  claim every at, place in places {
-    if is_bare(place) {
-      any priority in result { priority.place == at and priority.defect != :blemish }
-    }
-  }
-
-  claim every later in 0..result.size {
-    every earlier in 0..later {
-      result[earlier].place != result[later].place
-        and if result[later].defect == :exposed_brick { result[earlier].defect != :blemish }
-    }
-  }
+  claim is_in_order_of_urgency(result, places, standards.minimum_thickness)
+  claim lists_all_but_blemishes(result, places, standards.minimum_thickness)
+  claim are_true_of(result, places, standards.minimum_thickness)
 
   var priorities = List<Priority>()
   for at, place in places {

@@ -22,7 +22,7 @@ pub spec fn spills(spout: Spout, rain: Rain) -> Bool {
 
 // Says that the spout spills in this rain, and that its water could get to a place by moving at
 // most one column for each row that it falls.
-pub spec fn could_wet(spout: Spout, rain: Rain, at: Int, width: Side) -> Bool {
+spec fn could_wet(spout: Spout, rain: Rain, at: Int, width: Side) -> Bool {
   spills(spout, rain) and is_under(spout, at, width)
 }
 
@@ -122,7 +122,8 @@ pub fn Drainage.run(
   flows.split_off(places.size)
 }
 
-spec fn could_run_over(
+// Says that a source's running water could reach a place in this storm.
+pub spec fn could_run_over(
   source: Source,
   at: Int,
   storm: Storm,
