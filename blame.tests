@@ -1,11 +1,12 @@
-// Which water a surveyor is told to stop, on walls whose answers can be worked out by hand.
+// Which water a surveyor is told to stop, mostly on walls whose answers can be worked out by hand.
 
 import ./earthwall { Wall }
 import ./jobs { Job }
 import ./materials { Material, Materials }
-import ./samples { Site, dry_site, losses, masonry }
-import ./sources { Source }
-import ./survey { Section, Spout, Standards, Surveyed }
+import ./samples { Site, dry_site, fraction_of, losses, masonry }
+import ./sources { Share, Source }
+import ./survey { Section, Spout, Standards, Survey, Surveyed }
+import ./trials { Trial, draw_trial }
 import ./weather { Rates, Storm }
 
 const plastered = Surveyed.masonry(Section { brick: 400, plaster: 200, mix: 0 })
@@ -270,4 +271,33 @@ test "equal shares are listed as rain, rising damp, the spouts, and then the spo
   wall.run_season(List.filled(600 / rain, storm(rain, 0, 0, 0)) + [storm(0, 1, 300, 30)])
   in_order: List<Source> = [:rain, :ground, :spout(0), :spout(1), :spout_damp(0), :spout_damp(1)]
   expect_gully(wall, 36, in_order.map(source => (source, 1.0 / 6.0)))
+}
+
+// Returns each gully's sources after all of a trial's storms.
+fn gully_sources(trial: Trial, spouts: [Spout]) -> List<List<Share>> {
+  var wall =
+    Wall.new(Survey { ..trial.survey, spouts }, trial.materials, trial.rates, trial.standards)
+  for step in trial.steps {
+    if step is :season(storms) { wall.run_season(storms) }
+  }
+
+  wall.gullies().map(gully => gully.sources)
+}
+
+test "the order in which spouts are listed doesn't change their blame" {
+  trial = draw_trial(each(0..300))
+  spouts = trial.survey.spouts
+  (forward, backward) = (gully_sources(trial, spouts), gully_sources(trial, spouts.reversed()))
+  expect forward.map(shares => shares.size) == backward.map(shares => shares.size)
+  for at, shares in forward {
+    for Share { source, fraction } in shares {
+      same: Source = match source {
+        :rain | :ground => source
+        :spout(index) => :spout(spouts.size - 1 - index)
+        :spout_damp(index) => :spout_damp(spouts.size - 1 - index)
+      }
+
+      expect (fraction - fraction_of(same, backward[at])).abs() <= 1e-12
+    }
+  }
 }

@@ -9,6 +9,7 @@ import ./materials { Material, Materials }
 import ./patches { Patch }
 import ./plans { Outcome, Plan, Season, YearRecord }
 import ./reports { JobReport }
+import ./samples { fraction_of }
 import ./sources { Share, Source }
 import ./survey { Spout, Standards, Survey, Surveyed }
 import ./trials { Trial, draw_gauged_trial, draw_limited_trial, draw_planned_trial, draw_trial }
@@ -459,10 +460,6 @@ fn Model.gully_blame(self, places: [Size]) -> List<Share> {
 // The library and the model add up their floats in different orders.
 const rounding = 1e-12
 
-fn fraction_of(source: Source, shares: [Share]) -> F64 {
-  shares.first_where(share => share.source == source)?.fraction else panic("{source} isn't named")
-}
-
 // Expects the model's shares, with the largest first and any ties in the model's order.
 fn expect_shares(shares: [Share], modeled: [Share]) {
   in_order = modeled.map(share => share.source).sorted_by(source => -fraction_of(source, shares))
@@ -582,33 +579,4 @@ test "dry days that are entered apart agree with a plain model" {
 
 test "two shares that only rounding makes equal are listed as a tie" {
   expect_agreement(draw_trial(-197126445968631))
-}
-
-// Returns each gully's sources after all of a trial's storms.
-fn gully_sources(trial: Trial, spouts: [Spout]) -> List<List<Share>> {
-  var wall =
-    Wall.new(Survey { ..trial.survey, spouts }, trial.materials, trial.rates, trial.standards)
-  for step in trial.steps {
-    if step is :season(storms) { wall.run_season(storms) }
-  }
-
-  wall.gullies().map(gully => gully.sources)
-}
-
-test "the order in which spouts are listed doesn't change their blame" {
-  trial = draw_trial(each(0..300))
-  spouts = trial.survey.spouts
-  (forward, backward) = (gully_sources(trial, spouts), gully_sources(trial, spouts.reversed()))
-  expect forward.map(shares => shares.size) == backward.map(shares => shares.size)
-  for at, shares in forward {
-    for Share { source, fraction } in shares {
-      same: Source = match source {
-        :rain | :ground => source
-        :spout(index) => :spout(spouts.size - 1 - index)
-        :spout_damp(index) => :spout_damp(spouts.size - 1 - index)
-      }
-
-      expect (fraction - fraction_of(same, backward[at])).abs() <= rounding
-    }
-  }
 }

@@ -5,6 +5,7 @@ import ./samples {
   aimed, calm, dry_site, leaking_spout, masonry, mud, neglected_wall, shea, spout_at, thicknesses,
   wall_of,
 }
+import ./trials { draw_limited_trial, take_step }
 
 const wet_season: Season = [Storm { ..calm, roof_rain: 10 }]
 const two_seasons: List<Season> = [wet_season, wet_season]
@@ -135,6 +136,30 @@ test "a thin coat each year doesn't stop the brick from wearing" {
   expect outcomes.map(outcome => outcome.record.sum(year => year.shortfall)) == [0, 36]
   expect outcomes[1].record.map(year => Int(year.too_thin))
     == List.filled(12, 0) + List.filled(8, 1)
+}
+
+// Adds up what the priorities say is lacking of the minimum, after each of a plan's years.
+fn thinness_under(plan: Plan, seasons: [Season], take wall: Wall) -> Int {
+  var thinness = 0
+  for index, year in plan {
+    _ = wall.follow([year], [seasons[index]])
+    thinness += wall.priorities().sum(priority => priority.shortfall)
+  }
+
+  thinness
+}
+
+test "a plan never beats one that keeps the wall nearer to the minimum" {
+  trial = draw_limited_trial(each(0..500))
+  var wall = trial.new_wall()
+  for step in trial.steps {
+    if step is :compare(plans, seasons) {
+      outcomes = wall.compare(plans, seasons)
+      expect outcomes.map(outcome => thinness_under(plans[outcome.plan], seasons, wall)).is_sorted()
+    }
+
+    take_step(edit wall, step)
+  }
 }
 
 test "a comparison may have no plans, or no years" {

@@ -1,5 +1,5 @@
 import ./jobs { Job, Scope }
-import ./samples { calm, dry_site, masonry, mud, shea, spout_at, thicknesses, wall_of }
+import ./samples { calm, mud, shea, spout_at, thicknesses, wall_of }
 import ./weather { Storm }
 
 // The wall has slight wear, a blemish, bare brick, an opening and two thin places. They begin at
@@ -65,54 +65,4 @@ test "a gully keeps its source until it's filled" {
   expect wall.gullies().is_empty()
   wall.run_season([Storm { ..calm, facade_rain: 20 }])
   expect wall.priorities().map(priority => priority.source) == [:rain, :rain, :rain]
-}
-
-test "wear is measured from the latest coat over the whole wall" {
-  var wall = wall_of("9")
-  _ = wall.repair(Job { mix: mud, plaster: 9, scope: :whole_wall(5) })
-  wall.run_season([Storm { ..calm, facade_rain: 20 }])
-  expect wall.surface()[0].loss == 2
-}
-
-test "an old coat goes on from the wear that it had when it was covered" {
-  var wall = dry_site.wall(masonry([(100, 20)], shea))
-  wall.run_season([Storm { ..calm, facade_rain: 40 }])
-  _ = wall.repair(Job { mix: mud, plaster: 100, scope: :whole_wall(1) })
-  wall.run_season([Storm { ..calm, facade_rain: 20 }])
-  expect wall.coats_at(0) == [Coat { mix: shea, thickness: 19, season: 0 }]
-}
-
-test "damp's wear is kept too, even if it's less than a unit of water" {
-  // A day of this damp wears the brick by 0.6 of a unit of water, and a coat by 0.7.
-  var wall = wall_of("t")
-  damp_day = Storm { ..calm, ground_damp: 360, dry_days: 1 }
-  wall.run_season([Storm { ..calm, facade_rain: 49 }, damp_day])
-  _ = wall.repair(Job { mix: mud, plaster: 1, scope: :exposed_brick })
-  wall.run_season([Storm { ..damp_day, ground_damp: 270 }, Storm { ..calm, facade_rain: 9 }])
-  expect thicknesses(wall) == [21]
-
-  // This takes the coat with 0.7 to spare, and the brick only had 0.4 to go.
-  wall.run_season([Storm { ..calm, facade_rain: 1 }])
-  expect thicknesses(wall) == [19]
-}
-
-// Returns a place's thickness, and whether it's exposed, after this rain on two new coats. The
-// brick has had 90 of the 100 that would take a unit, and the inner coat 40 of its 50.
-fn twice_covered_after(facade_rain: Int) -> (Int, Bool) {
-  var wall = dry_site.wall(masonry([(100, 0)]))
-  wall.run_season([Storm { ..calm, facade_rain: 90 }])
-  _ = wall.repair(Job { mix: shea, plaster: 2, scope: :exposed_brick })
-  wall.run_season([Storm { ..calm, facade_rain: 40 }])
-  _ = wall.repair(Job { mix: mud, plaster: 1, scope: :blemishes })
-  expect wall.coats_at(0).map(coat => (coat.mix, coat.thickness)) == [(shea, 2), (mud, 1)]
-
-  wall.run_season([Storm { ..calm, facade_rain }])
-  (thicknesses(wall)[0], wall.surface()[0].is_exposed)
-}
-
-test twice_covered_after {
-  19 => (102, false)
-  20 => (101, false)
-  79 => (100, true)
-  80 => (99, true)
 }

@@ -1,7 +1,10 @@
 // Rounds of jobs, each aimed at its own area.
 
+import ./jobs { AimedJob, Scope }
 import ./layers { Coat }
-import ./samples { aimed, mud, neglected_wall, shea, thicknesses, wall_of, work }
+import ./priorities { Defect }
+import ./samples { aimed, holds, mud, neglected_wall, shea, thicknesses, wall_of, work }
+import ./trials { check_rounds }
 
 test "a job leaves its area only to reach the minimum" {
   var wall = neglected_wall()
@@ -95,4 +98,31 @@ test "a round with an unknown place or mix is refused whole" {
   expect wall.do_round([first, aimed(mud, 5, :blemishes, :places([6]))]) fails :no_such_place(6)
   expect wall.do_round([first, aimed(2, 0, :blemishes, :places([]))]) fails :no_such_mix(2)
   expect wall.surface() == neglected_wall().surface()
+}
+
+fn reaches(scope: Scope, defect: Defect) -> Bool {
+  match scope {
+    :thin_places => defect == :too_thin
+    :exposed_brick => defect != :blemish
+    :blemishes | :whole_wall(_) => true
+  }
+}
+
+test "a job with plaster to spare only leaves a defect of its own at its limit" {
+  check_rounds(each(0..500), (before, round, _) => {
+    var wall = copy before
+    reports = wall.do_round(round)
+    (was, now) = (before.surface(), wall.surface())
+    unfinished = before.priorities()
+      .filter(each => now[each.place].thickness < was[each.place].thickness + each.plaster)
+    for index, AimedJob { job, area } in round {
+      if reports[index].used == job.plaster { continue }
+      for left in unfinished {
+        if not holds(area, left.place, before) or not reaches(job.scope, left.defect) { continue }
+        expect reports[index].patches.any(
+          patch => patch.place == left.place and patch.thickness == job.coat_limit
+        )
+      }
+    }
+  })
 }

@@ -5,6 +5,7 @@ import ./earthwall { Wall }
 import ./jobs { AimedJob, Job, Scope }
 import ./materials { Material, Materials }
 import ./place { Place }
+import ./sources { Share, Source }
 import ./survey { Section, Spout, Standards, Survey, Surveyed }
 import ./weather { Rates, Storm }
 
@@ -113,6 +114,18 @@ pub fn work(edit wall: Wall, round: [AimedJob]) -> List<(Int, Int, List<(Int, In
       report.patches.map(patch => (Int(patch.place), Int(patch.thickness))),
     )
   )
+}
+
+pub fn holds(area: Area, at: Size, wall: Wall) -> Bool {
+  match area {
+    :whole_facade => true
+    :places(listed) => listed.has(at)
+    :gullies => wall.gullies().any(gully => gully.places.has(at))
+  }
+}
+
+pub fn fraction_of(source: Source, shares: [Share]) -> F64 {
+  shares.first_where(share => share.source == source)?.fraction else panic("{source} isn't named")
 }
 
 pub const leaking_spout = Spout { ..spout_at(1, 0), roof_area: 30 }

@@ -40,6 +40,24 @@ pub fn take_step(edit wall: Wall, step: Step) {
   }
 }
 
+fn round_of(step: Step) -> List<AimedJob>? {
+  match step {
+    :repair(job) => [AimedJob { job, area: :whole_facade }]
+    :round(round) => round
+    else => none
+  }
+}
+
+// Checks each of a trial's repairs and rounds, given the wall as it begins.
+pub fn check_rounds(seed: Int, check: fn(Wall, [AimedJob], Standards)) {
+  trial = draw_limited_trial(seed)
+  var wall = trial.new_wall()
+  for step in trial.steps {
+    if round_of(step) is some(round) { check(wall, round, trial.standards) }
+    take_step(edit wall, step)
+  }
+}
+
 pub fn draw_trial(seed: Int) -> Trial {
   var rng = random.new(seed)
   materials = Materials {
