@@ -4,7 +4,7 @@ import ./place { Work }
 import ./samples {
   Site, calm, dry_site, masonry, mud, places_of, sample_materials, sample_rates, shea,
 }
-import ./trials { Trial, draw_gauged_trial, draw_limited_trial, draw_trial, take_step }
+import ./trials { Trial, draw_trial, take_step }
 
 fn damp_in(drawing: Str, levels: [PerMille]) -> List<Int> {
   var places = places_of(drawing)
@@ -100,7 +100,10 @@ test "any rain or ground damp at all moves the damp that's in the wall" {
 
 test "splitting a storm's dry days among storms with no water changes no thickness and no damp" {
   seed = each(0..500)
-  (whole, split) = (draw_limited_trial(seed), draw_gauged_trial(seed))
+  whole = draw_trial(seed, :limited)
+  var split = copy whole, rng = random.new(seed)
+  split.split_dry_days(edit rng)
+
   var wall = whole.new_wall(), gauged = split.new_wall()
   for index, step in whole.steps {
     take_step(edit wall, step)

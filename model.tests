@@ -9,10 +9,10 @@ import ./materials { Material, Materials }
 import ./patches { Patch }
 import ./plans { Outcome, Plan, Season, YearRecord }
 import ./reports { JobReport }
-import ./samples { fraction_of }
+import ./samples { calm, dry_site, fraction_of, masonry, spout_at }
 import ./sources { Share, Source }
 import ./survey { Spout, Standards, Survey, Surveyed }
-import ./trials { Trial, draw_gauged_trial, draw_limited_trial, draw_planned_trial, draw_trial }
+import ./trials { Kind, Trial, draw_trial, take_step }
 import ./weather { Rates, Storm }
 
 // One unit of plaster. The jobs are counted from 1, and the survey's plaster has 0.
@@ -72,20 +72,24 @@ fn Cell.material(self, materials: Materials) -> Material {
 
 // Each unit of the water is made up of these parts.
 fn Cell.wear(edit self, water: Int, parts: Map<Source, Int>, materials: Materials) {
-  total = parts.values().sum()
+  var water_by_resistance = Map<Int, Int>()
   for _ in 0..water {
     if @units.is_empty() { break }
-    resistance = @material(materials).resistance
-    for source, part in parts {
-      @worn_by.get_or_insert(source, 0.0) += F64(part) / F64(total * resistance)
-    }
-
+    water_by_resistance.increment(@material(materials).resistance)
     @strain += 1
     while not @units.is_empty() and @strain == @material(materials).resistance {
       _ = @units.pop()
       (strain, damp_strain) = @covered.swap_remove(@units.size) else (0, 0)
       @strain = strain + (@damp_strain + damp_strain) / 1000
       @damp_strain = (@damp_strain + damp_strain) % 1000
+    }
+  }
+
+  // A float for each unit of water would add up to more error than the comparison allows.
+  total = parts.values().sum()
+  for resistance, spent in water_by_resistance {
+    for source, part in parts {
+      @worn_by.get_or_insert(source, 0.0) += F64(spent * part) / F64(total * resistance)
     }
   }
 }
@@ -550,33 +554,43 @@ fn expect_agreement(trial: Trial) {
   }
 }
 
-test "the wall agrees with a plain model" { expect_agreement(draw_trial(each(0..1000))) }
+test "the wall agrees with a plain model" {
+  expect_agreement(draw_trial(each(0..2500), each(Kind.all)))
+}
 
 // Unlike the one above, this finds new trials under `stet test --for`.
 test "the wall agrees with a plain model, for any seed" (seed: Int) {
-  expect_agreement(draw_trial(seed))
+  for kind in Kind.all { expect_agreement(draw_trial(seed, kind)) }
 }
 
-test "planned work agrees with a plain model" {
-  expect_agreement(draw_planned_trial(each(0..1000)))
-}
+test "two shares that only rounding tells apart are listed as a tie" {
+  // Two spouts each take 7 units off the middle place. One does it in ten storms, whose wear
+  // doesn't add up exactly.
+  (sudden, gradual) = each((0, 1), (1, 0))
+  (open, shut) = (spout_at(1, 0), Spout { ..spout_at(1, 0), roof_area: 0 })
+  trial = Trial {
+    survey: Survey {
+      width: 3,
+      height: 1,
+      places: masonry(List.filled(3, (100, 20))),
+      spouts: [shut, shut],
+    },
+    materials: dry_site.materials,
+    rates: dry_site.rates,
+    standards: dry_site.standards,
+    steps: [
+      :replace_spout(gradual, open),
+      :season(List.filled(10, Storm { ..calm, roof_rain: 7 })),
+      :replace_spout(gradual, shut),
+      :replace_spout(sudden, open),
+      :season([Storm { ..calm, roof_rain: 70 }]),
+    ],
+  }
 
-test "planned work agrees with a plain model, for any seed" (seed: Int) {
-  expect_agreement(draw_planned_trial(seed))
-}
-
-test "work with coat limits agrees with a plain model" {
-  expect_agreement(draw_limited_trial(each(0..1000)))
-}
-
-test "work with coat limits agrees with a plain model, for any seed" (seed: Int) {
-  expect_agreement(draw_limited_trial(seed))
-}
-
-test "dry days that are entered apart agree with a plain model" {
-  expect_agreement(draw_gauged_trial(each(0..300)))
-}
-
-test "two shares that only rounding makes equal are listed as a tie" {
-  expect_agreement(draw_trial(-197126445968631))
+  var wall = trial.new_wall()
+  for step in trial.steps { take_step(edit wall, step) }
+  [first, second] = wall.gullies()[0].sources else panic("both spouts cut the gully")
+  expect (first.source, second.source) == (:spout(0), :spout(1))
+    and first.fraction == second.fraction
+  expect_agreement(trial)
 }

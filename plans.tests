@@ -5,7 +5,7 @@ import ./samples {
   aimed, calm, dry_site, leaking_spout, masonry, mud, neglected_wall, shea, spout_at, thicknesses,
   wall_of,
 }
-import ./trials { draw_limited_trial, take_step }
+import ./trials { draw_trial, take_step }
 
 const wet_season: Season = [Storm { ..calm, roof_rain: 10 }]
 const two_seasons: List<Season> = [wet_season, wet_season]
@@ -150,7 +150,7 @@ fn thinness_under(plan: Plan, seasons: [Season], take wall: Wall) -> Int {
 }
 
 test "a plan never beats one that keeps the wall nearer to the minimum" {
-  trial = draw_limited_trial(each(0..500))
+  trial = draw_trial(each(0..500), :limited)
   var wall = trial.new_wall()
   for step in trial.steps {
     if step is :compare(plans, seasons) {

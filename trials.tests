@@ -50,7 +50,7 @@ fn round_of(step: Step) -> List<AimedJob>? {
 
 // Checks each of a trial's repairs and rounds, given the wall as it begins.
 pub fn check_rounds(seed: Int, check: fn(Wall, [AimedJob], Standards)) {
-  trial = draw_limited_trial(seed)
+  trial = draw_trial(seed, :limited)
   var wall = trial.new_wall()
   for step in trial.steps {
     if round_of(step) is some(round) { check(wall, round, trial.standards) }
@@ -58,7 +58,19 @@ pub fn check_rounds(seed: Int, check: fn(Wall, [AimedJob], Standards)) {
   }
 }
 
-pub fn draw_trial(seed: Int) -> Trial {
+// What a history has, besides seasons, repairs, changes of spout and copies. The simpler kinds
+// leave more wear on the wall, and are easier to read when they fail.
+pub table Kind | has_rounds_and_plans: Bool | has_coat_limits: Bool | splits_dry_days: Bool {
+  simple       | false                      | false                 | false
+  planned      | true                       | false                 | false
+  limited      | true                       | true                  | false
+  day_by_day   | true                       | true                  | true
+}
+
+// What a trial's steps have to suit.
+data Setting { kind: Kind, survey: Survey, materials: Materials }
+
+pub fn draw_trial(seed: Int, kind: Kind = :simple) -> Trial {
   var rng = random.new(seed)
   materials = Materials {
     brick: draw_material(edit rng),
@@ -71,72 +83,45 @@ pub fn draw_trial(seed: Int) -> Trial {
     damp_wear: pick(edit rng, 0, 30),
   }
 
+  // Thin places can take all that the limits allow, so some of those walls ask for less.
+  highest_minimum = if kind.has_coat_limits and rng.chance(0.5) { 7 } else { 30 }
   standards = Standards {
-    minimum_thickness: pick(edit rng, 0, 30),
+    minimum_thickness: pick(edit rng, 0, highest_minimum),
     sound_plaster: pick(edit rng, 1, 14),
     blemish_depth: pick(edit rng, 1, 6),
     gully_depth: pick(edit rng, 1, 6),
   }
 
   survey = draw_survey(edit rng, materials)
-  steps = List.filled_by(10, _ => draw_step(edit rng, survey, materials))
-  Trial { survey, materials, rates, standards, steps }
-}
-
-// Draws the same trial, but with some planned work between its steps.
-pub fn draw_planned_trial(seed: Int) -> Trial {
-  trial = draw_trial(seed)
-  var rng = random.new(~seed), steps = List<Step>()
-  for step in trial.steps {
-    if rng.chance(0.5) {
-      steps.push(draw_planned_work(edit rng, trial.survey, trial.materials))
+  setting = Setting { kind, survey, materials }
+  var steps = List<Step>()
+  for _ in 0..10 {
+    if kind.has_rounds_and_plans and rng.chance(0.5) {
+      steps.push(draw_planned_work(edit rng, setting))
     }
 
-    steps.push(step)
+    steps.push(draw_step(edit rng, setting))
   }
 
-  Trial { ..trial, steps }
-}
-
-// Draws the same planned trial, but gives most of its jobs a coat limit.
-pub fn draw_limited_trial(seed: Int) -> Trial {
-  var trial = draw_planned_trial(seed), rng = random.new(seed ^ 0x5555)
-
-  // Thin places can take all that the limits allow, so some walls ask for less.
-  if rng.chance(0.5) { trial.standards.minimum_thickness /= 4 }
-
-  for edit step in trial.steps {
-    match edit step {
-      :repair(job) => limit_job(edit rng, edit job)
-      :round(round) => limit_round(edit rng, edit round)
-      :follow(plan, _) => limit_plan(edit rng, edit plan)
-      :compare(plans, _) => {
-        for edit plan in plans { limit_plan(edit rng, edit plan) }
-      }
-      :season(_) | :replace_spout(_, _) | :go_on_with_a_copy => {}
-    }
-  }
-
+  var trial = Trial { survey, materials, rates, standards, steps }
+  if kind.splits_dry_days { trial.split_dry_days(edit rng) }
   trial
 }
 
-// Draws the same limited trial, but leaves some of each storm's dry days to storms with no water.
-pub fn draw_gauged_trial(seed: Int) -> Trial {
-  var trial = draw_limited_trial(seed), rng = random.new(seed ^ 0x3333)
-  for edit step in trial.steps {
+// Leaves some of each storm's dry days to storms with no water, which is the same weather.
+pub fn Trial.split_dry_days(edit self, edit rng: Rng) {
+  for edit step in @steps {
     match edit step {
-      :season(storms) => split_dry_days(edit rng, edit storms)
+      :season(storms) => split_season(edit rng, edit storms)
       :follow(_, seasons) | :compare(_, seasons) => {
-        for edit storms in seasons { split_dry_days(edit rng, edit storms) }
+        for edit storms in seasons { split_season(edit rng, edit storms) }
       }
       :repair(_) | :round(_) | :replace_spout(_, _) | :go_on_with_a_copy => {}
     }
   }
-
-  trial
 }
 
-fn split_dry_days(edit rng: Rng, edit storms: Season) {
+fn split_season(edit rng: Rng, edit storms: Season) {
   for storm in replace(edit storms, []) {
     var left: Int = pick(edit rng, 0, storm.dry_days)
     storms.push(Storm { ..storm, dry_days: storm.dry_days - left })
@@ -146,18 +131,6 @@ fn split_dry_days(edit rng: Rng, edit storms: Season) {
       left -= dry_days
     }
   }
-}
-
-fn limit_job(edit rng: Rng, edit job: Job) {
-  job.coat_limit = pick(edit rng, 0, if rng.chance(0.7) { 8 } else { 40 })
-}
-
-fn limit_round(edit rng: Rng, edit round: [AimedJob]) {
-  for edit aimed in round { limit_job(edit rng, edit aimed.job) }
-}
-
-fn limit_plan(edit rng: Rng, edit plan: Plan) {
-  for edit year in plan { limit_round(edit rng, edit year.round) }
 }
 
 // Includes both ends, and favors them.
@@ -219,7 +192,7 @@ fn draw_season(edit rng: Rng) -> Season {
   List.filled_by(pick(edit rng, 0, 3), _ => draw_storm(edit rng))
 }
 
-fn draw_job(edit rng: Rng, materials: Materials) -> Job {
+fn draw_job(edit rng: Rng, setting: Setting) -> Job {
   scope: Scope = match rng.below(5) {
     0 => :thin_places
     1 => :exposed_brick
@@ -229,12 +202,18 @@ fn draw_job(edit rng: Rng, materials: Materials) -> Job {
   }
 
   plaster = pick(edit rng, 0, if rng.chance(0.5) { 40 } else { 600 })
-  Job { mix: rng.below(materials.mixes.size), plaster, scope }
+  var job = Job { mix: rng.below(setting.materials.mixes.size), plaster, scope }
+  if setting.kind.has_coat_limits {
+    job.coat_limit = pick(edit rng, 0, if rng.chance(0.7) { 8 } else { 40 })
+  }
+
+  job
 }
 
-fn draw_step(edit rng: Rng, survey: Survey, materials: Materials) -> Step {
+fn draw_step(edit rng: Rng, setting: Setting) -> Step {
+  survey = setting.survey
   match rng.below(9) {
-    0..=2 => :repair(draw_job(edit rng, materials))
+    0..=2 => :repair(draw_job(edit rng, setting))
     3 if not survey.spouts.is_empty() => {
       index = rng.below(survey.spouts.size)
       :replace_spout(index, draw_spout(edit rng, survey.width, survey.height))
@@ -252,30 +231,28 @@ fn draw_area(edit rng: Rng, place_count: Int) -> Area {
   }
 }
 
-fn draw_round(edit rng: Rng, survey: Survey, materials: Materials) -> List<AimedJob> {
+fn draw_round(edit rng: Rng, setting: Setting) -> List<AimedJob> {
   List.filled_by(pick(edit rng, 0, 4), _ => AimedJob {
-    job: draw_job(edit rng, materials),
-    area: draw_area(edit rng, survey.places.size),
+    job: draw_job(edit rng, setting),
+    area: draw_area(edit rng, setting.survey.places.size),
   })
 }
 
-fn draw_year(edit rng: Rng, survey: Survey, materials: Materials) -> Year {
+fn draw_year(edit rng: Rng, setting: Setting) -> Year {
+  survey = setting.survey
   changes = if survey.spouts.is_empty() { 0 } else { pick(edit rng, 0, 2) }
   spout_changes = List.filled_by(changes, _ => SpoutChange {
     index: rng.below(survey.spouts.size),
     spout: draw_spout(edit rng, survey.width, survey.height),
   })
 
-  Year { spout_changes, round: draw_round(edit rng, survey, materials) }
+  Year { spout_changes, round: draw_round(edit rng, setting) }
 }
 
-fn draw_planned_work(edit rng: Rng, survey: Survey, materials: Materials) -> Step {
-  if rng.chance(0.6) { return :round(draw_round(edit rng, survey, materials)) }
+fn draw_planned_work(edit rng: Rng, setting: Setting) -> Step {
+  if rng.chance(0.6) { return :round(draw_round(edit rng, setting)) }
 
   seasons = List.filled_by(pick(edit rng, 0, 3), _ => draw_season(edit rng))
-  plans = List.filled_by(
-    pick(edit rng, 1, 4),
-    _ => seasons.map(_ => draw_year(edit rng, survey, materials)),
-  )
+  plans = List.filled_by(pick(edit rng, 1, 4), _ => seasons.map(_ => draw_year(edit rng, setting)))
   if rng.chance(0.5) { :follow(plans[0], seasons) } else { :compare(plans, seasons) }
 }
