@@ -27,5 +27,5 @@ test "$(grep -c '^  *[1-8] ' dist/plans.txt)" = 40
 test "$(grep -c ' 0% ' dist/plans.txt)" = 0
 grep -q '</svg>' dist/plans.svg
 
-build limits_test
-dist/limits_test
+build scale_test
+dist/scale_test

@@ -5,17 +5,11 @@
 #include <tuple>
 
 #include "earthwall.hpp"
+#include "expect.hpp"
 
 using namespace earthwall;
 
-#define EXPECT(condition) expect((condition), #condition, __LINE__)
 #define EXPECT_REFUSED(call, words) EXPECT(thrown<std::invalid_argument>([&] { call; }).find(words) != std::string::npos)
-
-static void expect(bool is_true, const char *condition, int line) {
-  if (is_true) return;
-  std::fprintf(stderr, "wall_test.cpp:%d: failed: %s\n", line, condition);
-  std::exit(1);
-}
 
 // Returns the message, or "" if nothing was thrown.
 template <class Error, class Call>
