@@ -6,8 +6,10 @@
 
 #include "earthwall.hpp"
 #include "expect.hpp"
+#include "samples.hpp"
 
 using namespace earthwall;
+using namespace samples;
 
 #define EXPECT_REFUSED(call, words) EXPECT(thrown<std::invalid_argument>([&] { call; }).find(words) != std::string::npos)
 
@@ -22,23 +24,17 @@ static std::string thrown(Call call) {
   return "";
 }
 
-static const Materials materials{
-    .brick = {.resistance = 50, .damp_fade = 300, .daily_drying = 100},
-    .mixes = {{.resistance = 10, .damp_fade = 200, .daily_drying = 100}},
-};
-static const Rates rates{.turning_depth = 0, .saturating_water = 100, .damp_wear = 10};
-static const Standards standards{.minimum_thickness = 15, .sound_plaster = 9, .blemish_depth = 2, .gully_depth = 3};
-
-// Three places wide and two high, with 9 units of plaster over 20 of brick, and a spout in the middle.
-static Survey small_survey() {
-  Spout spout{.column = 1, .row = 0, .width = 1, .roof_area = 10, .spill_per_mille = 1000};
-  return {.width = 3, .height = 2, .places = std::vector(6, masonry(20, 9, 0)), .spouts = {spout}};
+static auto state_of(const Wall &wall) {
+  std::vector<std::tuple<int64_t, int64_t, int64_t>> state;
+  for (const Surface &place : wall.surface()) state.emplace_back(place.thickness, place.loss, place.damp);
+  return state;
 }
 
-// Takes 5 units off the plaster under the spout.
-static const Storm roof_storm{.facade_rain = 0, .roof_rain = 5, .ground_damp = 0, .dry_days = 0};
-
-static const Job patching{.mix = 0, .plaster = 100, .scope = blemishes()};
+static bool reports(const JobReport &report, int64_t used, int64_t outside, std::vector<std::pair<int64_t, int64_t>> coats) {
+  std::vector<std::pair<int64_t, int64_t>> patches;
+  for (const Patch &patch : report.patches) patches.emplace_back(patch.place, patch.thickness);
+  return report.used == used && report.outside == outside && patches == coats;
+}
 
 static void reads_a_survey_back() {
   Survey survey = small_survey();
@@ -100,12 +96,6 @@ static void keeps_the_wall_after_an_unknown_scope() {
   EXPECT(!thrown<std::exception>([&] { wall.repair(job); }).empty());
   EXPECT(thrown<std::exception>([&] { wall.surface(); }).empty());
   EXPECT_REFUSED(wall.repair(job), "kind");
-}
-
-static auto state_of(const Wall &wall) {
-  std::vector<std::tuple<int64_t, int64_t, int64_t>> state;
-  for (const Surface &place : wall.surface()) state.emplace_back(place.thickness, place.loss, place.damp);
-  return state;
 }
 
 // Makes a call with each value of each byte of its argument. It has to work or be refused, and a
@@ -303,28 +293,6 @@ static void repairs_a_copy_as_far_as_each_scope() {
   EXPECT(used_by(blemishes()) == 23 && used_by(whole_wall(0)) == 24);
 }
 
-static const Spout leaking{.column = 1, .row = 0, .width = 1, .roof_area = 30, .spill_per_mille = 1000};
-
-static Wall row_of(const std::vector<Surveyed> &places, const Spout &spout, int64_t minimum) {
-  auto resisting = [](int64_t resistance) { return Material{.resistance = resistance, .damp_fade = 1000, .daily_drying = 0}; };
-  return Wall({.width = int64_t(places.size()), .height = 1, .places = places, .spouts = {spout}},
-              {.brick = resisting(100), .mixes = {resisting(10), resisting(50)}},
-              {.turning_depth = 1, .saturating_water = 1000, .damp_wear = 0},
-              {.minimum_thickness = minimum, .sound_plaster = 20, .blemish_depth = 5, .gully_depth = 5});
-}
-
-// One row, whose places are sound, a blemish, exposed, too thin, slightly worn and an opening.
-static Wall neglected_wall() {
-  return row_of({masonry(100, 20, 0), masonry(100, 12, 0), masonry(100, 0, 0), masonry(90, 0, 0), masonry(100, 18, 0), opening()},
-                leaking, 100);
-}
-
-static bool reports(const JobReport &report, int64_t used, int64_t outside, std::vector<std::pair<int64_t, int64_t>> coats) {
-  std::vector<std::pair<int64_t, int64_t>> patches;
-  for (const Patch &patch : report.patches) patches.emplace_back(patch.place, patch.thickness);
-  return report.used == used && report.outside == outside && patches == coats;
-}
-
 static void aims_each_job_of_a_round() {
   auto listed = neglected_wall().do_round({{{.mix = 1, .plaster = 50, .scope = blemishes()}, at_places({1, 2})},
                                            {{.mix = 0, .plaster = 6, .scope = thin_places()}, at_places({3})}});
@@ -342,11 +310,6 @@ static void aims_each_job_of_a_round() {
   EXPECT(reports(wall.do_round({{patching, at_places({})}}).at(0), 10, 10, {{3, 10}}));
 }
 
-static const std::vector<Season> two_seasons(2, {{.facade_rain = 0, .roof_rain = 10, .ground_damp = 0, .dry_days = 0}});
-static const SpoutChange blocking{.index = 0, .spout = {.column = 1, .row = 0, .width = 1, .roof_area = 30, .spill_per_mille = 0}};
-static const Plan patch_then_block{{.spout_changes = {}, .round = {{patching, whole_facade()}}},
-                                   {.spout_changes = {blocking}, .round = {{patching, whole_facade()}}}};
-
 static void follows_a_plan() {
   Wall wall = neglected_wall();
   Plan unknown_mix = patch_then_block;
@@ -358,14 +321,6 @@ static void follows_a_plan() {
   EXPECT(wall.follow(patch_then_block, two_seasons) == std::vector<YearRecord>({{{48}, 1, 1, 1, 1}, {{21}, 0, 0, 0, 0}}));
   EXPECT(wall.surface()[1].brick == 99 && wall.coats_at(1).at(0).season == 1);
   EXPECT(neglected_wall().follow({{}, {}}, two_seasons) == std::vector<YearRecord>({{{}, 2, 3, 1, 11}, {{}, 2, 3, 3, 14}}));
-}
-
-static std::vector<Plan> six_plans() {
-  std::vector<Plan> plans{Plan(2), patch_then_block};
-  for (Scope scope : {thin_places(), blemishes(), exposed_brick(), blemishes()}) {
-    plans.push_back({{.spout_changes = {blocking}, .round = {{{.mix = 0, .plaster = 100, .scope = scope}, whole_facade()}}}, {}});
-  }
-  return plans;
 }
 
 static void compares_plans() {
@@ -381,15 +336,6 @@ static void compares_plans() {
   EXPECT_REFUSED(wall.compare({patch_then_block, Plan(1)}, two_seasons), "a plan needs 2 years");
   EXPECT(state_of(wall) == state_of(neglected_wall()));
 }
-
-// Places 2, 3 and 1 need 20, 16 and 8, and a spout spills on place 2.
-static Wall hollowed_wall() {
-  return row_of({masonry(100, 20, 0), masonry(100, 12, 0), masonry(100, 0, 0), masonry(100, 4, 0), masonry(100, 18, 0), opening()},
-                {.column = 2, .row = 0, .width = 1, .roof_area = 12, .spill_per_mille = 1000}, 80);
-}
-
-static Job limited(int64_t coat_limit) { return {.mix = 0, .plaster = 100, .scope = blemishes(), .coat_limit = coat_limit}; }
-static Year limited_year(int64_t coat_limit) { return {.spout_changes = {}, .round = {{limited(coat_limit), whole_facade()}}}; }
 
 static void limits_a_coat_wherever_there_is_a_job() {
   EXPECT(hollowed_wall().repair(limited(10)) == 28);
@@ -439,28 +385,29 @@ static void compares_plans_on_several_threads() {
   for (auto &thread : threads) EXPECT(thread.get());
 }
 
-// Follows one plan on a copy of the wall, and returns each year's outcome.
-static std::vector<int64_t> outcomes_of(const Wall &surveyed, int64_t plaster) {
+// Weathers and repairs a copy of the wall for many years, and returns all that it read along the way.
+// Each year it also reads the original, and has a call refused.
+static std::vector<int64_t> readings_from_a_copy(const Wall &surveyed, int64_t plaster) {
   Wall wall = surveyed;
-  std::vector<int64_t> outcomes;
+  std::vector<int64_t> readings;
   for (int year = 0; year < 2000; year++) {
     wall.run_season({roof_storm});
-    outcomes.push_back(wall.repair({.mix = 0, .plaster = plaster, .scope = blemishes()}));
-    outcomes.push_back(wall.surface()[4].thickness);
-    outcomes.push_back(wall.gullies().size());
+    readings.push_back(wall.repair({.mix = 0, .plaster = plaster, .scope = blemishes()}));
+    readings.push_back(wall.surface()[4].thickness);
+    readings.push_back(wall.gullies().size());
     EXPECT(Wall(surveyed).priorities().empty() && surveyed.coats_at(4).at(0).thickness == 9);
     EXPECT_REFUSED(wall.coats_at(-1), "isn't a valid Size");
   }
-  return outcomes;
+  return readings;
 }
 
-static void tries_plans_on_several_threads() {
+static void changes_copies_on_several_threads() {
   const Wall surveyed(small_survey(), materials, rates, standards);
-  std::vector<std::future<std::vector<int64_t>>> plans;
-  for (int64_t plan = 0; plan < 4; plan++) {
-    plans.push_back(std::async(std::launch::async, outcomes_of, std::cref(surveyed), plan * 4));
+  std::vector<std::future<std::vector<int64_t>>> threads;
+  for (int64_t thread = 0; thread < 4; thread++) {
+    threads.push_back(std::async(std::launch::async, readings_from_a_copy, std::cref(surveyed), thread * 4));
   }
-  for (int64_t plan = 0; plan < 4; plan++) EXPECT(plans[plan].get() == outcomes_of(surveyed, plan * 4));
+  for (int64_t thread = 0; thread < 4; thread++) EXPECT(threads[thread].get() == readings_from_a_copy(surveyed, thread * 4));
 }
 
 static bool is_memory_short = false;
@@ -517,7 +464,7 @@ int main() {
   has_no_coat_limit_unless_given_one();
   refuses_a_coat_limit_out_of_range();
   compares_plans_on_several_threads();
-  tries_plans_on_several_threads();
+  changes_copies_on_several_threads();
   gives_up_a_wall_that_ran_out_of_memory();
   keeps_a_wall_whose_comparison_ran_out_of_memory();
   std::puts("The C++ tests passed.");
