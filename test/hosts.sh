@@ -7,14 +7,24 @@ cc -O2 -c dist/c/earthwall_rt.c -o dist/earthwall_rt.o
 cc -O2 -c dist/c/earthwall_try.c -o dist/earthwall_try.o
 
 build() {
-  c++ -std=c++20 -O2 -Wall -Wextra -Werror -isystem dist/c "hosts/cpp/$1.cpp" \
-    dist/earthwall_rt.o dist/earthwall_try.o dist/c/libearthwall.a -pthread -o "dist/$1"
+  c++ -std=c++20 -O2 -Wall -Wextra -Werror -isystem dist/c -Ihosts/cpp "$1" \
+    dist/earthwall_rt.o dist/earthwall_try.o dist/c/libearthwall.a -pthread -o "dist/$(basename "$1" .cpp)"
 }
 
-build wall_test
+# Prints README.md's block of code in this language.
+from_readme() {
+  awk -v fence="\`\`\`$1" '/^```/ { is_inside = ($0 == fence); next } is_inside' README.md
+}
+
+build hosts/cpp/wall_test.cpp
 dist/wall_test
 
-build compare_plans
+from_readme cpp > dist/example.cpp
+build dist/example.cpp
+dist/example > dist/example.txt
+from_readme text | diff - dist/example.txt
+
+build hosts/cpp/compare_plans.cpp
 dist/compare_plans dist/plans.svg > dist/plans.txt
 # A plan has its title, the headings, eight years, their totals and then its gullies.
 grep -A10 '^1\. Mend spouts, patch with shea$' dist/plans.txt | grep -q '^ *all  *0 '
@@ -27,5 +37,5 @@ test "$(grep -c '^  *[1-8] ' dist/plans.txt)" = 40
 test "$(grep -c ' 0% ' dist/plans.txt)" = 0
 grep -q '</svg>' dist/plans.svg
 
-build scale_test
+build hosts/cpp/scale_test.cpp
 dist/scale_test
