@@ -23,88 +23,66 @@
 13. A call that's refused leaves the wall as it was.
 
 ## Other rules
+These are the ones that neither SPEC.md nor README.md gives.
+
 ### Water and wear
-- Wear is in proportion to the water that passes, at the masons' own figure for each material.
 - The back of the wall is taken to be flat, so thickness alone says where the face is hollow.
 - All of a storm's water follows the surface as it was when that storm began. None soaks in on the
   way down, and all of it reaches the ground.
 - Between two equal hollows, water goes left if its row and column add up to an even number.
-- An opening catches no rain, carries no damp and is never repaired. Water never turns into one, and
-  drips straight through one that's below it. A place that's worn right through isn't an opening.
-- A spout's spill is rounded down to whole units of water, and shared among its columns with any
-  odd units on the left.
+- An opening carries no damp. Water never turns into one, and drips straight through one that's below it.
+- A spout's spill is rounded down to whole units of water before it's shared among its columns.
 - Wear too slight to take a whole unit is carried over to later storms, down to a thousandth of a unit
-  of water. Brick or a coat keeps it while it's covered, and a new coat starts with none.
-- Damp only moves during a storm that has some facade rain, roof rain or ground damp, and never downward.
-  The ground keeps none between storms.
+  of water.
+- Damp never moves downward, and the ground keeps none between storms.
 - On each dry day, a place dries at the rate of whatever was outermost when that day began.
 
-### Repairs and priorities
-- Plaster counts toward the minimum thickness, and lost brick is never relaid. That goes for a hole
-  too: it's ranked as too thin, and filled with plaster alone.
-- Exposed brick ranks between thin places and blemishes.
-- A place's finished face is its surveyed brick plus the greater of its surveyed plaster and
-  `sound_plaster`.
-- A place that's too thin even at its finished face is built up to exactly the minimum, and plaster that
-  goes beyond the face makes a new one. An even coat in the same round raises that new face.
-- Thin places rank by how far they're below the minimum. After that, places of one kind rank by the
-  plaster that they need, and then from the bottom right.
-- The last place that a job's plaster reaches may be only partly filled. If there's too little for
-  `whole_wall`'s even coat, the coat is thinner, and what doesn't divide evenly is left unused.
-
-### Rounds
-- The gullies, the priorities and each place's defect are taken as the round begins. So a place that
-  one job has partly filled keeps its rank and its kind for the next, which gives it only the rest.
+### Priorities and rounds
+- Lost brick is never relaid. A place that's worn right through isn't an opening: it's too thin and exposed,
+  and is filled with plaster alone.
+- Thin places rank by their shortfall. After that, places of one kind rank by the plaster that they need,
+  and then from the bottom right.
+- Each round takes the gullies, the priorities and each place's defect as it begins. So a place that one job
+  has partly filled keeps its rank and its kind for the next job, which gives it only the rest. A later round
+  finds it no longer exposed, and only a blemish if it still lacks the blemish depth.
+- A thin place passes over a job that has run out or has given it its limit, and draws on the next. It keeps
+  to that order even if another way of sharing would make more places safe.
+- A place that's too thin even at its finished face is built up to exactly the minimum. An even coat in the
+  same round raises the new face that this makes.
+- The last place that a job's plaster reaches may be only partly filled. If there's too little for an even
+  coat, the coat is thinner, and what doesn't divide evenly is left unused.
+- Even coats add up where areas overlap. One doesn't wait for a hollow that the limit has left partly filled.
+  That place gets none of it, and no later job in that round owes it what it missed.
 - A place that's listed twice counts once, a listed opening is ignored, and a list may be empty. A job
-  whose area is empty still gives plaster to thin places.
-- `whole_wall`'s even coat goes on its area's masonry alone. Even coats add up where areas overlap.
-- A job gives a place one coat at most, and the coats go on in the jobs' order, whichever was drawn on
-  first.
-- A round with no jobs does nothing, even if there are thin places.
-
-### Coat limits
-- A limit holds at a thin place too, and outside the job's area. A thin place passes over a job that has
-  given it its limit, just as it does one that has run out, and draws on the next.
-- Thin places draw on the jobs in the usual order, even if another way of sharing would make more of them
-  safe.
-- A later round ranks a partly filled place as it then is. It's no longer exposed, and it's only a blemish
-  if it still lacks the blemish depth.
-- `whole_wall`'s even coat doesn't wait for a hollow that the limit has left partly filled. That place
-  gets none of it, and no later job in that round owes it what it missed.
+  whose area is empty still gives plaster to thin places, but a round with no jobs does nothing.
 
 ### Plans
-- A year's changes of spout are made in order, so the last one to a spout stands. Each has to be valid,
-  even if a later one replaces it.
-- A year's counts are taken after its season. A place that's both thin and exposed counts as both, and
-  a hole is exposed.
+- Of a year's changes to one spout, the last stands. Each has to be valid, even if a later one replaces it.
+- In a year's record, a place that's both thin and exposed counts as both.
 - The plaster that breaks a tie between plans is added up over all jobs and years, whatever its mix.
-  The brick that was lost plays no part in the order.
 - A plan may have no years, if there are no seasons. A comparison of no plans is empty.
 
 ### Gullies
-- A gully is measured against the median loss of its row's masonry, which is the lower of the middle
-  two. Gullies of one depth are listed by their first places.
+- A row's median is over its masonry alone, and is the lower of the middle two. Gullies of one depth are
+  listed by their first places.
 - A gully's shares are of its extra wear, added up over its places. A source's extra wear at a place
-  is what it has worn there since that was last made good, less the median of the same figure over
-  the row's masonry. A place that it never wore counts as zero.
+  is what it has worn there since that was last made good, less the row's median of the same figure. A
+  place that it never wore counts as zero.
 - Extra wear that's negative, or under a thousandth of a unit (to within a billionth of one), counts
-  as none, and a source with none isn't named. If no source has any, the shares are of all the wear at
-  the gully's places.
+  as none, and a source with none isn't named.
 - A gully that was in the survey, or that only missed an even coat, has no source until some water
   wears it.
 
 ### Blame
-- A source's share is of the thickness that was taken, including parts of a unit, and not of the water
-  that passed. Two shares within a billionth of each other's size are made equal.
-- Equal shares are listed as rain, rising damp, the spouts in order, and then the spouts' damp in
-  order. A priority goes by all the wear at its place, and names the first of the largest.
-- The wear that brick or a coat had when it was covered isn't blamed on the water that uncovers it.
-- Water that passes over a place that's already worn right through wears nothing, and takes no blame.
+- A source's share is of the thickness that it took, including parts of a unit, and not of the water that
+  passed. That leaves out the wear that brick or a coat already had when the water uncovered it.
+- Two shares within a billionth of each other's size are made equal. Equal shares are listed as rain, rising
+  damp, the spouts in order, and then the spouts' damp in order. A priority names the first of the largest.
 - A storm's rain and spouts wear a place together, and share the blame by the water that each brought
-  there. The damp acts afterward. "Spout 0" means only that spout's running water.
+  there. The damp acts afterward.
 - At each column's foot, in each storm, rising damp is what the ground's damp would be without any
   spout's water, with the same rounding and the same cap. The rest is the spouts' damp, shared by the
-  water that each brought to that foot. So a spout that makes the ground no damper has none.
+  water that each brought to that foot.
 - Damp keeps those proportions as it climbs, spreads and dries. A place that's made damper takes on
   wholly those of the damp that came in. Any other keeps its own, through storms, seasons, repairs and
   changes of spout. Where incoming damp ties, that from below wins, and then that from the left.
