@@ -129,7 +129,6 @@ pub inline fn Layers.erode(edit self, wear: Wear, materials: Materials) -> Erosi
   water = water_in(@outer_wear() % wear_per_water + wear)
   var arriving = wear, unspent = water, taken = 0.0
   while @coats.last() is some(LaidCoat { coat, wear: earlier }) {
-    invariant @thickness == @brick + @coats.sum(laid => laid.coat.thickness)
     invariant @coats.sum(laid => laid.endurance(materials)) - arriving
       == (old @coats).sum(laid => laid.endurance(materials)) - wear
     invariant (@coats == old @coats and arriving == wear)

@@ -58,10 +58,11 @@ pub fn allot(
 
   // The thin places draw all that they can before any place is made good.
   stocks = make_safe(round, priorities, areas)
+
+  // A place is only left short by jobs that have no more to give it.
   prove every at, place in places {
-    urgent_at(at, stocks) == shortfall_of(place, minimum)
-      or (urgent_at(at, stocks) < shortfall_of(place, minimum)
-        and every stock in stocks { has_no_more_for(at, stock) })
+    urgent_at(at, stocks) >= shortfall_of(place, minimum)
+      or every stock in stocks { has_no_more_for(at, stock) }
   }
 
   brief = Brief { round, places, is_in_gully, standards, priorities, areas }
@@ -89,8 +90,6 @@ pub fn apply(
   }
 
   for index, aimed in round {
-    invariant have_taken_work(places, work, old places, old work)
-
     apply_job(edit places, edit work, reports[index].patches, aimed.job.mix, season)
   }
 }

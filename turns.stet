@@ -78,9 +78,7 @@ pub fn take_turns(stocks: [Stock], brief: Brief) -> Allotment {
     }
 
     // An opening is never thin, so no job has given it any.
-    prove every at in 0..size { thickness_at(stock.urgent, at) <= urgent_at(at, stocks) } by {
-      sum_without(stocks, index, each => thickness_at(each.urgent, at))
-    }
+    prove every at in 0..size { thickness_at(stock.urgent, at) <= urgent_at(at, stocks) }
 
     reports.push(ledger.take_turn(index, stock, brief))
   }

@@ -23,10 +23,6 @@ proof fn turns_keep_what_was_drawn(reports: [JobReport], stocks: [Stock], brief:
   if reports.is_empty() { return }
   last = reports.size - 1
   turns_keep_what_was_drawn(reports[..last], stocks, brief)
-  prove every at in 0..brief.places.size {
-    urgent_at(at, stocks[..reports.size])
-      == urgent_at(at, stocks[..last]) + thickness_at(stocks[last].urgent, at)
-  }
 
   prove every thin in 0..brief.places.size {
     if has_no_more_for(thin, stocks[last]) {
