@@ -18,7 +18,11 @@ pub type Wear = u64
 
 const wear_per_water = 1000
 
-pub fn wear_of(water: Size) -> Wear { u64(water) * wear_per_water }
+pub fn wear_of(water: Size) -> Wear {
+  claim result == water * wear_per_water
+
+  u64(water) * wear_per_water
+}
 
 // Rounds down to whole units.
 fn water_in(wear: Wear) -> Size { Int(wear / wear_per_water) }

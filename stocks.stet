@@ -96,33 +96,35 @@ pub fn make_safe(round: [AimedJob], priorities: [Priority], areas: Areas) -> Lis
     }
 
     if priority.defect != :too_thin or stocked.is_empty() { break }
-    _ = reach_minimum(priority, areas, edit stocks, edit stocked)
+    reach_minimum(priority, areas, edit stocks, edit stocked)
   }
 
   stocks
 }
 
-// Returns how much the place was given. `stocked` has the jobs that aren't known to have run out,
-// last first, so that thousands of empty ones aren't asked again for each place.
-fn reach_minimum(
-  thin: Priority,
-  areas: Areas,
-  edit stocks: [Stock],
-  edit stocked: List<Size>,
-) -> Size {
+// `stocked` has the jobs that aren't known to have run out, last first, so that thousands of empty
+// ones aren't asked again for each place.
+fn reach_minimum(thin: Priority, areas: Areas, edit stocks: [Stock], edit stocked: List<Size>) {
   proved require urgent_at(thin.place, stocks) == 0 and keep_to_limits(stocks)
   proved require every job, stock in stocks { stock.left == 0 or stocked.has(job) }
   claim every job, stock in stocks { stock.left == 0 or stocked.has(job) }
-  claim have_given(stocks, old stocks, thin.place, result) and keep_to_limits(stocks)
-  claim result == thin.shortfall
-    or (result < thin.shortfall and every stock in stocks { has_no_more_for(thin.place, stock) })
+  claim have_given(stocks, old stocks, thin.place, urgent_at(thin.place, stocks))
+    and keep_to_limits(stocks)
+  claim urgent_at(thin.place, stocks) == thin.shortfall
+    or (urgent_at(thin.place, stocks) < thin.shortfall
+      and every stock in stocks { has_no_more_for(thin.place, stock) })
 
   var short = thin.shortfall
-  for job in areas.jobs_holding(thin.place) { give(edit stocks, job, thin.place, edit short) }
+  for job in areas.jobs_holding(thin.place) {
+    invariant urgent_at(thin.place, stocks) + short == thin.shortfall
+
+    give(edit stocks, job, thin.place, edit short)
+  }
 
   // If it's still short then those jobs have given all they can, so this only draws on the others.
   var passed_over = List<Size>()
   while short > 0 and stocked.last() is some(job) {
+    invariant urgent_at(thin.place, stocks) + short == thin.shortfall
     invariant every other, stock in stocks {
       stock.left == 0
         or stocked.has(other)
@@ -143,8 +145,6 @@ fn reach_minimum(
 
     stocked.push(job)
   }
-
-  thin.shortfall - short
 }
 
 fn give(edit stocks: [Stock], job: Size, place: Size, edit short: Size) {

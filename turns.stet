@@ -19,21 +19,6 @@ pub data Brief {
   areas: Areas,
 }
 
-// Says that the priorities are of the wall's masonry, and that the areas are the jobs'.
-spec fn Brief.is_true(self) -> Bool {
-  @areas.are_ranked_by(@priorities)
-    and every job, aimed in @round {
-      every at: Size {
-        @areas.covers(job, at) == is_in(aimed.area, at, @is_in_gully)
-      }
-    }
-    and every rank, priority in @priorities {
-      priority.place < @places.size
-        and not @places[priority.place].is_opening
-        and every earlier in 0..rank { @priorities[earlier].place != priority.place }
-    }
-}
-
 // What a round is to do, by job and by place.
 pub data Allotment { reports: List<JobReport>, work: List<Work> }
 
@@ -47,6 +32,7 @@ data Ledger {
   work: List<Work>,
 }
 
+// Returns what each job gives in all, taking them in order.
 pub fn take_turns(stocks: [Stock], brief: Brief) -> Allotment {
   spec round = brief.round
   spec size = brief.places.size
@@ -86,47 +72,6 @@ pub fn take_turns(stocks: [Stock], brief: Brief) -> Allotment {
   Allotment { reports, work: take ledger.work }
 }
 
-// Says that a job's report is sound, and has all that the thin places drew on it. It only has more
-// in the job's own area, and if they left it some.
-pub spec fn Brief.allows(self, index: Int, stock: Stock, report: JobReport) -> Bool {
-  0 <= index < @round.size
-    and is_sound(report, @round[index], @places, @is_in_gully)
-    and report.used >= total_of(stock.urgent)
-    and every at in 0..@places.size {
-      more = thickness_at(report.patches, at) - thickness_at(stock.urgent, at)
-      more == 0 or (more > 0 and stock.left > 0 and is_in(@round[index].area, at, @is_in_gully))
-    }
-}
-
-// Returns what a place needs beyond the minimum, as the round begins.
-pub spec fn Brief.need_at(self, at: Int) -> Int {
-  rank = @priorities.find_where(priority => priority.place == at) else return 0
-  @priorities[rank].plaster - @priorities[rank].shortfall
-}
-
-spec fn Ledger.need_at(self, at: Int, brief: Brief) -> Int {
-  rank = brief.priorities.find_where(priority => priority.place == at) else return 0
-  if rank < @needs.size { @needs[rank] } else { 0 }
-}
-
-spec fn Ledger.is_between_turns(self, brief: Brief) -> Bool {
-  @work.size == brief.places.size
-    and @sheet.amounts.size == brief.places.size
-    and every amount in @sheet.amounts { amount == 0 }
-}
-
-// Says that this much more plaster at a place has all either met a need or been part of an even
-// coat.
-spec fn Ledger.accounts_for(self, more: Int, at: Int, before: Ledger, brief: Brief) -> Bool {
-  0 <= at < min(@work.size, before.work.size)
-    and @work[at].urgent == before.work[at].urgent
-    and more
-      <= before.need_at(at, brief)
-        - @need_at(at, brief)
-        + @work[at].even_coats
-        - before.work[at].even_coats
-}
-
 // Begins with what the thin places have drawn.
 fn Ledger.new(stocks: [Stock], brief: Brief) -> Ledger {
   claim result.is_between_turns(brief)
@@ -156,14 +101,10 @@ fn Ledger.take_turn(edit self, index: Size, stock: Stock, brief: Brief) -> JobRe
 
   claim brief.allows(index, stock, result) and @is_between_turns(brief)
   claim every at, work in @work {
-    @accounts_for(
-      thickness_at(result.patches, at) - thickness_at(stock.urgent, at),
-      at,
-      old self,
-      brief,
-    )
-      and (work.even_coats == (old @work)[at].even_coats
-        or is_due_even_coat(at, brief.round, brief.is_in_gully))
+    more = thickness_at(result.patches, at) - thickness_at(stock.urgent, at)
+    is_raised = work.even_coats != (old @work)[at].even_coats
+    @accounts_for(more, at, old self, brief)
+      and if is_raised { is_due_even_coat(at, brief.round, brief.is_in_gully) }
   }
 
   job = brief.round[index].job
@@ -179,14 +120,11 @@ fn Ledger.take_turn(edit self, index: Size, stock: Stock, brief: Brief) -> JobRe
   }
 
   patches = @sheet.take_patches()
+  spec area = brief.round[index].area
   proof sum_same(
     patches,
     patch => if brief.areas.covers(index, patch.place) { 0 } else { patch.thickness },
-    patch => if is_in(brief.round[index].area, patch.place, brief.is_in_gully) {
-      0
-    } else {
-      patch.thickness
-    },
+    patch => if is_in(area, patch.place, brief.is_in_gully) { 0 } else { patch.thickness },
   )
   report_of(patches, index, brief.areas)
 }
@@ -247,4 +185,57 @@ fn Ledger.spread(
     @sheet.add(place, within_limit(even, coat_limit, @sheet.amounts[place]))
     @work[place].even_coats += even
   }
+}
+
+// Says that a job's report is sound, and has all that the thin places drew on it. It only has more
+// in the job's own area, and if they left it some.
+pub spec fn Brief.allows(self, index: Int, stock: Stock, report: JobReport) -> Bool {
+  0 <= index < @round.size
+    and is_sound(report, @round[index], @places, @is_in_gully)
+    and report.used >= total_of(stock.urgent)
+    and every at in 0..@places.size {
+      more = thickness_at(report.patches, at) - thickness_at(stock.urgent, at)
+      more == 0 or (more > 0 and stock.left > 0 and is_in(@round[index].area, at, @is_in_gully))
+    }
+}
+
+// Says that the priorities are of the wall's masonry, and that the areas are the jobs'.
+spec fn Brief.is_true(self) -> Bool {
+  @areas.are_ranked_by(@priorities)
+    and every job, aimed in @round {
+      every at: Size {
+        @areas.covers(job, at) == is_in(aimed.area, at, @is_in_gully)
+      }
+    }
+    and every rank, priority in @priorities {
+      priority.place < @places.size
+        and not @places[priority.place].is_opening
+        and every earlier in 0..rank { @priorities[earlier].place != priority.place }
+    }
+}
+
+// Returns what a place needs beyond the minimum, as the round begins.
+pub spec fn Brief.need_at(self, at: Int) -> Int {
+  rank = @priorities.find_where(priority => priority.place == at) else return 0
+  @priorities[rank].plaster - @priorities[rank].shortfall
+}
+
+spec fn Ledger.need_at(self, at: Int, brief: Brief) -> Int {
+  rank = brief.priorities.find_where(priority => priority.place == at) else return 0
+  if rank < @needs.size { @needs[rank] } else { 0 }
+}
+
+spec fn Ledger.is_between_turns(self, brief: Brief) -> Bool {
+  @work.size == brief.places.size
+    and @sheet.amounts.size == brief.places.size
+    and every amount in @sheet.amounts { amount == 0 }
+}
+
+// Says that this much more plaster at a place has all either met a need or been part of an even
+// coat.
+spec fn Ledger.accounts_for(self, more: Int, at: Int, before: Ledger, brief: Brief) -> Bool {
+  if not 0 <= at < min(@work.size, before.work.size) { return false }
+  met = before.need_at(at, brief) - @need_at(at, brief)
+  rise = @work[at].even_coats - before.work[at].even_coats
+  more <= met + rise and @work[at].urgent == before.work[at].urgent
 }
