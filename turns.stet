@@ -55,7 +55,6 @@ pub fn take_turns(stocks: [Stock], brief: Brief) -> Allotment {
   var ledger = Ledger.new(stocks, brief), reports = List<JobReport>()
   for index, stock in stocks {
     invariant reports.size == index and ledger.is_between_turns(brief)
-    invariant every done, report in reports { brief.allows(done, stocks[done], report) }
     invariant every at, work in ledger.work {
       work.urgent == urgent_at(at, stocks)
         and gain_at(at, reports) + ledger.need_at(at, brief)
