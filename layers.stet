@@ -114,9 +114,8 @@ pub data Erosion {
   taken: F64,
 }
 
-// Wears the layers away from the outside. It's inline so that a storm, which calls it at every
-// place, only works out the part of the result that it uses.
-pub inline fn Layers.erode(edit self, wear: Wear, materials: Materials) -> Erosion {
+// Wears the layers away from the outside.
+pub fn Layers.erode(edit self, wear: Wear, materials: Materials) -> Erosion {
   spec before = (old self).endurance(materials)
 
   claim is_worn_from(self, old self)
