@@ -39,3 +39,7 @@ grep -q '</svg>' dist/plans.svg
 
 build hosts/cpp/scale_test.cpp
 dist/scale_test
+
+# This only checks their answers.
+build hosts/cpp/timed_cases.cpp
+for name in rain no-dry-days damp-alone house repair; do dist/timed_cases "$name" > /dev/null; done
