@@ -1,8 +1,8 @@
 #!/usr/bin/env python3
 """Times the working tree against an earlier commit, on the cases in hosts/cpp/timed_cases.cpp.
 
-It fails if a case is slower, by more than the noise between two runs of the earlier version. It
-takes some minutes, needs Linux, and runs in the package's folder.
+It fails if a case's answers differ, or if it's slower by more than the noise between two runs of the
+earlier version. It takes about a quarter of an hour, needs Linux, and runs in the package's folder.
 """
 import argparse
 import os
@@ -13,6 +13,7 @@ import sys
 import tempfile
 
 CASES = ["rain", "no-dry-days", "damp-alone", "house", "repair"]
+SEEDS = [str(seed) for seed in range(9)]
 
 # Where a loop lies in memory can change its time, so each version is linked at several addresses.
 PADDINGS = [64 + 576 * step for step in range(8)]
@@ -41,10 +42,12 @@ def time_once(programs, case, in_turns):
         if in_turns:
             runs[index].wait()
 
-    outputs = [runs[index].communicate()[0] for index in sorted(runs)]
+    outputs = [runs[index].communicate()[0].split() for index in sorted(runs)]
     if any(run.returncode != 0 for run in runs.values()):
         sys.exit(f"{case} failed")
-    return [float(output) for output in outputs]
+    if any(output[1:] != outputs[0][1:] for output in outputs):
+        sys.exit(f"{case} has different answers")
+    return [float(output[0]) for output in outputs]
 
 
 def keeps_its_speed(case, old, new, options):
@@ -62,7 +65,7 @@ def keeps_its_speed(case, old, new, options):
 
 def main():
     parser = argparse.ArgumentParser(description=__doc__)
-    parser.add_argument("cases", nargs="*", default=CASES)
+    parser.add_argument("cases", nargs="*", default=CASES + SEEDS, help="names of cases, or seeds to draw them from")
     parser.add_argument("--against", default="97723c9", help="the commit whose speed is to be kept")
     parser.add_argument("--in-turns", action="store_true", help="run one at a time, for true times but more noise")
     options = parser.parse_args()
