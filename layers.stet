@@ -130,6 +130,33 @@ pub fn Layers.erode(edit self, wear: Wear, materials: Materials) -> Erosion {
   if @thickness == 0 { return Erosion { water: 0, taken: 0.0 } }
 
   water = water_in(@outer_wear() % wear_per_water + wear)
+  Erosion { water, taken: @wear_away(wear, water, materials) }
+}
+
+// Erodes by whole units of water, and returns the thickness that they took. It's apart from `erode`
+// for speed. All of this water is to blame, so a storm needn't work that out again at every place.
+pub fn Layers.wash(edit self, water: Size, materials: Materials) -> F64 {
+  proved require @thickness > 0
+  spec before = (old self).endurance(materials)
+  spec wear = water * wear_per_water
+
+  claim is_worn_from(self, old self)
+  claim @endurance(materials) == before - wear or (@thickness == 0 and before <= wear)
+  claim (water > 0) == is_weaker(self, old self) and not is_weaker(old self, self)
+
+  @wear_away(wear_of(water), water, materials)
+}
+
+// Takes the wear off each layer in turn, and returns the thickness that's blamed on its water.
+fn Layers.wear_away(edit self, wear: Wear, water: Size, materials: Materials) -> F64 {
+  proved require @thickness > 0
+  proved require water == (@outer_wear() % wear_per_water + wear) / wear_per_water
+  spec before = (old self).endurance(materials)
+
+  claim is_worn_from(self, old self)
+  claim @endurance(materials) == before - wear or (@thickness == 0 and before <= wear)
+  claim (water > 0) == is_weaker(self, old self) and not is_weaker(old self, self)
+
   var arriving = wear, unspent = water, taken = 0.0
   while @coats.last() is some(LaidCoat { coat, wear: earlier }) {
     invariant @coats.sum(laid => laid.endurance(materials)) - arriving
@@ -143,7 +170,7 @@ pub fn Layers.erode(edit self, wear: Wear, materials: Materials) -> Erosion {
     if cut.lost < coat.thickness {
       left = Coat { ..coat, thickness: coat.thickness - cut.lost }
       @coats[@coats.size - 1] = LaidCoat { coat: left, wear: cut.kept }
-      return Erosion { water, taken }
+      return taken
     }
 
     _ = @coats.pop()
@@ -154,7 +181,7 @@ pub fn Layers.erode(edit self, wear: Wear, materials: Materials) -> Erosion {
   @brick -= cut.lost
   @thickness -= cut.lost
   @brick_wear = cut.kept
-  Erosion { water, taken: taken + cut.taken_by(unspent, materials.brick) }
+  taken + cut.taken_by(unspent, materials.brick)
 }
 
 // What some more wear does to a coat, or to the brick.

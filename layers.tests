@@ -39,6 +39,16 @@ test "slight wear is blamed once it adds up to a unit of water" {
   expect layers.erode(1, sample_materials) == Erosion { water: 1, taken: 0.1 }
 }
 
+test "washing does just what eroding by that much water does" (earlier: u16, water: u16) {
+  var washed = two_coats()
+  _ = washed.erode(Wear(earlier) * each(1, 7), sample_materials)
+  var eroded = copy washed
+
+  taken = washed.wash(water, sample_materials)
+  expect eroded.erode(wear_of(water), sample_materials) == Erosion { water, taken }
+  expect washed == eroded
+}
+
 test "a new coat doesn't inherit the wear of the one beneath" {
   var layers = two_coats()
   _ = layers.erode(wear_of(149), sample_materials)

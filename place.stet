@@ -1,6 +1,6 @@
 // One cell of the thickness map, and what has happened to it.
 
-import ./layers { Coat, Layers, Wear, is_built_on, is_weaker, is_worn_from, wear_of }
+import ./layers { Coat, Layers, Wear, is_built_on, is_weaker, is_worn_from }
 import ./materials { Materials }
 import ./sources { Flow, Proportions, Source, Tally }
 import ./survey { PerMille, Section, Standards, Surveyed }
@@ -178,8 +178,8 @@ pub fn Place.wear(edit self, flow: Flow, materials: Materials) {
   if @is_opening or flow.water == 0 or @layers.thickness == 0 { return }
 
   // Water is blamed for the thickness that it takes, which is little if the surface is hard.
-  erosion = @layers.erode(wear_of(flow.water), materials)
-  @worn_by.add_wear(flow, erosion.taken)
+  taken = @layers.wash(flow.water, materials)
+  @worn_by.add_wear(flow, taken)
 }
 
 // Wears the place by its damp.
