@@ -204,7 +204,10 @@ fn cut_into(thickness: Size, earlier: Wear, arriving: Wear, material: Material) 
 
 // Returns the thickness that some water took from the layer, before any of it was passed on.
 fn Cut.taken_by(self, water: Size, material: Material) -> F64 {
-  F64(water - water_in(@passed)) / F64(material.resistance)
+  // This branch is for speed. Nearly always nothing is passed on, and the processor can then go
+  // ahead without waiting for the division in `cut_into`.
+  spent = if @passed == 0 { water } else { water - water_in(@passed) }
+  F64(spent) / F64(material.resistance)
 }
 
 // Puts a new coat over all the others. It starts with no wear, and they keep theirs.
