@@ -95,7 +95,10 @@ pub fn dry_out(edit places: [Place], days: Days, rates: Rates, materials: Materi
     }
   }
 
-  for edit place in places { dry(edit place, days, rates, materials) }
+  for edit place in places {
+    // This test is for speed. Most places are dry, and `dry` does some setting up before it looks.
+    if place.damp > 0 { dry(edit place, days, rates, materials) }
+  }
 }
 
 fn dry(edit place: Place, days: Days, rates: Rates, materials: Materials) {
